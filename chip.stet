@@ -1,10 +1,25 @@
-// A simulated flash chip. It panics if its driver breaks one of the rules of flash.
+// A simulated flash chip whose power can be cut. It panics if its driver breaks a rule of flash.
 
 pub module
 
-import ./flash { Flash, Geometry, Spare, spare_size }
+import random
+import ./flash { Flash, Geometry, PowerLost, Spare, spare_size }
 
 const blank: u8 = 0xff
+const blank_spare: Spare = [blank; spare_size]
+
+// How much of a program or an erase gets done when the power fails during it. Whatever it looks
+// like afterward, the page or the block can't be programmed until an erase has finished.
+pub type Tear =
+  | nothing
+  | everything
+  | data_only
+  | spare_only
+  | random_bits
+  | all_but_one_bit
+  | mixed  // Each page gets one of the others, at random.
+
+type Power = on | failing(operations_left: Size, tear: Tear) | off
 
 pub type Chip {
   geometry: Geometry,
@@ -13,40 +28,53 @@ pub type Chip {
 
   // For each block, how many pages can no longer be programmed.
   used_pages: List<Size>,
+  power: Power = :on,
+  rng: random.Rng,
 
   // For each block, how many erases have been started.
   pub readonly erase_counts: List<Size>,
 
-  // How many times a page has been programmed.
+  // How many programs have been started.
   pub readonly programs: Size = 0,
 }
 
-// Returns a chip as it leaves the factory, with every block erased.
-pub fn Chip.new(geometry: Geometry) -> Chip {
+// Returns a chip as it leaves the factory, with every block erased. The seed decides which bits a
+// cut leaves unchanged.
+pub fn Chip.new(geometry: Geometry, seed: Int = 0) -> Chip {
   Chip {
     geometry,
     data: List.filled(geometry.pages() * geometry.page_size, blank),
-    spares: List.filled(geometry.pages(), [blank; spare_size]),
+    spares: List.filled(geometry.pages(), blank_spare),
     used_pages: List.filled(geometry.blocks, 0),
+    rng: random.new(seed),
     erase_counts: List.filled(geometry.blocks, 0),
   }
 }
 
-fn Chip.page_data(self, page: Size) -> edit [u8] {
-  @data[page * @geometry.page_size..(page + 1) * @geometry.page_size]
+// Lets this many more programs and erases finish, and cuts the power during the next one.
+pub fn Chip.cut_power_after(edit self, operations: Size, tear: Tear = :mixed) {
+  @power = :failing(operations, tear)
 }
+
+// Turns the power on, and calls off any cut that hasn't happened yet.
+pub fn Chip.restore_power(edit self) { @power = :on }
 
 pub Chip is Flash {
   fn geometry(self) -> Geometry { @geometry }
 
-  fn read(self, page: Size, edit data: [u8]) -> Spare {
+  fn read(self, page: Size, edit data: [u8]) -> Spare fails PowerLost {
+    if @power is :off { fail PowerLost {} }
     data.copy_from(@page_data(page))
     @spares[page]
   }
 
-  fn read_spare(self, page: Size) -> Spare { @spares[page] }
+  fn read_spare(self, page: Size) -> Spare fails PowerLost {
+    if @power is :off { fail PowerLost {} }
+    @spares[page]
+  }
 
-  fn program(edit self, page: Size, data: [u8], spare: Spare) {
+  fn program(edit self, page: Size, data: [u8], spare: Spare) fails PowerLost {
+    cut = @start_operation()
     block = @geometry.block_of(page)
     next_page = @geometry.first_page(block) + @used_pages[block]
     if page < next_page { panic("a page was programmed without being erased first") }
@@ -54,17 +82,86 @@ pub Chip is Flash {
 
     @used_pages[block] += 1
     @programs += 1
+    if cut is some(tear) {
+      @tear_page(page, data, spare, tear)
+      fail PowerLost {}
+    }
+
     @page_data(page).copy_from(data)
     @spares[page] = spare
   }
 
-  fn erase(edit self, block: Size) {
+  fn erase(edit self, block: Size) fails PowerLost {
+    cut = @start_operation()
+    first = @geometry.first_page(block)
+    end = @geometry.first_page(block + 1)
     @erase_counts[block] += 1
-    for page in @geometry.first_page(block)..@geometry.first_page(block + 1) {
-      @page_data(page).fill(blank)
-      @spares[page] = [blank; spare_size]
+    if cut is some(tear) {
+      @used_pages[block] = @geometry.pages_per_block
+      blank_data = List.filled(@geometry.page_size, blank)
+      for page in first..end { @tear_page(page, blank_data, blank_spare, tear) }
+      fail PowerLost {}
     }
 
     @used_pages[block] = 0
+    for page in first..end {
+      @page_data(page).fill(blank)
+      @spares[page] = blank_spare
+    }
+  }
+}
+
+fn Chip.page_data(self, page: Size) -> edit [u8] {
+  @data[page * @geometry.page_size..(page + 1) * @geometry.page_size]
+}
+
+// Counts down to the next cut, and returns its tear if it comes during this operation.
+fn Chip.start_operation(edit self) -> Tear? {
+  match @power {
+    :on => none
+    :off => fail PowerLost {}
+    :failing(0, tear) => {
+      @power = :off
+      tear
+    }
+    :failing(operations_left, tear) => {
+      @power = :failing(operations_left - 1, tear)
+      none
+    }
+  }
+}
+
+// Takes a page part of the way to holding `data` and `spare`.
+fn Chip.tear_page(edit self, page: Size, data: [u8], spare: Spare, tear: Tear) {
+  before = concat([@page_data(page), @spares[page]])
+  after = torn(before, concat([data, spare]), tear, edit @rng)
+  @page_data(page).copy_from(after[..data.size])
+  @spares[page].copy_from(after[data.size..])
+}
+
+// `before` and `goal` are each a page's data followed by its spare bytes.
+fn torn(before: [u8], goal: [u8], tear: Tear, edit rng: random.Rng) -> List<u8> {
+  spare_start = before.size - spare_size
+  match tear {
+    :nothing => copy before
+    :everything => copy goal
+    :data_only => concat([goal[..spare_start], before[spare_start..]])
+    :spare_only => concat([before[..spare_start], goal[spare_start..]])
+    :random_bits => List.filled_by(before.size, at => {
+      before[at] ^ ((before[at] ^ goal[at]) & u8.wrap(rng.next()))
+    })
+    :all_but_one_bit => {
+      var after = copy goal
+      changing = List.filled_by(before.size, at => at).filter(at => before[at] != goal[at])
+      if rng.choice(changing) is some(at) {
+        after[at] ^= u8(1) << (before[at] ^ goal[at]).trailing_zeros()
+      }
+
+      after
+    }
+    :mixed => {
+      others = Tear.all.filter(other => other != :mixed)
+      torn(before, goal, others[rng.below(others.size)], edit rng)
+    }
   }
 }

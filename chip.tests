@@ -1,6 +1,5 @@
 import sim
 import tasks
-import ./flash { PowerLost }
 
 const small = Geometry { blocks: 2, pages_per_block: 2, page_size: 4 }
 const zeros: Spare = [0; spare_size]
@@ -51,4 +50,69 @@ test "a block's pages can be programmed only in order, and only once" {
   expect not is_refused((edit chip) => chip.program_pages([0, 2, 1]))
   expect is_refused((edit chip) => chip.program_pages([0, 0]))
   expect is_refused((edit chip) => chip.program_pages([1]))
+}
+
+fn Chip.erase_block(edit self, block: Size) {
+  with Flash = edit self { Flash.erase(block) }
+}
+
+test "a cut comes after the chosen number of operations, and lasts until power is restored" {
+  var chip = Chip(small)
+  chip.cut_power_after(2, :nothing)
+  chip.erase_block(0)
+  chip.program_pages([0])
+  expect chip.program_pages([1]) fails PowerLost {}
+  expect chip.erase_block(0) fails PowerLost {}
+  with Flash = edit chip {
+    expect read_page(0) fails PowerLost {}
+    expect Flash.read_spare(0) fails PowerLost {}
+  }
+
+  chip.restore_power()
+  with Flash = edit chip { expect read_page(0) == (copy "abcd".bytes, zeros) }
+}
+
+test "a cut that leaves no trace still spoils its page or its block" {
+  expect is_refused((edit chip) => {
+    chip.cut_power_after(0, :nothing)
+    chip.program_pages([0]) catch PowerLost(_) { chip.restore_power() }
+    chip.program_pages([0])
+  })
+
+  expect is_refused((edit chip) => {
+    chip.cut_power_after(0, :everything)
+    chip.erase_block(0) catch PowerLost(_) { chip.restore_power() }
+    chip.program_pages([0])
+  })
+}
+
+test "each tear programs its own part of a page" (seed: Int) {
+  tear = each(Tear.all)
+  var chip = Chip(small, seed)
+  chip.cut_power_after(0, tear)
+  with Flash = edit chip {
+    expect Flash.program(0, [0, 0, 0, 0], zeros) fails PowerLost {}
+  }
+
+  data_left = chip.page_data(0).sum(byte => Int(byte.count_ones()))
+  spare_left = chip.spares[0].sum(byte => Int(byte.count_ones()))
+  expect match tear {
+    :nothing => (data_left, spare_left) == (32, 256)
+    :everything => (data_left, spare_left) == (0, 0)
+    :data_only => (data_left, spare_left) == (0, 256)
+    :spare_only => (data_left, spare_left) == (32, 0)
+    :random_bits => 1 < data_left + spare_left < 287
+    :all_but_one_bit => data_left + spare_left == 1
+    :mixed => true
+  }
+}
+
+test "a torn erase only sets bits, and only in its own block" (seed: Int) {
+  var chip = Chip(small, seed)
+  chip.program_pages([0, 1, 2])
+  before = copy chip.data
+  chip.cut_power_after(0, each(Tear.all))
+  expect chip.erase_block(0) fails PowerLost {}
+  expect every at in 0..8 { (chip.data[at] & before[at]) == before[at] }
+  expect chip.data[8..] == before[8..]
 }
