@@ -10,16 +10,9 @@ const blank_spare: Spare = [blank; spare_size]
 
 // How much of a program or an erase gets done when the power fails during it. Whatever it looks
 // like afterward, the page or the block can't be programmed until an erase has finished.
-pub type Tear =
-  | nothing
-  | everything
-  | data_only
-  | spare_only
-  | random_bits
-  | all_but_one_bit
-  | mixed  // Each page gets one of the others, at random.
+pub type Tear = nothing | everything | data_only | spare_only | random_bits | all_but_one_bit
 
-type Power = on | failing(operations_left: Size, tear: Tear) | off
+type Power = on | failing(operations_left: Size) | off
 
 pub type Chip {
   geometry: Geometry,
@@ -29,6 +22,7 @@ pub type Chip {
   // For each block, how many pages can no longer be programmed.
   used_pages: List<Size>,
   power: Power = :on,
+  tear: Tear? = none,
   rng: random.Rng,
 
   // For each block, how many erases have been started.
@@ -51,9 +45,11 @@ pub fn Chip.new(geometry: Geometry, seed: Int = 0) -> Chip {
   }
 }
 
-// Lets this many more programs and erases finish, and cuts the power during the next one.
-pub fn Chip.cut_power_after(edit self, operations: Size, tear: Tear = :mixed) {
-  @power = :failing(operations, tear)
+// Lets this many more programs and erases finish, and cuts the power during the next one. With no
+// `tear`, each page that it touches gets one at random.
+pub fn Chip.cut_power_after(edit self, operations: Size, tear: Tear? = none) {
+  @power = :failing(operations)
+  @tear = tear
 }
 
 // Turns the power on, and calls off any cut that hasn't happened yet.
@@ -74,7 +70,7 @@ pub Chip is Flash {
   }
 
   fn program(edit self, page: Size, data: [u8], spare: Spare) fails PowerLost {
-    cut = @start_operation()
+    @start_operation()
     block = @geometry.block_of(page)
     next_page = @geometry.first_page(block) + @used_pages[block]
     if page < next_page { panic("a page was programmed without being erased first") }
@@ -82,8 +78,8 @@ pub Chip is Flash {
 
     @used_pages[block] += 1
     @programs += 1
-    if cut is some(tear) {
-      @tear_page(page, data, spare, tear)
+    if @power is :off {
+      @tear_page(page, data, spare)
       fail PowerLost {}
     }
 
@@ -92,14 +88,14 @@ pub Chip is Flash {
   }
 
   fn erase(edit self, block: Size) fails PowerLost {
-    cut = @start_operation()
+    @start_operation()
     first = @geometry.first_page(block)
     end = @geometry.first_page(block + 1)
     @erase_counts[block] += 1
-    if cut is some(tear) {
+    if @power is :off {
       @used_pages[block] = @geometry.pages_per_block
       blank_data = List.filled(@geometry.page_size, blank)
-      for page in first..end { @tear_page(page, blank_data, blank_spare, tear) }
+      for page in first..end { @tear_page(page, blank_data, blank_spare) }
       fail PowerLost {}
     }
 
@@ -115,24 +111,19 @@ fn Chip.page_data(self, page: Size) -> edit [u8] {
   @data[page * @geometry.page_size..(page + 1) * @geometry.page_size]
 }
 
-// Counts down to the next cut, and returns its tear if it comes during this operation.
-fn Chip.start_operation(edit self) -> Tear? {
-  match @power {
-    :on => none
+// Counts down to the next cut. If that comes during this operation, the power is now off.
+fn Chip.start_operation(edit self) {
+  @power = match @power {
+    :on => :on
+    :failing(0) => :off
+    :failing(operations_left) => :failing(operations_left - 1)
     :off => fail PowerLost {}
-    :failing(0, tear) => {
-      @power = :off
-      tear
-    }
-    :failing(operations_left, tear) => {
-      @power = :failing(operations_left - 1, tear)
-      none
-    }
   }
 }
 
 // Takes a page part of the way to holding `data` and `spare`.
-fn Chip.tear_page(edit self, page: Size, data: [u8], spare: Spare, tear: Tear) {
+fn Chip.tear_page(edit self, page: Size, data: [u8], spare: Spare) {
+  tear = @tear else Tear.all[@rng.below(Tear.all.size)]
   before = concat([@page_data(page), @spares[page]])
   after = torn(before, concat([data, spare]), tear, edit @rng)
   @page_data(page).copy_from(after[..data.size])
@@ -158,10 +149,6 @@ fn torn(before: [u8], goal: [u8], tear: Tear, edit rng: random.Rng) -> List<u8> 
       }
 
       after
-    }
-    :mixed => {
-      others = Tear.all.filter(other => other != :mixed)
-      torn(before, goal, others[rng.below(others.size)], edit rng)
     }
   }
 }

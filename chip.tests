@@ -103,7 +103,6 @@ test "each tear programs its own part of a page" (seed: Int) {
     :spare_only => (data_left, spare_left) == (32, 0)
     :random_bits => 1 < data_left + spare_left < 287
     :all_but_one_bit => data_left + spare_left == 1
-    :mixed => true
   }
 }
 
@@ -111,7 +110,7 @@ test "a torn erase only sets bits, and only in its own block" (seed: Int) {
   var chip = Chip(small, seed)
   chip.program_pages([0, 1, 2])
   before = copy chip.data
-  chip.cut_power_after(0, each(Tear.all))
+  chip.cut_power_after(0, each(none, some(each(Tear.all))))
   expect chip.erase_block(0) fails PowerLost {}
   expect every at in 0..8 { (chip.data[at] & before[at]) == before[at] }
   expect chip.data[8..] == before[8..]
