@@ -1,0 +1,85 @@
+import ./chip { Chip, Tear }
+import ./flash { Spare }
+
+// This has 12 sectors.
+const small = Geometry { blocks: 6, pages_per_block: 4, page_size: 4 }
+
+fn Disk.text(self, sector: Int) -> Text? { @read(sector).map(data => data.utf8_lossy()) }
+
+test "a sector holds its latest write, before and after a restart" with Flash = Chip(small) {
+  var disk = mount()
+  expect disk.text(3) is none
+  disk.write(3, "rock")
+  disk.write(11, "clay")
+  disk.write(3, "sand")
+  expect disk.text(3) == "sand" and disk.text(11) == "clay"
+
+  disk = mount()
+  expect disk.text(3) == "sand" and disk.text(11) == "clay" and disk.text(0) is none
+  disk.write(3, "silt")
+  expect mount().text(3) == "silt"
+}
+
+test "data that looks like blank flash is kept too" with Flash = Chip(small) {
+  var disk = mount()
+  disk.write(0, [0xff; 4])
+  expect mount().read(0) == [0xff, 0xff, 0xff, 0xff]
+}
+
+test "a bad request is refused, and does no harm" with Flash = Chip(small) {
+  var disk = mount(), short = [u8(0); 3]
+  sector = each(-1, 12, Int.max_value())
+  expect disk.write(sector, "rock") fails Error.no_such_sector(_)
+  expect disk.read(sector) fails Error.no_such_sector(_)
+  expect disk.write(0, "rocks") fails Error.wrong_size(5, 4)
+  expect disk.read_into(0, edit short) fails Error.wrong_size(3, 4)
+  expect Flash.program never called
+  expect disk.write(0, "rock") succeeds
+}
+
+test "the reserve sets the number of sectors" with Flash = Chip(Geometry { ..small, blocks: 20 }) {
+  expect mount().sector_count == 64
+  expect mount(Options { reserve_blocks: 3 }).sector_count == 68
+  expect mount(Options { reserve_blocks: 19 }).sector_count == 4
+  expect mount(Options { reserve_blocks: each(2, 20) }) fails Error.bad_reserve(_, 20)
+}
+
+test "a larger reserve can't hide a sector" with Flash = Chip(small) {
+  var disk = mount()
+  disk.write(8, "rock")
+  expect mount(Options { reserve_blocks: 4 }) fails SectorLeftOut { sector: 8 }
+}
+
+test "an interrupted write counts only if all of it reached the flash" (seed: Int) {
+  tear = each(Tear.all)
+  var device = Chip(small, seed)
+  device.cut_power_after(2, tear)
+  with Flash = edit device {
+    var disk = mount()
+    disk.write(0, "rock")
+    expect disk.write(0, "sand") fails PowerLost {}
+    expect disk.read(0) fails Error.needs_mount
+    expect disk.write(1, "clay") fails Error.needs_mount
+    expect mount() fails PowerLost {}
+  }
+
+  device.restore_power()
+  with Flash = edit device {
+    var disk = mount()
+    disk.write(1, "clay")
+    expect mount().text(0) == if tear == :everything { "sand" } else { "rock" }
+  }
+}
+
+test "damaged data is reported, and not passed off as an older write" with Flash = Chip(small) {
+  Flash.program(0, "rock", tag_for(0, 0, "rock"))
+  Flash.program(1, "sane", tag_for(0, 1, "sand"))
+  Flash.program(2, "clay", tag_for(1, 2, "clay"))
+  disk = mount()
+  expect disk.read(0) fails Error.damaged(0)
+  expect disk.text(1) == "clay"
+}
+
+fn tag_for(sector: u32, sequence: u64, data: [u8]) -> Spare {
+  Tag { sector, sequence, erases: 1, data_checksum: tag.checksum(data) }.encode()
+}

@@ -1,0 +1,55 @@
+// Rebuilds the map from the spare bytes. It only reads, so a cut during startup does no harm.
+
+import ./flash { Flash, Geometry }
+import ./sector_map { SectorMap }
+import ./tag { Tag }
+
+pub data Recovered { map: SectorMap, next_sequence: u64 }
+
+// The flash holds a sector that these options leave no room for.
+pub data SectorLeftOut { sector: Size }
+
+SectorLeftOut is Shown {
+  fn text(self) -> Text {
+    "the flash holds sector {@sector}, which needs a smaller reserve"
+  }
+}
+
+pub fn recover(geometry: Geometry, sectors: Size) -> Recovered {
+  var tags = List<Tag?>(), next_sequence = u64(0)
+  for page in 0..geometry.pages() {
+    found = tag.decode(Flash.read_spare(page))
+    if found is some(each_tag) { next_sequence = max(next_sequence, each_tag.sequence + 1) }
+    tags.push(found)
+  }
+
+  for block in 0..geometry.blocks { forget_torn_page(edit tags, geometry, block) }
+
+  Recovered { map: newest_pages(tags, geometry, sectors), next_sequence }
+}
+
+// A cut can finish a page's tag and not its data. Nothing is added to a block after a cut, so only
+// the last page that was written to each block needs its data checked.
+fn forget_torn_page(edit tags: [Tag?], geometry: Geometry, block: Size) {
+  for page in reverse geometry.first_page(block)..geometry.first_page(block + 1) {
+    last_tag = tags[page] else continue
+    var data = List.filled(geometry.page_size, u8(0))
+    _ = Flash.read(page, edit data)
+    if tag.checksum(data) != last_tag.data_checksum { tags[page] = none }
+    return
+  }
+}
+
+fn newest_pages(tags: [Tag?], geometry: Geometry, sectors: Size) -> SectorMap {
+  var map = SectorMap(geometry, sectors), sequences = List.filled(sectors, u64(0))
+  for page, found in tags {
+    Tag { sector, sequence, .. } = found else continue
+    if sector >= sectors { fail SectorLeftOut { sector } }
+    if sequence >= sequences[sector] {
+      sequences[sector] = sequence
+      map.assign(sector, page)
+    }
+  }
+
+  map
+}
