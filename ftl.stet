@@ -49,16 +49,27 @@ Error is Shown {
   }
 }
 
+// Copies have outlived the rest of a block, so they're likely to last. They fill a block of their
+// own, where new writes won't go stale around them and get them copied again.
+type Stream = fresh | reclaimed
+
+// What a Disk has done since it was mounted.
+pub data Activity {
+  writes: Size = 0,          // Sectors that the caller wrote.
+  reclaim_copies: Size = 0,  // Pages that were copied to free their blocks.
+}
+
 // The controller's memory of a mounted device. Use only the latest one that `mount` returned, and
 // only with the device that it came from.
 pub unique type Disk {
   pub readonly geometry: Geometry,
   pub readonly sector_count: Size,
+  pub readonly activity: Activity = Activity {},
   map: SectorMap,
   next_sequence: u64,
 
-  // Where the next write goes, if a block is open for it.
-  next_page: Size? = none,
+  // For each stream, where its next page goes, if it has a block open.
+  next_pages: [Size?; 2] = [none; 2],
 
   // Whether a write lost power. Then only the flash knows how far it got.
   is_interrupted: Bool = false,
@@ -101,7 +112,7 @@ pub fn Disk.read_into(self, sector: Int, edit data: [u8]) -> Bool fails Error | 
 // PowerLost, the sector is wholly old or wholly new, and the device has to be mounted again.
 pub fn Disk.write(edit self, sector: Int, data: [u8]) fails Error | PowerLost uses Flash {
   @check_request(sector, data.size)
-  @append(sector, data) catch PowerLost(lost) {
+  @store(sector, data) catch PowerLost(lost) {
     @is_interrupted = true
     fail lost
   }
@@ -113,25 +124,68 @@ fn Disk.check_request(self, sector: Int, size: Size) {
   if size != @sector_size() { fail Error.wrong_size(size, @sector_size()) }
 }
 
-fn Disk.append(edit self, sector: Size, data: [u8]) {
-  page = @next_page else @open_block()
-  page_tag = Tag {
-    sector: u32(sector),
-    sequence: @next_sequence,
-    erases: 0,
-    data_checksum: tag.checksum(data),
+fn Disk.store(edit self, sector: Size, data: [u8]) {
+  if @next_pages[Int(Stream.fresh)] is none {
+    // A new write never takes the last free block, which reclamation needs for its copies.
+    while @free_count() < 2 { @reclaim() }
   }
 
+  @append(:fresh, sector, data, tag.checksum(data))
+  @activity.writes += 1
+}
+
+// Frees the block with the fewest live pages. The reserve makes sure that it isn't full, so each
+// call gains at least a page.
+fn Disk.reclaim(edit self) {
+  victim = @map.ranking.occupied().first_where(block => not @is_open(block))
+    else panic("at most two blocks are open or free")
+  @activity.reclaim_copies += @move_live_pages(victim, :reclaimed)
+}
+
+// Returns how many pages were copied.
+fn Disk.move_live_pages(edit self, block: Size, stream: Stream) -> Size {
+  count = @map.ranking.live[block]
+  var data = List.filled(@sector_size(), u8(0))
+  for page in @geometry.first_page(block)..@geometry.first_page(block + 1) {
+    sector = @map.sector_at(page) else continue
+    spare = Flash.read(page, edit data)
+
+    // A new checksum would make damaged data look sound.
+    @append(stream, sector, data, tag.data_checksum(spare))
+  }
+
+  count
+}
+
+fn Disk.append(edit self, stream: Stream, sector: Size, data: [u8], data_checksum: u64) {
+  page = @next_pages[Int(stream)] else @open_block()
+  page_tag = Tag { sector: u32(sector), sequence: @next_sequence, erases: 0, data_checksum }
   Flash.program(page, data, page_tag.encode())
   @next_sequence += 1
   @map.assign(sector, page)
-  @next_page = if (page + 1) % @geometry.pages_per_block == 0 { none } else { page + 1 }
+  is_full = (page + 1) % @geometry.pages_per_block == 0
+  @next_pages[Int(stream)] = if is_full { none } else { page + 1 }
 }
 
 // Returns the block's first page. A block is erased just before it's used, however blank it looks,
 // since a cut can spoil one without leaving a trace.
 fn Disk.open_block(edit self) -> Size {
-  block = @map.ranking.empty().first() else fail Error.no_free_block
+  block =
+    @map.ranking.empty().first_where(block => not @is_open(block)) else fail Error.no_free_block
   Flash.erase(block)
   @geometry.first_page(block)
+}
+
+fn Disk.is_open(self, block: Size) -> Bool {
+  first = @geometry.first_page(block)
+  @next_pages.any(next => next is some(page) and first <= page < first + @geometry.pages_per_block)
+}
+
+// A block is free if it has no live pages and isn't being filled.
+fn Disk.free_count(self) -> Int {
+  open_and_empty = @next_pages.count(next => {
+    next is some(page) and @map.ranking.live[@geometry.block_of(page)] == 0
+  })
+
+  @map.ranking.empty().size - open_and_empty
 }

@@ -1,3 +1,4 @@
+import random
 import ./chip { Chip, Tear }
 import ./flash { Spare }
 
@@ -80,6 +81,50 @@ test "damaged data is reported, and not passed off as an older write" with Flash
   expect disk.text(1) == "clay"
 }
 
+test "damaged data is still reported after it has been copied" with Flash = Chip(small) {
+  Flash.program(0, "sane", tag_for(0, 0, "sand"))
+  Flash.program(1, "clay", tag_for(1, 1, "clay"))
+  var disk = mount(), rng = random.new(1)
+  for _ in 0..100 { disk.write(1 + rng.below(11), "rock") }
+  expect disk.map.page_of(0) != 0
+  expect disk.read(0) fails Error.damaged(0)
+}
+
 fn tag_for(sector: u32, sequence: u64, data: [u8]) -> Spare {
   Tag { sector, sequence, erases: 1, data_checksum: tag.checksum(data) }.encode()
+}
+
+test "the blocks with the fewest live pages are the ones reclaimed" with Flash = Chip(small) {
+  var disk = mount()
+  for sector in 0..12 { disk.write(sector, "rock") }
+  for sector in [0, 4, 5, 6, 8, 9, 8, 9] { disk.write(sector, "sand") }
+  expect disk.activity.reclaim_copies == 0
+
+  // The blocks now hold sectors 1 2 3, 7, 10 11, 0 4 5 6 and 8 9, and one is free.
+  disk.write(0, "silt")
+  expect disk.activity == Activity { writes: 21, reclaim_copies: 3 }
+  expect Flash.program.calls[20].args.spare.load_le32(0) == 7
+}
+
+test "rewriting sectors in order copies nothing" with Flash = Chip(small) {
+  var disk = mount()
+  for n in 0..120 { disk.write(n % 12, "rock") }
+  expect disk.activity == Activity { writes: 120 }
+}
+
+test "a full device agrees with a plain list, through rewrites and restarts" (seed: Int) {
+  var rng = random.new(seed)
+  geometry = Geometry { blocks: 4 + rng.below(5), pages_per_block: 1 + rng.below(5), page_size: 3 }
+  with Flash = Chip(geometry) {
+    var disk = mount()
+    var model = List<List<u8>?>.filled(disk.sector_count, none)
+    for _ in 0..200 {
+      if rng.below(20) == 0 { disk = mount() }
+      sector = rng.below(model.size)
+      data = rng.bytes(3)
+      disk.write(sector, data)
+      model[sector] = data
+      expect every at, expected in model { disk.read(at) == expected }
+    }
+  }
 }
