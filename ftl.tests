@@ -90,6 +90,21 @@ test "damaged data is still reported after it has been copied" with Flash = Chip
   expect disk.read(0) fails Error.damaged(0)
 }
 
+// No cut leads here, but another writer could.
+test "if every block holds an only copy, none is erased" with Flash = Chip(small) {
+  for block in 0..5 {
+    Flash.program(block * 4, "rock", tag_for(u32(block), u64(block), "rock"))
+  }
+
+  newest = each(0, 5)  // The newest block replaces a sector, or adds one.
+  Flash.program(1, "clay", tag_for(6, 5, "clay"))
+  Flash.program(20, "sand", tag_for(u32(newest), 6, "sand"))
+  var disk = mount()
+  expect disk.write(1, "silt") fails Error.no_free_block
+  expect disk.text(newest) == "sand" and disk.text(1) == "rock"
+  expect Flash.erase never called
+}
+
 fn tag_for(sector: u32, sequence: u64, data: [u8]) -> Spare {
   Tag { sector, sequence, erases: 1, data_checksum: tag.checksum(data) }.encode()
 }

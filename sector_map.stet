@@ -27,6 +27,8 @@ pub fn SectorMap.new(geometry: Geometry, sectors: Size) -> SectorMap {
   }
 }
 
+pub fn SectorMap.sector_count(self) -> Size { @pages.size }
+
 // Returns none if the sector has never been written.
 pub fn SectorMap.page_of(self, sector: Size) -> Size? {
   if @pages[sector] == unused { none } else { @pages[sector] }

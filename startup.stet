@@ -25,7 +25,33 @@ pub fn recover(geometry: Geometry, sectors: Size) -> Recovered {
 
   for block in 0..geometry.blocks { forget_torn_page(edit tags, geometry, block) }
 
-  Recovered { map: newest_pages(tags, geometry, sectors), next_sequence }
+  var map = newest_pages(tags, geometry, sectors)
+  if map.ranking.empty().is_empty() and without_last_copies(tags, map, geometry) is some(undone) {
+    map = undone
+  }
+
+  Recovered { map, next_sequence }
+}
+
+// A device has no free block only while reclamation is copying into the last one. That block is
+// then the newest, and the originals of all its pages are intact, so going back to them frees it.
+// Being the only free block, it's erased before anything else is written.
+//
+// Returns none if that would change a sector, which takes something worse than a cut.
+fn without_last_copies(tags: [Tag?], map: SectorMap, geometry: Geometry) -> SectorMap? {
+  newest_page = try tags.find_max_by(found => (found is not none, found?.sequence else 0))
+  block = geometry.block_of(newest_page)
+  var others = copy tags
+  others[geometry.first_page(block)..geometry.first_page(block + 1)].fill(none)
+  undone = newest_pages(others, geometry, map.sector_count())
+
+  for sector in 0..map.sector_count() {
+    page = map.page_of(sector) else continue
+    original = try undone.page_of(sector)
+    if tags[original]?.data_checksum != tags[page]?.data_checksum { return none }
+  }
+
+  undone
 }
 
 // A cut can finish a page's tag and not its data. Nothing is added to a block after a cut, so only

@@ -1,0 +1,60 @@
+import ftl { Options }
+import random
+import ftl/chip { Tear }
+import ./rig { Rig }
+
+// The smallest reserve leaves the least room to recover in.
+const tight = Options { reserve_blocks: 3 }
+
+// Fills the device, and then rewrites it unevenly.
+fn workload(sectors: Size, rewrites: Size) -> List<Int> {
+  var rng = random.new(7)
+  List.filled_by(sectors, sector => sector)
+    + List.filled_by(rewrites, _ => rng.below(1 + rng.below(sectors)))
+}
+
+test "the power can fail in any operation, and leave any tear" {
+  set_time_limit(120s)
+  tear = each(Tear.all)
+  for cut in 0..Int.max_value() {
+    var rig = Rig(7, 4, tight, cut)
+    sectors = workload(rig.expected.size, 60)
+    if rig.run_with_cut(sectors, cut, tear) == sectors.size {
+      expect cut > 130  // So there was reclamation to interrupt.
+      break
+    }
+
+    rig.expect_every_sector_writable()
+  }
+}
+
+test "the power can fail again anywhere in the first write after a cut" {
+  set_time_limit(120s)
+  first_tear = each(Tear.nothing, :everything, :spare_only)
+  second_tear = each(Tear.all)
+  for first_cut in 0..Int.max_value() {
+    var once = Rig(8, 4, tight, first_cut)
+    sectors = workload(once.expected.size, 30)
+    if once.run_with_cut(sectors, first_cut, first_tear) == sectors.size { break }
+
+    for second_cut in 0..Int.max_value() {
+      var twice = copy once
+      if twice.run_with_cut([0], second_cut, second_tear) == 1 { break }
+      twice.expect_every_sector_writable()
+    }
+  }
+}
+
+test "a storm of cuts loses nothing, and leaves the device usable" (seed: Int) {
+  set_time_limit(120s)
+  var rng = random.new(seed)
+  var rig = Rig(4 + rng.below(5), 1 + rng.below(5), tight, seed)
+  rig.expect_every_sector_writable()
+  longest_run = 1 + rng.below(30)
+  for _ in 0..60 {
+    sectors = List.filled_by(longest_run, _ => rng.below(1 + rng.below(rig.expected.size)))
+    _ = rig.run_with_cut(sectors, rng.below(longest_run), none)
+  }
+
+  rig.expect_every_sector_writable()
+}
