@@ -10,6 +10,7 @@
 pub module
 
 import ./flash { Flash, Geometry, PowerLost }
+import ./history { History }
 import ./sector_map { SectorMap }
 import ./startup
 import ./tag { Tag }
@@ -59,6 +60,15 @@ pub data Activity {
   reclaim_copies: Size = 0,  // Pages that were copied to free their blocks.
 }
 
+// How often the blocks have been erased in the device's life. Cuts can make these estimates.
+pub data Wear { erase_counts: List<Size>, least: Size, most: Size, mean: F64 }
+
+Wear is Shown {
+  fn text(self) -> Text {
+    "{@least} to {@most} erases a block, mean {@mean.to_fixed(1)}"
+  }
+}
+
 // The controller's memory of a mounted device. Use only the latest one that `mount` returned, and
 // only with the device that it came from.
 pub unique type Disk {
@@ -66,6 +76,7 @@ pub unique type Disk {
   pub readonly sector_count: Size,
   pub readonly activity: Activity = Activity {},
   map: SectorMap,
+  histories: List<History>,
   next_sequence: u64,
 
   // For each stream, where its next page goes, if it has a block open.
@@ -85,8 +96,8 @@ pub fn mount(options: Options = Options {}) -> Disk fails Error | PowerLost | Se
   }
 
   sector_count = (geometry.blocks - reserve) * geometry.pages_per_block
-  startup.Recovered { map, next_sequence } = startup.recover(geometry, sector_count)
-  Disk { geometry, sector_count, map, next_sequence }
+  startup.Recovered { map, histories, next_sequence } = startup.recover(geometry, sector_count)
+  Disk { geometry, sector_count, map, histories, next_sequence }
 }
 
 pub fn Disk.sector_size(self) -> Size { @geometry.page_size }
@@ -118,6 +129,16 @@ pub fn Disk.write(edit self, sector: Int, data: [u8]) fails Error | PowerLost us
   }
 }
 
+pub fn Disk.wear(self) -> Wear {
+  erase_counts = @histories.map(block => Size(block.erases))
+  Wear {
+    least: erase_counts.min() else panic("a device has blocks"),
+    most: erase_counts.max() else panic("a device has blocks"),
+    mean: F64(erase_counts.sum()) / F64(erase_counts.size),
+    erase_counts,
+  }
+}
+
 fn Disk.check_request(self, sector: Int, size: Size) {
   if @is_interrupted { fail Error.needs_mount }
   if not 0 <= sector < @sector_count { fail Error.no_such_sector(sector) }
@@ -127,7 +148,7 @@ fn Disk.check_request(self, sector: Int, size: Size) {
 fn Disk.store(edit self, sector: Size, data: [u8]) {
   if @next_pages[Int(Stream.fresh)] is none {
     // A new write never takes the last free block, which reclamation needs for its copies.
-    while @free_count() < 2 { @reclaim() }
+    while @free_blocks().size < 2 { @reclaim() }
   }
 
   @append(:fresh, sector, data, tag.checksum(data))
@@ -159,33 +180,37 @@ fn Disk.move_live_pages(edit self, block: Size, stream: Stream) -> Size {
 
 fn Disk.append(edit self, stream: Stream, sector: Size, data: [u8], data_checksum: u64) {
   page = @next_pages[Int(stream)] else @open_block()
-  page_tag = Tag { sector: u32(sector), sequence: @next_sequence, erases: 0, data_checksum }
+  block = @geometry.block_of(page)
+  page_tag = Tag {
+    sector: u32(sector),
+    sequence: @next_sequence,
+    erases: @histories[block].erases,
+    data_checksum,
+  }
+
   Flash.program(page, data, page_tag.encode())
+  @histories[block].last_sequence = @next_sequence
   @next_sequence += 1
   @map.assign(sector, page)
-  is_full = (page + 1) % @geometry.pages_per_block == 0
+  is_full = page + 1 == @geometry.first_page(block + 1)
   @next_pages[Int(stream)] = if is_full { none } else { page + 1 }
 }
 
 // Returns the block's first page. A block is erased just before it's used, however blank it looks,
 // since a cut can spoil one without leaving a trace.
 fn Disk.open_block(edit self) -> Size {
-  block =
-    @map.ranking.empty().first_where(block => not @is_open(block)) else fail Error.no_free_block
+  block = @free_blocks().min_by(block => @histories[block].erases) else fail Error.no_free_block
   Flash.erase(block)
+  @histories[block].erases += 1
   @geometry.first_page(block)
+}
+
+// A block is free if it has no live pages and isn't being filled.
+fn Disk.free_blocks(self) -> List<Size> {
+  @map.ranking.empty().filter(block => not @is_open(block))
 }
 
 fn Disk.is_open(self, block: Size) -> Bool {
   first = @geometry.first_page(block)
   @next_pages.any(next => next is some(page) and first <= page < first + @geometry.pages_per_block)
-}
-
-// A block is free if it has no live pages and isn't being filled.
-fn Disk.free_count(self) -> Int {
-  open_and_empty = @next_pages.count(next => {
-    next is some(page) and @map.ranking.live[@geometry.block_of(page)] == 0
-  })
-
-  @map.ranking.empty().size - open_and_empty
 }

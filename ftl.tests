@@ -143,3 +143,22 @@ test "a full device agrees with a plain list, through rewrites and restarts" (se
     }
   }
 }
+
+test "erase counts are exact through restarts that interrupt nothing" (seed: Int) {
+  var device = Chip(small), rng = random.new(seed)
+  for _ in 0..20 {
+    (before, after) = with Flash = edit device {
+      var disk = mount()
+      for _ in 0..rng.below(12) { disk.write(rng.below(12), "rock") }
+      (disk.wear(), mount().wear())
+    }
+
+    expect before.erase_counts == device.erase_counts and after == before
+  }
+}
+
+test "the wear report sums up the erase counts" with Flash = Chip(small) {
+  var disk = mount()
+  for _ in 0..36 { disk.write(0, "rock") }
+  expect "{disk.wear()}" == "1 to 2 erases a block, mean 1.5"
+}

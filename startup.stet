@@ -1,10 +1,11 @@
 // Rebuilds the map from the spare bytes. It only reads, so a cut during startup does no harm.
 
 import ./flash { Flash, Geometry }
+import ./history { History }
 import ./sector_map { SectorMap }
 import ./tag { Tag }
 
-pub data Recovered { map: SectorMap, next_sequence: u64 }
+pub data Recovered { map: SectorMap, histories: List<History>, next_sequence: u64 }
 
 // The flash holds a sector that these options leave no room for.
 pub data SectorLeftOut { sector: Size }
@@ -17,10 +18,13 @@ SectorLeftOut is Shown {
 
 pub fn recover(geometry: Geometry, sectors: Size) -> Recovered {
   var tags = List<Tag?>(), next_sequence = u64(0)
+  var known = List<History?>.filled(geometry.blocks, none)
   for page in 0..geometry.pages() {
     found = tag.decode(Flash.read_spare(page))
-    if found is some(each_tag) { next_sequence = max(next_sequence, each_tag.sequence + 1) }
     tags.push(found)
+    Tag { sequence, erases, .. } = found else continue
+    known[geometry.block_of(page)] = History { erases, last_sequence: sequence }
+    next_sequence = max(next_sequence, sequence + 1)
   }
 
   for block in 0..geometry.blocks { forget_torn_page(edit tags, geometry, block) }
@@ -30,7 +34,7 @@ pub fn recover(geometry: Geometry, sectors: Size) -> Recovered {
     map = undone
   }
 
-  Recovered { map, next_sequence }
+  Recovered { map, histories: history.with_estimates(known), next_sequence }
 }
 
 // A device has no free block only while reclamation is copying into the last one. That block is
