@@ -52,6 +52,8 @@ pub fn Chip.cut_power_after(edit self, operations: Size, tear: Tear? = none) {
   @tear = tear
 }
 
+pub fn Chip.has_power(self) -> Bool { @power is not :off }
+
 // Turns the power on, and calls off any cut that hasn't happened yet.
 pub fn Chip.restore_power(edit self) { @power = :on }
 
@@ -60,6 +62,7 @@ pub Chip is Flash {
 
   fn read(self, page: Size, edit data: [u8]) -> Spare fails PowerLost {
     if @power is :off { fail PowerLost {} }
+    @check_size(data)
     data.copy_from(@page_data(page))
     @spares[page]
   }
@@ -70,6 +73,7 @@ pub Chip is Flash {
   }
 
   fn program(edit self, page: Size, data: [u8], spare: Spare) fails PowerLost {
+    @check_size(data)
     @start_operation()
     block = @geometry.block_of(page)
     next_page = @geometry.first_page(block) + @used_pages[block]
@@ -109,6 +113,10 @@ pub Chip is Flash {
 
 fn Chip.page_data(self, page: Size) -> edit [u8] {
   @data[page * @geometry.page_size..(page + 1) * @geometry.page_size]
+}
+
+fn Chip.check_size(self, data: [u8]) {
+  if data.size != @geometry.page_size { panic("a buffer isn't the size of a page") }
 }
 
 // Counts down to the next cut. If that comes during this operation, the power is now off.

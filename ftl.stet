@@ -17,21 +17,30 @@ import ./tag { Tag }
 
 pub type SectorLeftOut = startup.SectorLeftOut
 
-// One block is always kept free, one may be part filled with copies, and a third makes sure that
-// some other block has a stale page to reclaim.
-pub const min_reserve_blocks = 3
+// Reclamation runs until this many blocks are free. One is for new writes and one is for leveling.
+// The third is left for the next reclamation, so that it has somewhere to copy to.
+const free_goal = 3
+
+// Short of the goal, two blocks may be free and one part filled with copies. A fourth makes sure
+// that some other block has a stale page to reclaim.
+pub const min_reserve_blocks = 4
+
+pub type WearGap = Int where it >= 1
 
 pub data Options {
   // How many blocks' worth of pages aren't offered as sectors. More of them means less copying.
   // It's a fifth of the device unless you say.
   reserve_blocks: Size? = none,
+
+  // Cold data moves when a free block has been erased this many more times than the block that
+  // holds it. A smaller gap means more even wear, and more copying.
+  wear_gap: WearGap = 16,
 }
 
 pub type Error =
   | bad_reserve(reserve_blocks: Size, blocks: Size)
   | no_such_sector(Int)
   | wrong_size(given: Size, sector_size: Size)
-  | needs_mount
   | damaged(sector: Size)
   | no_free_block
 
@@ -43,7 +52,6 @@ Error is Shown {
       }
       :no_such_sector(sector) => "there's no sector {sector}"
       :wrong_size(given, sector_size) => "a sector has {sector_size} bytes, and not {given}"
-      :needs_mount => "a write was interrupted, so the flash has to be mounted again"
       :damaged(sector) => "sector {sector} doesn't match its checksum"
       :no_free_block => "every block holds live data, so none can be erased"
     }
@@ -52,12 +60,19 @@ Error is Shown {
 
 // Copies have outlived the rest of a block, so they're likely to last. They fill a block of their
 // own, where new writes won't go stale around them and get them copied again.
-type Stream = fresh | reclaimed
+type Stream = fresh | reclaimed | leveled
 
 // What a Disk has done since it was mounted.
 pub data Activity {
-  writes: Size = 0,          // Sectors that the caller wrote.
-  reclaim_copies: Size = 0,  // Pages that were copied to free their blocks.
+  writes: Size = 0,           // Sectors that the caller wrote.
+  reclaim_copies: Size = 0,   // Pages that were copied to free their blocks.
+  leveling_copies: Size = 0,  // Pages that were copied to even out the wear.
+}
+
+// Returns how many pages were programmed for each write, so 1 means that nothing was copied.
+pub fn Activity.amplification(self) -> F64 {
+  if @writes == 0 { return 1.0 }
+  F64(@writes + @reclaim_copies + @leveling_copies) / F64(@writes)
 }
 
 // How often the blocks have been erased in the device's life. Cuts can make these estimates.
@@ -75,12 +90,18 @@ pub unique type Disk {
   pub readonly geometry: Geometry,
   pub readonly sector_count: Size,
   pub readonly activity: Activity = Activity {},
+  wear_gap: WearGap,
   map: SectorMap,
   histories: List<History>,
   next_sequence: u64,
 
   // For each stream, where its next page goes, if it has a block open.
-  next_pages: [Size?; 2] = [none; 2],
+  next_pages: [Size?; 3] = [none; 3],
+
+  // No block has had fewer erases than this. It saves searching for cold data when wear is even.
+  erases_floor: Size = 0,
+
+  copy_buffer: List<u8>,
 
   // Whether a write lost power. Then only the flash knows how far it got.
   is_interrupted: Bool = false,
@@ -97,7 +118,15 @@ pub fn mount(options: Options = Options {}) -> Disk fails Error | PowerLost | Se
 
   sector_count = (geometry.blocks - reserve) * geometry.pages_per_block
   startup.Recovered { map, histories, next_sequence } = startup.recover(geometry, sector_count)
-  Disk { geometry, sector_count, map, histories, next_sequence }
+  Disk {
+    geometry,
+    sector_count,
+    wear_gap: options.wear_gap,
+    map,
+    histories,
+    next_sequence,
+    copy_buffer: List.filled(geometry.page_size, 0),
+  }
 }
 
 pub fn Disk.sector_size(self) -> Size { @geometry.page_size }
@@ -120,12 +149,25 @@ pub fn Disk.read_into(self, sector: Int, edit data: [u8]) -> Bool fails Error | 
 }
 
 // Replaces a whole sector. Once this returns, the data survives any cut. If it fails with
-// PowerLost, the sector is wholly old or wholly new, and the device has to be mounted again.
+// PowerLost, the sector is wholly old or wholly new, and every call fails in that way until the
+// device is mounted again.
 pub fn Disk.write(edit self, sector: Int, data: [u8]) fails Error | PowerLost uses Flash {
   @check_request(sector, data.size)
-  @store(sector, data) catch PowerLost(lost) {
+  starts_block = @next_pages[Int(Stream.fresh)] is none
+  {
+    while starts_block and @free_blocks().size < free_goal { @reclaim() }
+    @append(:fresh, sector, data, tag.checksum(data))
+  } catch PowerLost(lost) {
     @is_interrupted = true
     fail lost
+  }
+
+  @activity.writes += 1
+
+  // Leveling comes last, or frequent cuts could keep any write from getting through. The write is
+  // already safe, so a cut here is left for the next call to report.
+  if starts_block {
+    @level_wear() catch PowerLost(_) { @is_interrupted = true }
   }
 }
 
@@ -140,42 +182,69 @@ pub fn Disk.wear(self) -> Wear {
 }
 
 fn Disk.check_request(self, sector: Int, size: Size) {
-  if @is_interrupted { fail Error.needs_mount }
+  if @is_interrupted { fail PowerLost {} }
   if not 0 <= sector < @sector_count { fail Error.no_such_sector(sector) }
   if size != @sector_size() { fail Error.wrong_size(size, @sector_size()) }
-}
-
-fn Disk.store(edit self, sector: Size, data: [u8]) {
-  if @next_pages[Int(Stream.fresh)] is none {
-    // A new write never takes the last free block, which reclamation needs for its copies.
-    while @free_blocks().size < 2 { @reclaim() }
-  }
-
-  @append(:fresh, sector, data, tag.checksum(data))
-  @activity.writes += 1
 }
 
 // Frees the block with the fewest live pages. The reserve makes sure that it isn't full, so each
 // call gains at least a page.
 fn Disk.reclaim(edit self) {
   victim = @map.ranking.occupied().first_where(block => not @is_open(block))
-    else panic("at most two blocks are open or free")
-  @activity.reclaim_copies += @move_live_pages(victim, :reclaimed)
+    else panic("at most two blocks are free, and one is open")
+  for page in @geometry.first_page(victim)..@geometry.first_page(victim + 1) {
+    if @copy_if_live(page, :reclaimed) { @activity.reclaim_copies += 1 }
+  }
 }
 
-// Returns how many pages were copied.
-fn Disk.move_live_pages(edit self, block: Size, stream: Stream) -> Size {
-  count = @map.ranking.live[block]
-  var data = List.filled(@sector_size(), u8(0))
-  for page in @geometry.first_page(block)..@geometry.first_page(block + 1) {
-    sector = @map.sector_at(page) else continue
-    spare = Flash.read(page, edit data)
+// Rests the next free block under cold data, if that frees a block that's far less worn. Picking
+// the most worn free block would let regular cuts have that one block erased again and again.
+fn Disk.level_wear(edit self) {
+  limit = Int(@histories[@next_free_block()].erases) - @wear_gap
+  if limit < @erases_floor { return }
+  @erases_floor = @wear().least
 
-    // A new checksum would make damaged data look sound.
-    @append(stream, sector, data, tag.data_checksum(spare))
+  // While nothing needs reclaiming, the block that's open for it would never be erased.
+  edit reclaimed = @next_pages[Int(Stream.reclaimed)]
+  if reclaimed is some(page) and @histories[@geometry.block_of(page)].erases <= limit {
+    reclaimed = none
   }
 
-  count
+  if @coldest_block(limit) is some(cold) and @histories[cold].erases <= limit {
+    @fill_with_cold_data(limit)
+  }
+}
+
+// If the worn block were left part empty, it would soon be reclaimed and worn some more.
+fn Disk.fill_with_cold_data(edit self, limit: Int) {
+  while @coldest_block(limit) is some(cold) {
+    for page in @geometry.first_page(cold)..@geometry.first_page(cold + 1) {
+      if not @copy_if_live(page, :leveled) { continue }
+      @activity.leveling_copies += 1
+      if @next_pages[Int(Stream.leveled)] is none { return }
+    }
+  }
+
+  @next_pages[Int(Stream.leveled)] = none
+}
+
+// Returns the block with the oldest data, preferring those that have had at most `limit` erases.
+// The least worn block won't do, since it may have just been freed and given hot data.
+fn Disk.coldest_block(self, limit: Int) -> Size? {
+  @map.ranking.occupied().filter(block => not @is_open(block)).min_by(block => {
+    (@histories[block].erases > limit, @histories[block].last_sequence)
+  })
+}
+
+fn Disk.copy_if_live(edit self, page: Size, stream: Stream) -> Bool {
+  sector = @map.sector_at(page) else return false
+  var data = replace(edit @copy_buffer, [])
+  spare = Flash.read(page, edit data)
+
+  // A new checksum would make damaged data look sound.
+  @append(stream, sector, data, tag.data_checksum(spare))
+  @copy_buffer = data
+  true
 }
 
 fn Disk.append(edit self, stream: Stream, sector: Size, data: [u8], data_checksum: u64) {
@@ -199,10 +268,14 @@ fn Disk.append(edit self, stream: Stream, sector: Size, data: [u8], data_checksu
 // Returns the block's first page. A block is erased just before it's used, however blank it looks,
 // since a cut can spoil one without leaving a trace.
 fn Disk.open_block(edit self) -> Size {
-  block = @free_blocks().min_by(block => @histories[block].erases) else fail Error.no_free_block
+  block = @next_free_block()
   Flash.erase(block)
   @histories[block].erases += 1
   @geometry.first_page(block)
+}
+
+fn Disk.next_free_block(self) -> Size {
+  @free_blocks().min_by(block => @histories[block].erases) else fail Error.no_free_block
 }
 
 // A block is free if it has no live pages and isn't being filled.

@@ -3,7 +3,7 @@ import ./chip { Chip, Tear }
 import ./flash { Spare }
 
 // This has 12 sectors.
-const small = Geometry { blocks: 6, pages_per_block: 4, page_size: 4 }
+const small = Geometry { blocks: 7, pages_per_block: 4, page_size: 4 }
 
 fn Disk.text(self, sector: Int) -> Text? { @read(sector).map(data => data.utf8_lossy()) }
 
@@ -40,33 +40,34 @@ test "a bad request is refused, and does no harm" with Flash = Chip(small) {
 
 test "the reserve sets the number of sectors" with Flash = Chip(Geometry { ..small, blocks: 20 }) {
   expect mount().sector_count == 64
-  expect mount(Options { reserve_blocks: 3 }).sector_count == 68
+  expect mount(Options { reserve_blocks: 5 }).sector_count == 60
   expect mount(Options { reserve_blocks: 19 }).sector_count == 4
-  expect mount(Options { reserve_blocks: each(2, 20) }) fails Error.bad_reserve(_, 20)
+  expect mount(Options { reserve_blocks: each(3, 20) }) fails Error.bad_reserve(_, 20)
 }
 
 test "a larger reserve can't hide a sector" with Flash = Chip(small) {
   var disk = mount()
   disk.write(8, "rock")
-  expect mount(Options { reserve_blocks: 4 }) fails SectorLeftOut { sector: 8 }
+  expect mount(Options { reserve_blocks: 5 }) fails SectorLeftOut { sector: 8 }
 }
 
 test "an interrupted write counts only if all of it reached the flash" (seed: Int) {
   tear = each(Tear.all)
   var device = Chip(small, seed)
+  var disk = with Flash = edit device { mount() }
   device.cut_power_after(2, tear)
   with Flash = edit device {
-    var disk = mount()
     disk.write(0, "rock")
     expect disk.write(0, "sand") fails PowerLost {}
-    expect disk.read(0) fails Error.needs_mount
-    expect disk.write(1, "clay") fails Error.needs_mount
     expect mount() fails PowerLost {}
   }
 
   device.restore_power()
   with Flash = edit device {
-    var disk = mount()
+    expect disk.read(0) fails PowerLost {}
+    expect disk.write(1, "clay") fails PowerLost {}
+
+    disk = mount()
     disk.write(1, "clay")
     expect mount().text(0) == if tear == :everything { "sand" } else { "rock" }
   }
@@ -92,13 +93,13 @@ test "damaged data is still reported after it has been copied" with Flash = Chip
 
 // No cut leads here, but another writer could.
 test "if every block holds an only copy, none is erased" with Flash = Chip(small) {
-  for block in 0..5 {
+  for block in 0..6 {
     Flash.program(block * 4, "rock", tag_for(u32(block), u64(block), "rock"))
   }
 
-  newest = each(0, 5)  // The newest block replaces a sector, or adds one.
-  Flash.program(1, "clay", tag_for(6, 5, "clay"))
-  Flash.program(20, "sand", tag_for(u32(newest), 6, "sand"))
+  newest = each(0, 7)  // The newest block replaces a sector, or adds one.
+  Flash.program(1, "clay", tag_for(6, 6, "clay"))
+  Flash.program(24, "sand", tag_for(u32(newest), 7, "sand"))
   var disk = mount()
   expect disk.write(1, "silt") fails Error.no_free_block
   expect disk.text(newest) == "sand" and disk.text(1) == "rock"
@@ -115,7 +116,7 @@ test "the blocks with the fewest live pages are the ones reclaimed" with Flash =
   for sector in [0, 4, 5, 6, 8, 9, 8, 9] { disk.write(sector, "sand") }
   expect disk.activity.reclaim_copies == 0
 
-  // The blocks now hold sectors 1 2 3, 7, 10 11, 0 4 5 6 and 8 9, and one is free.
+  // The blocks now hold sectors 1 2 3, 7, 10 11, 0 4 5 6 and 8 9, and two are free.
   disk.write(0, "silt")
   expect disk.activity == Activity { writes: 21, reclaim_copies: 3 }
   expect Flash.program.calls[20].args.spare.load_le32(0) == 7
@@ -129,7 +130,7 @@ test "rewriting sectors in order copies nothing" with Flash = Chip(small) {
 
 test "a full device agrees with a plain list, through rewrites and restarts" (seed: Int) {
   var rng = random.new(seed)
-  geometry = Geometry { blocks: 4 + rng.below(5), pages_per_block: 1 + rng.below(5), page_size: 3 }
+  geometry = Geometry { blocks: 5 + rng.below(5), pages_per_block: 1 + rng.below(5), page_size: 3 }
   with Flash = Chip(geometry) {
     var disk = mount()
     var model = List<List<u8>?>.filled(disk.sector_count, none)
@@ -159,6 +160,6 @@ test "erase counts are exact through restarts that interrupt nothing" (seed: Int
 
 test "the wear report sums up the erase counts" with Flash = Chip(small) {
   var disk = mount()
-  for _ in 0..36 { disk.write(0, "rock") }
-  expect "{disk.wear()}" == "1 to 2 erases a block, mean 1.5"
+  for _ in 0..42 { disk.write(0, "rock") }
+  expect "{disk.wear()}" == "1 to 2 erases a block, mean 1.6"
 }

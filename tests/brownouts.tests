@@ -3,8 +3,9 @@ import random
 import ftl/chip { Tear }
 import ./rig { Rig }
 
-// The smallest reserve leaves the least room to recover in.
-const tight = Options { reserve_blocks: 3 }
+// The smallest reserve leaves the least room to recover in, and the smallest gap moves cold data
+// most often.
+const tight = Options { reserve_blocks: 4, wear_gap: 1 }
 
 // Fills the device, and then rewrites it unevenly.
 fn workload(sectors: Size, rewrites: Size) -> List<Int> {
@@ -17,7 +18,7 @@ test "the power can fail in any operation, and leave any tear" {
   set_time_limit(120s)
   tear = each(Tear.all)
   for cut in 0..Int.max_value() {
-    var rig = Rig(7, 4, tight, cut)
+    var rig = Rig(8, 4, tight, cut)
     sectors = workload(rig.expected.size, 60)
     if rig.run_with_cut(sectors, cut, tear) == sectors.size {
       expect cut > 130  // So there was reclamation to interrupt.
@@ -33,7 +34,7 @@ test "the power can fail again anywhere in the first write after a cut" {
   first_tear = each(Tear.nothing, :everything, :spare_only)
   second_tear = each(Tear.all)
   for first_cut in 0..Int.max_value() {
-    var once = Rig(8, 4, tight, first_cut)
+    var once = Rig(9, 4, tight, first_cut)
     sectors = workload(once.expected.size, 30)
     if once.run_with_cut(sectors, first_cut, first_tear) == sectors.size { break }
 
@@ -45,10 +46,41 @@ test "the power can fail again anywhere in the first write after a cut" {
   }
 }
 
+// Each cut early in a reclamation uses up a free block, until startup has to undo the copies.
+test "the power can fail again and again before any block is freed" {
+  set_time_limit(120s)
+  var rig = Rig(9, 4, tight)
+  _ = rig.run(workload(rig.expected.size, each(20..40)))
+  tear = each(Tear.all)
+  for _ in 0..4 {
+    for cut in [2, 2, 0, 1, 0] { _ = rig.run_with_cut([0, 1], cut, tear) }
+  }
+
+  rig.expect_every_sector_writable()
+}
+
+test "writes get through if the power holds for a block's pages and four more operations" (
+  seed: Int,
+) {
+  set_time_limit(120s)
+  var rng = random.new(seed)
+  pages_per_block = 1 + rng.below(8)
+  var rig = Rig(5 + rng.below(5), pages_per_block, tight, seed)
+  rig.expect_every_sector_writable()
+  var done = 0
+  for start in 0..60 {
+    sectors = List.filled_by(20, _ => rng.below(1 + rng.below(rig.expected.size)))
+    acknowledged = rig.run_with_cut(sectors, pages_per_block + 4, none)
+    if start >= 40 { done += acknowledged }
+  }
+
+  expect done > 0
+}
+
 test "a storm of cuts loses nothing, and leaves the device usable" (seed: Int) {
   set_time_limit(120s)
   var rng = random.new(seed)
-  var rig = Rig(4 + rng.below(5), 1 + rng.below(5), tight, seed)
+  var rig = Rig(5 + rng.below(5), 1 + rng.below(5), tight, seed)
   rig.expect_every_sector_writable()
   longest_run = 1 + rng.below(30)
   for _ in 0..60 {

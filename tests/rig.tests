@@ -26,12 +26,12 @@ pub fn Rig.run_with_cut(edit self, sectors: [Int], operations: Size, tear: Tear?
 
 pub fn Rig.run(edit self, sectors: [Int]) -> Size {
   var done = 0, interrupted: List<u8>? = none
+  var disk = with Flash = edit @chip { ftl.mount(@options) }
   with Flash = edit @chip {
-    var disk = ftl.mount(@options)
     for sector in sectors {
       @writes += 1
       data = copy @writes.le_bytes()[..]  // No two writes have the same data.
-      with Flash = EraseWatcher { live: @expected } {
+      with Flash = EraseWatcher { live: @expected, sector, new_data: @writes } {
         disk.write(sector, data) catch PowerLost(_) { interrupted = data }
       }
 
@@ -39,8 +39,10 @@ pub fn Rig.run(edit self, sectors: [Int]) -> Size {
       @expected[sector] = data
       done += 1
     }
+  }
 
-    if interrupted is none { expect contents(disk) == @expected }
+  if @chip.has_power() {
+    with Flash = edit @chip { expect interrupted is none and contents(disk) == @expected }
   }
 
   @chip.restore_power()
@@ -62,8 +64,9 @@ fn contents(disk: Disk) -> List<List<u8>?> {
   List.filled_by(disk.sector_count, sector => disk.read(sector))
 }
 
-// Checks, before each erase, that all the live data can be found outside that block.
-type EraseWatcher { live: [List<u8>?] }
+// Checks, before each erase, that all the live data can be found outside that block. For the sector
+// that's being written, the new data will do.
+type EraseWatcher { live: [List<u8>?], sector: Int, new_data: u32 }
 
 EraseWatcher is Flash {
   forward geometry, read, read_spare, program
@@ -76,7 +79,11 @@ EraseWatcher is Flash {
       if page / geometry.pages_per_block != block { elsewhere.add(data.load_le32(0)) }
     }
 
-    expect @live.all(sector => sector.map(bytes => elsewhere.has(bytes.load_le32(0))) else true)
+    for sector, live in @live {
+      if sector == @sector and elsewhere.has(@new_data) { continue }
+      if live is some(bytes) { expect elsewhere.has(bytes.load_le32(0)) }
+    }
+
     Flash.erase(block)
   }
 }

@@ -1,0 +1,99 @@
+import ftl { Options }
+import random
+import ftl/chip { Chip }
+import ftl/flash { Flash, Geometry, PowerLost }
+
+// This has 160 sectors.
+const geometry = Geometry { blocks: 25, pages_per_block: 8, page_size: 1 }
+
+// Fills a device, and then rewrites its first `busy` sectors at random. `cut_after` says how many
+// operations each startup gets.
+fn worn_chip(
+  options: Options,
+  busy: Int,
+  writes: Int,
+  cut_after: fn(edit random.Rng) -> Int,
+) -> Chip {
+  var chip = Chip(geometry), rng = random.new(5), done = 0
+  with Flash = edit chip {
+    var disk = ftl.mount(options)
+    for sector in 0..160 { disk.write(sector, [u8(sector)]) }
+  }
+
+  while done < writes {
+    chip.cut_power_after(cut_after(edit rng))
+    with Flash = edit chip {
+      var disk = ftl.mount(options)
+      while done < writes {
+        sector = rng.below(busy)
+        disk.write(sector, [u8(sector)]) catch PowerLost(_) { break }
+        done += 1
+      }
+    }
+  }
+
+  chip.restore_power()
+  with Flash = edit chip {
+    disk = ftl.mount(options)
+    expect every sector in 0..160 { disk.read(sector) == [u8(sector)] }
+  }
+
+  chip
+}
+
+fn spread(chip: Chip) -> Int {
+  (chip.erase_counts.max() else 0) - (chip.erase_counts.min() else 0)
+}
+
+const no_cut = 1_000_000
+
+test "wear stays close to the gap, however few sectors are busy" {
+  wear_gap = each(1, 4, 16)
+  chip = worn_chip(Options { wear_gap }, each(1, 16, 60, 160), 12_000, (edit _) => no_cut)
+  expect spread(chip) <= wear_gap + 4
+}
+
+test "without leveling, a busy sector wears out a few blocks" {
+  chip = worn_chip(Options { wear_gap: Int.max_value() }, 1, 12_000, (edit _) => no_cut)
+  expect spread(chip) > 200
+}
+
+test "leveling copies little" {
+  chip = worn_chip(Options {}, 1, 12_000, (edit _) => no_cut)
+  expect chip.programs < 160 + 12_000 * 108 / 100
+}
+
+test "frequent cuts leave the wear even, and its estimate close" {
+  var chip =
+    worn_chip(Options { wear_gap: 4 }, each(1, 16, 160), 12_000, (edit rng) => rng.below(200))
+  reported = with Flash = edit chip { ftl.mount().wear() }
+  total = chip.erase_counts.sum()
+  expect spread(chip) < total / geometry.blocks / 4
+  expect (reported.erase_counts.sum() - total).abs() < total / 20
+}
+
+// The beats start at a block's pages and four more. A faster one leaves no time for leveling.
+test "cuts at a steady beat don't wear out one block" {
+  beat = each(12..20)
+  chip = worn_chip(Options { wear_gap: 4 }, each(4, 16), 3000, (edit _) => beat)
+  expect (chip.erase_counts.max() else 0) < 2 * chip.erase_counts.sum() / geometry.blocks
+}
+
+test "wear is leveled even if each startup makes only one write" with Flash = Chip(geometry) {
+  var disk = ftl.mount()
+  for sector in 0..160 { disk.write(sector, [0]) }
+  for _ in 0..1500 {
+    disk = ftl.mount()
+    disk.write(0, [0])
+  }
+
+  expect disk.wear().most - disk.wear().least <= 20
+}
+
+test "the block that's open for reclamation is leveled too" with Flash = Chip(geometry) {
+  var disk = ftl.mount(), rng = random.new(5)
+  for sector in 0..160 { disk.write(sector, [0]) }
+  while disk.activity.reclaim_copies < 20 { disk.write(rng.below(160), [0]) }
+  for n in 0..16_000 { disk.write(n % 160, [0]) }
+  expect disk.wear().most - disk.wear().least <= 20
+}
