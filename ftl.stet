@@ -110,6 +110,8 @@ pub unique type Disk {
 // Starts up on a new device, or on one that has been used, however it lost power.
 pub fn mount(options: Options = Options {}) -> Disk fails Error | PowerLost | SectorLeftOut
     uses Flash {
+  claim Flash.program never called and Flash.erase never called
+
   geometry = Flash.geometry()
   reserve = options.reserve_blocks else max(geometry.blocks / 5, min_reserve_blocks)
   if not min_reserve_blocks <= reserve < geometry.blocks {
@@ -152,6 +154,11 @@ pub fn Disk.read_into(self, sector: Int, edit data: [u8]) -> Bool fails Error | 
 // PowerLost, the sector is wholly old or wholly new, and every call fails in that way until the
 // device is mounted again.
 pub fn Disk.write(edit self, sector: Int, data: [u8]) fails Error | PowerLost uses Flash {
+  claim never uses Flash.erase except [Disk.open_block]
+  claim if succeeds {
+    any Flash.program(_, programmed, _) returned _ { programmed == data }
+  }
+
   @check_request(sector, data.size)
   starts_block = @next_pages[Int(Stream.fresh)] is none
   {
@@ -268,6 +275,8 @@ fn Disk.append(edit self, stream: Stream, sector: Size, data: [u8], data_checksu
 // Returns the block's first page. A block is erased just before it's used, however blank it looks,
 // since a cut can spoil one without leaving a trace.
 fn Disk.open_block(edit self) -> Size {
+  claim before Flash.erase(erased) { (old @map).has_no_sector_in(erased) }
+
   block = @next_free_block()
   Flash.erase(block)
   @histories[block].erases += 1
@@ -279,9 +288,7 @@ fn Disk.next_free_block(self) -> Size {
 }
 
 // A block is free if it has no live pages and isn't being filled.
-fn Disk.free_blocks(self) -> List<Size> {
-  @map.ranking.empty().filter(block => not @is_open(block))
-}
+fn Disk.free_blocks(self) -> List<Size> { @map.empty_blocks().filter(block => not @is_open(block)) }
 
 fn Disk.is_open(self, block: Size) -> Bool {
   first = @geometry.first_page(block)

@@ -7,7 +7,7 @@ import ./ranking { Ranking }
 const unused: u32 = max_pages
 
 pub type SectorMap {
-  geometry: Geometry,
+  pub readonly geometry: Geometry,
 
   // For each sector, its live page.
   pages: List<u32>,
@@ -16,6 +16,13 @@ pub type SectorMap {
   sectors: List<u32>,
 
   pub readonly ranking: Ranking,
+}
+  claim every block, live in @ranking.live {
+    live == @pages.count(page => is_in(page, block, @geometry))
+  }
+
+spec fn is_in(page: u32, block: Int, geometry: Geometry) -> Bool {
+  page != unused and page / geometry.pages_per_block == block
 }
 
 pub fn SectorMap.new(geometry: Geometry, sectors: Size) -> SectorMap {
@@ -41,14 +48,40 @@ pub fn SectorMap.sector_at(self, page: Size) -> Size? {
 
 // Makes this the sector's live page, in place of any other.
 pub fn SectorMap.assign(edit self, sector: Size, page: Size) {
-  require @sector_at(page) is none
+  require page < unused, @sector_at(page) is none
+  claim @page_of(sector) == page
+  claim every other in 0..@sector_count() {
+    other == sector or @page_of(other) == (old self).page_of(other)
+  }
 
   if @page_of(sector) is some(replaced) {
     @sectors[replaced] = unused
     @ranking.remove_page(@geometry.block_of(replaced))
   }
 
+  prove every block in 0..@ranking.live.size {
+    @pages.with_item_at(sector, u32(page)).count(each => is_in(each, block, @geometry))
+      == @pages.count(each => is_in(each, block, @geometry))
+        - Int(is_in(@pages[sector], block, @geometry))
+        + Int(is_in(u32(page), block, @geometry))
+  } by {
+    count_with(@pages, sector, u32(page), each => is_in(each, block, @geometry))
+  }
+
   @pages[sector] = u32(page)
   @sectors[page] = u32(sector)
   @ranking.add_page(@geometry.block_of(page))
+}
+
+// Returns whether no sector's live page is in the block. This is what makes an erase safe.
+pub spec fn SectorMap.has_no_sector_in(self, block: Int) -> Bool {
+  every sector in 0..@sector_count() {
+    if @page_of(sector) is some(page) { page / @geometry.pages_per_block != block }
+  }
+}
+
+pub fn SectorMap.empty_blocks(self) -> [Size] {
+  claim every block in result { @has_no_sector_in(block) }
+
+  @ranking.empty()
 }

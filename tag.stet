@@ -53,14 +53,100 @@ pub fn data_checksum(spare: Spare) -> u64 { spare.load_le64(16) }
 // one, so the two never agree. The CRC is for damage of other kinds.
 pub fn checksum(bytes: [u8]) -> u64 {
   require bytes.size <= max_page_size
+  claim result >> 32 == bytes.size * 8 - one_bits(bytes)
 
   (u64(count_zero_bits(bytes)) << 32) | u64(crc.crc32c(0, bytes))
 }
 
 simd fn count_zero_bits(bytes: [u8]) -> Int {
+  claim result == bytes.size * 8 - one_bits(bytes)
+
   words = bytes.size / 8
   var ones = 0
-  for word in 0..words { ones += bytes.load_le64(word * 8).count_ones() }
-  for byte in bytes[words * 8..] { ones += byte.count_ones() }
+  for word in 0..words {
+    invariant ones == one_bits(bytes[..word * 8])
+
+    proof word_has_its_bytes_ones(bytes, word * 8)
+    ones += bytes.load_le64(word * 8).count_ones()
+  }
+
+  for at in words * 8..bytes.size {
+    invariant ones == one_bits(bytes[..at])
+
+    ones += bytes[at].count_ones()
+  }
+
   bytes.size * 8 - ones
+}
+
+spec fn one_bits(bytes: [u8]) -> Int { bytes.sum(byte => Int(byte.count_ones())) }
+
+proof fn word_has_its_bytes_ones(bytes: [u8], at: Size) {
+  require at + 8 <= bytes.size <= 1 << 48
+  claim one_bits(bytes[..at + 8]) == one_bits(bytes[..at]) + bytes.load_le64(at).count_ones()
+
+  sum_join(bytes[..at], bytes[at..at + 8], byte => Int(byte.count_ones()))
+  prove bytes[..at + 8] == bytes[..at] + bytes[at..at + 8]
+  eight_bytes(bytes[at..at + 8])
+}
+
+proof fn eight_bytes(bytes: [u8]) {
+  require bytes.size == 8
+  claim one_bits(bytes) == bytes.load_le64(0).count_ones()
+
+  spec word = bytes.load_le64(0)
+  prove every at in 0..8 { bytes[at] == u8.wrap(word >> (8 * at)) } by { cases at }
+  prove bytes == [bytes[0], bytes[1], bytes[2], bytes[3], bytes[4], bytes[5], bytes[6], bytes[7]]
+  ones_by_byte(word)
+}
+
+spec fn ones_at(word: u64, shift: Int) -> Int { Int(u8.wrap(word >> (shift & 63)).count_ones()) }
+
+proof fn ones_by_byte(word: u64) {
+  claim word.count_ones()
+    == ones_at(word, 0)
+      + ones_at(word, 8)
+      + ones_at(word, 16)
+      + ones_at(word, 24)
+      + ones_at(word, 32)
+      + ones_at(word, 40)
+      + ones_at(word, 48)
+      + ones_at(word, 56) by bits
+}
+
+proof fn a_torn_byte_has_more_ones(torn: u8, whole: u8) {
+  claim if (torn & whole) == whole and torn != whole {
+    torn.count_ones() > whole.count_ones()
+  } by bits
+}
+
+// What a cut can make of some bytes: any of their zero bits may be ones.
+pub spec fn is_tear_of(torn: [u8], whole: [u8]) -> Bool {
+  torn.size == whole.size and every at, byte in whole { (torn[at] & byte) == byte }
+}
+
+proof fn a_tear_adds_ones(torn: [u8], whole: [u8]) {
+  require is_tear_of(torn, whole)
+  claim torn == whole or one_bits(torn) > one_bits(whole)
+
+  if whole.size > 0 {
+    last = whole.size - 1
+    a_tear_adds_ones(torn[..last], whole[..last])
+    a_torn_byte_has_more_ones(torn[last], whole[last])
+    prove torn == torn[..last] + [torn[last]] and whole == whole[..last] + [whole[last]]
+  }
+}
+
+pub proof fn torn_data_is_noticed(torn: [u8], whole: [u8]) {
+  require is_tear_of(torn, whole), whole.size <= max_page_size
+  claim torn == whole or checksum(torn) != checksum(whole)
+
+  a_tear_adds_ones(torn, whole)
+}
+
+pub proof fn a_torn_tag_is_refused(torn: Spare, tag: Tag) {
+  require is_tear_of(torn, tag.encode())
+  claim torn == tag.encode() or decode(torn) is none
+
+  a_tear_adds_ones(torn[..checked_size], tag.encode()[..checked_size])
 }
