@@ -58,6 +58,7 @@ pub fn Ranking.remove_page(edit self, block: Size) {
 // Returns the blocks that have no live pages.
 pub fn Ranking.empty(self) -> [Size] {
   claim every block in result { block < @live.size and @live[block] == 0 }
+  claim every block, count in @live { count > 0 or result.has(block) }
 
   @order[..@run_ends[0]]
 }
@@ -65,9 +66,8 @@ pub fn Ranking.empty(self) -> [Size] {
 // Returns the other blocks, emptiest first.
 pub fn Ranking.occupied(self) -> [Size] {
   claim every block in result { block < @live.size and @live[block] > 0 }
+  claim result.size == @live.size - @empty().size
   claim every at in 1..result.size { @live[result[at - 1]] <= @live[result[at]] } by {
-    prove @places[result[at]] == @run_ends[0] + at
-    prove @places[result[at - 1]] == @run_ends[0] + at - 1
     prove @places[result[at]] < @run_ends[@live[result[at]]]
   }
 

@@ -59,15 +59,6 @@ pub fn SectorMap.assign(edit self, sector: Size, page: Size) {
     @ranking.remove_page(@geometry.block_of(replaced))
   }
 
-  prove every block in 0..@ranking.live.size {
-    @pages.with_item_at(sector, u32(page)).count(each => is_in(each, block, @geometry))
-      == @pages.count(each => is_in(each, block, @geometry))
-        - Int(is_in(@pages[sector], block, @geometry))
-        + Int(is_in(u32(page), block, @geometry))
-  } by {
-    count_with(@pages, sector, u32(page), each => is_in(each, block, @geometry))
-  }
-
   @pages[sector] = u32(page)
   @sectors[page] = u32(sector)
   @ranking.add_page(@geometry.block_of(page))

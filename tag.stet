@@ -85,8 +85,6 @@ proof fn word_has_its_bytes_ones(bytes: [u8], at: Size) {
   require at + 8 <= bytes.size <= 1 << 48
   claim one_bits(bytes[..at + 8]) == one_bits(bytes[..at]) + bytes.load_le64(at).count_ones()
 
-  sum_join(bytes[..at], bytes[at..at + 8], byte => Int(byte.count_ones()))
-  prove bytes[..at + 8] == bytes[..at] + bytes[at..at + 8]
   eight_bytes(bytes[at..at + 8])
 }
 
@@ -95,8 +93,7 @@ proof fn eight_bytes(bytes: [u8]) {
   claim one_bits(bytes) == bytes.load_le64(0).count_ones()
 
   spec word = bytes.load_le64(0)
-  prove every at in 0..8 { bytes[at] == u8.wrap(word >> (8 * at)) } by { cases at }
-  prove bytes == [bytes[0], bytes[1], bytes[2], bytes[3], bytes[4], bytes[5], bytes[6], bytes[7]]
+  prove every at in 0..8 { bytes[at] == u8.wrap(word >> (8 * at)) }
   ones_by_byte(word)
 }
 
@@ -133,7 +130,6 @@ proof fn a_tear_adds_ones(torn: [u8], whole: [u8]) {
     last = whole.size - 1
     a_tear_adds_ones(torn[..last], whole[..last])
     a_torn_byte_has_more_ones(torn[last], whole[last])
-    prove torn == torn[..last] + [torn[last]] and whole == whole[..last] + [whole[last]]
   }
 }
 
