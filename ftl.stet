@@ -101,8 +101,6 @@ pub unique type Disk {
   // No block has had fewer erases than this. It saves searching for cold data when wear is even.
   erases_floor: Size = 0,
 
-  copy_buffer: List<u8>,
-
   // Whether a write lost power. Then only the flash knows how far it got.
   is_interrupted: Bool = false,
 }
@@ -120,15 +118,7 @@ pub fn mount(options: Options = Options {}) -> Disk fails Error | PowerLost | Se
 
   sector_count = (geometry.blocks - reserve) * geometry.pages_per_block
   startup.Recovered { map, histories, next_sequence } = startup.recover(geometry, sector_count)
-  Disk {
-    geometry,
-    sector_count,
-    wear_gap: options.wear_gap,
-    map,
-    histories,
-    next_sequence,
-    copy_buffer: List.filled(geometry.page_size, 0),
-  }
+  Disk { geometry, sector_count, wear_gap: options.wear_gap, map, histories, next_sequence }
 }
 
 pub fn Disk.sector_size(self) -> Size { @geometry.page_size }
@@ -199,8 +189,9 @@ fn Disk.check_request(self, sector: Int, size: Size) {
 fn Disk.reclaim(edit self) {
   victim = @map.ranking.occupied().first_where(block => not @is_open(block))
     else panic("at most two blocks are free, and one is open")
+  var scratch = List.filled(@sector_size(), u8(0))
   for page in @geometry.first_page(victim)..@geometry.first_page(victim + 1) {
-    if @copy_if_live(page, :reclaimed) { @activity.reclaim_copies += 1 }
+    if @copy_if_live(page, :reclaimed, edit scratch) { @activity.reclaim_copies += 1 }
   }
 }
 
@@ -224,9 +215,10 @@ fn Disk.level_wear(edit self) {
 
 // If the worn block were left part empty, it would soon be reclaimed and worn some more.
 fn Disk.fill_with_cold_data(edit self, limit: Int) {
+  var scratch = List.filled(@sector_size(), u8(0))
   while @coldest_block(limit) is some(cold) {
     for page in @geometry.first_page(cold)..@geometry.first_page(cold + 1) {
-      if not @copy_if_live(page, :leveled) { continue }
+      if not @copy_if_live(page, :leveled, edit scratch) { continue }
       @activity.leveling_copies += 1
       if @next_pages[Int(Stream.leveled)] is none { return }
     }
@@ -243,14 +235,13 @@ fn Disk.coldest_block(self, limit: Int) -> Size? {
   })
 }
 
-fn Disk.copy_if_live(edit self, page: Size, stream: Stream) -> Bool {
+// `data` is scratch space for one page.
+fn Disk.copy_if_live(edit self, page: Size, stream: Stream, edit data: [u8]) -> Bool {
   sector = @map.sector_at(page) else return false
-  var data = replace(edit @copy_buffer, [])
   spare = Flash.read(page, edit data)
 
   // A new checksum would make damaged data look sound.
   @append(stream, sector, data, tag.data_checksum(spare))
-  @copy_buffer = data
   true
 }
 

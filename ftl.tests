@@ -101,7 +101,7 @@ test "if every block holds an only copy, none is erased" with Flash = Chip(small
   Flash.program(1, "clay", tag_for(6, 6, "clay"))
   Flash.program(24, "sand", tag_for(u32(newest), 7, "sand"))
   var disk = mount()
-  expect disk.write(1, "silt") fails Error.no_free_block
+  for _ in 0..2 { expect disk.write(1, "silt") fails Error.no_free_block }
   expect disk.text(newest) == "sand" and disk.text(1) == "rock"
   expect Flash.erase never called
 }
