@@ -91,6 +91,24 @@ test "damaged data is still reported after it has been copied" with Flash = Chip
   expect disk.read(0) fails Error.damaged(0)
 }
 
+test "if copies took the last free block, startup goes back to the originals"
+    with Flash = Chip(small) {
+  for block in 0..6 {
+    Flash.program(block * 4, "rock", tag_for(u32(block), u64(block), "rock"))
+  }
+
+  Flash.program(1, "clay", tag_for(6, 6, "clay"))
+  Flash.program(2, "sand", tag_for(7, 7, "sand"))
+
+  // The first copy's data has been spoiled by half an erase.
+  Flash.program(24, "roco", tag_for(0, 8, "rock"))
+  Flash.program(25, "clay", tag_for(6, 9, "clay"))
+  var disk = mount()
+  expect disk.text(0) == "rock" and disk.text(6) == "clay"
+  disk.write(1, "silt")
+  expect Flash.erase.calls[0].args.block == 6
+}
+
 // No cut leads here, but another writer could.
 test "if every block holds an only copy, none is erased" with Flash = Chip(small) {
   for block in 0..6 {

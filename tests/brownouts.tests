@@ -46,17 +46,19 @@ test "the power can fail again anywhere in the first write after a cut" {
   }
 }
 
-// Each cut early in a reclamation uses up a free block, until startup has to undo the copies.
-test "the power can fail again and again before any block is freed" {
+// Each cut that comes before a block is freed uses up a free block. After two there are none, so
+// startup has to undo the last copies, and the third cut tears the erase that follows.
+test "the power can fail again and again before any block is freed" (seed: Int) {
   set_time_limit(120s)
-  var rig = Rig(9, 4, tight)
-  _ = rig.run(workload(rig.expected.size, each(20..40)))
-  tear = each(Tear.all)
-  for _ in 0..4 {
-    for cut in [2, 2, 0, 1, 0] { _ = rig.run_with_cut([0, 1], cut, tear) }
+  var full = Rig(12, 12, tight, seed)
+  _ = full.run(workload(full.expected.size, 100))
+  for first_cut in 3..12 {
+    for tear in Tear.all {
+      var rig = copy full
+      for cut in [first_cut, 2, 0, 2, 1, 0] { _ = rig.run_with_cut([0], cut, tear) }
+      expect rig.run([0]) == 1
+    }
   }
-
-  rig.expect_every_sector_writable()
 }
 
 test "writes get through if the power holds for a block's pages and four more operations" (
@@ -80,7 +82,7 @@ test "writes get through if the power holds for a block's pages and four more op
 test "a storm of cuts loses nothing, and leaves the device usable" (seed: Int) {
   set_time_limit(120s)
   var rng = random.new(seed)
-  var rig = Rig(5 + rng.below(5), 1 + rng.below(5), tight, seed)
+  var rig = Rig(5 + rng.below(8), 1 + rng.below(12), tight, seed)
   rig.expect_every_sector_writable()
   longest_run = 1 + rng.below(30)
   for _ in 0..60 {

@@ -41,11 +41,16 @@ pub fn Rig.run(edit self, sectors: [Int]) -> Size {
     }
   }
 
-  if @chip.has_power() {
-    with Flash = edit @chip { expect interrupted is none and contents(disk) == @expected }
+  was_cut = not @chip.has_power()
+  @chip.restore_power()
+  with Flash = edit @chip {
+    if was_cut {
+      expect disk.write(0, "late") fails PowerLost {}
+    } else {
+      expect interrupted is none and contents(disk) == @expected
+    }
   }
 
-  @chip.restore_power()
   found = with Flash = edit @chip { contents(ftl.mount(@options)) }
   if interrupted is not none and found[sectors[done]] == interrupted {
     @expected[sectors[done]] = interrupted
