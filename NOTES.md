@@ -2,7 +2,8 @@
 
 ## Open questions
 - **Can a cut spoil a page without changing how it reads?** SPEC.md doesn't say. We assume that it can, as on real flash: a page that looks blank may have had its one write, and a block that looks blank may be half erased. So after a startup nothing is written to a block until it has been erased again. That costs the unused pages of the blocks that were being filled.
-- **Does flash decay, or have bad blocks?** SPEC.md speaks only of power cuts, so we assume that a page keeps its bits until its block is erased.
+- **How short can the time between cuts be?** No data is lost however short it is. But since each startup begins a new block, writes to a well-filled device and leveling need the power to hold, at least now and then, for a block's pages and four more programs or erases. If it never does, writes can stall, and the attempts wear a few blocks.
+- **Does flash decay, or have bad blocks?** SPEC.md speaks only of power cuts, so we assume that a page keeps its bits until its block is erased. If a page's data changes anyway, reading it fails with `damaged`. But damage to a tag, or to the last page written in a block, looks like a torn write, so the next startup falls back on an older write or on none.
 
 ## Rules that must always hold
 1. A write that was acknowledged reads back until I replace it, wherever the power fails.
@@ -11,3 +12,11 @@
 4. No page is written twice between two finished erases of its block.
 5. No series of cuts leaves the device stuck: once the power holds, I can write every sector again.
 6. Data that never changes doesn't leave a few blocks to take all the wear.
+
+## Other rules
+- A sector number that's out of range, or data that isn't exactly one sector long, is refused and changes nothing.
+- The reserve isn't stored. A later mount may use another, but fails with `SectorLeftOut` if that would hide a sector that was written.
+- If the power fails during the leveling that follows a write, the write is acknowledged, and the next call fails with `PowerLost`.
+- Erase counts are exact until a cut interrupts an erase or a block's first program. Then an erase may go uncounted, or the count is estimated. Until some block has been erased twice, a block with no tag counts as new.
+- If every block holds the only copy of something, which no cut can cause, sectors can be read, and writes fail with `no_free_block`.
+- A device has fewer than 2^32 pages, and a page is under 512 MiB. An erase count has 32 bits and a sequence number 64, and overflowing either panics.
