@@ -1,0 +1,104 @@
+// Times a controller that makes a million writes through frequent brownouts, on three chips, each
+// both full and a tenth full. Standard output has only the answers, so that two builds can be
+// compared. An argument from 0 to 5 picks one of the six runs.
+
+import ftl
+import random
+import ftl/chip { Chip }
+import ftl/flash { Flash, Geometry, PowerLost }
+
+const writes = 1_000_000
+const mean_operations_between_cuts = 2000
+
+const progress_sector = 0
+const log_sectors = 2000
+
+const geometries = [
+  Geometry { blocks: 512, pages_per_block: 64, page_size: 512 },
+  Geometry { blocks: 1024, pages_per_block: 64, page_size: 2048 },
+  Geometry { blocks: 16_384, pages_per_block: 4, page_size: 256 },
+]
+
+type Controller {
+  rng: random.Rng = random.new(1),
+  record: List<u8>,
+  readback: List<u8>,
+
+  // For each sector in use, the number of its last acknowledged write.
+  stamps: List<u32>,
+  done: Int = 0,
+
+  // An interrupted write is made again after the next startup.
+  next_sector: Int = progress_sector,
+
+  // Sums up every wear report.
+  digest: u64 = 0,
+}
+
+fn Controller.choose_sector(edit self) -> Int {
+  turn = @done / 3
+  match @done % 3 {
+    0 => if turn % 2 == 0 { progress_sector } else { 1 + turn / 2 % log_sectors }
+    1 => @rng.below(if @rng.below(10) < 9 { @stamps.size / 10 } else { @stamps.size })
+    else => @rng.below(@stamps.size)
+  }
+}
+
+// Runs from a startup until the work is done or the power fails.
+fn Controller.start_up(edit self) {
+  var disk = ftl.mount()
+  wear = disk.wear()
+  @digest = @digest *% 31 +% u64(wear.least) +% u64(wear.most) +% wear.mean.bits()
+  while @done < writes {
+    stamp = u32(@done + 1)
+    @record.store_le32(0, stamp)
+    disk.write(@next_sector, @record)
+    @stamps[@next_sector] = stamp
+    @done += 1
+    @next_sector = @choose_sector()
+    if @done % 4 == 0 {
+      sector = @rng.below(@stamps.size)
+      if not disk.read_into(sector, edit @readback) or @readback.load_le32(0) != @stamps[sector] {
+        panic("a sector lost its last write")
+      }
+    }
+  }
+}
+
+fn run(geometry: Geometry, tenths_in_use: Int) -> Text {
+  var chip = Chip(geometry), rock = random.new(2), cuts = 0
+  var record = rock.bytes(geometry.page_size)
+  record.store_le32(0, 0)
+  in_use = with Flash = edit chip {
+    var disk = ftl.mount()
+    sectors = disk.sector_count * tenths_in_use / 10
+    for sector in 0..sectors { disk.write(sector, record) }
+    sectors
+  }
+
+  var controller = Controller { readback: record, record, stamps: List.filled(in_use, 0) }
+  while controller.done < writes {
+    chip.cut_power_after(rock.below(2 * mean_operations_between_cuts))
+    with Flash = edit chip {
+      controller.start_up() catch PowerLost(_) { cuts += 1 }
+    }
+
+    chip.restore_power()
+  }
+
+  wear = with Flash = edit chip { ftl.mount().wear() }
+  "{cuts} cuts, {chip.programs} programs, {wear}, reports {controller.digest}"
+}
+
+fn main() {
+  chosen = Env.args().first().map(arg => arg.to_int() else panic("name a run from 0 to 5"))
+  for number in 0..2 * geometries.size {
+    if chosen is some(only) and only != number { continue }
+    geometry = geometries[number / 2]
+    tenths_in_use = if number % 2 == 0 { 10 } else { 1 }
+    start = Clock.monotonic()
+    answers = run(geometry, tenths_in_use)
+    Console.print("{geometry.blocks} blocks, {tenths_in_use * 10}% in use: {answers}")
+    Log.line("run {number}: {(Clock.monotonic() - start).ms()} ms")
+  }
+}
