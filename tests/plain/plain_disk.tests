@@ -1,0 +1,176 @@
+// The translation layer as it was before it was tuned. ftl.stet gives the reasons for its steps.
+
+import ftl { Activity, Error, Options, SectorLeftOut, Wear, WearGap, min_reserve_blocks }
+import ftl/flash { Flash, Geometry, PowerLost }
+import ./plain_map { SectorMap }
+import ./plain_startup as startup { History }
+import ./plain_tag as tag { Tag }
+
+const free_goal = 3
+
+type Stream = fresh | reclaimed | leveled
+
+pub unique type PlainDisk {
+  pub readonly geometry: Geometry,
+  pub readonly sector_count: Size,
+  pub readonly activity: Activity = Activity {},
+  wear_gap: WearGap,
+  map: SectorMap,
+  histories: List<History>,
+  next_sequence: u64,
+  next_pages: [Size?; 3] = [none; 3],
+  erases_floor: Size = 0,
+  is_interrupted: Bool = false,
+}
+
+pub fn mount(options: Options = Options {}) -> PlainDisk fails Error | PowerLost | SectorLeftOut
+    uses Flash {
+  geometry = Flash.geometry()
+  reserve = options.reserve_blocks else max(geometry.blocks / 5, min_reserve_blocks)
+  if not min_reserve_blocks <= reserve < geometry.blocks {
+    fail Error.bad_reserve(reserve, geometry.blocks)
+  }
+
+  sector_count = (geometry.blocks - reserve) * geometry.pages_per_block
+  startup.Recovered { map, histories, next_sequence } = startup.recover(geometry, sector_count)
+  PlainDisk { geometry, sector_count, wear_gap: options.wear_gap, map, histories, next_sequence }
+}
+
+pub fn PlainDisk.sector_size(self) -> Size { @geometry.page_size }
+
+pub fn PlainDisk.read(self, sector: Int) -> List<u8>? fails Error | PowerLost uses Flash {
+  var data = List.filled(@sector_size(), u8(0))
+  if @read_into(sector, edit data) { data } else { none }
+}
+
+pub fn PlainDisk.read_into(self, sector: Int, edit data: [u8]) -> Bool fails Error | PowerLost
+    uses Flash {
+  @check_request(sector, data.size)
+  page = @map.page_of(sector) else return false
+  spare = Flash.read(page, edit data)
+  if tag.checksum(data) != tag.data_checksum(spare) { fail Error.damaged(sector) }
+  true
+}
+
+pub fn PlainDisk.write(edit self, sector: Int, data: [u8]) fails Error | PowerLost uses Flash {
+  @check_request(sector, data.size)
+  starts_block = @next_pages[Int(Stream.fresh)] is none
+  {
+    while starts_block and @free_blocks().size < free_goal { @reclaim() }
+    @append(:fresh, sector, data, tag.checksum(data))
+  } catch PowerLost(lost) {
+    @is_interrupted = true
+    fail lost
+  }
+
+  @activity.writes += 1
+
+  if starts_block {
+    @level_wear() catch PowerLost(_) { @is_interrupted = true }
+  }
+}
+
+pub fn PlainDisk.wear(self) -> Wear {
+  erase_counts = @histories.map(block => Size(block.erases))
+  Wear {
+    least: erase_counts.min() else panic("a device has blocks"),
+    most: erase_counts.max() else panic("a device has blocks"),
+    mean: F64(erase_counts.sum()) / F64(erase_counts.size),
+    erase_counts,
+  }
+}
+
+fn PlainDisk.check_request(self, sector: Int, size: Size) {
+  if @is_interrupted { fail PowerLost {} }
+  if not 0 <= sector < @sector_count { fail Error.no_such_sector(sector) }
+  if size != @sector_size() { fail Error.wrong_size(size, @sector_size()) }
+}
+
+fn PlainDisk.reclaim(edit self) {
+  victim = @map.ranking.occupied().first_where(block => not @is_open(block))
+    else panic("at most two blocks are free, and one is open")
+  var scratch = List.filled(@sector_size(), u8(0))
+  for page in @geometry.first_page(victim)..@geometry.first_page(victim + 1) {
+    if @copy_if_live(page, :reclaimed, edit scratch) { @activity.reclaim_copies += 1 }
+  }
+}
+
+fn PlainDisk.level_wear(edit self) {
+  limit = Int(@histories[@next_free_block()].erases) - @wear_gap
+  if limit < @erases_floor { return }
+  @erases_floor = @wear().least
+
+  edit reclaimed = @next_pages[Int(Stream.reclaimed)]
+  if reclaimed is some(page) and @histories[@geometry.block_of(page)].erases <= limit {
+    reclaimed = none
+  }
+
+  if @coldest_block(limit) is some(cold) and @histories[cold].erases <= limit {
+    @fill_with_cold_data(limit)
+  }
+}
+
+fn PlainDisk.fill_with_cold_data(edit self, limit: Int) {
+  var scratch = List.filled(@sector_size(), u8(0))
+  while @coldest_block(limit) is some(cold) {
+    for page in @geometry.first_page(cold)..@geometry.first_page(cold + 1) {
+      if not @copy_if_live(page, :leveled, edit scratch) { continue }
+      @activity.leveling_copies += 1
+      if @next_pages[Int(Stream.leveled)] is none { return }
+    }
+  }
+
+  @next_pages[Int(Stream.leveled)] = none
+}
+
+fn PlainDisk.coldest_block(self, limit: Int) -> Size? {
+  @map.ranking.occupied().filter(block => not @is_open(block)).min_by(block => {
+    (@histories[block].erases > limit, @histories[block].last_sequence)
+  })
+}
+
+fn PlainDisk.copy_if_live(edit self, page: Size, stream: Stream, edit data: [u8]) -> Bool {
+  sector = @map.sector_at(page) else return false
+  spare = Flash.read(page, edit data)
+
+  @append(stream, sector, data, tag.data_checksum(spare))
+  true
+}
+
+fn PlainDisk.append(edit self, stream: Stream, sector: Size, data: [u8], data_checksum: u64) {
+  page = @next_pages[Int(stream)] else @open_block()
+  block = @geometry.block_of(page)
+  page_tag = Tag {
+    sector: u32(sector),
+    sequence: @next_sequence,
+    erases: @histories[block].erases,
+    data_checksum,
+  }
+
+  Flash.program(page, data, page_tag.encode())
+  @histories[block].last_sequence = @next_sequence
+  @next_sequence += 1
+  @map.assign(sector, page)
+  is_full = page + 1 == @geometry.first_page(block + 1)
+  @next_pages[Int(stream)] = if is_full { none } else { page + 1 }
+}
+
+fn PlainDisk.open_block(edit self) -> Size {
+  block = @next_free_block()
+  Flash.erase(block)
+  @histories[block].erases += 1
+  @geometry.first_page(block)
+}
+
+fn PlainDisk.next_free_block(self) -> Size {
+  @free_blocks().min_by(block => @histories[block].erases) else fail Error.no_free_block
+}
+
+fn PlainDisk.free_blocks(self) -> List<Size> {
+  @map.empty_blocks().filter(block => not @is_open(block))
+}
+
+fn PlainDisk.is_open(self, block: Size) -> Bool {
+  first = @geometry.first_page(block)
+  @next_pages.any(next => next is some(page) and first <= page < first + @geometry.pages_per_block)
+}

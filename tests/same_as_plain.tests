@@ -1,0 +1,166 @@
+// Runs the package beside the plain version in plain/, and checks that the two give the same
+// answers and leave the same bits on their chips.
+
+import ftl { Activity, Options, SectorLeftOut, Wear }
+import random
+import ftl/chip { Chip }
+import ftl/flash { Flash, Geometry, PowerLost, Spare, spare_size }
+import ./plain/plain_chip { PlainChip }
+import ./plain/plain_disk
+import ./plain/plain_tag { Tag }
+
+// What a caller sees from one startup to the next.
+data Session {
+  wear: List<Wear> = [],
+  activity: Activity? = none,
+  reads: List<List<u8>?> = [],
+  failures: List<Text> = [],
+}
+
+data Write { sector: Int, data: List<u8> }
+
+fn tuned_session(options: Options, writes: [Write]) -> Session {
+  var disk = ftl.mount(options) catch e { return Session { failures: ["{e}"] } }
+  var seen = Session { wear: [disk.wear()] }
+  for Write { sector, data } in writes {
+    { seen.reads.push(disk.read(sector)) } catch e { seen.failures.push("{e}") }
+    disk.write(sector, data) catch e { seen.failures.push("{e}") }
+  }
+
+  seen.wear.push(disk.wear())
+  Session { ..seen, activity: disk.activity }
+}
+
+fn plain_session(options: Options, writes: [Write]) -> Session {
+  var disk = plain_disk.mount(options) catch e { return Session { failures: ["{e}"] } }
+  var seen = Session { wear: [disk.wear()] }
+  for Write { sector, data } in writes {
+    { seen.reads.push(disk.read(sector)) } catch e { seen.failures.push("{e}") }
+    disk.write(sector, data) catch e { seen.failures.push("{e}") }
+  }
+
+  seen.wear.push(disk.wear())
+  Session { ..seen, activity: disk.activity }
+}
+
+fn all_pages() -> List<(List<u8>, Spare)> {
+  List.filled_by(Flash.geometry().pages(), page => {
+    var data = List.filled(Flash.geometry().page_size, u8(0))
+    spare = Flash.read(page, edit data)
+    (data, spare)
+  })
+}
+
+type Pair { geometry: Geometry, tuned: Chip, plain: PlainChip, rng: random.Rng }
+
+fn Pair.new(geometry: Geometry, seed: Int) -> Pair {
+  Pair {
+    geometry,
+    tuned: Chip(geometry, seed),
+    plain: PlainChip(geometry, seed),
+    rng: random.new(seed),
+  }
+}
+
+// Starts both up, and writes these sectors with a cut after that many operations.
+fn Pair.run(edit self, options: Options, sectors: [Int], operations: Size) {
+  writes = sectors.map(sector => Write { sector, data: @rng.bytes(@geometry.page_size) })
+  @tuned.cut_power_after(operations)
+  @plain.cut_power_after(operations)
+  tuned = with Flash = edit @tuned { tuned_session(options, writes) }
+  plain = with Flash = edit @plain { plain_session(options, writes) }
+  expect tuned == plain
+  expect @tuned.erase_counts == @plain.erase_counts and @tuned.programs == @plain.programs
+  @tuned.restore_power()
+  @plain.restore_power()
+}
+
+fn Pair.expect_same_bits(edit self) {
+  tuned = with Flash = edit @tuned { all_pages() }
+  plain = with Flash = edit @plain { all_pages() }
+  expect tuned == plain
+}
+
+// Fills the sectors in use, and then rewrites them unevenly through this many cuts.
+fn Pair.storm(edit self, options: Options, in_use: Int, cuts: Int, longest_run: Int) {
+  @run(options, List.filled_by(in_use, sector => sector), Size.largest())
+  for _ in 0..cuts {
+    sectors = List.filled_by(longest_run, _ => @rng.below(1 + @rng.below(1 + @rng.below(in_use))))
+    @run(options, sectors, @rng.below(longest_run * 3 / 2))
+  }
+
+  @expect_same_bits()
+}
+
+test "small devices agree through a storm of cuts" (seed: Int) {
+  set_time_limit(120s)
+  var rng = random.new(seed)
+  geometry = Geometry {
+    blocks: 5 + rng.below(12),
+    pages_per_block: 1 + rng.below(7),
+    page_size: 1 + rng.below(9),
+  }
+
+  sectors = (geometry.blocks - 4) * geometry.pages_per_block
+  in_use = if rng.chance(0.5) { sectors } else { 1 + rng.below(sectors) }
+  options = Options { reserve_blocks: 4, wear_gap: 1 + rng.below(4) }
+  var pair = Pair(geometry, seed)
+  pair.storm(options, in_use, 20, 2 + rng.below(40))
+}
+
+test "larger devices agree, both full and a tenth full" {
+  set_time_limit(120s)
+  geometry = each(
+    Geometry { blocks: 20, pages_per_block: 64, page_size: 128 },
+    Geometry { blocks: 300, pages_per_block: 4, page_size: 256 },
+    Geometry { blocks: 7, pages_per_block: 301, page_size: 71 },
+    Geometry { blocks: 555, pages_per_block: 1, page_size: 5 },
+  )
+
+  sectors = (geometry.blocks - max(geometry.blocks / 5, 4)) * geometry.pages_per_block
+  var pair = Pair(geometry, 1)
+  pair.storm(Options { wear_gap: 2 }, sectors / each(1, 10), 15, 500)
+}
+
+// Programs a page as another writer, or decay, might have left it. Its sequence number and its data
+// may well be those of another page.
+fn Pair.scribble(edit self, page: Size, sectors: Int, sequences: [u64]) {
+  var data = List.filled(@geometry.page_size, u8(@rng.below(2)))
+  var spare = Tag {
+    sector: u32(if @rng.below(200) == 0 { sectors } else { @rng.below(sectors) }),
+    sequence: sequences[@rng.below(sequences.size)] + u64(@rng.below(6)),
+    erases: u32(@rng.below(4)),
+    data_checksum: plain_tag.checksum(data),
+  }.encode()
+
+  match @rng.below(12) {
+    0 => data[0] ^= 2
+    1 => spare[@rng.below(spare_size)] ^= u8(1) << @rng.below(8)
+    2 => spare = [0xff; spare_size]
+    else => {}
+  }
+
+  with Flash = edit @tuned { Flash.program(page, data, spare) }
+  with Flash = edit @plain { Flash.program(page, data, spare) }
+}
+
+test "they agree on flash that no series of cuts could leave" (seed: Int) {
+  set_time_limit(120s)
+  var rng = random.new(seed)
+  geometry = Geometry { blocks: 5 + rng.below(8), pages_per_block: 1 + rng.below(6), page_size: 2 }
+  sectors = (geometry.blocks - 4) * geometry.pages_per_block
+  sequences = List.filled_by(1 + rng.below(3), _ => rng.next() >> (1 + rng.below(63)))
+  var pair = Pair(geometry, seed)
+  for block in 0..geometry.blocks {
+    for page in 0..min(rng.below(3 * geometry.pages_per_block), geometry.pages_per_block) {
+      pair.scribble(geometry.first_page(block) + page, sectors, [0] + sequences)
+    }
+  }
+
+  for _ in 0..4 {
+    writes = List.filled_by(20, _ => rng.below(sectors))
+    pair.run(Options { reserve_blocks: 4, wear_gap: 1 }, writes, rng.below(60))
+  }
+
+  pair.expect_same_bits()
+}
