@@ -14,13 +14,17 @@ pub type Tear = nothing | everything | data_only | spare_only | random_bits | al
 
 type Power = on | failing(operations_left: Size) | off
 
+// Of a block's erased pages, the first is ready to be programmed, and the rest wait their turn.
+type PageState = ready | waiting | used
+
 pub type Chip {
   geometry: Geometry,
+  states: List<PageState>,
+
+  // Only a used page's bytes here mean anything. The others read as blank, so an erase needn't
+  // touch them.
   data: List<u8>,
   spares: List<Spare>,
-
-  // For each block, how many pages can no longer be programmed.
-  used_pages: List<Size>,
   power: Power = :on,
   tear: Tear? = none,
   rng: random.Rng,
@@ -35,11 +39,13 @@ pub type Chip {
 // Returns a chip as it leaves the factory, with every block erased. The seed decides which bits a
 // cut leaves unchanged.
 pub fn Chip.new(geometry: Geometry, seed: Int = 0) -> Chip {
+  var states = List.filled(geometry.pages(), PageState.waiting)
+  for block in 0..geometry.blocks { states[geometry.first_page(block)] = :ready }
   Chip {
     geometry,
-    data: List.filled(geometry.pages() * geometry.page_size, blank),
+    states,
+    data: List.filled(geometry.pages() * geometry.page_size, 0),
     spares: List.filled(geometry.pages(), blank_spare),
-    used_pages: List.filled(geometry.blocks, 0),
     rng: random.new(seed),
     erase_counts: List.filled(geometry.blocks, 0),
   }
@@ -63,7 +69,7 @@ pub Chip is Flash {
   fn read(self, page: Size, edit data: [u8]) -> Spare fails PowerLost {
     if @power is :off { fail PowerLost {} }
     @check_size(data)
-    data.copy_from(@page_data(page))
+    if @states[page] is :used { data.copy_from(@page_data(page)) } else { data.fill(blank) }
     @spares[page]
   }
 
@@ -75,18 +81,21 @@ pub Chip is Flash {
   fn program(edit self, page: Size, data: [u8], spare: Spare) fails PowerLost {
     @check_size(data)
     @start_operation()
-    block = @geometry.block_of(page)
-    next_page = @geometry.first_page(block) + @used_pages[block]
-    if page < next_page { panic("a page was programmed without being erased first") }
-    if page > next_page { panic("a block's pages were programmed out of order") }
+    match @states[page] {
+      :ready => {}
+      :waiting => panic("a block's pages were programmed out of order")
+      :used => panic("a page was programmed without being erased first")
+    }
 
-    @used_pages[block] += 1
+    // A block's first page never waits, so this stays within the block.
+    if @states.get(page + 1) is some(:waiting) { @states[page + 1] = :ready }
     @programs += 1
     if @power is :off {
       @tear_page(page, data, spare)
       fail PowerLost {}
     }
 
+    @states[page] = :used
     @page_data(page).copy_from(data)
     @spares[page] = spare
   }
@@ -97,17 +106,17 @@ pub Chip is Flash {
     end = @geometry.first_page(block + 1)
     @erase_counts[block] += 1
     if @power is :off {
-      @used_pages[block] = @geometry.pages_per_block
       blank_data = List.filled(@geometry.page_size, blank)
       for page in first..end { @tear_page(page, blank_data, blank_spare) }
       fail PowerLost {}
     }
 
-    @used_pages[block] = 0
     for page in first..end {
-      @page_data(page).fill(blank)
+      @states[page] = :waiting
       @spares[page] = blank_spare
     }
+
+    @states[first] = :ready
   }
 }
 
@@ -131,6 +140,8 @@ fn Chip.start_operation(edit self) {
 
 // Takes a page part of the way to holding `data` and `spare`.
 fn Chip.tear_page(edit self, page: Size, data: [u8], spare: Spare) {
+  if @states[page] is not :used { @page_data(page).fill(blank) }
+  @states[page] = :used
   tear = @tear else Tear.all[@rng.below(Tear.all.size)]
   before = concat([@page_data(page), @spares[page]])
   after = torn(before, concat([data, spare]), tear, edit @rng)

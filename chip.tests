@@ -106,12 +106,33 @@ test "each tear programs its own part of a page" (seed: Int) {
   }
 }
 
+fn Chip.all_data(edit self) -> List<u8> {
+  with Flash = edit self { List.filled_by(4, page => read_page(page).0).flatten() }
+}
+
 test "a torn erase only sets bits, and only in its own block" (seed: Int) {
   var chip = Chip(small, seed)
   chip.program_pages([0, 1, 2])
-  before = copy chip.data
+  before = chip.all_data()
   chip.cut_power_after(0, each(none, some(each(Tear.all))))
   expect chip.erase_block(0) fails PowerLost {}
-  expect every at in 0..8 { (chip.data[at] & before[at]) == before[at] }
-  expect chip.data[8..] == before[8..]
+  chip.restore_power()
+  after = chip.all_data()
+  expect every at in 0..8 { (after[at] & before[at]) == before[at] }
+  expect after[8..] == before[8..]
+}
+
+test "a tear doesn't bring back what was erased" {
+  var chip = Chip(small)
+  chip.program_pages([0, 1])
+  chip.erase_block(0)
+  chip.cut_power_after(0, :nothing)
+  if each(true, false) {
+    expect chip.erase_block(0) fails PowerLost {}
+  } else {
+    expect chip.program_pages([0]) fails PowerLost {}
+  }
+
+  chip.restore_power()
+  expect chip.all_data() == List.filled(16, 0xff)
 }
