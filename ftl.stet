@@ -14,6 +14,7 @@ import ./history { History }
 import ./sector_map { SectorMap }
 import ./startup
 import ./tag { Tag }
+import ./tournament { Tournament }
 
 pub type SectorLeftOut = startup.SectorLeftOut
 
@@ -62,6 +63,9 @@ Error is Shown {
 // own, where new writes won't go stale around them and get them copied again.
 type Stream = fresh | reclaimed | leveled
 
+// A block that's being filled.
+data OpenBlock { block: Size, next_page: Size }
+
 // What a Disk has done since it was mounted.
 pub data Activity {
   writes: Size = 0,           // Sectors that the caller wrote.
@@ -95,8 +99,11 @@ pub unique type Disk {
   histories: List<History>,
   next_sequence: u64,
 
-  // For each stream, where its next page goes, if it has a block open.
-  next_pages: [Size?; 3] = [none; 3],
+  // For each stream, the block that it has open.
+  open: [OpenBlock?; 3] = [none; 3],
+
+  // The erase count of each free block, by its place in the ranking.
+  free_wear: Tournament,
 
   // No block has had fewer erases than this. It saves searching for cold data when wear is even.
   erases_floor: Size = 0,
@@ -118,7 +125,10 @@ pub fn mount(options: Options = Options {}) -> Disk fails Error | PowerLost | Se
 
   sector_count = (geometry.blocks - reserve) * geometry.pages_per_block
   startup.Recovered { map, histories, next_sequence } = startup.recover(geometry, sector_count)
-  Disk { geometry, sector_count, wear_gap: options.wear_gap, map, histories, next_sequence }
+  empty = map.empty_blocks()
+  free_wear = Tournament(empty.size, place => histories[empty[place]].erases)
+  wear_gap = options.wear_gap
+  Disk { geometry, sector_count, wear_gap, map, histories, next_sequence, free_wear }
 }
 
 pub fn Disk.sector_size(self) -> Size { @geometry.page_size }
@@ -150,9 +160,9 @@ pub fn Disk.write(edit self, sector: Int, data: [u8]) fails Error | PowerLost us
   }
 
   @check_request(sector, data.size)
-  starts_block = @next_pages[Int(Stream.fresh)] is none
+  starts_block = @open[Int(Stream.fresh)] is none
   {
-    while starts_block and @free_blocks().size < free_goal { @reclaim() }
+    while starts_block and @free_count() < free_goal { @reclaim() }
     @append(:fresh, sector, data, tag.checksum(data))
   } catch PowerLost(lost) {
     @is_interrupted = true
@@ -203,9 +213,8 @@ fn Disk.level_wear(edit self) {
   @erases_floor = @wear().least
 
   // While nothing needs reclaiming, the block that's open for it would never be erased.
-  edit reclaimed = @next_pages[Int(Stream.reclaimed)]
-  if reclaimed is some(page) and @histories[@geometry.block_of(page)].erases <= limit {
-    reclaimed = none
+  if @open[Int(Stream.reclaimed)] is some(open) and @histories[open.block].erases <= limit {
+    @close(:reclaimed)
   }
 
   if @coldest_block(limit) is some(cold) and @histories[cold].erases <= limit {
@@ -220,11 +229,11 @@ fn Disk.fill_with_cold_data(edit self, limit: Int) {
     for page in @geometry.first_page(cold)..@geometry.first_page(cold + 1) {
       if not @copy_if_live(page, :leveled, edit scratch) { continue }
       @activity.leveling_copies += 1
-      if @next_pages[Int(Stream.leveled)] is none { return }
+      if @open[Int(Stream.leveled)] is none { return }
     }
   }
 
-  @next_pages[Int(Stream.leveled)] = none
+  @close(:leveled)
 }
 
 // Returns the block with the oldest data, preferring those that have had at most `limit` erases.
@@ -246,8 +255,7 @@ fn Disk.copy_if_live(edit self, page: Size, stream: Stream, edit data: [u8]) -> 
 }
 
 fn Disk.append(edit self, stream: Stream, sector: Size, data: [u8], data_checksum: u64) {
-  page = @next_pages[Int(stream)] else @open_block()
-  block = @geometry.block_of(page)
+  OpenBlock { block, next_page: page } = (@open[Int(stream)] else @open_block())
   page_tag = Tag {
     sector: u32(sector),
     sequence: @next_sequence,
@@ -258,30 +266,60 @@ fn Disk.append(edit self, stream: Stream, sector: Size, data: [u8], data_checksu
   Flash.program(page, data, page_tag.encode())
   @histories[block].last_sequence = @next_sequence
   @next_sequence += 1
-  @map.assign(sector, page)
   is_full = page + 1 == @geometry.first_page(block + 1)
-  @next_pages[Int(stream)] = if is_full { none } else { page + 1 }
+  @open[Int(stream)] = if is_full { none } else { OpenBlock { block, next_page: page + 1 } }
+
+  place = @map.ranking.places[block]
+  were_empty = @map.empty_blocks().size
+  @map.assign(sector, page)
+
+  // The empty blocks come first in the ranking. One that gets a page gives its place to the last of
+  // them, and one that loses its last page goes after them.
+  if place < were_empty {
+    @update_free_wear(place)
+    @update_free_wear(were_empty - 1)
+  } else if @map.empty_blocks().size > were_empty {
+    @update_free_wear(were_empty)
+  }
 }
 
-// Returns the block's first page. A block is erased just before it's used, however blank it looks,
-// since a cut can spoil one without leaving a trace.
-fn Disk.open_block(edit self) -> Size {
+// A block is erased just before it's used, however blank it looks, since a cut can spoil one
+// without leaving a trace.
+fn Disk.open_block(edit self) -> OpenBlock {
   claim before Flash.erase(erased) { (old @map).has_no_sector_in(erased) }
 
   block = @next_free_block()
   Flash.erase(block)
   @histories[block].erases += 1
-  @geometry.first_page(block)
+  OpenBlock { block, next_page: @geometry.first_page(block) }
 }
 
+// Gives up the rest of the stream's block.
+fn Disk.close(edit self, stream: Stream) {
+  open = @open[Int(stream)].take() else return
+  place = @map.ranking.places[open.block]
+  if place < @map.empty_blocks().size { @update_free_wear(place) }
+}
+
+// Returns the least worn free block.
 fn Disk.next_free_block(self) -> Size {
-  @free_blocks().min_by(block => @histories[block].erases) else fail Error.no_free_block
+  @map.empty_blocks()[@free_wear.winner() else fail Error.no_free_block]
 }
 
 // A block is free if it has no live pages and isn't being filled.
-fn Disk.free_blocks(self) -> List<Size> { @map.empty_blocks().filter(block => not @is_open(block)) }
+fn Disk.free_count(self) -> Int {
+  @map.empty_blocks().size
+    - @open.count(slot => slot is some(open) and @map.ranking.live[open.block] == 0)
+}
+
+fn Disk.update_free_wear(edit self, place: Size) {
+  if @map.empty_blocks().get(place) is some(block) and not @is_open(block) {
+    @free_wear.set(place, @histories[block].erases)
+  } else {
+    @free_wear.set(place, none)
+  }
+}
 
 fn Disk.is_open(self, block: Size) -> Bool {
-  first = @geometry.first_page(block)
-  @next_pages.any(next => next is some(page) and first <= page < first + @geometry.pages_per_block)
+  @open.any(slot => slot is some(open) and open.block == block)
 }

@@ -11,7 +11,7 @@ pub type Ranking {
   pub readonly order: List<Size>,
 
   // For each block, where it is in `order`.
-  places: List<Size>,
+  pub readonly places: List<Size>,
 
   // For each count, how many blocks have no more live pages than that.
   run_ends: List<Size>,
