@@ -16,7 +16,7 @@ SectorLeftOut is Shown {
   }
 }
 
-pub fn recover(geometry: Geometry, sectors: Size) -> Recovered {
+pub simd fn recover(geometry: Geometry, sectors: Size) -> Recovered {
   var tags = List<Tag?>(), next_sequence = u64(0)
   var known = List<History?>.filled(geometry.blocks, none)
   for page in 0..geometry.pages() {

@@ -8,7 +8,7 @@
 //
 // The tag has a checksum of its own so that startup can trust it without reading the data.
 
-import crc
+import ./crc32c
 import ./flash { Spare, max_page_size, spare_size }
 
 const checked_size = 24
@@ -20,7 +20,7 @@ pub data Tag {
   data_checksum: u64,
 }
 
-pub fn Tag.encode(self) -> Spare {
+pub simd fn Tag.encode(self) -> Spare {
   claim decode(result) == self
 
   var spare: Spare = [0; spare_size]
@@ -28,13 +28,13 @@ pub fn Tag.encode(self) -> Spare {
   spare.store_le64(4, @sequence)
   spare.store_le32(12, @erases)
   spare.store_le64(16, @data_checksum)
-  spare.store_le64(checked_size, checksum(spare[..checked_size]))
+  spare.store_le64(checked_size, own_checksum(spare))
   spare
 }
 
 // Returns none if the spare bytes are blank or torn.
-pub fn decode(spare: Spare) -> Tag? {
-  if spare.load_le64(checked_size) != checksum(spare[..checked_size]) { return none }
+pub inline fn decode(spare: Spare) -> Tag? {
+  if spare.load_le64(checked_size) != own_checksum(spare) { return none }
 
   Tag {
     sector: spare.load_le32(0),
@@ -55,7 +55,14 @@ pub fn checksum(bytes: [u8]) -> u64 {
   require bytes.size <= max_page_size
   claim result >> 32 == bytes.size * 8 - one_bits(bytes)
 
-  (u64(count_zero_bits(bytes)) << 32) | u64(crc.crc32c(0, bytes))
+  (u64(count_zero_bits(bytes)) << 32) | u64(crc32c.of(bytes))
+}
+
+// Returns `checksum(spare[..checked_size])`, without a call or a loop.
+inline fn own_checksum(spare: Spare) -> u64 {
+  (first, second, third) = (spare.load_le64(0), spare.load_le64(8), spare.load_le64(16))
+  zeros = checked_size * 8 - first.count_ones() - second.count_ones() - third.count_ones()
+  (u64(zeros) << 32) | u64(crc32c.of_three_words(first, second, third))
 }
 
 simd fn count_zero_bits(bytes: [u8]) -> Int {

@@ -1,3 +1,5 @@
+import crc
+
 const sample = Tag { sector: 0x0102, sequence: 0x0304, erases: 5, data_checksum: 0x0607 }
 
 test "the layout on flash stays the same" {
@@ -38,4 +40,8 @@ test "a tear that fools the CRC is still caught" {
   torn: [u8] = [0xf1, 0x76, 0xec, 0x05, 0x01]  // These are the bits of the CRC's polynomial.
   expect crc.crc32c(0, torn) == crc.crc32c(0, whole)
   expect checksum(torn) != checksum(whole)
+}
+
+test "a tag's own checksum is the one that data gets" (spare: Spare) {
+  expect own_checksum(spare) == checksum(spare[..checked_size])
 }

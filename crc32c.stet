@@ -1,0 +1,83 @@
+// CRC-32C by carry-less multiplication, for a tag and for a small page. Startup checks every tag
+// and a page of every block, and at these sizes a call of std's CRC costs as much as its
+// arithmetic.
+//
+// Bytes stand for a polynomial in y, lowest bit first. Running a CRC over n bits divides them by
+// y^n, modulo `polynomial`. So a word can be moved n bits later in the message by multiplying it by
+// y^-n, and all the words can be added up at the end.
+
+import cpu
+import crc
+
+const polynomial: u64 = 0x1_05ec_76f1
+
+// The register starts as this, and is inverted at the end.
+const all_ones: u64 = 0xffff_ffff
+
+// Two words of a message, or a factor for each.
+type Pair = [u64; 2]
+
+// Returns the register after this many zero bits.
+fn shifted(start: u64, bits: Int) -> u64 {
+  var register = start
+  for _ in 0..bits { register = (register ^ ((register & 1) * polynomial)) >> 1 }
+  register
+}
+
+// Returns the factors that move both words of a pair to the word this many bytes after its first.
+fn factors(bytes: Int) -> Pair { [shifted(1, bytes * 8), shifted(1, bytes * 8 - 64)] }
+
+// Returns 1 / polynomial, modulo y^64.
+fn inverse() -> u64 {
+  var quotient = u64(0)
+  for bit in 0..64 { quotient |= (shifted(1, bit) & 1) << bit }
+  quotient
+}
+
+const reduction: Pair = [inverse(), polynomial]
+
+inline fn moved(pair: Pair, by_factors: Pair) -> Pair {
+  cpu.xor128(cpu.clmul_ll(pair, by_factors), cpu.clmul_hh(pair, by_factors))
+}
+
+// Returns the register at the end of a message, given its last word and 32 bits that are carried
+// past it. This is Montgomery's reduction: adding a multiple of the polynomial clears the word.
+inline fn reduced(last: Pair) -> u64 {
+  cpu.xor128(last, cpu.clmul_lh(cpu.clmul_ll(last, reduction), reduction))[1]
+}
+
+const over_16 = factors(16)
+const ones_after_24 = shifted(all_ones, 24 * 8) ^ all_ones
+
+pub inline fn of_three_words(first: u64, second: u64, third: u64) -> u32 {
+  u32.wrap(reduced(cpu.xor128(moved([first, second], over_16), [third, 0])) ^ ones_after_24)
+}
+
+const row_size = 64
+
+pub fn of(bytes: [u8]) -> u32 {
+  tested claim result == crc.crc32c(0, bytes)
+
+  if 256 <= bytes.size <= 1024 and bytes.size % row_size == 0 { return of_rows(bytes) }
+  crc.crc32c(0, bytes)
+}
+
+const to_next_row = factors(row_size)
+const to_last_word = [factors(56), factors(40), factors(24), factors(8)]
+
+simd fn of_rows(bytes: [u8]) -> u32 {
+  require bytes.size >= row_size
+
+  var sums: [Pair; 4] = [[0; 2]; 4]
+  for k in 0..4 { sums[k] = cpu.load128(bytes, 16 * k) }
+  sums[0] = cpu.xor128(sums[0], [all_ones, 0])
+  for row in 1..bytes.size / row_size {
+    for k in 0..4 {
+      sums[k] = cpu.xor128(moved(sums[k], to_next_row), cpu.load128(bytes, row * row_size + 16 * k))
+    }
+  }
+
+  var last: Pair = [0; 2]
+  for k in 0..4 { last = cpu.xor128(last, moved(sums[k], to_last_word[k])) }
+  u32.wrap(reduced(last) ^ all_ones)
+}
