@@ -49,8 +49,19 @@ inline fn reduced(last: Pair) -> u64 {
 const over_16 = factors(16)
 const ones_after_24 = shifted(all_ones, 24 * 8) ^ all_ones
 
-pub inline fn of_three_words(first: u64, second: u64, third: u64) -> u32 {
-  u32.wrap(reduced(cpu.xor128(moved([first, second], over_16), [third, 0])) ^ ones_after_24)
+// Returns the CRC of the first 24 bytes.
+pub inline fn of_24(bytes: [u8]) -> u32 {
+  require bytes.size >= 24
+
+  last = cpu.xor128(moved(cpu.load128(bytes, 0), over_16), [bytes.load_le64(16), 0])
+  u32.wrap(reduced(last) ^ ones_after_24)
+}
+
+// Returns `of_24(bytes)` xor the word that follows those bytes, which rides along at no cost.
+pub inline fn mismatch_24(bytes: [u8]) -> u64 {
+  require bytes.size >= 32
+
+  reduced(cpu.xor128(moved(cpu.load128(bytes, 0), over_16), cpu.load128(bytes, 16))) ^ ones_after_24
 }
 
 const row_size = 64

@@ -9,8 +9,7 @@ test "it agrees with std's CRC at every size" {
 test "three words agree with std's CRC, with no bit set and with any one" {
   for bit in 0..=24 * 8 {
     bytes = with_one_bit(24, bit)
-    expect of_three_words(bytes.load_le64(0), bytes.load_le64(8), bytes.load_le64(16))
-      == crc.crc32c(0, bytes)
+    expect of_24(bytes) == crc.crc32c(0, bytes)
   }
 }
 

@@ -10,13 +10,14 @@
 pub module
 
 import ./flash { Flash, Geometry, PowerLost }
-import ./history { History }
+import ./history { Histories }
+import ./scan
 import ./sector_map { SectorMap }
 import ./startup
 import ./tag { Tag }
 import ./tournament { Tournament }
 
-pub type SectorLeftOut = startup.SectorLeftOut
+pub type SectorLeftOut = scan.SectorLeftOut
 
 // Reclamation runs until this many blocks are free. One is for new writes and one is for leveling.
 // The third is left for the next reclamation, so that it has somewhere to copy to.
@@ -96,7 +97,7 @@ pub unique type Disk {
   pub readonly activity: Activity = Activity {},
   wear_gap: WearGap,
   map: SectorMap,
-  histories: List<History>,
+  histories: Histories,
   next_sequence: u64,
 
   // For each stream, the block that it has open.
@@ -124,9 +125,9 @@ pub fn mount(options: Options = Options {}) -> Disk fails Error | PowerLost | Se
   }
 
   sector_count = (geometry.blocks - reserve) * geometry.pages_per_block
-  startup.Recovered { map, histories, next_sequence } = startup.recover(geometry, sector_count)
+  scan.Findings { map, histories, next_sequence, .. } = startup.recover(geometry, sector_count)
   empty = map.empty_blocks()
-  free_wear = Tournament(empty.size, place => histories[empty[place]].erases)
+  free_wear = Tournament(empty.size, place => histories.erases[empty[place]])
   wear_gap = options.wear_gap
   Disk { geometry, sector_count, wear_gap, map, histories, next_sequence, free_wear }
 }
@@ -179,7 +180,7 @@ pub fn Disk.write(edit self, sector: Int, data: [u8]) fails Error | PowerLost us
 }
 
 pub fn Disk.wear(self) -> Wear {
-  erase_counts = @histories.map(block => Size(block.erases))
+  erase_counts = @histories.erases.map(erases => Size(erases))
   Wear {
     least: erase_counts.min() else panic("a device has blocks"),
     most: erase_counts.max() else panic("a device has blocks"),
@@ -208,16 +209,16 @@ fn Disk.reclaim(edit self) {
 // Rests the next free block under cold data, if that frees a block that's far less worn. Picking
 // the most worn free block would let regular cuts have that one block erased again and again.
 fn Disk.level_wear(edit self) {
-  limit = Int(@histories[@next_free_block()].erases) - @wear_gap
+  limit = Int(@histories.erases[@next_free_block()]) - @wear_gap
   if limit < @erases_floor { return }
   @erases_floor = @wear().least
 
   // While nothing needs reclaiming, the block that's open for it would never be erased.
-  if @open[Int(Stream.reclaimed)] is some(open) and @histories[open.block].erases <= limit {
+  if @open[Int(Stream.reclaimed)] is some(open) and @histories.erases[open.block] <= limit {
     @close(:reclaimed)
   }
 
-  if @coldest_block(limit) is some(cold) and @histories[cold].erases <= limit {
+  if @coldest_block(limit) is some(cold) and @histories.erases[cold] <= limit {
     @fill_with_cold_data(limit)
   }
 }
@@ -239,9 +240,12 @@ fn Disk.fill_with_cold_data(edit self, limit: Int) {
 // Returns the block with the oldest data, preferring those that have had at most `limit` erases.
 // The least worn block won't do, since it may have just been freed and given hot data.
 fn Disk.coldest_block(self, limit: Int) -> Size? {
-  @map.ranking.occupied().filter(block => not @is_open(block)).min_by(block => {
-    (@histories[block].erases > limit, @histories[block].last_sequence)
-  })
+  @map.ranking.occupied()
+    .filter(block => not @is_open(block))
+    .min_by(block => {
+      (@histories.erases[block] > limit, @histories.last_sequences[block])
+    })
+    .map(block => Size(block))
 }
 
 // `data` is scratch space for one page.
@@ -259,12 +263,12 @@ fn Disk.append(edit self, stream: Stream, sector: Size, data: [u8], data_checksu
   page_tag = Tag {
     sector: u32(sector),
     sequence: @next_sequence,
-    erases: @histories[block].erases,
+    erases: @histories.erases[block],
     data_checksum,
   }
 
   Flash.program(page, data, page_tag.encode())
-  @histories[block].last_sequence = @next_sequence
+  @histories.last_sequences[block] = @next_sequence
   @next_sequence += 1
   is_full = page + 1 == @geometry.first_page(block + 1)
   @open[Int(stream)] = if is_full { none } else { OpenBlock { block, next_page: page + 1 } }
@@ -290,7 +294,7 @@ fn Disk.open_block(edit self) -> OpenBlock {
 
   block = @next_free_block()
   Flash.erase(block)
-  @histories[block].erases += 1
+  @histories.erases[block] += 1
   OpenBlock { block, next_page: @geometry.first_page(block) }
 }
 
@@ -314,7 +318,7 @@ fn Disk.free_count(self) -> Int {
 
 fn Disk.update_free_wear(edit self, place: Size) {
   if @map.empty_blocks().get(place) is some(block) and not @is_open(block) {
-    @free_wear.set(place, @histories[block].erases)
+    @free_wear.set(place, @histories.erases[block])
   } else {
     @free_wear.set(place, none)
   }

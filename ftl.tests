@@ -124,6 +124,22 @@ test "if every block holds an only copy, none is erased" with Flash = Chip(small
   expect Flash.erase never called
 }
 
+test "a sector's newest page wins, however long the sequence numbers" with Flash = Chip(small) {
+  base = each(u64(0xffff_fffd), 0x1_ffff_fffe, 1 << 62)
+  Flash.program(0, "clay", tag_for(0, base + 1, "clay"))
+  Flash.program(4, "rock", tag_for(0, base + 3, "rock"))
+  Flash.program(8, "sand", tag_for(0, base, "sand"))
+  var disk = mount()
+  expect disk.text(0) == "rock"
+  disk.write(0, "silt")
+  expect mount().text(0) == "silt"
+}
+
+test "the highest sector number isn't taken for a blank one" with Flash = Chip(small) {
+  Flash.program(0, "rock", tag_for(0xffff_ffff, 0, "rock"))
+  expect mount() fails SectorLeftOut { sector: 0xffff_ffff }
+}
+
 fn tag_for(sector: u32, sequence: u64, data: [u8]) -> Spare {
   Tag { sector, sequence, erases: 1, data_checksum: tag.checksum(data) }.encode()
 }

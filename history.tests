@@ -1,7 +1,13 @@
 fn estimated(known: [(u32, u64)?]) -> List<u32> {
-  histories =
-    known.map(block => block.map(((erases, last_sequence)) => History { erases, last_sequence }))
-  with_estimates(histories).map(history => history.erases)
+  var survey = Survey(known.size)
+  for block, history in known {
+    match history {
+      some((erases, last_sequence)) => survey.add(block, erases, last_sequence)
+      none => survey.add_untagged(block)
+    }
+  }
+
+  survey.with_estimates().erases
 }
 
 // On a device that's still being filled, a block with no tag is new.

@@ -3,42 +3,44 @@
 // A count only ever changes by one. So a block is put back in order by a single swap, to the edge
 // of the run of blocks that had the same count, and finding the emptiest block needs no search.
 
+import hint
+
 pub type Ranking {
   // For each block, how many of its pages are live.
-  pub readonly live: List<Size>,
+  pub readonly live: List<u32>,
 
   // The blocks, from the fewest live pages to the most.
-  pub readonly order: List<Size>,
+  pub readonly order: List<u32>,
 
   // For each block, where it is in `order`.
-  pub readonly places: List<Size>,
+  pub readonly places: List<u32>,
 
   // For each count, how many blocks have no more live pages than that.
-  run_ends: List<Size>,
+  run_ends: List<u32>,
 }
-  claim @order.size == @live.size and @places.size == @live.size and @run_ends.size > 0
-  claim every place, block in @order { block < @live.size and @places[block] == place }
-  claim every block, place in @places { place < @live.size and @order[place] == block }
-  claim every count in @live { count < @run_ends.size }
-  claim every end in @run_ends { end <= @live.size }
-  claim every block, place in @places {
+  tested claim @order.size == @live.size and @places.size == @live.size and @run_ends.size > 0
+  tested claim every place, block in @order { block < @live.size and @places[block] == place }
+  tested claim every block, place in @places { place < @live.size and @order[place] == block }
+  tested claim every count in @live { count < @run_ends.size }
+  tested claim every end in @run_ends { end <= @live.size }
+  tested claim every block, place in @places {
     every count, end in @run_ends { (place < end) == (@live[block] <= count) }
   }
 
 pub fn Ranking.new(blocks: Size, pages_per_block: Size) -> Ranking {
-  claim result.live == List.filled(blocks, 0)
+  tested claim result.live == List.filled(blocks, 0)
 
   Ranking {
     live: List.filled(blocks, 0),
-    order: List.filled_by(blocks, block => block),
-    places: List.filled_by(blocks, block => block),
-    run_ends: List.filled(pages_per_block + 1, blocks),
+    order: List.filled_by(blocks, block => u32(block)),
+    places: List.filled_by(blocks, block => u32(block)),
+    run_ends: List.filled(pages_per_block + 1, u32(blocks)),
   }
 }
 
-pub fn Ranking.add_page(edit self, block: Size) {
+pub inline fn Ranking.add_page(edit self, block: Size) {
   require @live[block] + 1 < @run_ends.size
-  claim @live == (old @live).with_item_at(block, (old @live)[block] + 1)
+  tested claim @live == (old @live).with_item_at(block, (old @live)[block] + 1)
 
   count = @live[block]
   @run_ends[count] -= 1
@@ -46,8 +48,8 @@ pub fn Ranking.add_page(edit self, block: Size) {
   @live[block] = count + 1
 }
 
-pub fn Ranking.remove_page(edit self, block: Size) {
-  claim @live == (old @live).with_item_at(block, (old @live)[block] - 1)
+pub inline fn Ranking.remove_page(edit self, block: Size) {
+  tested claim @live == (old @live).with_item_at(block, (old @live)[block] - 1)
 
   count = @live[block] - 1
   move(edit @order, edit @places, block, @run_ends[count])
@@ -55,27 +57,76 @@ pub fn Ranking.remove_page(edit self, block: Size) {
   @live[block] = count
 }
 
+// A page becomes live, in place of another or of none.
+pub type Handover { word: u64 }
+
+// The pages are numbered from 1 here, so that 0 can stand for none.
+pub fn Handover.new(from: u32, to: u32) -> Handover {
+  Handover { word: (u64(from) << 32) | u64(to) }
+}
+
+// Does `remove_page` and `add_page` for each handover, which have to be in the order of their new
+// pages. While a block is only gaining pages, its count and its place stay in registers.
+pub simd fn Ranking.hand_over(edit self, handovers: [Handover]) {
+  require @order.size == @live.size, @places.size == @live.size, 2 <= @run_ends.size <= 1 << 32
+
+  hint.no_inline()
+  per_block = u64(@run_ends.size - 1)
+
+  // For numbers of 32 bits, `reciprocal.mul_high(n)` is `(n - 1) / per_block`.
+  reciprocal = u64.max_value() / per_block
+  var at = 0
+  while at < handovers.size {
+    word = handovers[at].word
+    if word >> 32 != 0 { @remove_page(u32(reciprocal.mul_high(word >> 32))) }
+    block = u32(reciprocal.mul_high(word & 0xffff_ffff))
+    last_page = (u64(block) + 1) * per_block
+    var count = Int(@live[block]), place = @places[block]
+    loop {
+      end = @run_ends[count] - 1
+      @run_ends[count] = end
+      if end != place {
+        displaced = @order[end]
+        @order[place] = displaced
+        @places[displaced] = place
+        place = end
+      }
+
+      count += 1
+      at += 1
+
+      // The word is higher for a page in a later block, and for one that replaces another.
+      if at >= handovers.size or handovers[at].word > last_page { break }
+    }
+
+    @order[place] = block
+    @places[block] = place
+    @live[block] = u32(count)
+  }
+}
+
 // Returns the blocks that have no live pages.
-pub fn Ranking.empty(self) -> [Size] {
-  claim every block in result { block < @live.size and @live[block] == 0 }
-  claim every block, count in @live { count > 0 or result.has(block) }
+pub fn Ranking.empty(self) -> [u32] {
+  tested claim every block in result { block < @live.size and @live[block] == 0 }
+  tested claim every block, count in @live { count > 0 or result.has(block) }
 
   @order[..@run_ends[0]]
 }
 
 // Returns the other blocks, emptiest first.
-pub fn Ranking.occupied(self) -> [Size] {
-  claim every block in result { block < @live.size and @live[block] > 0 }
-  claim result.size == @live.size - @empty().size
-  claim every at in 1..result.size { @live[result[at - 1]] <= @live[result[at]] } by {
-    prove @places[result[at]] < @run_ends[@live[result[at]]]
-  }
+pub fn Ranking.occupied(self) -> [u32] {
+  tested claim every block in result { block < @live.size and @live[block] > 0 }
+  tested claim result.size == @live.size - @empty().size
+  tested claim every at in 1..result.size { @live[result[at - 1]] <= @live[result[at]] }
 
   @order[@run_ends[0]..]
 }
 
-fn move(edit order: [Size], edit places: [Size], block: Size, place: Size) {
+inline fn move(edit order: [u32], edit places: [u32], block: Size, place: u32) {
   displaced = order[place]
-  order.swap(place, places[block])
-  places.swap(block, displaced)
+  vacated = places[block]
+  order[vacated] = displaced
+  places[displaced] = vacated
+  order[place] = u32(block)
+  places[block] = place
 }

@@ -1,4 +1,7 @@
+import random
+
 type Block = Int where 0 <= it < 4
+type BlockSize = Int where 1 <= it <= 5
 
 test "the blocks stay sorted by their live pages" (steps: List<(Block, Bool)>) {
   var ranking = Ranking(4, 3), counts = [0; 4]
@@ -17,4 +20,26 @@ test "the blocks stay sorted by their live pages" (steps: List<(Block, Bool)>) {
     expect ranking.occupied().map(occupied => counts[occupied])
       == counts.filter(count => count > 0).sorted()
   }
+}
+
+test "handovers leave the blocks in the order that single steps do" (
+  pages_per_block: BlockSize,
+  seed: Int,
+) {
+  var rng = random.new(seed), live = List<u32>(), handovers = List<Handover>()
+  var stepped = Ranking(6, pages_per_block)
+  for page in 0..6 * pages_per_block {
+    if rng.chance(0.2) { continue }
+    replaced = if live.size > 0 and rng.chance(0.4) { live.remove(rng.below(live.size)) } else { 0 }
+    if replaced > 0 { stepped.remove_page((Int(replaced) - 1) / pages_per_block) }
+    stepped.add_page(page / pages_per_block)
+    live.push(u32(page + 1))
+    handovers.push(Handover(replaced, u32(page + 1)))
+  }
+
+  var ranking = Ranking(6, pages_per_block)
+  split = rng.below(handovers.size + 1)
+  ranking.hand_over(handovers[..split])
+  ranking.hand_over(handovers[split..])
+  expect ranking == stepped
 }

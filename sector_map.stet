@@ -12,12 +12,12 @@ pub type SectorMap {
   // For each sector, its live page.
   pages: List<u32>,
 
-  // For each page, the sector that it's the live page of.
+  // For each page, the only sector that it could be the live page of.
   sectors: List<u32>,
 
   pub readonly ranking: Ranking,
 }
-  claim every block, live in @ranking.live {
+  tested claim every block, live in @ranking.live {
     live == @pages.count(page => is_in(page, block, @geometry))
   }
 
@@ -29,9 +29,19 @@ pub fn SectorMap.new(geometry: Geometry, sectors: Size) -> SectorMap {
   SectorMap {
     geometry,
     pages: List.filled(sectors, unused),
-    sectors: List.filled(geometry.pages(), unused),
+    sectors: List.filled(geometry.pages(), 0),
     ranking: Ranking(geometry.blocks, geometry.pages_per_block),
   }
+}
+
+// Takes over the tables that startup has filled.
+pub fn SectorMap.of(
+  geometry: Geometry,
+  take pages: List<u32>,
+  take sectors: List<u32>,
+  take ranking: Ranking,
+) -> SectorMap {
+  SectorMap { geometry, pages, sectors, ranking }
 }
 
 pub fn SectorMap.sector_count(self) -> Size { @pages.size }
@@ -43,21 +53,18 @@ pub fn SectorMap.page_of(self, sector: Size) -> Size? {
 
 // Returns none unless the page is live.
 pub fn SectorMap.sector_at(self, page: Size) -> Size? {
-  if @sectors[page] == unused { none } else { @sectors[page] }
+  if @pages[@sectors[page]] == page { @sectors[page] } else { none }
 }
 
 // Makes this the sector's live page, in place of any other.
 pub fn SectorMap.assign(edit self, sector: Size, page: Size) {
   require page < unused, @sector_at(page) is none
-  claim @page_of(sector) == page
-  claim every other in 0..@sector_count() {
+  tested claim @page_of(sector) == page
+  tested claim every other in 0..@sector_count() {
     other == sector or @page_of(other) == (old self).page_of(other)
   }
 
-  if @page_of(sector) is some(replaced) {
-    @sectors[replaced] = unused
-    @ranking.remove_page(@geometry.block_of(replaced))
-  }
+  if @page_of(sector) is some(replaced) { @ranking.remove_page(@geometry.block_of(replaced)) }
 
   @pages[sector] = u32(page)
   @sectors[page] = u32(sector)
@@ -71,8 +78,8 @@ pub spec fn SectorMap.has_no_sector_in(self, block: Int) -> Bool {
   }
 }
 
-pub fn SectorMap.empty_blocks(self) -> [Size] {
-  claim every block in result { @has_no_sector_in(block) }
+pub fn SectorMap.empty_blocks(self) -> [u32] {
+  tested claim every block in result { @has_no_sector_in(block) }
 
   @ranking.empty()
 }

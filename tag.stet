@@ -33,18 +33,34 @@ pub simd fn Tag.encode(self) -> Spare {
 }
 
 // Returns none if the spare bytes are blank or torn.
-pub inline fn decode(spare: Spare) -> Tag? {
-  if spare.load_le64(checked_size) != own_checksum(spare) { return none }
+pub fn decode(spare: Spare) -> Tag? {
+  if not is_whole(spare) { return none }
 
   Tag {
-    sector: spare.load_le32(0),
-    sequence: spare.load_le64(4),
-    erases: spare.load_le32(12),
+    sector: sector(spare),
+    sequence: sequence(spare),
+    erases: erases(spare),
     data_checksum: data_checksum(spare),
   }
 }
 
-pub fn data_checksum(spare: Spare) -> u64 { spare.load_le64(16) }
+pub inline fn is_whole(spare: [u8]) -> Bool {
+  require spare.size == spare_size
+
+  // This is `spare.load_le64(checked_size) == own_checksum(spare)`, in fewer steps.
+  crc32c.mismatch_24(spare) == u64(own_zeros(spare)) << 32
+}
+
+// Tells blank spare bytes from a whole tag, whose checksum can't count that many zeros.
+pub fn is_blank(spare: [u8]) -> Bool { spare.load_le32(checked_size + 4) == u32.max_value() }
+
+pub fn sector(spare: [u8]) -> u32 { spare.load_le32(0) }
+
+pub fn sequence(spare: [u8]) -> u64 { spare.load_le64(4) }
+
+pub fn erases(spare: [u8]) -> u32 { spare.load_le32(12) }
+
+pub fn data_checksum(spare: [u8]) -> u64 { spare.load_le64(16) }
 
 // The low half is a CRC-32C, and the high half counts the zero bits (a Berger code).
 //
@@ -59,11 +75,16 @@ pub fn checksum(bytes: [u8]) -> u64 {
 }
 
 // Returns `checksum(spare[..checked_size])`, without a call or a loop.
-inline fn own_checksum(spare: Spare) -> u64 {
-  (first, second, third) = (spare.load_le64(0), spare.load_le64(8), spare.load_le64(16))
-  zeros = checked_size * 8 - first.count_ones() - second.count_ones() - third.count_ones()
-  (u64(zeros) << 32) | u64(crc32c.of_three_words(first, second, third))
+inline fn own_checksum(spare: Spare) -> u64 { (u64(own_zeros(spare)) << 32) | u64(own_crc(spare)) }
+
+inline fn own_zeros(spare: [u8]) -> Int {
+  checked_size * 8
+    - spare.load_le64(0).count_ones()
+    - spare.load_le64(8).count_ones()
+    - spare.load_le64(16).count_ones()
 }
+
+inline fn own_crc(spare: Spare) -> u32 { crc32c.of_24(spare) }
 
 simd fn count_zero_bits(bytes: [u8]) -> Int {
   claim result == bytes.size * 8 - one_bits(bytes)

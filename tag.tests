@@ -45,3 +45,7 @@ test "a tear that fools the CRC is still caught" {
 test "a tag's own checksum is the one that data gets" (spare: Spare) {
   expect own_checksum(spare) == checksum(spare[..checked_size])
 }
+
+test "a whole tag is never taken for a blank one" (tag: Tag) {
+  expect is_whole(tag.encode()) and not is_blank(tag.encode())
+}

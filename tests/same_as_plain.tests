@@ -164,3 +164,20 @@ test "they agree on flash that no series of cuts could leave" (seed: Int) {
 
   pair.expect_same_bits()
 }
+
+// Startup ranks pages in another way once it has met a sequence number of more than 32 bits.
+test "they agree while the sequence numbers outgrow 32 bits" {
+  set_time_limit(120s)
+  geometry = Geometry { blocks: 60, pages_per_block: 8, page_size: 2 }
+  var pair = Pair(geometry, 1)
+  spare = Tag {
+    sector: 0,
+    sequence: (1 << 32) - 1000,
+    erases: 1,
+    data_checksum: plain_tag.checksum("ab"),
+  }.encode()
+
+  with Flash = edit pair.tuned { Flash.program(0, "ab", spare) }
+  with Flash = edit pair.plain { Flash.program(0, "ab", spare) }
+  pair.storm(Options {}, 384, 40, 100)
+}

@@ -1,0 +1,214 @@
+// One pass over the flash, which finds each sector's newest page and each block's history.
+//
+// It takes a few blocks at a time, and puts them through one short loop after another. Those keep
+// their values in registers, and only the last has branches that are hard to predict.
+
+import hint
+import ./flash { Flash, Geometry, spare_size }
+import ./history { Histories, Survey }
+import ./ranking { Handover, Ranking }
+import ./sector_map { SectorMap }
+import ./tag
+
+pub data Findings {
+  map: SectorMap,
+  histories: Histories,
+  next_sequence: u64,
+
+  // The pages that were passed over because their data doesn't match their tag.
+  torn_pages: Set<Size>,
+}
+
+// The flash holds a sector that these options leave no room for.
+pub data SectorLeftOut { sector: Size }
+
+SectorLeftOut is Shown {
+  fn text(self) -> Text {
+    "the flash holds sector {@sector}, which needs a smaller reserve"
+  }
+}
+
+// A batch is as many whole blocks as fit in this, or else one block.
+const batch_pages = 128
+
+// A page bids for its sector with a word that has its sequence number in the high half, and its own
+// number plus one in the low half. So the newest page has the highest bid.
+const no_bid: u64 = 0
+const low_half: u64 = 0xffff_ffff
+
+// A page that's out of the running has its spare bytes blanked in the batch.
+const blank: u8 = 0xff
+
+type Scan {
+  geometry: Geometry,
+
+  // For each sector, the highest bid so far.
+  bids: List<u64>,
+
+  // For each sector, the sequence number of that bidder. It's empty while they all fit in a bid.
+  long_sequences: List<u64> = [],
+
+  // For each page, the sector that it bid for.
+  sectors: List<u32>,
+  ranking: Ranking,
+  survey: Survey,
+  newest_sequence: u64 = 0,
+  torn_pages: Set<Size> = Set(),
+  page_data: List<u8>,
+}
+
+// The pages of the block `ignored` are taken to be blank.
+pub fn run(geometry: Geometry, sector_count: Size, ignored: Size? = none) -> Findings {
+  var scan = Scan {
+    geometry,
+    bids: List.filled(sector_count, no_bid),
+    sectors: List.filled(geometry.pages(), 0),
+    ranking: Ranking(geometry.blocks, geometry.pages_per_block),
+    survey: Survey(geometry.blocks),
+    page_data: List.filled(geometry.page_size, 0),
+  }
+
+  per_block = geometry.pages_per_block
+  batch_blocks = (batch_pages / per_block).clamp(1, geometry.blocks)
+  var spares = List.filled(batch_blocks * per_block * spare_size, blank)
+  var handovers = List.filled(batch_blocks * per_block, Handover(0, 0))
+  var block = 0
+  while block < geometry.blocks {
+    blocks = min(batch_blocks, geometry.blocks - block)
+    first_page = geometry.first_page(block)
+    edit batch = spares[..blocks * per_block * spare_size]
+    scan.newest_sequence = max(scan.newest_sequence, read_tags(first_page, edit batch, scan.bids))
+    if ignored is some(skip) and block <= skip < block + blocks {
+      batch.chunk(skip - block, per_block * spare_size).fill(blank)
+    }
+
+    scan.check_last_pages(block, edit batch)
+    count = scan.take_bids(first_page, batch, edit handovers)
+    scan.ranking.hand_over(handovers[..count])
+    block += blocks
+  }
+
+  scan.findings()
+}
+
+// Fills the batch, and returns its highest sequence number.
+simd fn read_tags(first_page: Size, edit batch: [u8], bids: [u64]) -> u64 {
+  hint.no_inline()
+  var newest = u64(0)
+  for at in 0..batch.size / spare_size {
+    edit spare = batch.chunk(at, spare_size)
+    spare.copy_from(Flash.read_spare(first_page + at))
+    if tag.is_whole(spare) {
+      bids.prefetch(tag.sector(spare))
+      newest = max(newest, tag.sequence(spare))
+    } else {
+      hint.cold_path()
+      spare.fill(blank)
+    }
+  }
+
+  newest
+}
+
+// A cut can finish a page's tag and not its data. Nothing is added to a block after a cut, so only
+// the last page that was written to each block needs its data checked. Its tag also gives the
+// block's history.
+simd fn Scan.check_last_pages(edit self, first_block: Size, edit batch: [u8]) {
+  hint.no_inline()
+  per_block = @geometry.pages_per_block
+  var block = first_block, start = 0
+  while start < batch.size / spare_size {
+    var end = start + per_block
+    while end > start and tag.is_blank(batch.chunk(end - 1, spare_size)) { end -= 1 }
+    if end == start {
+      @survey.add_untagged(block)
+    } else {
+      edit spare = batch.chunk(end - 1, spare_size)
+      page = @geometry.first_page(first_block) + end - 1
+      @survey.add(block, tag.erases(spare), tag.sequence(spare))
+
+      // A page that has already been outbid is ignored whatever its data is.
+      if tag.sequence(spare) >= (@bids.get(tag.sector(spare)) else no_bid) >> 32 {
+        _ = Flash.read(page, edit @page_data)
+        if tag.checksum(@page_data) != tag.data_checksum(spare) {
+          spare.fill(blank)
+          @torn_pages.add(page)
+        }
+      }
+    }
+
+    block += 1
+    start += per_block
+  }
+}
+
+// Lists the pages that outbid all before them, and returns how many there are.
+fn Scan.take_bids(edit self, first_page: Size, batch: [u8], edit handovers: [Handover]) -> Size {
+  edit sectors = @sectors[first_page..][..batch.size / spare_size]
+  if @newest_sequence <= low_half {
+    return take_short_bids(u32(first_page), batch, edit sectors, edit @bids, edit handovers)
+  }
+
+  if @long_sequences.is_empty() { @long_sequences = @bids.map(bid => bid >> 32) }
+  var count = 0
+  for at in 0..sectors.size {
+    spare = batch.chunk(at, spare_size)
+    if tag.is_blank(spare) { continue }
+    sector = tag.sector(spare)
+    if sector >= @bids.size { fail SectorLeftOut { sector } }
+    if tag.sequence(spare) < @long_sequences[sector] { continue }
+    number = u32(first_page + at + 1)
+    handovers[count] = Handover(u32(@bids[sector] & low_half), number)
+    count += 1
+    @long_sequences[sector] = tag.sequence(spare)
+    @bids[sector] = number
+    sectors[at] = sector
+  }
+
+  count
+}
+
+// Does the same while every sequence number fits in a bid, with no branch on who wins.
+fn take_short_bids(
+  first_page: u32,
+  batch: [u8],
+  edit sectors: [u32],
+  edit bids: [u64],
+  edit handovers: [Handover],
+) -> Size {
+  require batch.size == sectors.size * spare_size, handovers.size >= sectors.size
+  require first_page + sectors.size <= low_half
+
+  hint.no_inline()
+  var count = 0
+  for at in 0..sectors.size {
+    spare = batch.chunk(at, spare_size)
+    sector = tag.sector(spare)
+    if sector >= bids.size {
+      hint.cold_path()
+      if tag.is_blank(spare) { continue }
+      fail SectorLeftOut { sector }
+    }
+
+    number = u32(first_page + at + 1)
+    bid = (tag.sequence(spare) <<% 32) | u64(number)
+    highest = bids[sector]
+    bids[sector] = max(highest, bid)
+    sectors[at] = sector
+    handovers[count] = Handover(u32(highest & low_half), number)
+    count += Int(bid > highest)
+  }
+
+  count
+}
+
+simd fn Scan.findings(take self) -> Findings {
+  // A sector that had no bid gets 2^32 - 1, which is the map's word for no page.
+  pages = @bids.map(bid => u32.wrap(bid) -% 1)
+  Findings {
+    map: SectorMap.of(@geometry, pages, take @sectors, take @ranking),
+    next_sequence: if @survey.has_tags() { @newest_sequence + 1 } else { 0 },
+    histories: (take @survey).with_estimates(),
+    torn_pages: take @torn_pages,
+  }
+}
