@@ -8,6 +8,10 @@ import ./flash { Flash, Geometry, PowerLost, Spare, spare_size }
 const blank: u8 = 0xff
 const blank_spare: Spare = [blank; spare_size]
 
+// How far ahead of a driver's reads the simulation asks for memory. These only affect its speed.
+const spares_ahead = 64
+const blocks_ahead = 4
+
 // How much of a program or an erase gets done when the power fails during it. Whatever it looks
 // like afterward, the page or the block can't be programmed until an erase has finished.
 pub type Tear = nothing | everything | data_only | spare_only | random_bits | all_but_one_bit
@@ -69,12 +73,14 @@ pub Chip is Flash {
   fn read(self, page: Size, edit data: [u8]) -> Spare fails PowerLost {
     if @power is :off { fail PowerLost {} }
     @check_size(data)
+    @read_ahead(page)
     if @states[page] is :used { data.copy_from(@page_data(page)) } else { data.fill(blank) }
     @spares[page]
   }
 
   fn read_spare(self, page: Size) -> Spare fails PowerLost {
     if @power is :off { fail PowerLost {} }
+    @spares.prefetch(page + spares_ahead)
     @spares[page]
   }
 
@@ -122,6 +128,14 @@ pub Chip is Flash {
 
 fn Chip.page_data(self, page: Size) -> edit [u8] {
   @data[page * @geometry.page_size..(page + 1) * @geometry.page_size]
+}
+
+// A driver that's starting up reads the last page of one block after another. Those are too far
+// apart for the processor to see the pattern by itself.
+inline fn Chip.read_ahead(self, page: Size) {
+  if (page + 1) % @geometry.pages_per_block != 0 { return }
+  start = (page + blocks_ahead * @geometry.pages_per_block) * @geometry.page_size
+  for at in 0..min(@geometry.page_size, 4096) by 64 { @data.prefetch(start + at) }
 }
 
 fn Chip.check_size(self, data: [u8]) {
