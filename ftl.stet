@@ -180,12 +180,12 @@ pub fn Disk.write(edit self, sector: Int, data: [u8]) fails Error | PowerLost us
 }
 
 pub fn Disk.wear(self) -> Wear {
-  erase_counts = @histories.erases.map(erases => Size(erases))
+  erases = @histories.erases
   Wear {
-    least: erase_counts.min() else panic("a device has blocks"),
-    most: erase_counts.max() else panic("a device has blocks"),
-    mean: F64(erase_counts.sum()) / F64(erase_counts.size),
-    erase_counts,
+    erase_counts: erases.map(count => Size(count)),
+    least: erases.min() else panic("a device has blocks"),
+    most: erases.max() else panic("a device has blocks"),
+    mean: F64(erases.sum(count => Int(count))) / F64(erases.size),
   }
 }
 
@@ -211,41 +211,50 @@ fn Disk.reclaim(edit self) {
 fn Disk.level_wear(edit self) {
   limit = Int(@histories.erases[@next_free_block()]) - @wear_gap
   if limit < @erases_floor { return }
-  @erases_floor = @wear().least
+  @erases_floor = @histories.erases.min() else panic("a device has blocks")
 
   // While nothing needs reclaiming, the block that's open for it would never be erased.
   if @open[Int(Stream.reclaimed)] is some(open) and @histories.erases[open.block] <= limit {
     @close(:reclaimed)
   }
 
-  if @coldest_block(limit) is some(cold) and @histories.erases[cold] <= limit {
-    @fill_with_cold_data(limit)
-  }
+  if @coldest_block(limit) is some(cold) { @fill_with_cold_data(cold, limit) }
 }
 
-// If the worn block were left part empty, it would soon be reclaimed and worn some more.
-fn Disk.fill_with_cold_data(edit self, limit: Int) {
-  var scratch = List.filled(@sector_size(), u8(0))
-  while @coldest_block(limit) is some(cold) {
+// If the worn block were left part empty, it would soon be reclaimed and worn some more. So once
+// the little worn blocks run out, any block's data will do.
+fn Disk.fill_with_cold_data(edit self, coldest: Size, limit: Int) {
+  var scratch = List.filled(@sector_size(), u8(0)), cold = coldest
+  loop {
     for page in @geometry.first_page(cold)..@geometry.first_page(cold + 1) {
       if not @copy_if_live(page, :leveled, edit scratch) { continue }
       @activity.leveling_copies += 1
       if @open[Int(Stream.leveled)] is none { return }
     }
+
+    cold = (@coldest_block(limit) else @coldest_block(Int.max_value())) else break
   }
 
   @close(:leveled)
 }
 
-// Returns the block with the oldest data, preferring those that have had at most `limit` erases.
-// The least worn block won't do, since it may have just been freed and given hot data.
+// Returns the block with the oldest data, of those that have had at most `limit` erases. The least
+// worn block won't do, since it may have just been freed and given hot data.
 fn Disk.coldest_block(self, limit: Int) -> Size? {
-  @map.ranking.occupied()
-    .filter(block => not @is_open(block))
-    .min_by(block => {
-      (@histories.erases[block] > limit, @histories.last_sequences[block])
-    })
-    .map(block => Size(block))
+  var coldest: Size? = none, oldest = u64.max_value()
+  for block, erases in @histories.erases {
+    if erases > limit or @histories.last_sequences[block] > oldest { continue }
+    if @map.ranking.live[block] == 0 or @is_open(block) { continue }
+
+    // Only another writer could leave a tie. It goes to the block that's ranked first.
+    if coldest is some(other) and @histories.last_sequences[block] == oldest {
+      if @map.ranking.places[other] < @map.ranking.places[block] { continue }
+    }
+
+    (coldest, oldest) = (block, @histories.last_sequences[block])
+  }
+
+  coldest
 }
 
 // `data` is scratch space for one page.
