@@ -66,7 +66,7 @@ pub inline fn mismatch_24(bytes: [u8]) -> u64 {
 
 const row_size = 64
 
-pub fn of(bytes: [u8]) -> u32 {
+pub inline fn of(bytes: [u8]) -> u32 {
   tested claim result == crc.crc32c(0, bytes)
 
   if 256 <= bytes.size <= 1024 and bytes.size % row_size == 0 { return of_rows(bytes) }
@@ -76,7 +76,7 @@ pub fn of(bytes: [u8]) -> u32 {
 const to_next_row = factors(row_size)
 const to_last_word = [factors(56), factors(40), factors(24), factors(8)]
 
-simd fn of_rows(bytes: [u8]) -> u32 {
+inline fn of_rows(bytes: [u8]) -> u32 {
   require bytes.size >= row_size
 
   var sums: [Pair; 4] = [[0; 2]; 4]

@@ -29,7 +29,7 @@ SectorLeftOut is Shown {
 }
 
 // A batch is as many whole blocks as fit in this, or else one block.
-const batch_pages = 128
+const batch_pages = 512
 
 // A page bids for its sector with a word that has its sequence number in the high half, and its own
 // number plus one in the low half. So the newest page has the highest bid.

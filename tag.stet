@@ -24,9 +24,10 @@ pub simd fn Tag.encode(self) -> Spare {
   claim decode(result) == self
 
   var spare: Spare = [0; spare_size]
-  spare.store_le32(0, @sector)
-  spare.store_le64(4, @sequence)
-  spare.store_le32(12, @erases)
+
+  // Whole words are stored, because loading a word that was stored in parts stalls the processor.
+  spare.store_le64(0, u64(@sector) | (@sequence <<% 32))
+  spare.store_le64(8, (@sequence >> 32) | (u64(@erases) << 32))
   spare.store_le64(16, @data_checksum)
   spare.store_le64(checked_size, own_checksum(spare))
   spare
@@ -67,7 +68,7 @@ pub fn data_checksum(spare: [u8]) -> u64 { spare.load_le64(16) }
 // A CRC alone would pass one torn page in 2^32. But a cut, in a program or in an erase, can only
 // leave ones where there should be zeros. That lowers the true count and can only raise the stored
 // one, so the two never agree. The CRC is for damage of other kinds.
-pub fn checksum(bytes: [u8]) -> u64 {
+pub simd fn checksum(bytes: [u8]) -> u64 {
   require bytes.size <= max_page_size
   claim result >> 32 == bytes.size * 8 - one_bits(bytes)
 
@@ -86,7 +87,7 @@ inline fn own_zeros(spare: [u8]) -> Int {
 
 inline fn own_crc(spare: Spare) -> u32 { crc32c.of_24(spare) }
 
-simd fn count_zero_bits(bytes: [u8]) -> Int {
+inline fn count_zero_bits(bytes: [u8]) -> Int {
   claim result == bytes.size * 8 - one_bits(bytes)
 
   words = bytes.size / 8
