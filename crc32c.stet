@@ -57,11 +57,24 @@ pub inline fn of_24(bytes: [u8]) -> u32 {
   u32.wrap(reduced(last) ^ ones_after_24)
 }
 
-// Returns `of_24(bytes)` xor the word that follows those bytes, which rides along at no cost.
-pub inline fn mismatch_24(bytes: [u8]) -> u64 {
+// Returns whether the first 24 bytes are followed by their CRC. That rides along in the same pair.
+pub inline fn follows_24(bytes: [u8]) -> Bool {
   require bytes.size >= 32
+  claim result == (of_24(bytes) == bytes.load_le32(24))
 
-  reduced(cpu.xor128(moved(cpu.load128(bytes, 0), over_16), cpu.load128(bytes, 16))) ^ ones_after_24
+  last = cpu.xor128(moved(cpu.load128(bytes, 0), over_16), cpu.load128(bytes, 16))
+  spec alone = cpu.xor128(moved(cpu.load128(bytes, 0), over_16), [bytes.load_le64(16), 0])
+  prove last[0] == alone[0] and last[1] == (alone[1] ^ bytes.load_le64(24))
+  prove cpu.clmul_ll(last, reduction) == cpu.clmul_ll(alone, reduction)
+  prove u32.wrap(bytes.load_le64(24)) == bytes.load_le32(24)
+  spec carry = cpu.clmul_lh(cpu.clmul_ll(last, reduction), reduction)[1]
+  proof xor_moves_across(alone[1], bytes.load_le64(24), carry)
+  u32.wrap(reduced(last)) == u32.wrap(ones_after_24)
+}
+
+proof fn xor_moves_across(high: u64, stored: u64, carry: u64) {
+  claim (u32.wrap(high ^ stored ^ carry) == u32.wrap(ones_after_24))
+    == (u32.wrap(high ^ carry ^ ones_after_24) == u32.wrap(stored)) by bits
 }
 
 const row_size = 64

@@ -18,17 +18,17 @@ pub type Ranking {
   // For each count, how many blocks have no more live pages than that.
   run_ends: List<u32>,
 }
-  tested claim @order.size == @live.size and @places.size == @live.size and @run_ends.size > 0
-  tested claim every place, block in @order { block < @live.size and @places[block] == place }
-  tested claim every block, place in @places { place < @live.size and @order[place] == block }
-  tested claim every count in @live { count < @run_ends.size }
-  tested claim every end in @run_ends { end <= @live.size }
-  tested claim every block, place in @places {
+  claim @order.size == @live.size and @places.size == @live.size and @run_ends.size > 0
+  claim every place, block in @order { block < @live.size and @places[block] == place }
+  claim every block, place in @places { place < @live.size and @order[place] == block }
+  claim every count in @live { count < @run_ends.size }
+  claim every end in @run_ends { end <= @live.size }
+  claim every block, place in @places {
     every count, end in @run_ends { (place < end) == (@live[block] <= count) }
   }
 
 pub fn Ranking.new(blocks: Size, pages_per_block: Size) -> Ranking {
-  tested claim result.live == List.filled(blocks, 0)
+  claim result.live == List.filled(blocks, 0)
 
   Ranking {
     live: List.filled(blocks, 0),
@@ -40,7 +40,7 @@ pub fn Ranking.new(blocks: Size, pages_per_block: Size) -> Ranking {
 
 pub inline fn Ranking.add_page(edit self, block: Size) {
   require @live[block] + 1 < @run_ends.size
-  tested claim @live == (old @live).with_item_at(block, (old @live)[block] + 1)
+  claim @live == (old @live).with_item_at(block, (old @live)[block] + 1)
 
   count = @live[block]
   @run_ends[count] -= 1
@@ -49,7 +49,7 @@ pub inline fn Ranking.add_page(edit self, block: Size) {
 }
 
 pub inline fn Ranking.remove_page(edit self, block: Size) {
-  tested claim @live == (old @live).with_item_at(block, (old @live)[block] - 1)
+  claim @live == (old @live).with_item_at(block, (old @live)[block] - 1)
 
   count = @live[block] - 1
   move(edit @order, edit @places, block, @run_ends[count])
@@ -83,6 +83,20 @@ pub simd fn Ranking.hand_over(edit self, handovers: [Handover]) {
     last_page = (u64(block) + 1) * per_block
     var count = Int(@live[block]), place = @places[block]
     loop {
+      // The block hasn't been written into its latest place yet.
+      spec order = @order.with_item_at(place, block)
+      spec places = @places.with_item_at(block, place)
+      spec live = @live.with_item_at(block, u32.wrap(count))
+
+      invariant 0 <= count < @run_ends.size and place < @order.size
+      invariant every spot, other in order { other < live.size and places[other] == spot }
+      invariant every other, spot in places { spot < live.size and order[spot] == other }
+      invariant every bound in @run_ends { bound <= live.size }
+      invariant every other, spot in places {
+        every most, bound in @run_ends { (spot < bound) == (live[other] <= most) }
+      }
+
+      if count + 1 >= @run_ends.size { panic("a block has more live pages than pages") }
       end = @run_ends[count] - 1
       @run_ends[count] = end
       if end != place {
@@ -107,17 +121,19 @@ pub simd fn Ranking.hand_over(edit self, handovers: [Handover]) {
 
 // Returns the blocks that have no live pages.
 pub fn Ranking.empty(self) -> [u32] {
-  tested claim every block in result { block < @live.size and @live[block] == 0 }
-  tested claim every block, count in @live { count > 0 or result.has(block) }
+  claim every block in result { block < @live.size and @live[block] == 0 }
+  claim every block, count in @live { count > 0 or result.has(block) }
 
   @order[..@run_ends[0]]
 }
 
 // Returns the other blocks, emptiest first.
 pub fn Ranking.occupied(self) -> [u32] {
-  tested claim every block in result { block < @live.size and @live[block] > 0 }
-  tested claim result.size == @live.size - @empty().size
-  tested claim every at in 1..result.size { @live[result[at - 1]] <= @live[result[at]] }
+  claim every block in result { block < @live.size and @live[block] > 0 }
+  claim result.size == @live.size - @empty().size
+  claim every at in 1..result.size { @live[result[at - 1]] <= @live[result[at]] } by {
+    prove @places[result[at]] < @run_ends[@live[result[at]]]
+  }
 
   @order[@run_ends[0]..]
 }

@@ -203,10 +203,10 @@ fn take_short_bids(
 }
 
 simd fn Scan.findings(take self) -> Findings {
-  // A sector that had no bid gets 2^32 - 1, which is the map's word for no page.
+  // A sector that had no bid gets 2^32 - 1, which is `sector_map.unused`.
   pages = @bids.map(bid => u32.wrap(bid) -% 1)
   Findings {
-    map: SectorMap.of(@geometry, pages, take @sectors, take @ranking),
+    map: SectorMap(@geometry, pages, take @sectors, take @ranking),
     next_sequence: if @survey.has_tags() { @newest_sequence + 1 } else { 0 },
     histories: (take @survey).with_estimates(),
     torn_pages: take @torn_pages,

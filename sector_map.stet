@@ -4,7 +4,7 @@ import ./flash { Geometry, max_pages }
 import ./ranking { Ranking }
 
 // There are fewer than 2^32 pages and sectors, so none has this number.
-const unused: u32 = max_pages
+pub const unused: u32 = max_pages
 
 pub type SectorMap {
   pub readonly geometry: Geometry,
@@ -17,25 +17,18 @@ pub type SectorMap {
 
   pub readonly ranking: Ranking,
 }
-  tested claim every block, live in @ranking.live {
-    live == @pages.count(page => is_in(page, block, @geometry))
-  }
+
+// Returns whether the ranking has the true number of live pages for every block.
+pub spec fn SectorMap.is_counted_right(self) -> Bool {
+  every block, live in @ranking.live { live == @pages.count(page => is_in(page, block, @geometry)) }
+}
 
 spec fn is_in(page: u32, block: Int, geometry: Geometry) -> Bool {
   page != unused and page / geometry.pages_per_block == block
 }
 
-pub fn SectorMap.new(geometry: Geometry, sectors: Size) -> SectorMap {
-  SectorMap {
-    geometry,
-    pages: List.filled(sectors, unused),
-    sectors: List.filled(geometry.pages(), 0),
-    ranking: Ranking(geometry.blocks, geometry.pages_per_block),
-  }
-}
-
 // Takes over the tables that startup has filled.
-pub fn SectorMap.of(
+pub fn SectorMap.new(
   geometry: Geometry,
   take pages: List<u32>,
   take sectors: List<u32>,
@@ -59,8 +52,9 @@ pub fn SectorMap.sector_at(self, page: Size) -> Size? {
 // Makes this the sector's live page, in place of any other.
 pub fn SectorMap.assign(edit self, sector: Size, page: Size) {
   require page < unused, @sector_at(page) is none
-  tested claim @page_of(sector) == page
-  tested claim every other in 0..@sector_count() {
+  claim if (old self).is_counted_right() { @is_counted_right() }
+  claim @page_of(sector) == page
+  claim every other in 0..@sector_count() {
     other == sector or @page_of(other) == (old self).page_of(other)
   }
 
@@ -79,7 +73,9 @@ pub spec fn SectorMap.has_no_sector_in(self, block: Int) -> Bool {
 }
 
 pub fn SectorMap.empty_blocks(self) -> [u32] {
-  tested claim every block in result { @has_no_sector_in(block) }
+  claim if @is_counted_right() {
+    every block in result { @has_no_sector_in(block) }
+  }
 
   @ranking.empty()
 }

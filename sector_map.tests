@@ -2,7 +2,8 @@ type Sector = Int where 0 <= it < 4
 type Page = Int where 0 <= it < 6
 
 test "it agrees with a Map from sectors to pages" (steps: List<(Sector, Page)>) {
-  var map = SectorMap(Geometry { blocks: 3, pages_per_block: 2, page_size: 1 }, 4)
+  geometry = Geometry { blocks: 3, pages_per_block: 2, page_size: 1 }
+  var map = SectorMap(geometry, List.filled(4, unused), List.filled(6, 0), Ranking(3, 2))
   var model = Map<Int, Int>()
   for (sector, page) in steps {
     if model.values().has(page) { continue }

@@ -6,6 +6,8 @@ import ./sector_map { SectorMap }
 import ./tag
 
 pub fn recover(geometry: Geometry, sectors: Size) -> Findings {
+  tested claim if succeeds { result.map.is_counted_right() }
+
   found = scan.run(geometry, sectors)
   if found.map.empty_blocks().is_empty() and without_last_copies(found) is some(undone) {
     return Findings { ..found, map: undone }

@@ -30,6 +30,7 @@ pub simd fn Tag.encode(self) -> Spare {
   spare.store_le64(8, (@sequence >> 32) | (u64(@erases) << 32))
   spare.store_le64(16, @data_checksum)
   spare.store_le64(checked_size, own_checksum(spare))
+  proof fields_in_words(spare, self)
   spare
 }
 
@@ -48,8 +49,7 @@ pub fn decode(spare: Spare) -> Tag? {
 pub inline fn is_whole(spare: [u8]) -> Bool {
   require spare.size == spare_size
 
-  // This is `spare.load_le64(checked_size) == own_checksum(spare)`, in fewer steps.
-  crc32c.mismatch_24(spare) == u64(own_zeros(spare)) << 32
+  spare.load_le32(checked_size + 4) == own_zeros(spare) and crc32c.follows_24(spare)
 }
 
 // Tells blank spare bytes from a whole tag, whose checksum can't count that many zeros.
@@ -76,7 +76,9 @@ pub simd fn checksum(bytes: [u8]) -> u64 {
 }
 
 // Returns `checksum(spare[..checked_size])`, without a call or a loop.
-inline fn own_checksum(spare: Spare) -> u64 { (u64(own_zeros(spare)) << 32) | u64(own_crc(spare)) }
+inline fn own_checksum(spare: Spare) -> u64 {
+  (u64(own_zeros(spare)) << 32) | u64(crc32c.of_24(spare))
+}
 
 inline fn own_zeros(spare: [u8]) -> Int {
   checked_size * 8
@@ -84,8 +86,6 @@ inline fn own_zeros(spare: [u8]) -> Int {
     - spare.load_le64(8).count_ones()
     - spare.load_le64(16).count_ones()
 }
-
-inline fn own_crc(spare: Spare) -> u32 { crc32c.of_24(spare) }
 
 inline fn count_zero_bits(bytes: [u8]) -> Int {
   claim result == bytes.size * 8 - one_bits(bytes)
@@ -115,6 +115,26 @@ proof fn word_has_its_bytes_ones(bytes: [u8], at: Size) {
   claim one_bits(bytes[..at + 8]) == one_bits(bytes[..at]) + bytes.load_le64(at).count_ones()
 
   eight_bytes(bytes[at..at + 8])
+}
+
+proof fn fields_in_words(spare: Spare, tag: Tag) {
+  require spare.load_le64(0) == (u64(tag.sector) | (tag.sequence <<% 32))
+  require spare.load_le64(8) == ((tag.sequence >> 32) | (u64(tag.erases) << 32))
+  claim sector(spare) == tag.sector
+    and sequence(spare) == tag.sequence
+    and erases(spare) == tag.erases
+
+  prove spare.load_le64(0) == spare.load_le32(0) + spare.load_le32(4) * (1 << 32)
+  prove spare.load_le64(8) == spare.load_le32(8) + spare.load_le32(12) * (1 << 32)
+  prove spare.load_le64(4) == spare.load_le32(4) + spare.load_le32(8) * (1 << 32)
+}
+
+proof fn own_zeros_are_counted(spare: Spare) {
+  claim own_zeros(spare) == checked_size * 8 - one_bits(spare[..checked_size])
+
+  word_has_its_bytes_ones(spare, 0)
+  word_has_its_bytes_ones(spare, 8)
+  word_has_its_bytes_ones(spare, 16)
 }
 
 proof fn eight_bytes(bytes: [u8]) {
@@ -173,5 +193,7 @@ pub proof fn a_torn_tag_is_refused(torn: Spare, tag: Tag) {
   require is_tear_of(torn, tag.encode())
   claim torn == tag.encode() or decode(torn) is none
 
+  own_zeros_are_counted(torn)
+  own_zeros_are_counted(tag.encode())
   a_tear_adds_ones(torn[..checked_size], tag.encode()[..checked_size])
 }
