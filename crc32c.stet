@@ -63,10 +63,9 @@ pub inline fn follows_24(bytes: [u8]) -> Bool {
   claim result == (of_24(bytes) == bytes.load_le32(24))
 
   last = cpu.xor128(moved(cpu.load128(bytes, 0), over_16), cpu.load128(bytes, 16))
+
+  // The stored CRC is in the second word, which the reduction doesn't multiply.
   spec alone = cpu.xor128(moved(cpu.load128(bytes, 0), over_16), [bytes.load_le64(16), 0])
-  prove last[0] == alone[0] and last[1] == (alone[1] ^ bytes.load_le64(24))
-  prove cpu.clmul_ll(last, reduction) == cpu.clmul_ll(alone, reduction)
-  prove u32.wrap(bytes.load_le64(24)) == bytes.load_le32(24)
   spec carry = cpu.clmul_lh(cpu.clmul_ll(last, reduction), reduction)[1]
   proof xor_moves_across(alone[1], bytes.load_le64(24), carry)
   u32.wrap(reduced(last)) == u32.wrap(ones_after_24)

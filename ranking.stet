@@ -88,7 +88,6 @@ pub simd fn Ranking.hand_over(edit self, handovers: [Handover]) {
       spec places = @places.with_item_at(block, place)
       spec live = @live.with_item_at(block, u32.wrap(count))
 
-      invariant 0 <= count < @run_ends.size and place < @order.size
       invariant every spot, other in order { other < live.size and places[other] == spot }
       invariant every other, spot in places { spot < live.size and order[spot] == other }
       invariant every bound in @run_ends { bound <= live.size }

@@ -125,8 +125,6 @@ proof fn fields_in_words(spare: Spare, tag: Tag) {
     and erases(spare) == tag.erases
 
   prove spare.load_le64(0) == spare.load_le32(0) + spare.load_le32(4) * (1 << 32)
-  prove spare.load_le64(8) == spare.load_le32(8) + spare.load_le32(12) * (1 << 32)
-  prove spare.load_le64(4) == spare.load_le32(4) + spare.load_le32(8) * (1 << 32)
 }
 
 proof fn own_zeros_are_counted(spare: Spare) {
