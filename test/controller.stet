@@ -1,6 +1,6 @@
 // Times a controller that makes a million writes through frequent brownouts, on three chips, each
 // both full and a tenth full. Standard output has only the answers, so that two builds can be
-// compared. An argument from 0 to 5 picks one of the six runs.
+// compared, and it fails if one has changed. An argument from 0 to 5 picks one of the six runs.
 
 import ftl
 import random
@@ -17,6 +17,16 @@ const geometries = [
   Geometry { blocks: 512, pages_per_block: 64, page_size: 512 },
   Geometry { blocks: 1024, pages_per_block: 64, page_size: 2048 },
   Geometry { blocks: 16_384, pages_per_block: 4, page_size: 256 },
+]
+
+// What the plain version in tests/plain gives for each run.
+const expected: List<Text> = [
+  "1463 cuts, 2974053 programs, 86 to 97 erases a block, mean 92.3, reports 9248863743324302657",
+  "504 cuts, 1003120 programs, 30 to 32 erases a block, mean 31.1, reports 9845782316089737566",
+  "1445 cuts, 2948564 programs, 39 to 51 erases a block, mean 45.8, reports 2236722753458528330",
+  "497 cuts, 1005736 programs, 14 to 16 erases a block, mean 15.6, reports 15194267666111155020",
+  "1166 cuts, 1962514 programs, 21 to 38 erases a block, mean 30.0, reports 6406357158714562497",
+  "622 cuts, 1005766 programs, 14 to 16 erases a block, mean 15.4, reports 3803479519492252019",
 ]
 
 type Controller {
@@ -100,5 +110,6 @@ fn main() {
     answers = run(geometry, tenths_in_use)
     Console.print("{geometry.blocks} blocks, {tenths_in_use * 10}% in use: {answers}")
     Log.line("run {number}: {(Clock.monotonic() - start).ms()} ms")
+    if answers != expected[number] { panic("an answer has changed") }
   }
 }
