@@ -1,0 +1,10 @@
+#!/bin/sh
+# Runs the full-size loads, each of which checks its own answers. They're optimized first, because
+# a development build imitates the carry-less multiplication in crc32c.stet and is far slower.
+set -e
+out=$(mktemp -d)
+trap 'rm -rf "$out"' EXIT
+for load in million_writes controller; do
+  stet build "bench/$load.stet" -o "$out/$load"
+  "$out/$load"
+done
