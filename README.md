@@ -44,34 +44,48 @@ demo/main.stet bores a tunnel through 371 brownouts. Build it with `stet build d
 
 ## How it works
 - **Writing.** Each write goes to a fresh page. Its 32 spare bytes hold the sector number, a sequence number, the block's erase count and checksums (tag.stet).
-- **Startup** reads the spare bytes, and takes each sector's newest page. If a cut left no block free, it goes back to the originals of the last copies (startup.stet).
+- **Startup** reads the spare bytes, and takes each sector's newest page (scan.stet). If a cut left no block free, it goes back to the originals of the last copies (startup.stet).
 - **Reclamation** copies out of the block with the fewest live pages, until three blocks are free. A block is erased only when it's about to be filled, and the least worn goes first.
 - **Leveling.** When the next free block has had `wear_gap` more erases than some block that holds data, it's filled with the oldest such data.
 - **A lost erase count** is taken to be that of the block that was written last.
 
 ## Speed
-test/million_writes.stet makes a million writes to a full device of 32,768 pages of 512 bytes, with the default options. These times are for an optimized build on one x86-64 core, and include the simulated chip.
+These are the best of several runs of what `stet build` makes, on one core of a shared 2.5 GHz x86-64 machine, where a run can take twice as long. They include the simulated chip, and use the default options.
+
+bench/controller.stet makes a million writes of a mixed load, with a read after every fourth, and a cut, a startup and a wear report every 2,000 programs and erases or so. More than half of its time goes on startups, which check every page's tag and the data of most blocks' last pages.
+
+| Blocks | Pages in a block | Bytes in a page | Full | A tenth full | Peak memory | Of which the chip's contents |
+|-:|-:|-:|-:|-:|-:|-:|
+| 512 | 64 | 512 | 1.3 s | 0.5 s | 18 MiB | 17 MiB |
+| 1,024 | 64 | 2,048 | 4.3 s | 1.4 s | 133 MiB | 130 MiB |
+| 16,384 | 4 | 256 | 3.1 s | 1.2 s | 20 MiB | 18 MiB |
+
+bench/million_writes.stet makes a million writes to a full device of 32,768 pages of 512 bytes.
 
 | Writes | Time | Programs for each write | Erases of a block |
 |-|-:|-:|-:|
-| In order | 0.1 s | 1.00 | 31 to 32 |
-| To 8 busy sectors | 0.1 s | 1.05 | 18 to 35 |
-| 90% to a tenth of the sectors | 0.3 s | 2.90 | 81 to 98 |
-| At random | 0.3 s | 2.65 | 77 to 85 |
+| In order | 0.2 s | 1.00 | 31 to 32 |
+| To 8 busy sectors | 0.2 s | 1.05 | 18 to 35 |
+| 90% to a tenth of the sectors | 0.4 s | 2.90 | 81 to 98 |
+| At random | 0.5 s | 2.65 | 77 to 85 |
 | At random, with 873 cuts and startups | 1.0 s | 2.68 | 77 to 88 |
 
 A larger reserve means less copying.
 
+The checksums use the processor's carry-less multiplication (crc32c.stet). `stet run` and `stet test` imitate that instruction, and take about 20 µs for a write of 512 bytes, so use `stet build` or `stet test --optimized` for a large load. Expect a target that lacks the instruction to be slow too.
+
 ## What's proved
-- No block is erased while the map has a sector's live page in it. That the map is right about the flash is only tested.
+- If startup has counted each block's live pages right, the counts stay right, and no block is erased while the map has a sector's live page in it. That startup counts right, and that the map is right about the flash, are only tested.
 - Whichever bits a cut leaves unprogrammed or half erased, a torn tag is refused, and torn data doesn't match its checksum. A whole tag reads back as it was written. That startup checks the right pages is only tested.
 - A write is acknowledged only after the flash has finished programming a page with that data.
 - Startup never programs or erases.
-- The blocks are always ranked by their true number of live pages in the map.
+- The blocks are always ranked by those counts.
 
 ## What's only tested
 - Acknowledged writes read back, an interrupted one is wholly old or wholly new, live data has a copy outside any block that's erased, and the device stays writable. The tests compare small devices with a plain list while they cut the power at every operation of a workload with each kind of tear, again at every operation of the next write, and in random storms.
 - No page is programmed twice. The simulated chip checks that on every call, and panics.
 - The choice of block to reclaim, the evenness of wear, the estimates of erase counts and the amount of copying.
+- The fast code gives the same answers, and leaves the same bits on the chip, as the plain version in tests/plain. They're compared through cuts, and on flash with damaged and conflicting tags.
+- The CRCs are CRC-32C.
 
 Each read checks the data's checksum. Indexes and sums that aren't proved are checked at run time.
