@@ -3,8 +3,6 @@
 // A count only ever changes by one. So a block is put back in order by a single swap, to the edge
 // of the run of blocks that had the same count, and finding the emptiest block needs no search.
 
-import hint
-
 pub type Ranking {
   // For each block, how many of its pages are live.
   pub readonly live: List<u32>,
@@ -70,7 +68,6 @@ pub fn Handover.new(from: u32, to: u32) -> Handover {
 pub simd fn Ranking.hand_over(edit self, handovers: [Handover]) {
   require @order.size == @live.size, @places.size == @live.size, 2 <= @run_ends.size <= 1 << 32
 
-  hint.no_inline()
   per_block = u64(@run_ends.size - 1)
 
   // For numbers of 32 bits, `reciprocal.mul_high(n)` is `(n - 1) / per_block`.

@@ -3,7 +3,6 @@
 // It takes a few blocks at a time, and puts them through one short loop after another. Those keep
 // their values in registers, and only the last has branches that are hard to predict.
 
-import hint
 import ./flash { Flash, Geometry, spare_size }
 import ./history { Histories, Survey }
 import ./ranking { Handover, Ranking }
@@ -93,7 +92,6 @@ pub fn run(geometry: Geometry, sector_count: Size, ignored: Size? = none) -> Fin
 
 // Fills the batch, and returns its highest sequence number.
 simd fn read_tags(first_page: Size, edit batch: [u8], bids: [u64]) -> u64 {
-  hint.no_inline()
   var newest = u64(0)
   for at in 0..batch.size / spare_size {
     edit spare = batch.chunk(at, spare_size)
@@ -102,7 +100,6 @@ simd fn read_tags(first_page: Size, edit batch: [u8], bids: [u64]) -> u64 {
       bids.prefetch(tag.sector(spare))
       newest = max(newest, tag.sequence(spare))
     } else {
-      hint.cold_path()
       spare.fill(blank)
     }
   }
@@ -114,7 +111,6 @@ simd fn read_tags(first_page: Size, edit batch: [u8], bids: [u64]) -> u64 {
 // the last page that was written to each block needs its data checked. Its tag also gives the
 // block's history.
 simd fn Scan.check_last_pages(edit self, first_block: Size, edit batch: [u8]) {
-  hint.no_inline()
   per_block = @geometry.pages_per_block
   var block = first_block, start = 0
   while start < batch.size / spare_size {
@@ -179,13 +175,11 @@ fn take_short_bids(
   require batch.size == sectors.size * spare_size, handovers.size >= sectors.size
   require first_page + sectors.size <= low_half
 
-  hint.no_inline()
   var count = 0
   for at in 0..sectors.size {
     spare = batch.chunk(at, spare_size)
     sector = tag.sector(spare)
     if sector >= bids.size {
-      hint.cold_path()
       if tag.is_blank(spare) { continue }
       fail SectorLeftOut { sector }
     }
