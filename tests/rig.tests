@@ -4,6 +4,7 @@
 import ftl { Disk, Options }
 import ftl/chip { Chip, Tear }
 import ftl/flash { Flash, Geometry, PowerLost, Spare }
+import ./plain/plain_tag { Tag }
 
 pub type Rig {
   pub chip: Chip,
@@ -69,7 +70,7 @@ fn contents(disk: Disk) -> List<List<u8>?> {
   List.filled_by(disk.sector_count, sector => disk.read(sector))
 }
 
-// Checks, before each erase, that all the live data can be found outside that block. For the sector
+// Checks, before each erase, that every sector would be as it is without that block. For the sector
 // that's being written, the new data will do.
 type EraseWatcher { live: [List<u8>?], sector: Int, new_data: u32 }
 
@@ -77,18 +78,58 @@ EraseWatcher is Flash {
   forward geometry, read, read_spare, program
 
   fn erase(self, block: Size) fails PowerLost {
-    geometry = Flash.geometry()
-    var elsewhere = Set<u32>(), data = [u8(0); 4]
-    for page in 0..geometry.pages() {
-      _ = Flash.read(page, edit data)
-      if page / geometry.pages_per_block != block { elsewhere.add(data.load_le32(0)) }
-    }
-
+    left = left_without(block, @live.size)
     for sector, live in @live {
-      if sector == @sector and elsewhere.has(@new_data) { continue }
-      if live is some(bytes) { expect elsewhere.has(bytes.load_le32(0)) }
+      if sector == @sector and left[sector] == @new_data { continue }
+      expect left[sector] == live.map(bytes => bytes.load_le32(0))
     }
 
     Flash.erase(block)
   }
+}
+
+// Returns each sector's newest data outside the block. The same bytes in a page that's torn, that's
+// another sector's or that has been superseded are no copy, since startup would never use them.
+fn left_without(block: Size, sectors: Size) -> List<u32?> {
+  geometry = Flash.geometry()
+  var left = List<u32?>.filled(sectors, none), sequences = List.filled(sectors, u64(0))
+  var data = [u8(0); 4]
+  for page in 0..geometry.pages() {
+    if page / geometry.pages_per_block == block { continue }
+    found = plain_tag.decode(Flash.read(page, edit data)) else continue
+    if found.sequence < sequences[found.sector] { continue }
+    if plain_tag.checksum(data) != found.data_checksum { continue }
+    (left[found.sector], sequences[found.sector]) = (data.load_le32(0), found.sequence)
+  }
+
+  left
+}
+
+fn program_stamp(page: Size, stamp: u32, tag: Tag, is_tag_torn: Bool = false) {
+  var spare = tag.encode()
+  if is_tag_torn { spare[15] |= 0x80 }
+  Flash.program(page, stamp.le_bytes(), spare)
+}
+
+fn tag_for(sector: u32, sequence: u64, stamp: u32) -> Tag {
+  Tag { sector, sequence, erases: 1, data_checksum: plain_tag.checksum(stamp.le_bytes()) }
+}
+
+type Decoy = true_copy | torn_tag | wrong_checksum | other_sector | superseded
+
+test "the erase watcher counts only a copy that startup would use"
+    with Flash = Chip(Geometry { blocks: 2, pages_per_block: 2, page_size: 4 }) {
+  decoy = each(Decoy.all)
+  program_stamp(0, 77, tag_for(0, 9, 77))
+  program_stamp(2, 66, tag_for(0, 5, 66))
+  match decoy {
+    :true_copy => program_stamp(3, 77, tag_for(0, 10, 77))
+    :torn_tag => program_stamp(3, 77, tag_for(0, 10, 77), is_tag_torn: true)
+    :wrong_checksum => program_stamp(3, 77, tag_for(0, 10, 76))
+    :other_sector => program_stamp(3, 77, tag_for(1, 10, 77))
+    :superseded => program_stamp(3, 77, tag_for(0, 4, 77))
+  }
+
+  expect left_without(1, 2)[0] == 77
+  expect left_without(0, 2)[0] == if decoy == :true_copy { 77 } else { 66 }
 }
