@@ -80,12 +80,12 @@ The checksums use the processor's carry-less multiplication (crc32c.stet). `stet
 - A write is acknowledged only after the flash has finished programming a page with that data.
 - Startup never programs or erases.
 - The blocks are always ranked by those counts.
+- The CRCs are CRC-32C, as std defines it, given std's account of the carry-less multiplication.
 
 ## What's only tested
 - Acknowledged writes read back, an interrupted one is wholly old or wholly new, live data has a copy outside any block that's erased, and the device stays writable. The tests compare small devices with a plain list while they cut the power at every operation of a workload with each kind of tear, again at every operation of the next write, and in random storms.
 - No page is programmed twice. The simulated chip checks that on every call, and panics.
 - The choice of block to reclaim, the evenness of wear, the estimates of erase counts and the amount of copying.
 - The fast code gives the same answers, and leaves the same bits on the chip, as the plain version in tests/plain. They're compared through cuts, and on flash with damaged and conflicting tags.
-- The CRCs are CRC-32C.
 
 Each read checks the data's checksum. Indexes and sums that aren't proved are checked at run time.

@@ -7,7 +7,9 @@
 // y^-n, and all the words can be added up at the end.
 
 import cpu
-import crc
+import crc { Crc }
+
+part proofs/crc32c
 
 const polynomial: u64 = 0x1_05ec_76f1
 
@@ -52,7 +54,9 @@ const ones_after_24 = shifted(all_ones, 24 * 8) ^ all_ones
 // Returns the CRC of the first 24 bytes.
 pub inline fn of_24(bytes: [u8]) -> u32 {
   require bytes.size >= 24
+  claim result == crc.crc32c_of(0, bytes[..24])
 
+  proof three_words(bytes)
   last = cpu.xor128(moved(cpu.load128(bytes, 0), over_16), [bytes.load_le64(16), 0])
   u32.wrap(reduced(last) ^ ones_after_24)
 }
@@ -79,7 +83,7 @@ proof fn xor_moves_across(high: u64, stored: u64, carry: u64) {
 const row_size = 64
 
 pub inline fn of(bytes: [u8]) -> u32 {
-  tested claim result == crc.crc32c(0, bytes)
+  claim result == crc.crc32c_of(0, bytes)
 
   if 256 <= bytes.size <= 1024 and bytes.size % row_size == 0 { return of_rows(bytes) }
   crc.crc32c(0, bytes)
@@ -90,17 +94,25 @@ const to_last_word = [factors(56), factors(40), factors(24), factors(8)]
 
 inline fn of_rows(bytes: [u8]) -> u32 {
   require bytes.size >= row_size
+  claim if bytes.size % row_size == 0 { result == crc.crc32c_of(0, bytes) }
 
   var sums: [Pair; 4] = [[0; 2]; 4]
   for k in 0..4 { sums[k] = cpu.load128(bytes, 16 * k) }
   sums[0] = cpu.xor128(sums[0], [all_ones, 0])
+  proof first_row(bytes, sums)
   for row in 1..bytes.size / row_size {
+    invariant row_register(sums) == register_after(bytes, row * row_size)
+
+    spec before = sums
     for k in 0..4 {
       sums[k] = cpu.xor128(moved(sums[k], to_next_row), cpu.load128(bytes, row * row_size + 16 * k))
     }
+
+    proof next_row(bytes, row * row_size, before, sums)
   }
 
   var last: Pair = [0; 2]
   for k in 0..4 { last = cpu.xor128(last, moved(sums[k], to_last_word[k])) }
+  proof last_row(sums, last)
   u32.wrap(reduced(last) ^ all_ones)
 }

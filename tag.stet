@@ -8,6 +8,7 @@
 //
 // The tag has a checksum of its own so that startup can trust it without reading the data.
 
+import crc
 import ./crc32c
 import ./flash { Spare, max_page_size, spare_size }
 
@@ -48,8 +49,17 @@ pub fn decode(spare: Spare) -> Tag? {
 
 pub inline fn is_whole(spare: [u8]) -> Bool {
   require spare.size == spare_size
+  claim result == passes_checksum(spare)
 
+  proof own_zeros_are_counted(spare)
+  proof own_checksum_in_halves(spare)
   spare.load_le32(checked_size + 4) == own_zeros(spare) and crc32c.follows_24(spare)
+}
+
+pub spec fn passes_checksum(spare: [u8]) -> Bool {
+  opaque
+
+  spare.size == spare_size and spare.load_le64(checked_size) == checksum_of(spare[..checked_size])
 }
 
 // Tells blank spare bytes from a whole tag, whose checksum can't count that many zeros.
@@ -71,8 +81,15 @@ pub fn data_checksum(spare: [u8]) -> u64 { spare.load_le64(16) }
 pub simd fn checksum(bytes: [u8]) -> u64 {
   require bytes.size <= max_page_size
   claim result >> 32 == bytes.size * 8 - one_bits(bytes)
+  claim result == checksum_of(bytes)
 
   (u64(count_zero_bits(bytes)) << 32) | u64(crc32c.of(bytes))
+}
+
+pub spec fn checksum_of(bytes: [u8]) -> Int {
+  opaque
+
+  (bytes.size * 8 - one_bits(bytes)) * (1 << 32) + crc.crc32c_of(0, bytes)
 }
 
 // Returns `checksum(spare[..checked_size])`, without a call or a loop.
@@ -127,7 +144,14 @@ proof fn fields_in_words(spare: Spare, tag: Tag) {
   prove spare.load_le64(0) == spare.load_le32(0) + spare.load_le32(4) * (1 << 32)
 }
 
-proof fn own_zeros_are_counted(spare: Spare) {
+proof fn own_checksum_in_halves(spare: [u8]) {
+  require spare.size == spare_size
+  claim spare.load_le64(checked_size)
+    == spare.load_le32(checked_size) + spare.load_le32(checked_size + 4) * (1 << 32)
+}
+
+proof fn own_zeros_are_counted(spare: [u8]) {
+  require spare.size == spare_size
   claim own_zeros(spare) == checked_size * 8 - one_bits(spare[..checked_size])
 
   word_has_its_bytes_ones(spare, 0)
