@@ -75,7 +75,7 @@ A larger reserve means less copying.
 The checksums use the processor's carry-less multiplication (crc32c.stet). `stet run` and `stet test` imitate that instruction, and take about 20 µs for a write of 512 bytes, so use `stet build` or `stet test --optimized` for a large load. Expect a target that lacks the instruction to be slow too.
 
 ## What's proved
-- If startup has counted each block's live pages right, the counts stay right, and no block is erased while the map has a sector's live page in it. That startup counts right, and that the map is right about the flash, are only tested.
+- No block is erased while the map has a sector's live page in it. Each block's count of live pages is right, from startup on, and the map's two lists agree. That the map is right about the flash is only tested.
 - Whichever bits a cut leaves unprogrammed or half erased, a torn tag is refused, and torn data doesn't match its checksum. A whole tag reads back as it was written. That startup checks the right pages is only tested.
 - A write is acknowledged only after the flash has finished programming a page with that data.
 - Startup never programs or erases.

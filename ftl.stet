@@ -112,9 +112,7 @@ pub unique type Disk {
   // Whether a write lost power. Then only the flash knows how far it got.
   is_interrupted: Bool = false,
 }
-  claim every method {
-    if (old @map).is_counted_right() { @map.is_counted_right() }
-  }
+  claim @map.geometry == @geometry and @map.sector_count() == @sector_count
 
 // Starts up on a new device, or on one that has been used, however it lost power.
 pub fn mount(options: Options = Options {}) -> Disk fails Error | PowerLost | SectorLeftOut
@@ -302,9 +300,7 @@ fn Disk.append(edit self, stream: Stream, sector: Size, data: [u8], data_checksu
 // A block is erased just before it's used, however blank it looks, since a cut can spoil one
 // without leaving a trace.
 fn Disk.open_block(edit self) -> OpenBlock {
-  claim before Flash.erase(erased) {
-    if (old @map).is_counted_right() { (old @map).has_no_sector_in(erased) }
-  }
+  claim before Flash.erase(erased) { (old @map).has_no_sector_in(erased) }
 
   block = @next_free_block()
   Flash.erase(block)

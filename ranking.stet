@@ -25,8 +25,10 @@ pub type Ranking {
     every count, end in @run_ends { (place < end) == (@live[block] <= count) }
   }
 
+pub spec fn Ranking.pages_per_block(self) -> Int { @run_ends.size - 1 }
+
 pub fn Ranking.new(blocks: Size, pages_per_block: Size) -> Ranking {
-  claim result.live == List.filled(blocks, 0)
+  claim result.live == List.filled(blocks, 0) and result.pages_per_block() == pages_per_block
 
   Ranking {
     live: List.filled(blocks, 0),
@@ -39,6 +41,7 @@ pub fn Ranking.new(blocks: Size, pages_per_block: Size) -> Ranking {
 pub inline fn Ranking.add_page(edit self, block: Size) {
   require @live[block] + 1 < @run_ends.size
   claim @live == (old @live).with_item_at(block, (old @live)[block] + 1)
+  claim @pages_per_block() == (old self).pages_per_block()
 
   count = @live[block]
   @run_ends[count] -= 1
@@ -48,6 +51,7 @@ pub inline fn Ranking.add_page(edit self, block: Size) {
 
 pub inline fn Ranking.remove_page(edit self, block: Size) {
   claim @live == (old @live).with_item_at(block, (old @live)[block] - 1)
+  claim @pages_per_block() == (old self).pages_per_block()
 
   count = @live[block] - 1
   move(edit @order, edit @places, block, @run_ends[count])
@@ -60,13 +64,45 @@ pub type Handover { word: u64 }
 
 // The pages are numbered from 1 here, so that 0 can stand for none.
 pub fn Handover.new(from: u32, to: u32) -> Handover {
+  claim result.from() == from and result.to() == to
+
   Handover { word: (u64(from) << 32) | u64(to) }
+}
+
+pub spec fn Handover.from(self) -> Int { @word / (1 << 32) }
+
+pub spec fn Handover.to(self) -> Int { @word % (1 << 32) }
+
+// Returns whether the page with this number, counting from 1, is in the block.
+pub spec fn is_number_in(number: Int, block: Int, per_block: Int) -> Bool {
+  opaque
+
+  number > 0 and per_block > 0 and (number - 1) / per_block == block
+}
+
+// Returns how many live pages the block gains by these handovers.
+pub spec fn gain(handovers: [Handover], block: Int, per_block: Int) -> Int {
+  handovers.sum(each => {
+    Int(is_number_in(each.to(), block, per_block))
+      - Int(is_number_in(each.from(), block, per_block))
+  })
+}
+
+pub spec fn are_in_order(handovers: [Handover]) -> Bool {
+  every at, each in handovers {
+    each.to() > if at == 0 { 0 } else { handovers[at - 1].to() }
+  }
 }
 
 // Does `remove_page` and `add_page` for each handover, which have to be in the order of their new
 // pages. While a block is only gaining pages, its count and its place stay in registers.
 pub simd fn Ranking.hand_over(edit self, handovers: [Handover]) {
   require @order.size == @live.size, @places.size == @live.size, 2 <= @run_ends.size <= 1 << 32
+  proved require are_in_order(handovers)
+  claim @live.size == old @live.size and @pages_per_block() == (old self).pages_per_block()
+  claim every block, count in @live {
+    count == (old @live)[block] + gain(handovers, block, @pages_per_block())
+  }
 
   per_block = u64(@run_ends.size - 1)
 
@@ -74,7 +110,14 @@ pub simd fn Ranking.hand_over(edit self, handovers: [Handover]) {
   reciprocal = u64.max_value() / per_block
   var at = 0
   while at < handovers.size {
+    invariant @live.size == old @live.size and @run_ends.size == old @run_ends.size
+    invariant every each, total in @live {
+      total == (old @live)[each] + gain(handovers[..at], each, per_block)
+    }
+
     word = handovers[at].word
+    proof if word >> 32 != 0 { dividing(word >> 32, per_block) }
+    proof dividing(word & 0xffff_ffff, per_block)
     if word >> 32 != 0 { @remove_page(u32(reciprocal.mul_high(word >> 32))) }
     block = u32(reciprocal.mul_high(word & 0xffff_ffff))
     last_page = (u64(block) + 1) * per_block
@@ -92,6 +135,14 @@ pub simd fn Ranking.hand_over(edit self, handovers: [Handover]) {
         every most, bound in @run_ends { (spot < bound) == (live[other] <= most) }
       }
 
+      // Of the handover at hand, only the old page has been seen to.
+      invariant at < handovers.size and (handovers[at].to() - 1) / per_block == block
+      invariant every each, total in live {
+        total + Int(is_number_in(handovers[at].from(), each, per_block))
+          == (old @live)[each] + gain(handovers[..at], each, per_block)
+      }
+
+      proof one_more_handover(handovers, at, per_block)
       if count + 1 >= @run_ends.size { panic("a block has more live pages than pages") }
       end = @run_ends[count] - 1
       @run_ends[count] = end
@@ -107,6 +158,7 @@ pub simd fn Ranking.hand_over(edit self, handovers: [Handover]) {
 
       // The word is higher for a page in a later block, and for one that replaces another.
       if at >= handovers.size or handovers[at].word > last_page { break }
+      proof same_block(handovers[at - 1].to(), handovers[at].to(), block, per_block)
     }
 
     @order[place] = block
@@ -141,4 +193,35 @@ inline fn move(edit order: [u32], edit places: [u32], block: Size, place: u32) {
   places[displaced] = vacated
   order[place] = u32(block)
   places[block] = place
+}
+
+proof fn dividing(number: u64, per_block: u64) {
+  require 1 <= number < 1 << 32, 1 <= per_block < 1 << 32
+  claim (u64.max_value() / per_block).mul_high(number) == (number - 1) / per_block
+
+  spec reciprocal = u64.max_value() / per_block
+  spec rest = u64.max_value() % per_block
+  spec block = (number - 1) / per_block
+  prove reciprocal * number * per_block == number * (1 << 64) - number * (rest + 1)
+  prove 0 < number * (rest + 1) < 1 << 64
+  prove block * per_block < number <= (block + 1) * per_block
+  prove block * (1 << 64) * per_block <= reciprocal * number * per_block
+  prove reciprocal * number * per_block < (block + 1) * (1 << 64) * per_block
+  prove block * (1 << 64) <= reciprocal * number < (block + 1) * (1 << 64)
+}
+
+proof fn same_block(earlier: Int, later: Int, block: Int, per_block: Int) {
+  require per_block > 0, 0 < earlier < later <= (block + 1) * per_block
+  require (earlier - 1) / per_block == block
+  claim (later - 1) / per_block == block
+}
+
+pub proof fn one_more_handover(handovers: [Handover], at: Int, per_block: Int) {
+  require 0 <= at < handovers.size
+  claim every block: Size {
+    gain(handovers[..at + 1], block, per_block)
+      == gain(handovers[..at], block, per_block)
+        + Int(is_number_in(handovers[at].to(), block, per_block))
+        - Int(is_number_in(handovers[at].from(), block, per_block))
+  }
 }

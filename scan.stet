@@ -9,6 +9,8 @@ import ./ranking { Handover, Ranking }
 import ./sector_map { SectorMap }
 import ./tag
 
+part proofs/scan
+
 pub data Findings {
   map: SectorMap,
   histories: Histories,
@@ -55,9 +57,19 @@ type Scan {
   torn_pages: Set<Size> = Set(),
   page_data: List<u8>,
 }
+  claim 0 < @bids.size <= low_half and @sectors.size == @geometry.blocks * @geometry.pages_per_block
+  claim @long_sequences.is_empty() or @long_sequences.size == @bids.size
+  claim @ranking.live.size == @geometry.blocks
+    and @ranking.pages_per_block() == @geometry.pages_per_block
+  claim every sector in @sectors { sector < @bids.size }
 
 // The pages of the block `ignored` are taken to be blank.
 pub fn run(geometry: Geometry, sector_count: Size, ignored: Size? = none) -> Findings {
+  require 0 < sector_count <= geometry.pages()
+  claim if succeeds {
+    result.map.geometry == geometry and result.map.sector_count() == sector_count
+  }
+
   var scan = Scan {
     geometry,
     bids: List.filled(sector_count, no_bid),
@@ -73,6 +85,9 @@ pub fn run(geometry: Geometry, sector_count: Size, ignored: Size? = none) -> Fin
   var handovers = List.filled(batch_blocks * per_block, Handover(0, 0))
   var block = 0
   while block < geometry.blocks {
+    invariant scan.geometry == geometry and scan.bids.size == sector_count
+    invariant 0 <= block <= geometry.blocks and scan.is_linked(block * per_block)
+
     blocks = min(batch_blocks, geometry.blocks - block)
     first_page = geometry.first_page(block)
     edit batch = spares[..blocks * per_block * spare_size]
@@ -82,8 +97,7 @@ pub fn run(geometry: Geometry, sector_count: Size, ignored: Size? = none) -> Fin
     }
 
     scan.check_last_pages(block, edit batch)
-    count = scan.take_bids(first_page, batch, edit handovers)
-    scan.ranking.hand_over(handovers[..count])
+    scan.take_bids(first_page, batch, edit handovers)
     block += blocks
   }
 
@@ -138,26 +152,74 @@ simd fn Scan.check_last_pages(edit self, first_block: Size, edit batch: [u8]) {
   }
 }
 
-// Lists the pages that outbid all before them, and returns how many there are.
-fn Scan.take_bids(edit self, first_page: Size, batch: [u8], edit handovers: [Handover]) -> Size {
+// Gives each sector to the batch's pages that outbid all before them.
+fn Scan.take_bids(edit self, first_page: Size, batch: [u8], edit handovers: [Handover]) {
+  spec end = first_page + batch.size / spare_size
+
+  proved require @is_linked(first_page)
+  claim if succeeds { @is_linked(end) }
+  claim @geometry == old @geometry and @bids.size == old @bids.size
+
+  spec per_block = @geometry.pages_per_block
+  first = u32(first_page)
   edit sectors = @sectors[first_page..][..batch.size / spare_size]
-  if @newest_sequence <= low_half {
-    return take_short_bids(u32(first_page), batch, edit sectors, edit @bids, edit handovers)
+  count = if @newest_sequence <= low_half {
+    take_short_bids(first, batch, edit sectors, edit @bids, edit handovers, proof_only(per_block))
+  } else {
+    if @long_sequences.is_empty() { @long_sequences = @bids.map(bid => bid >> 32) }
+    take_long_bids(
+      first,
+      batch,
+      edit sectors,
+      edit @bids,
+      edit @long_sequences,
+      edit handovers,
+      proof_only(per_block),
+    )
   }
 
-  if @long_sequences.is_empty() { @long_sequences = @bids.map(bid => bid >> 32) }
+  @ranking.hand_over(handovers[..count])
+}
+
+// Lists the pages that outbid all before them, and returns how many there are.
+fn take_long_bids(
+  first_page: u32,
+  batch: [u8],
+  edit sectors: [u32],
+  edit bids: [u64],
+  edit sequences: [u64],
+  edit handovers: [Handover],
+  per_block: ProofOnly<Int>,
+) -> Size {
+  require batch.size == sectors.size * spare_size, handovers.size >= sectors.size
+  require first_page + sectors.size <= low_half
+  claim every at, sector in sectors { sector == (old sectors)[at] or sector < bids.size }
+  claim if succeeds {
+    result <= handovers.size and lead_from(old bids, bids, handovers[..result], per_block)
+  }
+
+  claim if succeeds { won_in(old bids, bids, sectors, first_page, sectors.size) }
+
   var count = 0
   for at in 0..sectors.size {
+    invariant every each, sector in sectors { sector == (old sectors)[each] or sector < bids.size }
+    invariant 0 <= count <= at and (count == 0 or handovers[count - 1].to() <= first_page + at)
+    invariant lead_from(old bids, bids, handovers[..count], per_block)
+    invariant won_in(old bids, bids, sectors, first_page, at)
+
     spare = batch.chunk(at, spare_size)
     if tag.is_blank(spare) { continue }
     sector = tag.sector(spare)
-    if sector >= @bids.size { fail SectorLeftOut { sector } }
-    if tag.sequence(spare) < @long_sequences[sector] { continue }
+    if sector >= bids.size { fail SectorLeftOut { sector } }
+    if tag.sequence(spare) < sequences[sector] { continue }
     number = u32(first_page + at + 1)
-    handovers[count] = Handover(u32(@bids[sector] & low_half), number)
+    spec (before, listed) = (bids, handovers[..count])
+    handovers[count] = Handover(u32(bids[sector] & low_half), number)
+    proof one_more_winner(old bids, before, listed, handovers[count], sector, number, per_block)
+    prove handovers[..count + 1] == listed + [handovers[count]]
     count += 1
-    @long_sequences[sector] = tag.sequence(spare)
-    @bids[sector] = number
+    sequences[sector] = tag.sequence(spare)
+    bids[sector] = number
     sectors[at] = sector
   }
 
@@ -171,12 +233,24 @@ fn take_short_bids(
   edit sectors: [u32],
   edit bids: [u64],
   edit handovers: [Handover],
+  per_block: ProofOnly<Int>,
 ) -> Size {
   require batch.size == sectors.size * spare_size, handovers.size >= sectors.size
   require first_page + sectors.size <= low_half
+  claim every at, sector in sectors { sector == (old sectors)[at] or sector < bids.size }
+  claim if succeeds {
+    result <= handovers.size and lead_from(old bids, bids, handovers[..result], per_block)
+  }
+
+  claim if succeeds { won_in(old bids, bids, sectors, first_page, sectors.size) }
 
   var count = 0
   for at in 0..sectors.size {
+    invariant every each, sector in sectors { sector == (old sectors)[each] or sector < bids.size }
+    invariant 0 <= count <= at and (count == 0 or handovers[count - 1].to() <= first_page + at)
+    invariant lead_from(old bids, bids, handovers[..count], per_block)
+    invariant won_in(old bids, bids, sectors, first_page, at)
+
     spare = batch.chunk(at, spare_size)
     sector = tag.sector(spare)
     if sector >= bids.size {
@@ -186,10 +260,15 @@ fn take_short_bids(
 
     number = u32(first_page + at + 1)
     bid = (tag.sequence(spare) <<% 32) | u64(number)
+    prove bidder(bid) == number
+    spec (before, listed) = (bids, handovers[..count])
     highest = bids[sector]
     bids[sector] = max(highest, bid)
     sectors[at] = sector
     handovers[count] = Handover(u32(highest & low_half), number)
+    proof one_more_winner(old bids, before, listed, handovers[count], sector, bid, per_block)
+    prove handovers[..count] == listed and handovers[..count + 1] == listed + [handovers[count]]
+    prove bid > highest or bids == before
     count += Int(bid > highest)
   }
 
@@ -197,8 +276,18 @@ fn take_short_bids(
 }
 
 simd fn Scan.findings(take self) -> Findings {
+  proved require @is_linked(@sectors.size)
+  claim result.map.geometry == @geometry and result.map.sector_count() == @bids.size
+
   // A sector that had no bid gets 2^32 - 1, which is `sector_map.unused`.
   pages = @bids.map(bid => u32.wrap(bid) -% 1)
+  prove every block in 0..@geometry.blocks {
+    tally(@bids, block, @geometry.pages_per_block)
+      == pages.count(page => sector_map.is_in(page, block, @geometry))
+  } by {
+    same_tally(@bids, pages, block, @geometry)
+  }
+
   Findings {
     map: SectorMap(@geometry, pages, take @sectors, take @ranking),
     next_sequence: if @survey.has_tags() { @newest_sequence + 1 } else { 0 },

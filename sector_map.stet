@@ -17,13 +17,25 @@ pub type SectorMap {
 
   pub readonly ranking: Ranking,
 }
+  claim are_linked(@pages, @sectors, @geometry)
+  claim is_counted_right(@ranking, @pages, @geometry)
 
-// Returns whether the ranking has the true number of live pages for every block.
-pub spec fn SectorMap.is_counted_right(self) -> Bool {
-  every block, live in @ranking.live { live == @pages.count(page => is_in(page, block, @geometry)) }
+// Returns whether each live page is on the device, and leads back to its sector.
+pub spec fn are_linked(pages: [u32], sectors: [u32], geometry: Geometry) -> Bool {
+  pages.size <= max_pages
+    and sectors.size == geometry.blocks * geometry.pages_per_block
+    and (every sector in sectors { sector < pages.size })
+    and every sector, page in pages { page == unused or sectors.get(page) == u32(sector) }
 }
 
-spec fn is_in(page: u32, block: Int, geometry: Geometry) -> Bool {
+// Returns whether the ranking has the true number of live pages for every block.
+pub spec fn is_counted_right(ranking: Ranking, pages: [u32], geometry: Geometry) -> Bool {
+  ranking.live.size == geometry.blocks and every block, live in ranking.live {
+    live == pages.count(page => is_in(page, block, geometry))
+  }
+}
+
+pub spec fn is_in(page: u32, block: Int, geometry: Geometry) -> Bool {
   page != unused and page / geometry.pages_per_block == block
 }
 
@@ -34,6 +46,8 @@ pub fn SectorMap.new(
   take sectors: List<u32>,
   take ranking: Ranking,
 ) -> SectorMap {
+  proved require are_linked(pages, sectors, geometry), is_counted_right(ranking, pages, geometry)
+
   SectorMap { geometry, pages, sectors, ranking }
 }
 
@@ -46,13 +60,15 @@ pub fn SectorMap.page_of(self, sector: Size) -> Size? {
 
 // Returns none unless the page is live.
 pub fn SectorMap.sector_at(self, page: Size) -> Size? {
+  claim if result is some(sector) { sector < @sector_count() }
+  claim every sector in 0..@sector_count() { (result == sector) == (@page_of(sector) == page) }
+
   if @pages[@sectors[page]] == page { @sectors[page] } else { none }
 }
 
 // Makes this the sector's live page, in place of any other.
 pub fn SectorMap.assign(edit self, sector: Size, page: Size) {
   require page < unused, @sector_at(page) is none
-  claim if (old self).is_counted_right() { @is_counted_right() }
   claim @page_of(sector) == page
   claim every other in 0..@sector_count() {
     other == sector or @page_of(other) == (old self).page_of(other)
@@ -73,8 +89,9 @@ pub spec fn SectorMap.has_no_sector_in(self, block: Int) -> Bool {
 }
 
 pub fn SectorMap.empty_blocks(self) -> [u32] {
-  claim if @is_counted_right() {
-    every block in result { @has_no_sector_in(block) }
+  claim every block in result { block < @geometry.blocks and @has_no_sector_in(block) }
+  claim every block in 0..@geometry.blocks {
+    result.has(u32(block)) or not @has_no_sector_in(block)
   }
 
   @ranking.empty()

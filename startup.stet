@@ -6,7 +6,10 @@ import ./sector_map { SectorMap }
 import ./tag
 
 pub fn recover(geometry: Geometry, sectors: Size) -> Findings {
-  tested claim if succeeds { result.map.is_counted_right() }
+  require 0 < sectors <= geometry.pages()
+  claim if succeeds {
+    result.map.geometry == geometry and result.map.sector_count() == sectors
+  }
 
   found = scan.run(geometry, sectors)
   if found.map.empty_blocks().is_empty() and without_last_copies(found) is some(undone) {
@@ -22,6 +25,10 @@ pub fn recover(geometry: Geometry, sectors: Size) -> Findings {
 //
 // Returns none if that would change a sector, which takes something worse than a cut.
 fn without_last_copies(found: Findings) -> SectorMap? {
+  claim if succeeds and result is some(undone) {
+    undone.geometry == found.map.geometry and undone.sector_count() == found.map.sector_count()
+  }
+
   map = found.map
   block = map.geometry.block_of(try newest_page(found))
   Findings { map: undone, .. } = scan.run(map.geometry, map.sector_count(), ignored: block)
