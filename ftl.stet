@@ -113,6 +113,45 @@ pub unique type Disk {
   is_interrupted: Bool = false,
 }
   claim @map.geometry == @geometry and @map.sector_count() == @sector_count
+  claim @histories.erases.size == @geometry.blocks
+
+  // Each stream has a block of its own.
+  claim every stream, slot in @open {
+    if slot is some(open) {
+      open.block < @geometry.blocks
+        and open.next_page / @geometry.pages_per_block == open.block
+        and every other in 0..stream { @open[other]?.block != open.block }
+    }
+  }
+
+  // The tournament has the erase count of each free block, and nothing else.
+  claim every place: Size {
+    @free_wear.score(place)
+      == if @map.empty_blocks().get(place) is some(block) and not @is_filling(block) {
+        some(Int(@histories.erases[block]))
+      } else {
+        none
+      }
+  }
+  claim every method {
+    @geometry == old @geometry
+      and @sector_count == old @sector_count
+      and @next_sequence >= old @next_sequence
+  }
+
+spec fn Disk.is_filling(self, block: Int) -> Bool {
+  @open[0]?.block == block or @open[1]?.block == block or @open[2]?.block == block
+}
+
+spec fn Disk.is_free(self, block: Int) -> Bool {
+  0 <= block < @geometry.blocks and @map.has_no_sector_in(block) and not @is_filling(block)
+}
+
+spec fn Disk.is_least_worn_free(self, block: Int) -> Bool {
+  @is_free(block) and every other, erases in @histories.erases {
+    not @is_free(other) or @histories.erases[block] <= erases
+  }
+}
 
 // Starts up on a new device, or on one that has been used, however it lost power.
 pub fn mount(options: Options = Options {}) -> Disk fails Error | PowerLost | SectorLeftOut
@@ -157,15 +196,13 @@ pub fn Disk.read_into(self, sector: Int, edit data: [u8]) -> Bool fails Error | 
 // device is mounted again.
 pub fn Disk.write(edit self, sector: Int, data: [u8]) fails Error | PowerLost uses Flash {
   claim never uses Flash.erase except [Disk.open_block]
-  claim if succeeds {
-    any Flash.program(_, programmed, _) returned _ { programmed == data }
-  }
+  claim if succeeds { Disk.store(_, sector, data) returned _ }
 
   @check_request(sector, data.size)
   starts_block = @open[Int(Stream.fresh)] is none
   {
     while starts_block and @free_count() < free_goal { @reclaim() }
-    @append(:fresh, sector, data, tag.checksum(data))
+    @store(sector, data)
   } catch PowerLost(lost) {
     @is_interrupted = true
     fail lost
@@ -196,10 +233,29 @@ fn Disk.check_request(self, sector: Int, size: Size) {
   if size != @sector_size() { fail Error.wrong_size(size, @sector_size()) }
 }
 
+// Programs the caller's data, with a tag that says what it is, and points the map at it.
+fn Disk.store(edit self, sector: Size, data: [u8]) {
+  claim if succeeds {
+    @has_programmed(sector, data, tag.checksum_of(data), old @next_sequence)
+  }
+
+  @append(:fresh, sector, data, tag.checksum(data))
+}
+
+spec fn Disk.has_programmed(self, sector: Size, data: [u8], checksum: Int, sequence: Int) -> Bool {
+  any Flash.program(page, programmed, spare) returned _ {
+    programmed == data
+      and tag.is_tag_for(spare, sector, checksum)
+      and tag.sequence(spare) == sequence
+      and sector < @sector_count
+      and @map.page_of(sector) == page
+  }
+}
+
 // Frees the block with the fewest live pages. The reserve makes sure that it isn't full, so each
 // call gains at least a page.
 fn Disk.reclaim(edit self) {
-  victim = @map.ranking.occupied().first_where(block => not @is_open(block))
+  victim = @map.ranking.occupied().first_where(block => not is_open(@open, block))
     else panic("at most two blocks are free, and one is open")
   var scratch = List.filled(@sector_size(), u8(0))
   for page in @geometry.first_page(victim)..@geometry.first_page(victim + 1) {
@@ -245,7 +301,7 @@ fn Disk.coldest_block(self, limit: Int) -> Size? {
   var coldest: Size? = none, oldest = u64.max_value()
   for block, erases in @histories.erases {
     if erases > limit or @histories.last_sequences[block] > oldest { continue }
-    if @map.ranking.live[block] == 0 or @is_open(block) { continue }
+    if @map.ranking.live[block] == 0 or is_open(@open, block) { continue }
 
     // Only another writer could leave a tie. It goes to the block that's ranked first.
     if coldest is some(other) and @histories.last_sequences[block] == oldest {
@@ -269,7 +325,11 @@ fn Disk.copy_if_live(edit self, page: Size, stream: Stream, edit data: [u8]) -> 
 }
 
 fn Disk.append(edit self, stream: Stream, sector: Size, data: [u8], data_checksum: u64) {
-  OpenBlock { block, next_page: page } = (@open[Int(stream)] else @open_block())
+  claim if succeeds {
+    @has_programmed(sector, data, data_checksum, old @next_sequence)
+  }
+
+  OpenBlock { block, next_page: page } = (@open[Int(stream)] else @open_block(stream))
   page_tag = Tag {
     sector: u32(sector),
     sequence: @next_sequence,
@@ -287,36 +347,55 @@ fn Disk.append(edit self, stream: Stream, sector: Size, data: [u8], data_checksu
   were_empty = @map.empty_blocks().size
   @map.assign(sector, page)
 
-  // The empty blocks come first in the ranking. One that gets a page gives its place to the last of
-  // them, and one that loses its last page goes after them.
+  // These are the only places where `assign` can have changed the empty blocks.
   if place < were_empty {
-    @update_free_wear(place)
-    @update_free_wear(were_empty - 1)
+    update_wear(edit @free_wear, place, @map, @open, @histories.erases)
+    update_wear(edit @free_wear, were_empty - 1, @map, @open, @histories.erases)
   } else if @map.empty_blocks().size > were_empty {
-    @update_free_wear(were_empty)
+    update_wear(edit @free_wear, were_empty, @map, @open, @histories.erases)
   }
 }
 
 // A block is erased just before it's used, however blank it looks, since a cut can spoil one
 // without leaving a trace.
-fn Disk.open_block(edit self) -> OpenBlock {
-  claim before Flash.erase(erased) { (old @map).has_no_sector_in(erased) }
+fn Disk.open_block(edit self, stream: Stream) -> OpenBlock {
+  proved require @open[Int(stream)] is none
+
+  // Only the least worn free block is erased, so it has no live page and isn't being filled.
+  claim before Flash.erase(erased) { (old self).is_least_worn_free(erased) }
+  claim if succeeds { @open[Int(stream)] == result }
+  claim identical(@map, old @map) and @next_sequence == old @next_sequence
 
   block = @next_free_block()
   Flash.erase(block)
+  open = OpenBlock { block, next_page: @geometry.first_page(block) }
   @histories.erases[block] += 1
-  OpenBlock { block, next_page: @geometry.first_page(block) }
+  @open[Int(stream)] = open
+  @free_wear.set(@map.ranking.places[block], none)
+  open
 }
 
 // Gives up the rest of the stream's block.
 fn Disk.close(edit self, stream: Stream) {
   open = @open[Int(stream)].take() else return
   place = @map.ranking.places[open.block]
-  if place < @map.empty_blocks().size { @update_free_wear(place) }
+  if place < @map.empty_blocks().size {
+    update_wear(edit @free_wear, place, @map, @open, @histories.erases)
+  }
 }
 
-// Returns the least worn free block.
 fn Disk.next_free_block(self) -> Size {
+  claim if succeeds { @is_least_worn_free(result) }
+  claim if fails {
+    every block in 0..@geometry.blocks { not @is_free(block) }
+  }
+
+  prove every block in 0..@geometry.blocks {
+    if @is_free(block) {
+      @free_wear.score(@map.ranking.places[block]) == Int(@histories.erases[block])
+    }
+  }
+
   @map.empty_blocks()[@free_wear.winner() else fail Error.no_free_block]
 }
 
@@ -326,14 +405,20 @@ fn Disk.free_count(self) -> Int {
     - @open.count(slot => slot is some(open) and @map.ranking.live[open.block] == 0)
 }
 
-fn Disk.update_free_wear(edit self, place: Size) {
-  if @map.empty_blocks().get(place) is some(block) and not @is_open(block) {
-    @free_wear.set(place, @histories.erases[block])
+fn update_wear(
+  edit free_wear: Tournament,
+  place: Size,
+  map: SectorMap,
+  open: [OpenBlock?; 3],
+  erases: [u32],
+) {
+  if map.empty_blocks().get(place) is some(block) and not is_open(open, block) {
+    free_wear.set(place, erases[block])
   } else {
-    @free_wear.set(place, none)
+    free_wear.set(place, none)
   }
 }
 
-fn Disk.is_open(self, block: Size) -> Bool {
-  @open.any(slot => slot is some(open) and open.block == block)
+fn is_open(slots: [OpenBlock?; 3], block: Size) -> Bool {
+  slots.any(slot => slot is some(open) and open.block == block)
 }

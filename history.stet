@@ -20,7 +20,11 @@ pub type Survey {
   written_last: Size? = none,
 }
 
+pub spec fn Survey.blocks(self) -> Int { @histories.erases.size }
+
 pub fn Survey.new(blocks: Size) -> Survey {
+  claim result.blocks() == blocks
+
   Survey {
     histories: Histories { erases: List.filled(blocks, 0), last_sequences: List.filled(blocks, 0) },
   }
@@ -39,6 +43,8 @@ pub fn Survey.add_untagged(edit self, block: Size) { @untagged.push(u32(block)) 
 pub fn Survey.has_tags(self) -> Bool { @written_last is not none }
 
 pub fn Survey.with_estimates(take self) -> Histories {
+  claim result.erases.size == @blocks()
+
   erases = @estimate()
   for block in @untagged { @histories.erases[block] = erases }
   take @histories

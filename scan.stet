@@ -20,6 +20,12 @@ pub data Findings {
   torn_pages: Set<Size>,
 }
 
+pub spec fn Findings.fits(self, geometry: Geometry, sector_count: Int) -> Bool {
+  @map.geometry == geometry
+    and @map.sector_count() == sector_count
+    and @histories.erases.size == geometry.blocks
+}
+
 // The flash holds a sector that these options leave no room for.
 pub data SectorLeftOut { sector: Size }
 
@@ -61,14 +67,13 @@ type Scan {
   claim @long_sequences.is_empty() or @long_sequences.size == @bids.size
   claim @ranking.live.size == @geometry.blocks
     and @ranking.pages_per_block() == @geometry.pages_per_block
+  claim @survey.blocks() == @geometry.blocks
   claim every sector in @sectors { sector < @bids.size }
 
 // The pages of the block `ignored` are taken to be blank.
 pub fn run(geometry: Geometry, sector_count: Size, ignored: Size? = none) -> Findings {
   require 0 < sector_count <= geometry.pages()
-  claim if succeeds {
-    result.map.geometry == geometry and result.map.sector_count() == sector_count
-  }
+  claim if succeeds { result.fits(geometry, sector_count) }
 
   var scan = Scan {
     geometry,
@@ -278,6 +283,7 @@ fn take_short_bids(
 simd fn Scan.findings(take self) -> Findings {
   proved require @is_linked(@sectors.size)
   claim result.map.geometry == @geometry and result.map.sector_count() == @bids.size
+  claim result.histories.erases.size == @geometry.blocks
 
   // A sector that had no bid gets 2^32 - 1, which is `sector_map.unused`.
   pages = @bids.map(bid => u32.wrap(bid) -% 1)

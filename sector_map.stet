@@ -68,11 +68,28 @@ pub fn SectorMap.sector_at(self, page: Size) -> Size? {
 
 // Makes this the sector's live page, in place of any other.
 pub fn SectorMap.assign(edit self, sector: Size, page: Size) {
+  spec were_empty = (old self).empty_blocks()
+  spec place = (old @ranking).places[page / (old @geometry).pages_per_block]
+
   require page < unused, @sector_at(page) is none
   claim @page_of(sector) == page
   claim every other in 0..@sector_count() {
     other == sector or @page_of(other) == (old self).page_of(other)
   }
+
+  // The empty blocks come first in the ranking. One that gets a page gives its place to the last of
+  // them, and one that loses its last page goes after them.
+  claim every other: Size {
+    @empty_blocks().get(other) == were_empty.get(other)
+      or if place < were_empty.size {
+        other == place or other == were_empty.size - 1
+      } else {
+        other == were_empty.size and @empty_blocks().size > other
+      }
+  }
+
+  claim @geometry == old @geometry and @sector_count() == (old self).sector_count()
+  claim @ranking.live[page / @geometry.pages_per_block] > 0
 
   if @page_of(sector) is some(replaced) { @ranking.remove_page(@geometry.block_of(replaced)) }
 

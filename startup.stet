@@ -7,9 +7,7 @@ import ./tag
 
 pub fn recover(geometry: Geometry, sectors: Size) -> Findings {
   require 0 < sectors <= geometry.pages()
-  claim if succeeds {
-    result.map.geometry == geometry and result.map.sector_count() == sectors
-  }
+  claim if succeeds { result.fits(geometry, sectors) }
 
   found = scan.run(geometry, sectors)
   if found.map.empty_blocks().is_empty() and without_last_copies(found) is some(undone) {

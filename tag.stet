@@ -23,6 +23,7 @@ pub data Tag {
 
 pub simd fn Tag.encode(self) -> Spare {
   claim decode(result) == self
+  claim is_tag_for(result, @sector, @data_checksum) and sequence(result) == @sequence
 
   var spare: Spare = [0; spare_size]
 
@@ -60,6 +61,11 @@ pub spec fn passes_checksum(spare: [u8]) -> Bool {
   opaque
 
   spare.size == spare_size and spare.load_le64(checked_size) == checksum_of(spare[..checked_size])
+}
+
+// Returns whether these are the bytes of a whole tag, for this sector and data with this checksum.
+pub spec fn is_tag_for(spare: Spare, of_sector: Int, checksum: Int) -> Bool {
+  passes_checksum(spare) and sector(spare) == of_sector and data_checksum(spare) == checksum
 }
 
 // Tells blank spare bytes from a whole tag, whose checksum can't count that many zeros.
