@@ -76,8 +76,9 @@ The checksums use the processor's carry-less multiplication (crc32c.stet). `stet
 
 ## What's proved
 - No block is erased while the map has a sector's live page in it. Each block's count of live pages is right, from startup on, and the map's two lists agree. That the map is right about the flash is only tested.
-- Whichever bits a cut leaves unprogrammed or half erased, a torn tag is refused, and torn data doesn't match its checksum. A whole tag reads back as it was written. That startup checks the right pages is only tested.
+- Whichever bits a cut leaves unprogrammed or half erased, a torn tag is refused, and torn data doesn't match its checksum. A whole tag reads back as it was written.
 - A write is acknowledged only after the flash has finished programming a page with that data, whose tag names the sector and has the data's checksum and the next sequence number, and the map has been pointed at that page.
+- Startup gives each sector its newest whole page, or if that leaves no block empty, one with the same checksum from before the last block was begun.
 - Startup never programs or erases.
 - The blocks are always ranked by those counts.
 - The block that's erased next is empty, isn't being filled, and is the least worn of those, by the erase counts that the Disk has.

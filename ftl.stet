@@ -9,8 +9,10 @@
 
 pub module
 
+import ./device { Device }
 import ./flash { Flash, Geometry, PowerLost }
 import ./history { Histories }
+import ./image { Image }
 import ./scan
 import ./sector_map { SectorMap }
 import ./startup
@@ -96,6 +98,7 @@ pub unique type Disk {
   pub readonly sector_count: Size,
   pub readonly activity: Activity = Activity {},
   wear_gap: WearGap,
+  device: Device,
   map: SectorMap,
   histories: Histories,
   next_sequence: u64,
@@ -158,6 +161,19 @@ pub fn mount(options: Options = Options {}) -> Disk fails Error | PowerLost | Se
     uses Flash {
   claim Flash.program never called and Flash.erase never called
 
+  start_up(
+    options,
+    proof_only(Image { geometry: Geometry { blocks: 1, pages_per_block: 1, page_size: 1 } }),
+  )
+}
+
+// `image` stands for what's on the flash. Only claims can read it, so the call does the same
+// whatever is passed, and they hold for whichever image is the true one.
+fn start_up(options: Options, image: ProofOnly<Image>) -> Disk {
+  claim if succeeds and result.device.is_as_recorded {
+    startup.is_recovered(image, result.map.pages) and image.is_older_than(result.next_sequence)
+  }
+
   geometry = Flash.geometry()
   reserve = options.reserve_blocks else max(geometry.blocks / 5, min_reserve_blocks)
   if not min_reserve_blocks <= reserve < geometry.blocks {
@@ -165,11 +181,13 @@ pub fn mount(options: Options = Options {}) -> Disk fails Error | PowerLost | Se
   }
 
   sector_count = (geometry.blocks - reserve) * geometry.pages_per_block
-  scan.Findings { map, histories, next_sequence, .. } = startup.recover(geometry, sector_count)
+  var device = Device(geometry, image)
+  scan.Findings { map, histories, next_sequence, .. } =
+    startup.recover(edit device, geometry, sector_count)
   empty = map.empty_blocks()
   free_wear = Tournament(empty.size, place => histories.erases[empty[place]])
   wear_gap = options.wear_gap
-  Disk { geometry, sector_count, wear_gap, map, histories, next_sequence, free_wear }
+  Disk { geometry, sector_count, wear_gap, device, map, histories, next_sequence, free_wear }
 }
 
 pub fn Disk.sector_size(self) -> Size { @geometry.page_size }

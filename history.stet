@@ -31,6 +31,8 @@ pub fn Survey.new(blocks: Size) -> Survey {
 }
 
 pub inline fn Survey.add(edit self, block: Size, erases: u32, last_sequence: u64) {
+  claim @has_tags()
+
   @histories.erases[block] = erases
   @histories.last_sequences[block] = last_sequence
   @most_erases = max(@most_erases, erases)

@@ -3,8 +3,10 @@
 // It takes a few blocks at a time, and puts them through one short loop after another. Those keep
 // their values in registers, and only the last has branches that are hard to predict.
 
-import ./flash { Flash, Geometry, spare_size }
+import ./device { Device }
+import ./flash { Geometry, spare_size }
 import ./history { Histories, Survey }
+import ./image { Image, Page }
 import ./ranking { Handover, Ranking }
 import ./sector_map { SectorMap }
 import ./tag
@@ -64,16 +66,31 @@ type Scan {
   page_data: List<u8>,
 }
   claim 0 < @bids.size <= low_half and @sectors.size == @geometry.blocks * @geometry.pages_per_block
-  claim @long_sequences.is_empty() or @long_sequences.size == @bids.size
+  claim @long_sequences.is_empty()
+    or (@long_sequences.size == @bids.size and @newest_sequence > low_half)
+  claim every sector, sequence in @long_sequences { @bids[sector] / (1 << 32) <= sequence }
   claim @ranking.live.size == @geometry.blocks
     and @ranking.pages_per_block() == @geometry.pages_per_block
   claim @survey.blocks() == @geometry.blocks
   claim every sector in @sectors { sector < @bids.size }
 
 // The pages of the block `ignored` are taken to be blank.
-pub fn run(geometry: Geometry, sector_count: Size, ignored: Size? = none) -> Findings {
+pub fn run(
+  edit device: Device,
+  geometry: Geometry,
+  sector_count: Size,
+  ignored: Size? = none,
+) -> Findings {
+  spec image = old device.image
+
   require 0 < sector_count <= geometry.pages()
+  claim device.follows(old device)
   claim if succeeds { result.fits(geometry, sector_count) }
+  claim if succeeds and device.is_as_recorded and image.geometry == geometry {
+    image.has_newest(result.map.pages, ignored)
+      and (ignored is not none or image.is_older_than(result.next_sequence))
+      and every page in result.torn_pages { not image.counts(page) }
+  }
 
   var scan = Scan {
     geometry,
@@ -89,38 +106,115 @@ pub fn run(geometry: Geometry, sector_count: Size, ignored: Size? = none) -> Fin
   var spares = List.filled(batch_blocks * per_block * spare_size, blank)
   var handovers = List.filled(batch_blocks * per_block, Handover(0, 0))
   var block = 0
+  proof nothing_is_seen(image, scan, ignored)
   while block < geometry.blocks {
     invariant scan.geometry == geometry and scan.bids.size == sector_count
     invariant 0 <= block <= geometry.blocks and scan.is_linked(block * per_block)
-
-    blocks = min(batch_blocks, geometry.blocks - block)
-    first_page = geometry.first_page(block)
-    edit batch = spares[..blocks * per_block * spare_size]
-    scan.newest_sequence = max(scan.newest_sequence, read_tags(first_page, edit batch, scan.bids))
-    if ignored is some(skip) and block <= skip < block + blocks {
-      batch.chunk(skip - block, per_block * spare_size).fill(blank)
+    invariant device.follows(old device)
+    invariant if device.is_as_recorded and image.geometry == geometry {
+      scan.has_seen(image, block * per_block, ignored)
     }
 
-    scan.check_last_pages(block, edit batch)
-    scan.take_bids(first_page, batch, edit handovers)
+    blocks = min(batch_blocks, geometry.blocks - block)
+    edit batch = spares[..blocks * per_block * spare_size]
+    scan.take_batch(edit device, block, blocks, ignored, edit batch, edit handovers)
     block += blocks
   }
 
-  scan.findings()
+  spec last = scan
+  found = scan.findings()
+  proof if device.is_as_recorded and image.geometry == geometry {
+    all_is_seen(image, last, found, ignored)
+  }
+
+  found
+}
+
+inline fn Scan.take_batch(
+  edit self,
+  edit device: Device,
+  block: Size,
+  blocks: Size,
+  ignored: Size?,
+  edit batch: [u8],
+  edit handovers: [Handover],
+) {
+  spec image = old device.image
+  spec first = block * (old @geometry).pages_per_block
+  spec end = (block + blocks) * (old @geometry).pages_per_block
+
+  proved require block + blocks <= @geometry.blocks, batch.size == (end - first) * spare_size
+  proved require @is_linked(first)
+  claim @geometry == old @geometry and @bids.size == old @bids.size and device.follows(old device)
+  claim if succeeds { @is_linked(end) }
+  claim if succeeds
+      and device.is_as_recorded
+      and image.geometry == @geometry
+      and (old self).has_seen(image, first, ignored) {
+    @has_seen(image, end, ignored)
+  }
+
+  per_block = @geometry.pages_per_block
+  first_page = @geometry.first_page(block)
+  @newest_sequence = max(@newest_sequence, read_tags(edit device, first_page, edit batch, @bids))
+  spec whole = batch
+  if ignored is some(skip) and block <= skip < block + blocks {
+    batch.chunk(skip - block, per_block * spare_size).fill(blank)
+  }
+
+  proof if device.is_as_recorded and image.geometry == @geometry {
+    ignoring(image, whole, batch, block, blocks, ignored)
+  }
+
+  @check_last_pages(edit device, block, edit batch, proof_only(blocks), proof_only(ignored))
+  spec checked = self
+  @take_bids(first_page, batch, edit handovers)
+  proof if device.is_as_recorded
+      and image.geometry == @geometry
+      and (old self).has_seen(image, first, ignored) {
+    a_batch_is_seen(image, old self, checked, self, batch, first, end, ignored)
+  }
 }
 
 // Fills the batch, and returns its highest sequence number.
-simd fn read_tags(first_page: Size, edit batch: [u8], bids: [u64]) -> u64 {
+simd fn read_tags(edit device: Device, first_page: Size, edit batch: [u8], bids: [u64]) -> u64 {
+  spec image = old device.image
+
+  claim device.follows(old device)
+  claim if succeeds and device.is_as_recorded {
+    every at in 0..batch.size / spare_size {
+      is_as_read(image, first_page + at, spare_at(batch, at), none)
+        and (not image.at(first_page + at).is_tagged()
+          or image.at(first_page + at).sequence() <= result)
+    }
+  }
+
   var newest = u64(0)
   for at in 0..batch.size / spare_size {
+    invariant device.follows(old device)
+    invariant if device.is_as_recorded {
+      every done in 0..at {
+        is_as_read(image, first_page + done, spare_at(batch, done), none)
+          and (not image.at(first_page + done).is_tagged()
+            or image.at(first_page + done).sequence() <= newest)
+      }
+    }
+
+    spec before = batch
     edit spare = batch.chunk(at, spare_size)
-    spare.copy_from(Flash.read_spare(first_page + at))
+    spare.copy_from(device.read_spare(first_page + at))
     if tag.is_whole(spare) {
       bids.prefetch(tag.sector(spare))
       newest = max(newest, tag.sequence(spare))
     } else {
       spare.fill(blank)
     }
+
+    prove if device.is_as_recorded {
+      is_as_read(image, first_page + at, spare_at(batch, at), none)
+    }
+
+    proof one_spare_changes(before, batch, at)
   }
 
   newest
@@ -129,12 +223,47 @@ simd fn read_tags(first_page: Size, edit batch: [u8], bids: [u64]) -> u64 {
 // A cut can finish a page's tag and not its data. Nothing is added to a block after a cut, so only
 // the last page that was written to each block needs its data checked. Its tag also gives the
 // block's history.
-simd fn Scan.check_last_pages(edit self, first_block: Size, edit batch: [u8]) {
+simd fn Scan.check_last_pages(
+  edit self,
+  edit device: Device,
+  first_block: Size,
+  edit batch: [u8],
+  blocks: ProofOnly<Size>,
+  ignored: ProofOnly<Size?>,
+) {
+  spec image = old device.image
+  spec first = first_block * (old @geometry).pages_per_block
+  spec size = blocks * (old @geometry).pages_per_block
+  spec was_read =
+    image.geometry == old @geometry and are_as_read(image, old batch, first, 0, size, ignored)
+
+  proved require first_block + blocks <= @geometry.blocks, batch.size == size * spare_size
+  claim device.follows(old device) and @adds_to(old self)
+  claim if succeeds and device.is_as_recorded and was_read {
+    @has_checked(old @torn_pages, image, batch, first, size, ignored)
+  }
+
   per_block = @geometry.pages_per_block
   var block = first_block, start = 0
   while start < batch.size / spare_size {
+    invariant first_block <= block <= first_block + blocks
+      and start == (block - first_block) * per_block
+    invariant device.follows(old device) and @adds_to(old self)
+    invariant if device.is_as_recorded and was_read {
+      @has_checked(old @torn_pages, image, batch, first, start, ignored)
+        and are_as_read(image, batch, first, start, size, ignored)
+    }
+
+    spec (before, batch_before) = (self, batch)
     var end = start + per_block
-    while end > start and tag.is_blank(batch.chunk(end - 1, spare_size)) { end -= 1 }
+    while end > start and tag.is_blank(batch.chunk(end - 1, spare_size)) {
+      invariant start <= end <= start + per_block
+      invariant every at in end..start + per_block { looks_blank(spare_at(batch, at)) }
+
+      end -= 1
+    }
+
+    spec var is_torn = false
     if end == start {
       @survey.add_untagged(block)
     } else {
@@ -144,12 +273,31 @@ simd fn Scan.check_last_pages(edit self, first_block: Size, edit batch: [u8]) {
 
       // A page that has already been outbid is ignored whatever its data is.
       if tag.sequence(spare) >= (@bids.get(tag.sector(spare)) else no_bid) >> 32 {
-        _ = Flash.read(page, edit @page_data)
+        _ = device.read(page, edit @page_data)
         if tag.checksum(@page_data) != tag.data_checksum(spare) {
           spare.fill(blank)
           @torn_pages.add(page)
+          spec is_torn = true
         }
       }
+    }
+
+    proof if is_torn { one_spare_changes(batch_before, batch, end - 1) }
+    proof if device.is_as_recorded and was_read {
+      a_block_is_checked(
+        image,
+        old @torn_pages,
+        before,
+        self,
+        batch_before,
+        batch,
+        first,
+        block,
+        end,
+        size,
+        is_torn,
+        ignored,
+      )
     }
 
     block += 1
@@ -164,6 +312,12 @@ fn Scan.take_bids(edit self, first_page: Size, batch: [u8], edit handovers: [Han
   proved require @is_linked(first_page)
   claim if succeeds { @is_linked(end) }
   claim @geometry == old @geometry and @bids.size == old @bids.size
+  claim @newest_sequence == old @newest_sequence
+    and identical(@survey, old @survey)
+    and identical(@torn_pages, old @torn_pages)
+  claim if succeeds and are_fit_to_bid(batch, @newest_sequence) {
+    are_taken((old self).standings(), @standings(), batch, first_page, batch.size / spare_size)
+  }
 
   spec per_block = @geometry.pages_per_block
   first = u32(first_page)
@@ -172,6 +326,7 @@ fn Scan.take_bids(edit self, first_page: Size, batch: [u8], edit handovers: [Han
     take_short_bids(first, batch, edit sectors, edit @bids, edit handovers, proof_only(per_block))
   } else {
     if @long_sequences.is_empty() { @long_sequences = @bids.map(bid => bid >> 32) }
+    prove standings(@bids, @long_sequences) == (old self).standings()
     take_long_bids(
       first,
       batch,
@@ -196,6 +351,12 @@ fn take_long_bids(
   edit handovers: [Handover],
   per_block: ProofOnly<Int>,
 ) -> Size {
+  spec first = standings(old bids, old sequences)
+  spec is_fit = are_fit_to_bid(batch, u64.max_value())
+    and every bid in old bids { bidder(bid) <= first_page }
+
+  proved require sequences.size == bids.size
+  proved require every sector, sequence in sequences { bids[sector] / (1 << 32) <= sequence }
   require batch.size == sectors.size * spare_size, handovers.size >= sectors.size
   require first_page + sectors.size <= low_half
   claim every at, sector in sectors { sector == (old sectors)[at] or sector < bids.size }
@@ -204,6 +365,10 @@ fn take_long_bids(
   }
 
   claim if succeeds { won_in(old bids, bids, sectors, first_page, sectors.size) }
+  claim every sector, sequence in sequences { bids[sector] / (1 << 32) <= sequence }
+  claim if succeeds and is_fit {
+    are_taken(first, standings(bids, sequences), batch, first_page, sectors.size)
+  }
 
   var count = 0
   for at in 0..sectors.size {
@@ -211,7 +376,13 @@ fn take_long_bids(
     invariant 0 <= count <= at and (count == 0 or handovers[count - 1].to() <= first_page + at)
     invariant lead_from(old bids, bids, handovers[..count], per_block)
     invariant won_in(old bids, bids, sectors, first_page, at)
+    invariant every sector, sequence in sequences { bids[sector] / (1 << 32) <= sequence }
+    invariant if is_fit {
+      are_taken(first, standings(bids, sequences), batch, first_page, at)
+    }
 
+    spec now = standings(bids, sequences)
+    proof if is_fit { one_more_bid(first, now, batch, first_page, at) }
     spare = batch.chunk(at, spare_size)
     if tag.is_blank(spare) { continue }
     sector = tag.sector(spare)
@@ -226,6 +397,7 @@ fn take_long_bids(
     sequences[sector] = tag.sequence(spare)
     bids[sector] = number
     sectors[at] = sector
+    prove standings(bids, sequences) == now.with_item_at(sector, offer(batch, first_page, at))
   }
 
   count
@@ -240,6 +412,9 @@ fn take_short_bids(
   edit handovers: [Handover],
   per_block: ProofOnly<Int>,
 ) -> Size {
+  spec first = standings(old bids, [])
+  spec is_fit = are_fit_to_bid(batch, low_half) and (old bids).size <= low_half
+
   require batch.size == sectors.size * spare_size, handovers.size >= sectors.size
   require first_page + sectors.size <= low_half
   claim every at, sector in sectors { sector == (old sectors)[at] or sector < bids.size }
@@ -248,6 +423,9 @@ fn take_short_bids(
   }
 
   claim if succeeds { won_in(old bids, bids, sectors, first_page, sectors.size) }
+  claim if succeeds and is_fit {
+    are_taken(first, standings(bids, []), batch, first_page, sectors.size)
+  }
 
   var count = 0
   for at in 0..sectors.size {
@@ -255,7 +433,10 @@ fn take_short_bids(
     invariant 0 <= count <= at and (count == 0 or handovers[count - 1].to() <= first_page + at)
     invariant lead_from(old bids, bids, handovers[..count], per_block)
     invariant won_in(old bids, bids, sectors, first_page, at)
+    invariant if is_fit { are_taken(first, standings(bids, []), batch, first_page, at) }
 
+    spec now = standings(bids, [])
+    proof if is_fit { one_more_bid(first, now, batch, first_page, at) }
     spare = batch.chunk(at, spare_size)
     sector = tag.sector(spare)
     if sector >= bids.size {
@@ -274,6 +455,8 @@ fn take_short_bids(
     proof one_more_winner(old bids, before, listed, handovers[count], sector, bid, per_block)
     prove handovers[..count] == listed and handovers[..count + 1] == listed + [handovers[count]]
     prove bid > highest or bids == before
+    prove if is_fit { bid == offer(batch, first_page, at) }
+    prove standings(bids, []) == if bid > highest { now.with_item_at(sector, bid) } else { now }
     count += Int(bid > highest)
   }
 
@@ -283,7 +466,7 @@ fn take_short_bids(
 simd fn Scan.findings(take self) -> Findings {
   proved require @is_linked(@sectors.size)
   claim result.map.geometry == @geometry and result.map.sector_count() == @bids.size
-  claim result.histories.erases.size == @geometry.blocks
+  claim result.histories.erases.size == @geometry.blocks and result.are_of(self)
 
   // A sector that had no bid gets 2^32 - 1, which is `sector_map.unused`.
   pages = @bids.map(bid => u32.wrap(bid) -% 1)

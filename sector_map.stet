@@ -10,7 +10,7 @@ pub type SectorMap {
   pub readonly geometry: Geometry,
 
   // For each sector, its live page.
-  pages: List<u32>,
+  pub readonly pages: List<u32>,
 
   // For each page, the only sector that it could be the live page of.
   sectors: List<u32>,
@@ -47,6 +47,7 @@ pub fn SectorMap.new(
   take ranking: Ranking,
 ) -> SectorMap {
   proved require are_linked(pages, sectors, geometry), is_counted_right(ranking, pages, geometry)
+  claim result.geometry == geometry and result.pages == pages
 
   SectorMap { geometry, pages, sectors, ranking }
 }

@@ -1,20 +1,67 @@
 // Rebuilds the map from the spare bytes. It only reads, so a cut during startup does no harm.
 
-import ./flash { Flash, Geometry }
+import ./device { Device }
+import ./flash { Geometry }
+import ./image { Image, page_in }
 import ./scan { Findings }
-import ./sector_map { SectorMap }
+import ./sector_map { SectorMap, unused }
 import ./tag
 
-pub fn recover(geometry: Geometry, sectors: Size) -> Findings {
-  require 0 < sectors <= geometry.pages()
-  claim if succeeds { result.fits(geometry, sectors) }
+pub fn recover(edit device: Device, geometry: Geometry, sectors: Size) -> Findings {
+  spec image = old device.image
 
-  found = scan.run(geometry, sectors)
-  if found.map.empty_blocks().is_empty() and without_last_copies(found) is some(undone) {
+  require 0 < sectors <= geometry.pages()
+  claim device.follows(old device)
+  claim if succeeds { result.fits(geometry, sectors) }
+  claim if succeeds and device.is_as_recorded and image.geometry == geometry {
+    is_recovered(image, result.map.pages) and image.is_older_than(result.next_sequence)
+  }
+
+  found = scan.run(edit device, geometry, sectors)
+  if found.map.empty_blocks().is_empty()
+      and without_last_copies(edit device, found) is some(undone) {
     return Findings { ..found, map: undone }
   }
 
   found
+}
+
+// Each sector has its newest page that counts. But if those leave no block empty, it may have its
+// newest outside the block that was written last, provided that has the same checksum.
+pub spec fn is_recovered(image: Image, pages: [u32]) -> Bool {
+  image.has_newest(pages, none) or any newest: List<u32> {
+    image.has_newest(newest, none)
+      and fill_every_block(image, newest)
+      and are_originals(image, pages, newest)
+  }
+}
+
+spec fn fill_every_block(image: Image, pages: [u32]) -> Bool {
+  every block in 0..image.geometry.blocks {
+    any page in pages { page != unused and image.block_of(page) == block }
+  }
+}
+
+spec fn are_originals(image: Image, pages: [u32], newest: [u32]) -> Bool {
+  have_same_checksums(image, pages, newest, newest.size) and any last: Size {
+    is_written_last(image, last) and image.has_newest(pages, image.block_of(last))
+  }
+}
+
+spec fn have_same_checksums(image: Image, pages: [u32], newest: [u32], sectors: Int) -> Bool {
+  every sector in 0..sectors {
+    if page_in(newest, sector) != unused {
+      page_in(pages, sector) != unused
+        and image.at(page_in(pages, sector)).checksum()
+          == image.at(page_in(newest, sector)).checksum()
+    }
+  }
+}
+
+spec fn is_written_last(image: Image, last: Int) -> Bool {
+  0 <= last < image.size() and image.at(last).is_tagged() and every page in 0..image.size() {
+    not image.counts(page) or image.at(page).sequence() <= image.at(last).sequence()
+  }
 }
 
 // A device has no free block only while reclamation is copying into the last one. That block is
@@ -22,27 +69,68 @@ pub fn recover(geometry: Geometry, sectors: Size) -> Findings {
 // Being the only free block, it's erased before anything else is written.
 //
 // Returns none if that would change a sector, which takes something worse than a cut.
-fn without_last_copies(found: Findings) -> SectorMap? {
+fn without_last_copies(edit device: Device, found: Findings) -> SectorMap? {
+  spec image = old device.image
+  spec is_known = image.geometry == found.map.geometry
+    and every page in found.torn_pages { not image.counts(page) }
+
+  claim device.follows(old device)
   claim if succeeds and result is some(undone) {
     undone.geometry == found.map.geometry and undone.sector_count() == found.map.sector_count()
   }
 
+  claim if succeeds and result is some(undone) and device.is_as_recorded and is_known {
+    are_originals(image, undone.pages, found.map.pages)
+  }
+
   map = found.map
-  block = map.geometry.block_of(try newest_page(found))
-  Findings { map: undone, .. } = scan.run(map.geometry, map.sector_count(), ignored: block)
+  block = map.geometry.block_of(try newest_page(edit device, found))
+  Findings { map: undone, .. } =
+    scan.run(edit device, map.geometry, map.sector_count(), ignored: block)
   for sector in 0..map.sector_count() {
+    invariant device.follows(old device)
+    invariant if device.is_as_recorded {
+      have_same_checksums(image, undone.pages, map.pages, sector)
+    }
+
     page = map.page_of(sector) else continue
     original = try undone.page_of(sector)
-    if original != page and checksum_at(original) != checksum_at(page) { return none }
+    if original != page and checksum_at(edit device, original) != checksum_at(edit device, page) {
+      return none
+    }
   }
 
   undone
 }
 
-fn newest_page(found: Findings) -> Size? {
+fn newest_page(edit device: Device, found: Findings) -> Size? {
+  spec image = old device.image
+  spec is_known = image.geometry == found.map.geometry
+    and every page in found.torn_pages { not image.counts(page) }
+
+  claim device.follows(old device)
+  claim if succeeds and device.is_as_recorded and is_known {
+    if result is some(last) {
+      is_written_last(image, last)
+    } else {
+      every page in 0..image.size() { not image.counts(page) }
+    }
+  }
+
   var newest: Size? = none, highest = u64(0)
   for page in 0..found.map.geometry.pages() {
-    spare = Flash.read_spare(page)
+    invariant device.follows(old device)
+    invariant if device.is_as_recorded and newest is some(last) {
+      last < page and image.at(last).is_tagged() and image.at(last).sequence() == highest
+    }
+
+    invariant if device.is_as_recorded and is_known {
+      every done in 0..page {
+        not image.counts(done) or (newest is not none and image.at(done).sequence() <= highest)
+      }
+    }
+
+    spare = device.read_spare(page)
     if newest is not none and tag.sequence(spare) <= highest { continue }
     if tag.is_whole(spare) and not found.torn_pages.has(page) {
       (newest, highest) = (page, tag.sequence(spare))
@@ -52,4 +140,6 @@ fn newest_page(found: Findings) -> Size? {
   newest
 }
 
-fn checksum_at(page: Size) -> u64 { tag.data_checksum(Flash.read_spare(page)) }
+fn checksum_at(edit device: Device, page: Size) -> u64 {
+  tag.data_checksum(device.read_spare(page))
+}

@@ -225,3 +225,11 @@ pub proof fn a_torn_tag_is_refused(torn: Spare, tag: Tag) {
   own_zeros_are_counted(tag.encode())
   a_tear_adds_ones(torn[..checked_size], tag.encode()[..checked_size])
 }
+
+pub proof fn a_whole_tag_is_not_blank(spare: [u8]) {
+  require spare.size == spare_size, passes_checksum(spare)
+  claim spare.load_le32(checked_size + 4) <= checked_size * 8
+
+  own_zeros_are_counted(spare)
+  own_checksum_in_halves(spare)
+}

@@ -1,0 +1,80 @@
+// What's on the flash, and what startup should make of it. These are only words for claims.
+
+import ./flash { Geometry, Spare, spare_size }
+import ./sector_map { unused }
+import ./tag
+
+pub spec data Page { data: List<u8>, spare: Spare }
+
+// The tag is whole.
+pub spec fn Page.is_tagged(self) -> Bool { tag.passes_checksum(@spare) }
+
+// So is the data.
+pub spec fn Page.is_whole(self) -> Bool { @is_tagged() and tag.checksum_of(@data) == @checksum() }
+
+pub spec fn Page.sector(self) -> u32 { @spare.load_le32(0) }
+
+pub spec fn Page.sequence(self) -> u64 { @spare.load_le64(4) }
+
+pub spec fn Page.checksum(self) -> u64 { @spare.load_le64(16) }
+
+// Every page of a device. Those past the end of the list are blank.
+pub spec data Image { geometry: Geometry, pages: List<Page> = [] }
+
+pub spec fn Image.size(self) -> Int { @geometry.blocks * @geometry.pages_per_block }
+
+pub spec fn Image.blank_page(self) -> Page {
+  Page { data: repeated_byte(0xff, @geometry.page_size), spare: [0xff; spare_size] }
+}
+
+pub spec fn Image.at(self, page: Int) -> Page {
+  opaque
+
+  @pages.get(page) else @blank_page()
+}
+
+pub spec fn Image.block_of(self, page: Int) -> Int { page / @geometry.pages_per_block }
+
+// Returns whether startup should consider the page. Its tag has to be whole, and so does its data
+// unless a later page of its block has a tag. Then it wasn't torn by a cut in its program.
+pub spec fn Image.counts(self, page: Int) -> Bool {
+  opaque
+
+  0 <= page < @size() and @at(page).is_tagged() and (@at(page).is_whole() or @is_followed(page))
+}
+
+pub spec fn Image.is_followed(self, page: Int) -> Bool {
+  any later in page + 1..@size() {
+    @block_of(later) == @block_of(page) and @at(later).is_tagged()
+  }
+}
+
+// Orders pages by their sequence numbers, and then by their positions.
+pub spec fn Image.rank(self, page: Int) -> Int { @at(page).sequence() * (1 << 32) + page + 1 }
+
+// A list of each sector's page, such as the map's, is taken to go on with `unused`.
+pub spec fn page_in(pages: [u32], sector: Int) -> u32 { pages.get(sector) else unused }
+
+// Returns whether each sector has its newest page that counts, outside the block `ignored`, and has
+// none only if there's none.
+pub spec fn Image.has_newest(self, pages: [u32], ignored: Int?) -> Bool {
+  opaque
+
+  (every sector, page in pages {
+    page == unused
+      or (@counts(page) and @block_of(page) != ignored and @at(page).sector() == sector)
+  })
+    and every page in 0..@size() {
+      newest = page_in(pages, @at(page).sector())
+      if @counts(page) and @block_of(page) != ignored {
+        newest != unused and @rank(page) <= @rank(newest)
+      }
+    }
+}
+
+// Returns whether every whole tag has a lower sequence number than this.
+pub spec fn Image.is_older_than(self, sequence: Int) -> Bool {
+  opaque
+
+  every page in 0..@size() { not @at(page).is_tagged() or @at(page).sequence() < sequence }
+}
