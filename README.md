@@ -79,6 +79,7 @@ The checksums use the processor's carry-less multiplication (crc32c.stet). `stet
 - Whichever bits a cut leaves unprogrammed or half erased, a torn tag is refused, and torn data doesn't match its checksum. A whole tag reads back as it was written.
 - A write is acknowledged only after the flash has finished programming a page with that data, whose tag names the sector and has the data's checksum and the next sequence number, and the map has been pointed at that page.
 - Startup gives each sector its newest whole page, or if that leaves no block empty, one with the same checksum from before the last block was begun.
+- A Disk programs a block's pages only after it has finished erasing that block, in order and once each, and does nothing more after a cut.
 - Startup never programs or erases.
 - The blocks are always ranked by those counts.
 - The block that's erased next is empty, isn't being filled, and is the least worn of those, by the erase counts that the Disk has.
@@ -86,7 +87,6 @@ The checksums use the processor's carry-less multiplication (crc32c.stet). `stet
 
 ## What's only tested
 - Acknowledged writes read back, an interrupted one is wholly old or wholly new, live data has a copy outside any block that's erased, and the device stays writable. The tests compare small devices with a plain list while they cut the power at every operation of a workload with each kind of tear, again at every operation of the next write, and in random storms.
-- No page is programmed twice. The simulated chip checks that on every call, and panics.
 - The choice of block to reclaim, the evenness of wear, the estimates of erase counts and the amount of copying.
 - The fast code gives the same answers, and leaves the same bits on the chip, as the plain version in tests/plain. They're compared through cuts, and on flash with damaged and conflicting tags.
 

@@ -19,6 +19,8 @@ import ./startup
 import ./tag { Tag }
 import ./tournament { Tournament }
 
+part proofs/disk
+
 pub type SectorLeftOut = scan.SectorLeftOut
 
 // Reclamation runs until this many blocks are free. One is for new writes and one is for leveling.
@@ -69,6 +71,9 @@ type Stream = fresh | reclaimed | leveled
 // A block that's being filled.
 data OpenBlock { block: Size, next_page: Size }
 
+// For each stream, the block that it has open.
+type Slots = [OpenBlock?; 3]
+
 // What a Disk has done since it was mounted.
 pub data Activity {
   writes: Size = 0,           // Sectors that the caller wrote.
@@ -103,51 +108,59 @@ pub unique type Disk {
   histories: Histories,
   next_sequence: u64,
 
-  // For each stream, the block that it has open.
-  open: [OpenBlock?; 3] = [none; 3],
+  open: Slots = [none; 3],
 
   // The erase count of each free block, by its place in the ranking.
   free_wear: Tournament,
 
   // No block has had fewer erases than this. It saves searching for cold data when wear is even.
   erases_floor: Size = 0,
-
-  // Whether a write lost power. Then only the flash knows how far it got.
-  is_interrupted: Bool = false,
 }
   claim @map.geometry == @geometry and @map.sector_count() == @sector_count
-  claim @histories.erases.size == @geometry.blocks
-
-  // Each stream has a block of its own.
-  claim every stream, slot in @open {
-    if slot is some(open) {
-      open.block < @geometry.blocks
-        and open.next_page / @geometry.pages_per_block == open.block
-        and every other in 0..stream { @open[other]?.block != open.block }
-    }
-  }
-
-  // The tournament has the erase count of each free block, and nothing else.
-  claim every place: Size {
-    @free_wear.score(place)
-      == if @map.empty_blocks().get(place) is some(block) and not @is_filling(block) {
-        some(Int(@histories.erases[block]))
-      } else {
-        none
-      }
-  }
+  claim @device.geometry == @geometry and @histories.erases.size == @geometry.blocks
+  claim are_being_filled(@open, @device)
+  claim is_in_step(@free_wear, @map, @open, @histories.erases)
   claim every method {
     @geometry == old @geometry
       and @sector_count == old @sector_count
       and @next_sequence >= old @next_sequence
   }
+  claim every method except [write] {
+    fails or @device.is_interrupted == old @device.is_interrupted
+  }
 
-spec fn Disk.is_filling(self, block: Int) -> Bool {
-  @open[0]?.block == block or @open[1]?.block == block or @open[2]?.block == block
+// Each stream has a block of its own, whose next page is ready to be programmed.
+spec fn are_being_filled(slots: Slots, device: Device) -> Bool {
+  opaque
+
+  every stream, slot in slots {
+    if slot is some(open) {
+      open.block < device.geometry.blocks
+        and open.next_page / device.geometry.pages_per_block == open.block
+        and (device.is_interrupted or device.is_ready(open.next_page))
+        and every other in 0..stream { slots[other]?.block != open.block }
+    }
+  }
+}
+
+// The tournament has the erase count of each free block, and nothing else.
+spec fn is_in_step(free_wear: Tournament, map: SectorMap, slots: Slots, erases: [u32]) -> Bool {
+  opaque
+
+  every place: Size { free_wear.score(place) == wear_at(place, map, slots, erases) }
+}
+
+spec fn wear_at(place: Int, map: SectorMap, slots: Slots, erases: [u32]) -> Int? {
+  block = try map.empty_blocks().get(place)
+  if is_filling(slots, block) { none } else { Int(try erases.get(block)) }
+}
+
+spec fn is_filling(slots: Slots, block: Int) -> Bool {
+  slots[0]?.block == block or slots[1]?.block == block or slots[2]?.block == block
 }
 
 spec fn Disk.is_free(self, block: Int) -> Bool {
-  0 <= block < @geometry.blocks and @map.has_no_sector_in(block) and not @is_filling(block)
+  0 <= block < @geometry.blocks and @map.has_no_sector_in(block) and not is_filling(@open, block)
 }
 
 spec fn Disk.is_least_worn_free(self, block: Int) -> Bool {
@@ -202,6 +215,8 @@ pub fn Disk.read(self, sector: Int) -> List<u8>? fails Error | PowerLost uses Fl
 // written.
 pub fn Disk.read_into(self, sector: Int, edit data: [u8]) -> Bool fails Error | PowerLost
     uses Flash {
+  claim Flash.program never called and Flash.erase never called
+
   @check_request(sector, data.size)
   page = @map.page_of(sector) else return false
   spare = Flash.read(page, edit data)
@@ -214,24 +229,24 @@ pub fn Disk.read_into(self, sector: Int, edit data: [u8]) -> Bool fails Error | 
 // device is mounted again.
 pub fn Disk.write(edit self, sector: Int, data: [u8]) fails Error | PowerLost uses Flash {
   claim never uses Flash.erase except [Disk.open_block]
+  claim never uses Flash.program except [Device.program]
   claim if succeeds { Disk.store(_, sector, data) returned _ }
 
   @check_request(sector, data.size)
   starts_block = @open[Int(Stream.fresh)] is none
-  {
-    while starts_block and @free_count() < free_goal { @reclaim() }
-    @store(sector, data)
-  } catch PowerLost(lost) {
-    @is_interrupted = true
-    fail lost
+  while starts_block and @free_count() < free_goal {
+    invariant not @device.is_interrupted
+
+    @reclaim()
   }
 
+  @store(sector, data)
   @activity.writes += 1
 
   // Leveling comes last, or frequent cuts could keep any write from getting through. The write is
   // already safe, so a cut here is left for the next call to report.
   if starts_block {
-    @level_wear() catch PowerLost(_) { @is_interrupted = true }
+    @level_wear() catch PowerLost(_) {}
   }
 }
 
@@ -246,13 +261,14 @@ pub fn Disk.wear(self) -> Wear {
 }
 
 fn Disk.check_request(self, sector: Int, size: Size) {
-  if @is_interrupted { fail PowerLost {} }
+  if @device.is_interrupted { fail PowerLost {} }
   if not 0 <= sector < @sector_count { fail Error.no_such_sector(sector) }
   if size != @sector_size() { fail Error.wrong_size(size, @sector_size()) }
 }
 
 // Programs the caller's data, with a tag that says what it is, and points the map at it.
 fn Disk.store(edit self, sector: Size, data: [u8]) {
+  proved require not @device.is_interrupted
   claim if succeeds {
     @has_programmed(sector, data, tag.checksum_of(data), old @next_sequence)
   }
@@ -273,6 +289,8 @@ spec fn Disk.has_programmed(self, sector: Size, data: [u8], checksum: Int, seque
 // Frees the block with the fewest live pages. The reserve makes sure that it isn't full, so each
 // call gains at least a page.
 fn Disk.reclaim(edit self) {
+  proved require not @device.is_interrupted
+
   victim = @map.ranking.occupied().first_where(block => not is_open(@open, block))
     else panic("at most two blocks are free, and one is open")
   var scratch = List.filled(@sector_size(), u8(0))
@@ -284,6 +302,8 @@ fn Disk.reclaim(edit self) {
 // Rests the next free block under cold data, if that frees a block that's far less worn. Picking
 // the most worn free block would let regular cuts have that one block erased again and again.
 fn Disk.level_wear(edit self) {
+  proved require not @device.is_interrupted
+
   limit = Int(@histories.erases[@next_free_block()]) - @wear_gap
   if limit < @erases_floor { return }
   @erases_floor = @histories.erases.min() else panic("a device has blocks")
@@ -299,6 +319,8 @@ fn Disk.level_wear(edit self) {
 // If the worn block were left part empty, it would soon be reclaimed and worn some more. So once
 // the little worn blocks run out, any block's data will do.
 fn Disk.fill_with_cold_data(edit self, coldest: Size, limit: Int) {
+  proved require not @device.is_interrupted
+
   var scratch = List.filled(@sector_size(), u8(0)), cold = coldest
   loop {
     for page in @geometry.first_page(cold)..@geometry.first_page(cold + 1) {
@@ -334,8 +356,10 @@ fn Disk.coldest_block(self, limit: Int) -> Size? {
 
 // `data` is scratch space for one page.
 fn Disk.copy_if_live(edit self, page: Size, stream: Stream, edit data: [u8]) -> Bool {
+  proved require not @device.is_interrupted
+
   sector = @map.sector_at(page) else return false
-  spare = Flash.read(page, edit data)
+  spare = @device.read(page, edit data)
 
   // A new checksum would make damaged data look sound.
   @append(stream, sector, data, tag.data_checksum(spare))
@@ -343,11 +367,28 @@ fn Disk.copy_if_live(edit self, page: Size, stream: Stream, edit data: [u8]) -> 
 }
 
 fn Disk.append(edit self, stream: Stream, sector: Size, data: [u8], data_checksum: u64) {
+  proved require not @device.is_interrupted
   claim if succeeds {
     @has_programmed(sector, data, data_checksum, old @next_sequence)
   }
 
-  OpenBlock { block, next_page: page } = (@open[Int(stream)] else @open_block(stream))
+  if @open[Int(stream)] is none { @open_block(stream) }
+  @program_next(stream, sector, data, data_checksum)
+}
+
+inline fn Disk.program_next(
+  edit self,
+  stream: Stream,
+  sector: Size,
+  data: [u8],
+  data_checksum: u64,
+) {
+  proved require not @device.is_interrupted
+  claim if succeeds {
+    @has_programmed(sector, data, data_checksum, old @next_sequence)
+  }
+
+  OpenBlock { block, next_page: page } = @open[Int(stream)] else panic("the stream has a block")
   page_tag = Tag {
     sector: u32(sector),
     sequence: @next_sequence,
@@ -355,42 +396,65 @@ fn Disk.append(edit self, stream: Stream, sector: Size, data: [u8], data_checksu
     data_checksum,
   }
 
-  Flash.program(page, data, page_tag.encode())
+  spec (slots, device) = (@open, @device)
+  proof an_open_block(slots, device, Int(stream))
+  @device.program(page, data, page_tag.encode())
   @histories.last_sequences[block] = @next_sequence
   @next_sequence += 1
+  assign(edit @map, edit @free_wear, @open, @histories.erases, sector, OpenBlock {
+    block,
+    next_page: page,
+  })
+
   is_full = page + 1 == @geometry.first_page(block + 1)
   @open[Int(stream)] = if is_full { none } else { OpenBlock { block, next_page: page + 1 } }
+  proof a_page_is_used(slots, device, @open, @device, Int(stream))
+  proof stays_in_step(@free_wear, @map, slots, @open, @histories.erases, block)
+}
 
-  place = @map.ranking.places[block]
-  were_empty = @map.empty_blocks().size
-  @map.assign(sector, page)
+// Makes the block's next page the sector's live one, and keeps the tournament in step.
+inline fn assign(
+  edit map: SectorMap,
+  edit free_wear: Tournament,
+  slots: Slots,
+  erases: [u32],
+  sector: Size,
+  to: OpenBlock,
+) {
+  proved require to.next_page / map.geometry.pages_per_block == to.block,
+    is_filling(slots, to.block)
+  proved require is_in_step(free_wear, map, slots, erases)
+  claim is_in_step(free_wear, map, slots, erases)
+  claim map.is_after_assigning(old map, sector, to.next_page)
 
-  // These are the only places where `assign` can have changed the empty blocks.
+  place = map.ranking.places[to.block]
+  were_empty = map.empty_blocks().size
+  map.assign(sector, to.next_page)
+
+  // These are the only places where that can have changed the empty blocks.
   if place < were_empty {
-    update_wear(edit @free_wear, place, @map, @open, @histories.erases)
-    update_wear(edit @free_wear, were_empty - 1, @map, @open, @histories.erases)
-  } else if @map.empty_blocks().size > were_empty {
-    update_wear(edit @free_wear, were_empty, @map, @open, @histories.erases)
+    update_wear(edit free_wear, place, map, slots, erases)
+    update_wear(edit free_wear, were_empty - 1, map, slots, erases)
+  } else if map.empty_blocks().size > were_empty {
+    update_wear(edit free_wear, were_empty, map, slots, erases)
   }
 }
 
 // A block is erased just before it's used, however blank it looks, since a cut can spoil one
 // without leaving a trace.
-fn Disk.open_block(edit self, stream: Stream) -> OpenBlock {
-  proved require @open[Int(stream)] is none
+fn Disk.open_block(edit self, stream: Stream) {
+  proved require @open[Int(stream)] is none, not @device.is_interrupted
+  claim never uses Flash.erase except [Device.erase]
 
   // Only the least worn free block is erased, so it has no live page and isn't being filled.
   claim before Flash.erase(erased) { (old self).is_least_worn_free(erased) }
-  claim if succeeds { @open[Int(stream)] == result }
   claim identical(@map, old @map) and @next_sequence == old @next_sequence
 
   block = @next_free_block()
-  Flash.erase(block)
-  open = OpenBlock { block, next_page: @geometry.first_page(block) }
+  @device.erase(block)
   @histories.erases[block] += 1
-  @open[Int(stream)] = open
+  @open[Int(stream)] = OpenBlock { block, next_page: @geometry.first_page(block) }
   @free_wear.set(@map.ranking.places[block], none)
-  open
 }
 
 // Gives up the rest of the stream's block.
@@ -427,16 +491,23 @@ fn update_wear(
   edit free_wear: Tournament,
   place: Size,
   map: SectorMap,
-  open: [OpenBlock?; 3],
+  slots: Slots,
   erases: [u32],
 ) {
-  if map.empty_blocks().get(place) is some(block) and not is_open(open, block) {
+  claim free_wear.score(place) == wear_at(place, map, slots, erases)
+  claim every other: Size {
+    other == place or free_wear.score(other) == (old free_wear).score(other)
+  }
+
+  if map.empty_blocks().get(place) is some(block) and not is_open(slots, block) {
     free_wear.set(place, erases[block])
   } else {
     free_wear.set(place, none)
   }
 }
 
-fn is_open(slots: [OpenBlock?; 3], block: Size) -> Bool {
+fn is_open(slots: Slots, block: Size) -> Bool {
+  claim result == is_filling(slots, block)
+
   slots.any(slot => slot is some(open) and open.block == block)
 }

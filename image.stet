@@ -18,6 +18,10 @@ pub spec fn Page.sequence(self) -> u64 { @spare.load_le64(4) }
 
 pub spec fn Page.checksum(self) -> u64 { @spare.load_le64(16) }
 
+pub spec fn Page.is_tear_of(self, whole: Page) -> Bool {
+  tag.is_tear_of(@data, whole.data) and tag.is_tear_of(@spare, whole.spare)
+}
+
 // Every page of a device. Those past the end of the list are blank.
 pub spec data Image { geometry: Geometry, pages: List<Page> = [] }
 
@@ -31,6 +35,48 @@ pub spec fn Image.at(self, page: Int) -> Page {
   opaque
 
   @pages.get(page) else @blank_page()
+}
+
+pub spec fn Image.after_program(self, page: Int, programmed: Page) -> Image {
+  opaque
+
+  claim result.geometry == @geometry
+  claim every each in 0..@size() {
+    result.at(each) == if each == page { programmed } else { @at(each) }
+  }
+
+  pages = range_list(0, @size()).map(each => if each == page { programmed } else { @at(each) })
+  Image { geometry: @geometry, pages }
+}
+
+pub spec fn Image.after_erase(self, block: Int) -> Image {
+  opaque
+
+  claim result.geometry == @geometry
+  claim every each in 0..@size() {
+    result.at(each) == if @block_of(each) == block { @blank_page() } else { @at(each) }
+  }
+
+  pages = range_list(0, @size())
+    .map(each => if @block_of(each) == block { @blank_page() } else { @at(each) })
+  Image { geometry: @geometry, pages }
+}
+
+// What the power failed in.
+pub spec type Cut = nothing | program(page: Int) | erase(block: Int)
+
+// Returns whether the cut could leave the flash like this. `whole` has the page that was being
+// programmed, or the block that was being erased, and any of their zero bits may be ones.
+pub spec fn Image.is_left_by(self, cut: Cut, whole: Image) -> Bool {
+  opaque
+
+  @geometry == whole.geometry and every page in 0..whole.size() {
+    if cut == :program(page) or cut == :erase(whole.block_of(page)) {
+      @at(page).is_tear_of(whole.at(page))
+    } else {
+      @at(page) == whole.at(page)
+    }
+  }
 }
 
 pub spec fn Image.block_of(self, page: Int) -> Int { page / @geometry.pages_per_block }

@@ -84,7 +84,7 @@ pub fn run(
   spec image = old device.image
 
   require 0 < sector_count <= geometry.pages()
-  claim device.follows(old device)
+  claim if succeeds { device.follows(old device) }
   claim if succeeds { result.fits(geometry, sector_count) }
   claim if succeeds and device.is_as_recorded and image.geometry == geometry {
     image.has_newest(result.map.pages, ignored)
@@ -145,7 +145,8 @@ inline fn Scan.take_batch(
 
   proved require block + blocks <= @geometry.blocks, batch.size == (end - first) * spare_size
   proved require @is_linked(first)
-  claim @geometry == old @geometry and @bids.size == old @bids.size and device.follows(old device)
+  claim @geometry == old @geometry and @bids.size == old @bids.size
+  claim if succeeds { device.follows(old device) }
   claim if succeeds { @is_linked(end) }
   claim if succeeds
       and device.is_as_recorded
@@ -180,7 +181,7 @@ inline fn Scan.take_batch(
 simd fn read_tags(edit device: Device, first_page: Size, edit batch: [u8], bids: [u64]) -> u64 {
   spec image = old device.image
 
-  claim device.follows(old device)
+  claim if succeeds { device.follows(old device) }
   claim if succeeds and device.is_as_recorded {
     every at in 0..batch.size / spare_size {
       is_as_read(image, first_page + at, spare_at(batch, at), none)
@@ -238,7 +239,8 @@ simd fn Scan.check_last_pages(
     image.geometry == old @geometry and are_as_read(image, old batch, first, 0, size, ignored)
 
   proved require first_block + blocks <= @geometry.blocks, batch.size == size * spare_size
-  claim device.follows(old device) and @adds_to(old self)
+  claim if succeeds { device.follows(old device) }
+  claim @adds_to(old self)
   claim if succeeds and device.is_as_recorded and was_read {
     @has_checked(old @torn_pages, image, batch, first, size, ignored)
   }

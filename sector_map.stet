@@ -89,14 +89,21 @@ pub fn SectorMap.assign(edit self, sector: Size, page: Size) {
       }
   }
 
-  claim @geometry == old @geometry and @sector_count() == (old self).sector_count()
-  claim @ranking.live[page / @geometry.pages_per_block] > 0
+  claim @is_after_assigning(old self, sector, page)
 
   if @page_of(sector) is some(replaced) { @ranking.remove_page(@geometry.block_of(replaced)) }
 
   @pages[sector] = u32(page)
   @sectors[page] = u32(sector)
   @ranking.add_page(@geometry.block_of(page))
+}
+
+pub spec fn SectorMap.is_after_assigning(self, before: SectorMap, sector: Int, page: Int) -> Bool {
+  @geometry == before.geometry
+    and 0 <= sector < before.pages.size
+    and 0 <= page < unused
+    and @pages == before.pages.with_item_at(sector, u32(page))
+    and @ranking.live.get(page / @geometry.pages_per_block) != 0
 }
 
 // Returns whether no sector's live page is in the block. This is what makes an erase safe.

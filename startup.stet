@@ -11,7 +11,7 @@ pub fn recover(edit device: Device, geometry: Geometry, sectors: Size) -> Findin
   spec image = old device.image
 
   require 0 < sectors <= geometry.pages()
-  claim device.follows(old device)
+  claim if succeeds { device.follows(old device) }
   claim if succeeds { result.fits(geometry, sectors) }
   claim if succeeds and device.is_as_recorded and image.geometry == geometry {
     is_recovered(image, result.map.pages) and image.is_older_than(result.next_sequence)
@@ -74,7 +74,7 @@ fn without_last_copies(edit device: Device, found: Findings) -> SectorMap? {
   spec is_known = image.geometry == found.map.geometry
     and every page in found.torn_pages { not image.counts(page) }
 
-  claim device.follows(old device)
+  claim if succeeds { device.follows(old device) }
   claim if succeeds and result is some(undone) {
     undone.geometry == found.map.geometry and undone.sector_count() == found.map.sector_count()
   }
@@ -108,7 +108,7 @@ fn newest_page(edit device: Device, found: Findings) -> Size? {
   spec is_known = image.geometry == found.map.geometry
     and every page in found.torn_pages { not image.counts(page) }
 
-  claim device.follows(old device)
+  claim if succeeds { device.follows(old device) }
   claim if succeeds and device.is_as_recorded and is_known {
     if result is some(last) {
       is_written_last(image, last)
