@@ -3,7 +3,7 @@
 
 import ./flash { Geometry }
 import ./image { Cut, Image, Page, page_in }
-import ./sector_map { unused }
+import ./sector_map { SectorMap, unused }
 import ./tag
 
 part proofs/cuts

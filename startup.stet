@@ -1,11 +1,14 @@
 // Rebuilds the map from the spare bytes. It only reads, so a cut during startup does no harm.
 
+import ./cuts { Contents, Layout }
 import ./device { Device }
 import ./flash { Geometry }
 import ./image { Image, page_in }
 import ./scan { Findings }
 import ./sector_map { SectorMap, unused }
 import ./tag
+
+part proofs/startup
 
 pub fn recover(edit device: Device, geometry: Geometry, sectors: Size) -> Findings {
   spec image = old device.image
@@ -18,32 +21,65 @@ pub fn recover(edit device: Device, geometry: Geometry, sectors: Size) -> Findin
   }
 
   found = scan.run(edit device, geometry, sectors)
+  spec newest = found.map.pages
+  proof if image.geometry == geometry { no_block_is_empty(image, found.map) }
   if found.map.empty_blocks().is_empty()
       and without_last_copies(edit device, found) is some(undone) {
+    prove if device.is_as_recorded and image.geometry == geometry {
+      is_recovered_from(image, undone.pages, newest)
+    }
+
     return Findings { ..found, map: undone }
+  }
+
+  prove if device.is_as_recorded and image.geometry == geometry {
+    is_recovered_from(image, newest, newest)
   }
 
   found
 }
 
-// Each sector has its newest page that counts. But if those leave no block empty, it may have its
-// newest outside the block that was written last, provided that has the same checksum.
+// Each sector has its newest page that counts. But if those leave no block empty, it has its newest
+// outside the block that was written last, unless that would change some sector's checksum.
 pub spec fn is_recovered(image: Image, pages: [u32]) -> Bool {
-  image.has_newest(pages, none) or any newest: List<u32> {
-    image.has_newest(newest, none)
-      and fill_every_block(image, newest)
-      and are_originals(image, pages, newest)
-  }
+  opaque
+
+  any newest: List<u32> { is_recovered_from(image, pages, newest) }
+}
+
+spec fn is_recovered_from(image: Image, pages: [u32], newest: [u32]) -> Bool {
+  newest.size <= unused
+    and image.has_newest(newest, none)
+    and if fill_every_block(image, newest) {
+      are_originals(image, pages, newest) or (pages == newest and lack_originals(image, newest))
+    } else {
+      pages == newest
+    }
 }
 
 spec fn fill_every_block(image: Image, pages: [u32]) -> Bool {
+  opaque
+
   every block in 0..image.geometry.blocks {
     any page in pages { page != unused and image.block_of(page) == block }
   }
 }
 
 spec fn are_originals(image: Image, pages: [u32], newest: [u32]) -> Bool {
-  have_same_checksums(image, pages, newest, newest.size) and any last: Size {
+  have_same_checksums(image, pages, newest, newest.size) and come_before_last_block(image, pages)
+}
+
+spec fn lack_originals(image: Image, newest: [u32]) -> Bool {
+  (every page in 0..image.size() { not image.counts(page) }) or any pages: List<u32> {
+    come_before_last_block(image, pages)
+      and not have_same_checksums(image, pages, newest, newest.size)
+  }
+}
+
+spec fn come_before_last_block(image: Image, pages: [u32]) -> Bool {
+  opaque
+
+  any last: Size {
     is_written_last(image, last) and image.has_newest(pages, image.block_of(last))
   }
 }
@@ -79,14 +115,19 @@ fn without_last_copies(edit device: Device, found: Findings) -> SectorMap? {
     undone.geometry == found.map.geometry and undone.sector_count() == found.map.sector_count()
   }
 
-  claim if succeeds and result is some(undone) and device.is_as_recorded and is_known {
-    are_originals(image, undone.pages, found.map.pages)
+  claim if succeeds and device.is_as_recorded and is_known {
+    if result is some(undone) {
+      are_originals(image, undone.pages, found.map.pages)
+    } else {
+      lack_originals(image, found.map.pages)
+    }
   }
 
   map = found.map
   block = map.geometry.block_of(try newest_page(edit device, found))
   Findings { map: undone, .. } =
     scan.run(edit device, map.geometry, map.sector_count(), ignored: block)
+  prove if device.is_as_recorded and is_known { come_before_last_block(image, undone.pages) }
   for sector in 0..map.sector_count() {
     invariant device.follows(old device)
     invariant if device.is_as_recorded {

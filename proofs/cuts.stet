@@ -651,3 +651,10 @@ pub proof fn no_cut_is_safe(image: Image, contents: Contents) {
     }
   }
 }
+
+pub proof fn clear_means_empty(image: Image, map: SectorMap, block: Int) {
+  require image.geometry == map.geometry, 0 <= block < map.geometry.blocks
+  claim is_clear(image, map.pages, block) == map.has_no_sector_in(block)
+
+  prove every sector, page in map.pages { page_in(map.pages, sector) == page }
+}
