@@ -9,10 +9,11 @@
 
 pub module
 
+import ./cuts { Contents }
 import ./device { Device }
 import ./flash { Flash, Geometry, PowerLost }
 import ./history { Histories }
-import ./image { Image }
+import ./image { Image, Page, page_in }
 import ./scan
 import ./sector_map { SectorMap }
 import ./startup
@@ -107,7 +108,6 @@ pub unique type Disk {
   map: SectorMap,
   histories: Histories,
   next_sequence: u64,
-
   open: Slots = [none; 3],
 
   // The erase count of each free block, by its place in the ranking.
@@ -115,11 +115,19 @@ pub unique type Disk {
 
   // No block has had fewer erases than this. It saves searching for cold data when wear is even.
   erases_floor: Size = 0,
+
+  // For proofs: what the sectors should read as, and whether the flash held that at startup.
+  contents: ProofOnly<Contents>,
+  began_sound: ProofOnly<Bool>,
 }
   claim @map.geometry == @geometry and @map.sector_count() == @sector_count
   claim @device.geometry == @geometry and @histories.erases.size == @geometry.blocks
   claim are_being_filled(@open, @device)
   claim is_in_step(@free_wear, @map, @open, @histories.erases)
+  claim not @is_tracked()
+    or @device.is_interrupted
+    or is_sound(@device.image, @map, @open, @next_sequence, @contents)
+  claim every method { (old self).is_tracked() or not @is_tracked() }
   claim every method {
     @geometry == old @geometry
       and @sector_count == old @sector_count
@@ -128,6 +136,100 @@ pub unique type Disk {
   claim every method except [write] {
     fails or @device.is_interrupted == old @device.is_interrupted
   }
+
+// The condition of the claims about data: the flash held `contents` at startup, and has since kept
+// what was programmed.
+spec fn Disk.is_tracked(self) -> Bool { @began_sound and @device.is_as_recorded }
+
+// Returns whether the flash holds one of these contents, however a cut has left it.
+spec fn Disk.holds_either(self, before: Contents, after: Contents) -> Bool {
+  if @device.is_interrupted {
+    cuts.survives(@device.image, @device.cut, before, after)
+  } else {
+    cuts.holds(@device.image, before) or cuts.holds(@device.image, after)
+  }
+}
+
+// Returns whether no sector has changed, even if there was a cut.
+spec fn Disk.still_holds(self, contents: Contents) -> Bool {
+  not @is_tracked() or (identical(@contents, contents) and @holds_either(contents, contents))
+}
+
+// Returns whether a write has ended as it should. If it didn't finish, it's wholly made or not at
+// all.
+spec fn Disk.has_written(
+  self,
+  before: Contents,
+  sector: Int,
+  data: [u8],
+  is_finished: Bool,
+) -> Bool {
+  after = before.after_write(u32.wrap(sector), data)
+  if is_finished { @still_holds(after) } else { not @is_tracked() or @holds_either(before, after) }
+}
+
+spec fn is_sound(
+  image: Image,
+  map: SectorMap,
+  slots: Slots,
+  next_sequence: Int,
+  contents: Contents,
+) -> Bool {
+  opaque
+
+  cuts.holds(image, contents)
+    and image.is_older_than(next_sequence)
+    and (cuts.is_settled(image, map.pages, contents)
+      or (cuts.awaits_erase(image, map.pages, contents) and every slot in slots { slot is none }))
+    and (every slot in slots {
+      if slot is some(open) { cuts.is_filled_to(image, open.next_page) }
+    })
+    // Only reclamation takes the last free block, and then startup could undo its copies.
+    and (free_blocks(map, slots) > 0
+      or (slots[Int(Stream.fresh)] is none
+        and if slots[Int(Stream.reclaimed)] is some(open) {
+          cuts.can_undo(image, open.block, contents)
+        }))
+}
+
+spec fn free_blocks(map: SectorMap, slots: Slots) -> Int {
+  opaque
+
+  map.empty_blocks().size
+    - Int(is_idle(map, slots[0]))
+    - Int(is_idle(map, slots[1]))
+    - Int(is_idle(map, slots[2]))
+}
+
+spec fn is_idle(map: SectorMap, slot: OpenBlock?) -> Bool {
+  slot is some(open) and map.ranking.live.get(open.block) == 0
+}
+
+// How many blocks will be free once the stream has one.
+spec fn Disk.left_free(self, stream: Stream) -> Int {
+  free_blocks(@map, @open) - Int(@open[Int(stream)] is none)
+}
+
+// Reclamation may use up the last free block, though only while no new writes are coming in.
+spec fn Disk.may_copy_to(self, stream: Stream) -> Bool {
+  not @is_tracked()
+    or @left_free(stream) > 0
+    or (stream is :reclaimed and @open[Int(Stream.fresh)] is none)
+}
+
+// Anything but a copy has to leave a block free.
+spec fn Disk.may_append(self, stream: Stream, sector: Int, data: [u8], checksum: Int) -> Bool {
+  not @is_tracked()
+    or (checksum == tag.checksum_of(data)
+      and @may_copy_to(stream)
+      and (@left_free(stream) > 0 or @contents.get(u32.wrap(sector)) == data))
+}
+
+// Returns whether only this stream has been added to, and it has taken no block but its own.
+spec fn Disk.has_added_to(self, stream: Stream, before: Disk) -> Bool {
+  free_blocks(@map, @open) >= before.left_free(stream)
+    and (stream is :fresh or @open[Int(Stream.fresh)] == before.open[Int(Stream.fresh)])
+}
 
 // Each stream has a block of its own, whose next page is ready to be programmed.
 spec fn are_being_filled(slots: Slots, device: Device) -> Bool {
@@ -177,12 +279,20 @@ pub fn mount(options: Options = Options {}) -> Disk fails Error | PowerLost | Se
   start_up(
     options,
     proof_only(Image { geometry: Geometry { blocks: 1, pages_per_block: 1, page_size: 1 } }),
+    proof_only(Contents {}),
   )
 }
 
-// `image` stands for what's on the flash. Only claims can read it, so the call does the same
-// whatever is passed, and they hold for whichever image is the true one.
-fn start_up(options: Options, image: ProofOnly<Image>) -> Disk {
+// `image` stands for what's on the flash, and `contents` for the sectors that it holds. Only claims
+// can read them, so the call does the same whatever is passed, and they hold for the true ones too.
+fn start_up(options: Options, image: ProofOnly<Image>, contents: ProofOnly<Contents>) -> Disk {
+  claim if succeeds {
+    result.device.image == image
+      and not result.device.is_interrupted
+      and identical(result.contents, contents)
+      and result.began_sound == cuts.holds(image, contents)
+  }
+
   claim if succeeds and result.device.is_as_recorded {
     startup.is_recovered(image, result.map.pages) and image.is_older_than(result.next_sequence)
   }
@@ -200,13 +310,33 @@ fn start_up(options: Options, image: ProofOnly<Image>) -> Disk {
   empty = map.empty_blocks()
   free_wear = Tournament(empty.size, place => histories.erases[empty[place]])
   wear_gap = options.wear_gap
-  Disk { geometry, sector_count, wear_gap, device, map, histories, next_sequence, free_wear }
+  began_sound: ProofOnly<Bool> = proof_only(cuts.holds(image, contents))
+  proof if began_sound and device.is_as_recorded {
+    starting_is_sound(image, map, next_sequence, contents)
+  }
+
+  Disk {
+    geometry,
+    sector_count,
+    wear_gap,
+    device,
+    map,
+    histories,
+    next_sequence,
+    free_wear,
+    contents,
+    began_sound,
+  }
 }
 
 pub fn Disk.sector_size(self) -> Size { @geometry.page_size }
 
 // Returns none if the sector has never been written.
 pub fn Disk.read(self, sector: Int) -> List<u8>? fails Error | PowerLost uses Flash {
+  claim if @is_tracked() and @reads_as_recorded() {
+    not fails Error.damaged(_) and (fails or result == @contents.get(u32.wrap(sector)))
+  }
+
   var data = List.filled(@sector_size(), u8(0))
   if @read_into(sector, edit data) { data } else { none }
 }
@@ -216,12 +346,35 @@ pub fn Disk.read(self, sector: Int) -> List<u8>? fails Error | PowerLost uses Fl
 pub fn Disk.read_into(self, sector: Int, edit data: [u8]) -> Bool fails Error | PowerLost
     uses Flash {
   claim Flash.program never called and Flash.erase never called
+  claim if @is_tracked() and @reads_as_recorded() {
+    succeeds == (@accepts(sector, data.size) and Flash.read never failed _)
+      and not fails Error.damaged(_)
+      and if succeeds {
+        if @contents.get(u32.wrap(sector)) is some(written) {
+          result and data == written
+        } else {
+          not result and data == old data
+        }
+      }
+  }
 
   @check_request(sector, data.size)
+  proof if @is_tracked() {
+    a_sector_is_mapped(@device.image, @map, @open, @next_sequence, @contents, sector)
+  }
+
   page = @map.page_of(sector) else return false
   spare = Flash.read(page, edit data)
   if tag.checksum(data) != tag.data_checksum(spare) { fail Error.damaged(sector) }
   true
+}
+
+spec fn Disk.reads_as_recorded(self) -> Bool {
+  every Flash.read(page, data) returned spare { @device.image.at(page) == Page { data, spare } }
+}
+
+spec fn Disk.accepts(self, sector: Int, size: Int) -> Bool {
+  not @device.is_interrupted and 0 <= sector < @sector_count and size == @geometry.page_size
 }
 
 // Replaces a whole sector. Once this returns, the data survives any cut. If it fails with
@@ -231,13 +384,24 @@ pub fn Disk.write(edit self, sector: Int, data: [u8]) fails Error | PowerLost us
   claim never uses Flash.erase except [Disk.open_block]
   claim never uses Flash.program except [Device.program]
   claim if succeeds { Disk.store(_, sector, data) returned _ }
+  claim if (old self).accepts(sector, data.size) {
+    @has_written(old @contents, sector, data, succeeds)
+  } else {
+    fails and identical(self, old self)
+  }
 
   @check_request(sector, data.size)
   starts_block = @open[Int(Stream.fresh)] is none
   while starts_block and @free_count() < free_goal {
-    invariant not @device.is_interrupted
+    invariant not @device.is_interrupted and @still_holds(old @contents)
+    invariant (old self).is_tracked() or not @is_tracked()
+    invariant starts_block == (@open[Int(Stream.fresh)] is none)
 
     @reclaim()
+  }
+
+  prove not @is_tracked() or starts_block or free_blocks(@map, @open) > 0 by {
+    unfold is_sound(@device.image, @map, @open, @next_sequence, @contents)
   }
 
   @store(sector, data)
@@ -261,6 +425,8 @@ pub fn Disk.wear(self) -> Wear {
 }
 
 fn Disk.check_request(self, sector: Int, size: Size) {
+  claim succeeds == @accepts(sector, size) and not fails Error.damaged(_)
+
   if @device.is_interrupted { fail PowerLost {} }
   if not 0 <= sector < @sector_count { fail Error.no_such_sector(sector) }
   if size != @sector_size() { fail Error.wrong_size(size, @sector_size()) }
@@ -268,10 +434,17 @@ fn Disk.check_request(self, sector: Int, size: Size) {
 
 // Programs the caller's data, with a tag that says what it is, and points the map at it.
 fn Disk.store(edit self, sector: Size, data: [u8]) {
-  proved require not @device.is_interrupted
+  proved require not @device.is_interrupted, sector < @sector_count
+  proved require not @is_tracked() or @left_free(:fresh) > 0
+
+  // Its sequence number is higher than any that was on the flash.
   claim if succeeds {
     @has_programmed(sector, data, tag.checksum_of(data), old @next_sequence)
+      and (not @is_tracked() or (old @device.image).is_older_than(old @next_sequence))
   }
+
+  claim @has_written(old @contents, sector, data, succeeds)
+  claim fails or @has_added_to(:fresh, old self)
 
   @append(:fresh, sector, data, tag.checksum(data))
 }
@@ -289,12 +462,18 @@ spec fn Disk.has_programmed(self, sector: Size, data: [u8], checksum: Int, seque
 // Frees the block with the fewest live pages. The reserve makes sure that it isn't full, so each
 // call gains at least a page.
 fn Disk.reclaim(edit self) {
-  proved require not @device.is_interrupted
+  proved require not @device.is_interrupted, @open[Int(Stream.fresh)] is none
+  claim @still_holds(old @contents) and (fails or @open[Int(Stream.fresh)] is none)
 
   victim = @map.ranking.occupied().first_where(block => not is_open(@open, block))
     else panic("at most two blocks are free, and one is open")
   var scratch = List.filled(@sector_size(), u8(0))
   for page in @geometry.first_page(victim)..@geometry.first_page(victim + 1) {
+    invariant not @device.is_interrupted
+      and @open[Int(Stream.fresh)] is none
+      and @still_holds(old @contents)
+    invariant (old self).is_tracked() or not @is_tracked()
+
     if @copy_if_live(page, :reclaimed, edit scratch) { @activity.reclaim_copies += 1 }
   }
 }
@@ -302,7 +481,8 @@ fn Disk.reclaim(edit self) {
 // Rests the next free block under cold data, if that frees a block that's far less worn. Picking
 // the most worn free block would let regular cuts have that one block erased again and again.
 fn Disk.level_wear(edit self) {
-  proved require not @device.is_interrupted
+  proved require not @device.is_interrupted, not @is_tracked() or free_blocks(@map, @open) >= 2
+  claim @still_holds(old @contents)
 
   limit = Int(@histories.erases[@next_free_block()]) - @wear_gap
   if limit < @erases_floor { return }
@@ -319,11 +499,20 @@ fn Disk.level_wear(edit self) {
 // If the worn block were left part empty, it would soon be reclaimed and worn some more. So once
 // the little worn blocks run out, any block's data will do.
 fn Disk.fill_with_cold_data(edit self, coldest: Size, limit: Int) {
-  proved require not @device.is_interrupted
+  proved require not @device.is_interrupted, @may_copy_to(:leveled)
+  claim @still_holds(old @contents)
 
   var scratch = List.filled(@sector_size(), u8(0)), cold = coldest
   loop {
+    invariant not @device.is_interrupted and @may_copy_to(:leveled) and @still_holds(old @contents)
+    invariant (old self).is_tracked() or not @is_tracked()
+
     for page in @geometry.first_page(cold)..@geometry.first_page(cold + 1) {
+      invariant not @device.is_interrupted
+        and @may_copy_to(:leveled)
+        and @still_holds(old @contents)
+      invariant (old self).is_tracked() or not @is_tracked()
+
       if not @copy_if_live(page, :leveled, edit scratch) { continue }
       @activity.leveling_copies += 1
       if @open[Int(Stream.leveled)] is none { return }
@@ -356,9 +545,18 @@ fn Disk.coldest_block(self, limit: Int) -> Size? {
 
 // `data` is scratch space for one page.
 fn Disk.copy_if_live(edit self, page: Size, stream: Stream, edit data: [u8]) -> Bool {
-  proved require not @device.is_interrupted
+  proved require not @device.is_interrupted, @may_copy_to(stream)
+  claim @still_holds(old @contents)
+  claim if succeeds {
+    if result { @has_added_to(stream, old self) } else { identical(self, old self) }
+  }
 
   sector = @map.sector_at(page) else return false
+  proof if @is_tracked() {
+    a_sector_is_mapped(@device.image, @map, @open, @next_sequence, @contents, sector)
+    cuts.no_cut_is_safe(@device.image, @contents)
+  }
+
   spare = @device.read(page, edit data)
 
   // A new checksum would make damaged data look sound.
@@ -367,10 +565,15 @@ fn Disk.copy_if_live(edit self, page: Size, stream: Stream, edit data: [u8]) -> 
 }
 
 fn Disk.append(edit self, stream: Stream, sector: Size, data: [u8], data_checksum: u64) {
-  proved require not @device.is_interrupted
+  proved require not @device.is_interrupted, sector < @sector_count
+  proved require @may_append(stream, sector, data, data_checksum)
   claim if succeeds {
     @has_programmed(sector, data, data_checksum, old @next_sequence)
   }
+
+  claim @has_written(old @contents, sector, data, succeeds)
+  claim succeeds or not @is_tracked() or identical(@contents, old @contents)
+  claim fails or @has_added_to(stream, old self)
 
   if @open[Int(stream)] is none { @open_block(stream) }
   @program_next(stream, sector, data, data_checksum)
@@ -383,10 +586,15 @@ inline fn Disk.program_next(
   data: [u8],
   data_checksum: u64,
 ) {
-  proved require not @device.is_interrupted
+  proved require not @device.is_interrupted, sector < @sector_count
+  proved require @may_append(stream, sector, data, data_checksum)
   claim if succeeds {
     @has_programmed(sector, data, data_checksum, old @next_sequence)
   }
+
+  claim @has_written(old @contents, sector, data, succeeds)
+  claim succeeds or not @is_tracked() or identical(@contents, old @contents)
+  claim fails or @has_added_to(stream, old self)
 
   OpenBlock { block, next_page: page } = @open[Int(stream)] else panic("the stream has a block")
   page_tag = Tag {
@@ -396,9 +604,29 @@ inline fn Disk.program_next(
     data_checksum,
   }
 
-  spec (slots, device) = (@open, @device)
+  spare = page_tag.encode()
+  spec (slots, device, map, contents) = (@open, @device, @map, @contents)
+  spec new = Page { data, spare }
   proof an_open_block(slots, device, Int(stream))
-  @device.program(page, data, page_tag.encode())
+  prove if @is_tracked() {
+    is_next(device.image, map, slots, @next_sequence, contents, Int(stream), page, new)
+  }
+
+  proof if @is_tracked() {
+    a_cut_program_is_safe(
+      device.image,
+      map,
+      slots,
+      @next_sequence,
+      contents,
+      Int(stream),
+      page,
+      new,
+    )
+  }
+
+  @device.program(page, data, spare)
+  @contents = proof_only(@contents.after_write(u32(sector), data))
   @histories.last_sequences[block] = @next_sequence
   @next_sequence += 1
   assign(edit @map, edit @free_wear, @open, @histories.erases, sector, OpenBlock {
@@ -410,6 +638,22 @@ inline fn Disk.program_next(
   @open[Int(stream)] = if is_full { none } else { OpenBlock { block, next_page: page + 1 } }
   proof a_page_is_used(slots, device, @open, @device, Int(stream))
   proof stays_in_step(@free_wear, @map, slots, @open, @histories.erases, block)
+  proof a_page_takes_no_block(map, @map, slots, @open, device, Int(stream), sector, page)
+  proof if @is_tracked() {
+    a_program_is_sound(
+      device.image,
+      map,
+      @map,
+      slots,
+      @open,
+      device,
+      @next_sequence - 1,
+      contents,
+      Int(stream),
+      page,
+      new,
+    )
+  }
 }
 
 // Makes the block's next page the sector's live one, and keeps the tournament in step.
@@ -443,23 +687,53 @@ inline fn assign(
 // A block is erased just before it's used, however blank it looks, since a cut can spoil one
 // without leaving a trace.
 fn Disk.open_block(edit self, stream: Stream) {
-  proved require @open[Int(stream)] is none, not @device.is_interrupted
+  proved require @open[Int(stream)] is none, not @device.is_interrupted, @may_copy_to(stream)
   claim never uses Flash.erase except [Device.erase]
 
   // Only the least worn free block is erased, so it has no live page and isn't being filled.
   claim before Flash.erase(erased) { (old self).is_least_worn_free(erased) }
   claim identical(@map, old @map) and @next_sequence == old @next_sequence
+  claim @still_holds(old @contents) and @is_tracked() == (old self).is_tracked()
+  claim if succeeds {
+    @open[Int(stream)] is not none and @has_added_to(stream, old self)
+  }
 
+  spec (slots, device) = (@open, @device)
   block = @next_free_block()
+  proof if @is_tracked() {
+    a_cut_erase_is_safe(device.image, @map, slots, @next_sequence, @contents, block)
+  }
+
   @device.erase(block)
   @histories.erases[block] += 1
   @open[Int(stream)] = OpenBlock { block, next_page: @geometry.first_page(block) }
   @free_wear.set(@map.ranking.places[block], none)
+  proof a_block_is_opened(slots, device, @open, @device, Int(stream), block)
+  proof opening_takes_a_block(@map, slots, @open, Int(stream), block)
+  proof if @is_tracked() {
+    an_erase_is_sound(
+      device.image,
+      @map,
+      slots,
+      @open,
+      @next_sequence,
+      @contents,
+      Int(stream),
+      block,
+    )
+  }
 }
 
 // Gives up the rest of the stream's block.
 fn Disk.close(edit self, stream: Stream) {
+  claim identical(@device, old @device)
+    and identical(@contents, old @contents)
+    and @began_sound == old @began_sound
+  claim free_blocks(@map, @open) >= free_blocks(old @map, old @open)
+
+  spec slots = @open
   open = @open[Int(stream)].take() else return
+  proof closing_is_sound(@device.image, @map, slots, @open, @next_sequence, @contents, Int(stream))
   place = @map.ranking.places[open.block]
   if place < @map.empty_blocks().size {
     update_wear(edit @free_wear, place, @map, @open, @histories.erases)
@@ -483,6 +757,8 @@ fn Disk.next_free_block(self) -> Size {
 
 // A block is free if it has no live pages and isn't being filled.
 fn Disk.free_count(self) -> Int {
+  claim result == free_blocks(@map, @open)
+
   @map.empty_blocks().size
     - @open.count(slot => slot is some(open) and @map.ranking.live[open.block] == 0)
 }

@@ -99,11 +99,25 @@ pub fn SectorMap.assign(edit self, sector: Size, page: Size) {
 }
 
 pub spec fn SectorMap.is_after_assigning(self, before: SectorMap, sector: Int, page: Int) -> Bool {
+  block = page / @geometry.pages_per_block
+  replaced = before.pages.get(sector) else unused
+  empties_a_block = replaced != unused
+    and not is_in(replaced, block, @geometry)
+    and before.ranking.live.get(replaced / @geometry.pages_per_block) == 1
+
   @geometry == before.geometry
     and 0 <= sector < before.pages.size
     and 0 <= page < unused
     and @pages == before.pages.with_item_at(sector, u32(page))
-    and @ranking.live.get(page / @geometry.pages_per_block) != 0
+    and @ranking.live.get(block) != 0
+    and @empty_blocks().size
+      == before.empty_blocks().size
+        - Int(before.ranking.live.get(block) == 0)
+        + Int(empties_a_block)
+    and every other, live in @ranking.live {
+      live
+        == before.ranking.live[other] + Int(other == block) - Int(is_in(replaced, other, @geometry))
+    }
 }
 
 // Returns whether no sector's live page is in the block. This is what makes an erase safe.

@@ -658,3 +658,10 @@ pub proof fn clear_means_empty(image: Image, map: SectorMap, block: Int) {
 
   prove every sector, page in map.pages { page_in(map.pages, sector) == page }
 }
+
+pub proof fn surviving_as_one_is_enough(whole: Image, cut: Cut, before: Contents, after: Contents) {
+  about survives(whole, cut, before, after)
+  claim if survives(whole, cut, before, before) or survives(whole, cut, after, after) {
+    survives(whole, cut, before, after)
+  }
+}

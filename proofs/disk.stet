@@ -48,3 +48,321 @@ proof fn stays_in_step(
 
   claim is_in_step(free_wear, map, slots, erases)
 }
+
+proof fn a_block_is_opened(
+  before: Slots,
+  was: Device,
+  slots: Slots,
+  device: Device,
+  stream: Int,
+  block: Int,
+) {
+  spec first = block * was.geometry.pages_per_block
+
+  require 0 <= stream < 3, are_being_filled(before, was), not was.is_interrupted
+  require device.geometry == was.geometry,
+    0 <= block < was.geometry.blocks,
+    not is_filling(before, block)
+  require identical(device.next_pages, was.next_pages.with_entry(block, first))
+  require is_opened(before, slots, stream, block, first)
+
+  claim are_being_filled(slots, device)
+
+  unfold are_being_filled(before, was)
+  prove first / was.geometry.pages_per_block == block
+}
+
+spec fn only_changes(before: Slots, slots: Slots, stream: Int) -> Bool {
+  0 <= stream < 3 and every other in 0..3 { other == stream or slots[other] == before[other] }
+}
+
+spec fn is_opened(before: Slots, slots: Slots, stream: Int, block: Int, first: Int) -> Bool {
+  only_changes(before, slots, stream)
+    and before[stream] is none
+    and slots[stream] is some(open)
+    and open.block == block
+    and open.next_page == first
+}
+
+proof fn opening_takes_a_block(
+  map: SectorMap,
+  before: Slots,
+  slots: Slots,
+  stream: Int,
+  block: Int,
+) {
+  require is_opened(before, slots, stream, block, block * map.geometry.pages_per_block)
+  claim free_blocks(map, slots) >= free_blocks(map, before) - 1
+}
+
+spec fn moves_on(before: Slots, slots: Slots, stream: Int, page: Int, per_block: Int) -> Bool {
+  only_changes(before, slots, stream)
+    and before[stream] is some(open)
+    and open.next_page == page
+    and if slots[stream] is some(next) {
+      next.block == open.block
+        and next.next_page == page + 1
+        and next.next_page != (open.block + 1) * per_block
+    }
+}
+
+proof fn a_page_takes_no_block(
+  was: SectorMap,
+  map: SectorMap,
+  before: Slots,
+  slots: Slots,
+  device: Device,
+  stream: Int,
+  sector: Int,
+  page: Int,
+) {
+  require map.is_after_assigning(was, sector, page),
+    are_being_filled(before, device),
+    device.geometry == map.geometry
+  require moves_on(before, slots, stream, page, map.geometry.pages_per_block)
+  claim free_blocks(map, slots) >= free_blocks(was, before)
+
+  unfold are_being_filled(before, device)
+  prove every each in 0..3 {
+    if before[each] is some(open) { open.block < map.geometry.blocks }
+  }
+
+  prove before[0] is none
+    or (before[0]?.block != before[1]?.block and before[0]?.block != before[2]?.block)
+  prove before[1] is none or before[1]?.block != before[2]?.block
+  prove before[stream]?.block == page / map.geometry.pages_per_block
+  prove free_blocks(map, before) >= free_blocks(was, before) by { cases stream }
+  prove free_blocks(map, slots) >= free_blocks(map, before) by { cases stream }
+}
+
+proof fn starting_is_sound(image: Image, map: SectorMap, next_sequence: Int, contents: Contents) {
+  require cuts.holds(image, contents), image.geometry == map.geometry
+  require startup.is_recovered(image, map.pages), image.is_older_than(next_sequence)
+  claim is_sound(image, map, [none; 3], next_sequence, contents)
+
+  startup.the_contents_are_found(image, map, contents)
+  prove free_blocks(map, [none; 3]) > 0
+}
+
+proof fn what_soundness_gives(
+  image: Image,
+  map: SectorMap,
+  slots: Slots,
+  next_sequence: Int,
+  contents: Contents,
+) {
+  about is_sound(image, map, slots, next_sequence, contents)
+  claim if is_sound(image, map, slots, next_sequence, contents) {
+    cuts.holds(image, contents) and image.is_older_than(next_sequence)
+  }
+}
+
+proof fn a_sector_is_mapped(
+  image: Image,
+  map: SectorMap,
+  slots: Slots,
+  next_sequence: Int,
+  contents: Contents,
+  sector: Int,
+) {
+  require is_sound(image, map, slots, next_sequence, contents), 0 <= sector < map.pages.size
+  claim if map.pages[sector] == sector_map.unused {
+    contents.get(u32(sector)) is none
+  } else {
+    image.at(map.pages[sector]).is_whole()
+      and contents.get(u32(sector)) == image.at(map.pages[sector]).data
+  }
+
+  prove cuts.points_to(image, map.pages, contents)
+  prove page_in(map.pages, u32(sector)) == map.pages[sector]
+}
+
+proof fn closing_is_sound(
+  image: Image,
+  map: SectorMap,
+  before: Slots,
+  slots: Slots,
+  next_sequence: Int,
+  contents: Contents,
+  stream: Int,
+) {
+  require only_changes(before, slots, stream), slots[stream] is none
+  claim free_blocks(map, slots) >= free_blocks(map, before)
+  claim if is_sound(image, map, before, next_sequence, contents) {
+    is_sound(image, map, slots, next_sequence, contents)
+  }
+
+  prove free_blocks(map, slots) >= free_blocks(map, before)
+
+  unfold is_sound(image, map, before, next_sequence, contents)
+}
+
+proof fn a_cut_erase_is_safe(
+  image: Image,
+  map: SectorMap,
+  slots: Slots,
+  next_sequence: Int,
+  contents: Contents,
+  block: Int,
+) {
+  require is_sound(image, map, slots, next_sequence, contents), image.geometry == map.geometry
+  require 0 <= block < map.geometry.blocks, map.has_no_sector_in(block)
+  claim cuts.survives(image, :erase(block), contents, contents)
+
+  unfold is_sound(image, map, slots, next_sequence, contents)
+  cuts.clear_means_empty(image, map, block)
+  cuts.a_cut_erase_is_safe(image, map.pages, block, contents)
+}
+
+proof fn an_erase_is_sound(
+  image: Image,
+  map: SectorMap,
+  before: Slots,
+  slots: Slots,
+  next_sequence: Int,
+  contents: Contents,
+  stream: Int,
+  block: Int,
+) {
+  spec first = block * map.geometry.pages_per_block
+
+  require is_sound(image, map, before, next_sequence, contents), image.geometry == map.geometry
+  require 0 <= block < map.geometry.blocks,
+    map.has_no_sector_in(block),
+    is_opened(before, slots, stream, block, first)
+  require free_blocks(map, slots) > 0
+    or (stream == Int(Stream.reclaimed) and slots[Int(Stream.fresh)] is none)
+
+  claim is_sound(image.after_erase(block), map, slots, next_sequence, contents)
+
+  unfold is_sound(image, map, before, next_sequence, contents)
+  cuts.clear_means_empty(image, map, block)
+  cuts.an_erase_is_safe(image, map.pages, block, contents)
+  cuts.an_erase_leaves_the_rest(image, block, next_sequence)
+  prove image.block_of(first) == block
+  prove every slot in slots {
+    if slot is some(open) { cuts.is_filled_to(image.after_erase(block), open.next_page) }
+  }
+}
+
+// Returns whether a sound Disk may program this page next.
+spec fn is_next(
+  image: Image,
+  map: SectorMap,
+  slots: Slots,
+  next_sequence: Int,
+  contents: Contents,
+  stream: Int,
+  page: Int,
+  new: Page,
+) -> Bool {
+  is_sound(image, map, slots, next_sequence, contents)
+    and image.geometry == map.geometry
+    and 0 <= stream < 3
+    and slots[stream] is some(open)
+    and open.next_page == page
+    and image.block_of(page) == open.block
+    and open.block < map.geometry.blocks
+    and new.is_whole()
+    and new.sequence() == next_sequence
+    and new.sector() < map.pages.size
+    and new.data.size <= Size.max_items()
+    and (free_blocks(map, slots) > 0
+      or (stream == Int(Stream.reclaimed) and contents.get(new.sector()) == new.data))
+}
+
+// Returns an empty block that isn't this one, if there's any.
+spec fn another_empty(map: SectorMap, block: Int) -> Int {
+  first = map.empty_blocks().get(0) else return -1
+  if first != block { return first }
+  second = map.empty_blocks().get(1) else return -1
+  second
+}
+
+proof fn a_free_block_is_spare(image: Image, map: SectorMap, slots: Slots, block: Int) {
+  require image.geometry == map.geometry, free_blocks(map, slots) > 0, is_filling(slots, block)
+  claim another_empty(map, block) != block
+    and cuts.is_clear(image, map.pages, another_empty(map, block))
+
+  spec empty = map.empty_blocks()
+  unfold free_blocks(map, slots)
+  prove empty.size > 0
+  prove if empty[0] == block {
+    map.ranking.live.get(block) == 0 and empty.size > 1 and empty[1] != block
+  }
+
+  prove 0 <= another_empty(map, block) < map.geometry.blocks
+    and map.has_no_sector_in(another_empty(map, block))
+  cuts.clear_means_empty(image, map, another_empty(map, block))
+}
+
+proof fn a_cut_program_is_safe(
+  image: Image,
+  map: SectorMap,
+  slots: Slots,
+  next_sequence: Int,
+  contents: Contents,
+  stream: Int,
+  page: Int,
+  new: Page,
+) {
+  spec after = image.after_program(page, new)
+  spec written = contents.after_write(new.sector(), new.data)
+
+  require is_next(image, map, slots, next_sequence, contents, stream, page, new)
+
+  claim cuts.survives(after, :program(page), contents, written) and cuts.holds(after, written)
+  claim cuts.can_program(image, page, new) and page < sector_map.unused
+  claim cuts.is_settled(after, map.pages.with_item_at(new.sector(), u32(page)), written)
+
+  spec block = image.block_of(page)
+  unfold is_sound(image, map, slots, next_sequence, contents)
+  prove 0 <= page < image.size() <= sector_map.unused
+  prove cuts.is_settled(image, map.pages, contents) and cuts.is_filled_to(image, page)
+  if free_blocks(map, slots) > 0 { a_free_block_is_spare(image, map, slots, block) }
+  cuts.a_program_is_safe(image, map.pages, page, new, another_empty(map, block), contents)
+}
+
+proof fn a_program_is_sound(
+  image: Image,
+  was: SectorMap,
+  map: SectorMap,
+  before: Slots,
+  slots: Slots,
+  device: Device,
+  sequence: Int,
+  contents: Contents,
+  stream: Int,
+  page: Int,
+  new: Page,
+) {
+  spec after = image.after_program(page, new)
+  spec written = contents.after_write(new.sector(), new.data)
+
+  require is_next(image, was, before, sequence, contents, stream, page, new)
+  require map.is_after_assigning(was, new.sector(), page),
+    free_blocks(map, slots) >= free_blocks(was, before)
+  require are_being_filled(before, device), device.geometry == map.geometry
+  require moves_on(before, slots, stream, page, map.geometry.pages_per_block)
+
+  claim is_sound(after, map, slots, sequence + 1, written)
+
+  a_cut_program_is_safe(image, was, before, sequence, contents, stream, page, new)
+  cuts.a_program_leaves_the_rest(image, page, new)
+  unfold is_sound(image, was, before, sequence, contents)
+  unfold are_being_filled(before, device)
+  prove every each in 0..3 {
+    if slots[each] is some(open) { cuts.is_filled_to(after, open.next_page) }
+  } by {
+    if each == stream {
+      prove slots[each] is none or image.block_of(page + 1) == image.block_of(page)
+    } else {
+      prove if before[each] is some(open) {
+        image.block_of(open.next_page) != image.block_of(page)
+          and cuts.is_filled_to(image, open.next_page)
+      }
+    }
+  }
+
+  if free_blocks(was, before) <= 0 { cuts.a_copy_can_be_undone(image, page, new, contents) }
+}
