@@ -9,6 +9,9 @@ pub type Device {
   pub readonly is_interrupted: Bool = false,
 
   pub readonly geometry: ProofOnly<Geometry>,
+
+  // After a cut, this has any page that was being programmed as it was meant to be. The flash may
+  // then hold any image that `is_left_by` the cut.
   pub readonly image: ProofOnly<Image>,
   pub readonly cut: ProofOnly<Cut> = proof_only(:nothing),
 
@@ -45,9 +48,6 @@ spec fn Device.has_same_record(self, before: Device) -> Bool {
     and identical(@next_pages, before.next_pages)
     and (before.is_as_recorded or not @is_as_recorded)
 }
-
-// Returns whether the flash may now be like this.
-pub spec fn Device.may_hold(self, image: Image) -> Bool { image.is_left_by(@cut, @image) }
 
 // Returns whether the page's block has been erased, and the pages before it programmed once each.
 pub spec fn Device.is_ready(self, page: Int) -> Bool {

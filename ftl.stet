@@ -20,7 +20,7 @@ import ./startup
 import ./tag { Tag }
 import ./tournament { Tournament }
 
-part proofs/disk
+part disk_state, proofs/disk
 
 pub type SectorLeftOut = scan.SectorLeftOut
 
@@ -127,6 +127,7 @@ pub unique type Disk {
   claim not @is_tracked()
     or @device.is_interrupted
     or is_sound(@device.image, @map, @open, @next_sequence, @contents)
+  claim every method { @began_sound == old @began_sound }
   claim every method { (old self).is_tracked() or not @is_tracked() }
   claim every method {
     @geometry == old @geometry
@@ -166,99 +167,6 @@ spec fn Disk.has_written(
 ) -> Bool {
   after = before.after_write(u32.wrap(sector), data)
   if is_finished { @still_holds(after) } else { not @is_tracked() or @holds_either(before, after) }
-}
-
-spec fn is_sound(
-  image: Image,
-  map: SectorMap,
-  slots: Slots,
-  next_sequence: Int,
-  contents: Contents,
-) -> Bool {
-  opaque
-
-  cuts.holds(image, contents)
-    and image.is_older_than(next_sequence)
-    and (cuts.is_settled(image, map.pages, contents)
-      or (cuts.awaits_erase(image, map.pages, contents) and every slot in slots { slot is none }))
-    and (every slot in slots {
-      if slot is some(open) { cuts.is_filled_to(image, open.next_page) }
-    })
-    // Only reclamation takes the last free block, and then startup could undo its copies.
-    and (free_blocks(map, slots) > 0
-      or (slots[Int(Stream.fresh)] is none
-        and if slots[Int(Stream.reclaimed)] is some(open) {
-          cuts.can_undo(image, open.block, contents)
-        }))
-}
-
-spec fn free_blocks(map: SectorMap, slots: Slots) -> Int {
-  opaque
-
-  map.empty_blocks().size
-    - Int(is_idle(map, slots[0]))
-    - Int(is_idle(map, slots[1]))
-    - Int(is_idle(map, slots[2]))
-}
-
-spec fn is_idle(map: SectorMap, slot: OpenBlock?) -> Bool {
-  slot is some(open) and map.ranking.live.get(open.block) == 0
-}
-
-// How many blocks will be free once the stream has one.
-spec fn Disk.left_free(self, stream: Stream) -> Int {
-  free_blocks(@map, @open) - Int(@open[Int(stream)] is none)
-}
-
-// Reclamation may use up the last free block, though only while no new writes are coming in.
-spec fn Disk.may_copy_to(self, stream: Stream) -> Bool {
-  not @is_tracked()
-    or @left_free(stream) > 0
-    or (stream is :reclaimed and @open[Int(Stream.fresh)] is none)
-}
-
-// Anything but a copy has to leave a block free.
-spec fn Disk.may_append(self, stream: Stream, sector: Int, data: [u8], checksum: Int) -> Bool {
-  not @is_tracked()
-    or (checksum == tag.checksum_of(data)
-      and @may_copy_to(stream)
-      and (@left_free(stream) > 0 or @contents.get(u32.wrap(sector)) == data))
-}
-
-// Returns whether only this stream has been added to, and it has taken no block but its own.
-spec fn Disk.has_added_to(self, stream: Stream, before: Disk) -> Bool {
-  free_blocks(@map, @open) >= before.left_free(stream)
-    and (stream is :fresh or @open[Int(Stream.fresh)] == before.open[Int(Stream.fresh)])
-}
-
-// Each stream has a block of its own, whose next page is ready to be programmed.
-spec fn are_being_filled(slots: Slots, device: Device) -> Bool {
-  opaque
-
-  every stream, slot in slots {
-    if slot is some(open) {
-      open.block < device.geometry.blocks
-        and open.next_page / device.geometry.pages_per_block == open.block
-        and (device.is_interrupted or device.is_ready(open.next_page))
-        and every other in 0..stream { slots[other]?.block != open.block }
-    }
-  }
-}
-
-// The tournament has the erase count of each free block, and nothing else.
-spec fn is_in_step(free_wear: Tournament, map: SectorMap, slots: Slots, erases: [u32]) -> Bool {
-  opaque
-
-  every place: Size { free_wear.score(place) == wear_at(place, map, slots, erases) }
-}
-
-spec fn wear_at(place: Int, map: SectorMap, slots: Slots, erases: [u32]) -> Int? {
-  block = try map.empty_blocks().get(place)
-  if is_filling(slots, block) { none } else { Int(try erases.get(block)) }
-}
-
-spec fn is_filling(slots: Slots, block: Int) -> Bool {
-  slots[0]?.block == block or slots[1]?.block == block or slots[2]?.block == block
 }
 
 spec fn Disk.is_free(self, block: Int) -> Bool {
@@ -334,7 +242,9 @@ pub fn Disk.sector_size(self) -> Size { @geometry.page_size }
 // Returns none if the sector has never been written.
 pub fn Disk.read(self, sector: Int) -> List<u8>? fails Error | PowerLost uses Flash {
   claim if @is_tracked() and @reads_as_recorded() {
-    not fails Error.damaged(_) and (fails or result == @contents.get(u32.wrap(sector)))
+    succeeds == (@accepts(sector, @geometry.page_size) and Flash.read never failed _)
+      and not fails Error.damaged(_)
+      and (fails or result == @contents.get(u32.wrap(sector)))
   }
 
   var data = List.filled(@sector_size(), u8(0))
@@ -383,6 +293,9 @@ spec fn Disk.accepts(self, sector: Int, size: Int) -> Bool {
 pub fn Disk.write(edit self, sector: Int, data: [u8]) fails Error | PowerLost uses Flash {
   claim never uses Flash.erase except [Disk.open_block]
   claim never uses Flash.program except [Device.program]
+
+  // A new Device would have a new record, and the claims below could then say nothing.
+  claim never uses Device.new
   claim if succeeds { Disk.store(_, sector, data) returned _ }
   claim if (old self).accepts(sector, data.size) {
     @has_written(old @contents, sector, data, succeeds)

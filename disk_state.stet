@@ -1,0 +1,97 @@
+// What's true of a Disk between its steps. proofs/disk.stet shows that each step keeps it so.
+
+part of ftl
+
+// The flash holds the contents, the map is right about it, and the Disk can safely go on.
+spec fn is_sound(
+  image: Image,
+  map: SectorMap,
+  slots: Slots,
+  next_sequence: Int,
+  contents: Contents,
+) -> Bool {
+  opaque
+
+  cuts.holds(image, contents)
+    and image.is_older_than(next_sequence)
+    and (cuts.is_settled(image, map.pages, contents)
+      or (cuts.awaits_erase(image, map.pages, contents) and every slot in slots { slot is none }))
+    and (every slot in slots {
+      if slot is some(open) { cuts.is_filled_to(image, open.next_page) }
+    })
+    // Only reclamation takes the last free block, and then startup could undo its copies.
+    and (free_blocks(map, slots) > 0
+      or (slots[Int(Stream.fresh)] is none
+        and if slots[Int(Stream.reclaimed)] is some(open) {
+          cuts.can_undo(image, open.block, contents)
+        }))
+}
+
+spec fn free_blocks(map: SectorMap, slots: Slots) -> Int {
+  opaque
+
+  map.empty_blocks().size
+    - Int(is_idle(map, slots[0]))
+    - Int(is_idle(map, slots[1]))
+    - Int(is_idle(map, slots[2]))
+}
+
+spec fn is_idle(map: SectorMap, slot: OpenBlock?) -> Bool {
+  slot is some(open) and map.ranking.live.get(open.block) == 0
+}
+
+// How many blocks will be free once the stream has one.
+spec fn Disk.left_free(self, stream: Stream) -> Int {
+  free_blocks(@map, @open) - Int(@open[Int(stream)] is none)
+}
+
+// Reclamation may use up the last free block, though only while no new writes are coming in.
+spec fn Disk.may_copy_to(self, stream: Stream) -> Bool {
+  not @is_tracked()
+    or @left_free(stream) > 0
+    or (stream is :reclaimed and @open[Int(Stream.fresh)] is none)
+}
+
+// Anything but a copy has to leave a block free.
+spec fn Disk.may_append(self, stream: Stream, sector: Int, data: [u8], checksum: Int) -> Bool {
+  not @is_tracked()
+    or (checksum == tag.checksum_of(data)
+      and @may_copy_to(stream)
+      and (@left_free(stream) > 0 or @contents.get(u32.wrap(sector)) == data))
+}
+
+// Returns whether only this stream has been added to, and it has taken no block but its own.
+spec fn Disk.has_added_to(self, stream: Stream, before: Disk) -> Bool {
+  free_blocks(@map, @open) >= before.left_free(stream)
+    and (stream is :fresh or @open[Int(Stream.fresh)] == before.open[Int(Stream.fresh)])
+}
+
+// Each stream has a block of its own, whose next page is ready to be programmed.
+spec fn are_being_filled(slots: Slots, device: Device) -> Bool {
+  opaque
+
+  every stream, slot in slots {
+    if slot is some(open) {
+      open.block < device.geometry.blocks
+        and open.next_page / device.geometry.pages_per_block == open.block
+        and (device.is_interrupted or device.is_ready(open.next_page))
+        and every other in 0..stream { slots[other]?.block != open.block }
+    }
+  }
+}
+
+// The tournament has the erase count of each free block, and nothing else.
+spec fn is_in_step(free_wear: Tournament, map: SectorMap, slots: Slots, erases: [u32]) -> Bool {
+  opaque
+
+  every place: Size { free_wear.score(place) == wear_at(place, map, slots, erases) }
+}
+
+spec fn wear_at(place: Int, map: SectorMap, slots: Slots, erases: [u32]) -> Int? {
+  block = try map.empty_blocks().get(place)
+  if is_filling(slots, block) { none } else { Int(try erases.get(block)) }
+}
+
+spec fn is_filling(slots: Slots, block: Int) -> Bool {
+  slots[0]?.block == block or slots[1]?.block == block or slots[2]?.block == block
+}
