@@ -122,6 +122,54 @@ test "a torn erase only sets bits, and only in its own block" (seed: Int) {
   expect after[8..] == before[8..]
 }
 
+fn Chip.all_bytes(edit self) -> List<List<u8>> {
+  with Flash = edit self {
+    List.filled_by(4, page => concat([read_page(page).0, read_page(page).1]))
+  }
+}
+
+fn only_adds_ones(torn: [u8], whole: [u8]) -> Bool {
+  every at, byte in whole { (torn[at] & byte) == byte }
+}
+
+// The proofs about cuts assume these two things of the flash.
+test "a torn program leaves a tear of what it was given, and changes no other page" (
+  data: [u8; 4],
+  spare: Spare,
+  seed: Int,
+) {
+  var chip = Chip(small, seed)
+  chip.program_pages([0, 2])
+  before = chip.all_bytes()
+  chip.cut_power_after(0, each(Tear.all))
+  with Flash = edit chip { expect Flash.program(1, data, spare) fails PowerLost {} }
+  chip.restore_power()
+  after = chip.all_bytes()
+  expect only_adds_ones(after[1], concat([data, spare]))
+  expect every page in 0..4 { page == 1 or after[page] == before[page] }
+}
+
+test "each torn erase leaves a tear of what was there, spare bytes and all" (
+  data: [u8; 4],
+  spare: Spare,
+  tears: [Tear?; 3],
+  seed: Int,
+) {
+  var chip = Chip(small, seed)
+  with Flash = edit chip {
+    for page in [0, 2] { Flash.program(page, data, spare) }
+  }
+
+  for tear in tears {
+    before = chip.all_bytes()
+    chip.cut_power_after(0, tear)
+    expect chip.erase_block(0) fails PowerLost {}
+    chip.restore_power()
+    after = chip.all_bytes()
+    expect only_adds_ones(after[0], before[0]) and after[1..] == before[1..]
+  }
+}
+
 test "a tear doesn't bring back what was erased" {
   var chip = Chip(small)
   chip.program_pages([0, 1])
