@@ -378,8 +378,7 @@ fn Disk.reclaim(edit self) {
   proved require not @device.is_interrupted, @open[Int(Stream.fresh)] is none
   claim @still_holds(old @contents) and (fails or @open[Int(Stream.fresh)] is none)
 
-  victim = @map.ranking.occupied().first_where(block => not is_open(@open, block))
-    else panic("at most two blocks are free, and one is open")
+  victim = @emptiest_block() else panic("at most two blocks are free, and one is open")
   var scratch = List.filled(@sector_size(), u8(0))
   for page in @geometry.first_page(victim)..@geometry.first_page(victim + 1) {
     invariant not @device.is_interrupted
@@ -389,6 +388,21 @@ fn Disk.reclaim(edit self) {
 
     if @copy_if_live(page, :reclaimed, edit scratch) { @activity.reclaim_copies += 1 }
   }
+}
+
+// Only considers blocks that have live pages and aren't being filled.
+fn Disk.emptiest_block(self) -> Size? {
+  spec live = @map.ranking.live
+
+  claim if result is some(block) {
+    block < live.size and live[block] > 0 and not is_filling(@open, block)
+  }
+
+  claim every other, count in live {
+    count == 0 or is_filling(@open, other) or (result is some(block) and live[block] <= count)
+  }
+
+  try @map.ranking.occupied().first_where(block => not is_open(@open, block))
 }
 
 // Rests the next free block under cold data, if that frees a block that's far less worn. Picking

@@ -179,6 +179,16 @@ pub fn Ranking.empty(self) -> [u32] {
 pub fn Ranking.occupied(self) -> [u32] {
   claim every block in result { block < @live.size and @live[block] > 0 }
   claim result.size == @live.size - @empty().size
+  claim every block, count in @live {
+    count == 0 or result.get(@places[block] - @empty().size) == u32(block)
+  }
+
+  claim every later in 0..result.size {
+    every at in 0..later { @live[result[at]] <= @live[result[later]] }
+  } by {
+    prove @places[result[later]] < @run_ends[@live[result[later]]]
+  }
+
   claim every at in 1..result.size { @live[result[at - 1]] <= @live[result[at]] } by {
     prove @places[result[at]] < @run_ends[@live[result[at]]]
   }
