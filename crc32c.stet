@@ -101,6 +101,7 @@ inline fn of_rows(bytes: [u8]) -> u32 {
   sums[0] = cpu.xor128(sums[0], [all_ones, 0])
   proof first_row(bytes, sums)
   for row in 1..bytes.size / row_size {
+    // The four sums stand for all the rows so far, since they have the same CRC.
     invariant row_register(sums) == register_after(bytes, row * row_size)
 
     spec before = sums

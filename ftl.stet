@@ -313,9 +313,7 @@ pub fn Disk.write(edit self, sector: Int, data: [u8]) fails Error | PowerLost us
     @reclaim()
   }
 
-  prove not @is_tracked() or starts_block or free_blocks(@map, @open) > 0 by {
-    unfold is_sound(@device.image, @map, @open, @next_sequence, @contents)
-  }
+  prove not @is_tracked() or starts_block or free_blocks(@map, @open) > 0
 
   @store(sector, data)
   @activity.writes += 1

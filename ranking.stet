@@ -110,14 +110,12 @@ pub simd fn Ranking.hand_over(edit self, handovers: [Handover]) {
   reciprocal = u64.max_value() / per_block
   var at = 0
   while at < handovers.size {
-    invariant @live.size == old @live.size and @run_ends.size == old @run_ends.size
     invariant every each, total in @live {
       total == (old @live)[each] + gain(handovers[..at], each, per_block)
     }
 
     word = handovers[at].word
     proof if word >> 32 != 0 { dividing(word >> 32, per_block) }
-    proof dividing(word & 0xffff_ffff, per_block)
     if word >> 32 != 0 { @remove_page(u32(reciprocal.mul_high(word >> 32))) }
     block = u32(reciprocal.mul_high(word & 0xffff_ffff))
     last_page = (u64(block) + 1) * per_block
@@ -189,9 +187,7 @@ pub fn Ranking.occupied(self) -> [u32] {
     prove @places[result[later]] < @run_ends[@live[result[later]]]
   }
 
-  claim every at in 1..result.size { @live[result[at - 1]] <= @live[result[at]] } by {
-    prove @places[result[at]] < @run_ends[@live[result[at]]]
-  }
+  claim every at in 1..result.size { @live[result[at - 1]] <= @live[result[at]] }
 
   @order[@run_ends[0]..]
 }
@@ -217,7 +213,6 @@ proof fn dividing(number: u64, per_block: u64) {
   prove block * per_block < number <= (block + 1) * per_block
   prove block * (1 << 64) * per_block <= reciprocal * number * per_block
   prove reciprocal * number * per_block < (block + 1) * (1 << 64) * per_block
-  prove block * (1 << 64) <= reciprocal * number < (block + 1) * (1 << 64)
 }
 
 proof fn same_block(earlier: Int, later: Int, block: Int, per_block: Int) {

@@ -192,7 +192,6 @@ simd fn read_tags(edit device: Device, first_page: Size, edit batch: [u8], bids:
 
   var newest = u64(0)
   for at in 0..batch.size / spare_size {
-    invariant device.follows(old device)
     invariant if device.is_as_recorded {
       every done in 0..at {
         is_as_read(image, first_page + done, spare_at(batch, done), none)
@@ -201,7 +200,6 @@ simd fn read_tags(edit device: Device, first_page: Size, edit batch: [u8], bids:
       }
     }
 
-    spec before = batch
     edit spare = batch.chunk(at, spare_size)
     spare.copy_from(device.read_spare(first_page + at))
     if tag.is_whole(spare) {
@@ -210,12 +208,6 @@ simd fn read_tags(edit device: Device, first_page: Size, edit batch: [u8], bids:
     } else {
       spare.fill(blank)
     }
-
-    prove if device.is_as_recorded {
-      is_as_read(image, first_page + at, spare_at(batch, at), none)
-    }
-
-    proof one_spare_changes(before, batch, at)
   }
 
   newest
@@ -328,7 +320,6 @@ fn Scan.take_bids(edit self, first_page: Size, batch: [u8], edit handovers: [Han
     take_short_bids(first, batch, edit sectors, edit @bids, edit handovers, proof_only(per_block))
   } else {
     if @long_sequences.is_empty() { @long_sequences = @bids.map(bid => bid >> 32) }
-    prove standings(@bids, @long_sequences) == (old self).standings()
     take_long_bids(
       first,
       batch,
@@ -374,11 +365,9 @@ fn take_long_bids(
 
   var count = 0
   for at in 0..sectors.size {
-    invariant every each, sector in sectors { sector == (old sectors)[each] or sector < bids.size }
-    invariant 0 <= count <= at and (count == 0 or handovers[count - 1].to() <= first_page + at)
+    // The handovers so far account for every page that a block has won or lost.
     invariant lead_from(old bids, bids, handovers[..count], per_block)
     invariant won_in(old bids, bids, sectors, first_page, at)
-    invariant every sector, sequence in sequences { bids[sector] / (1 << 32) <= sequence }
     invariant if is_fit {
       are_taken(first, standings(bids, sequences), batch, first_page, at)
     }
@@ -394,7 +383,6 @@ fn take_long_bids(
     spec (before, listed) = (bids, handovers[..count])
     handovers[count] = Handover(u32(bids[sector] & low_half), number)
     proof one_more_winner(old bids, before, listed, handovers[count], sector, number, per_block)
-    prove handovers[..count + 1] == listed + [handovers[count]]
     count += 1
     sequences[sector] = tag.sequence(spare)
     bids[sector] = number
@@ -431,10 +419,11 @@ fn take_short_bids(
 
   var count = 0
   for at in 0..sectors.size {
-    invariant every each, sector in sectors { sector == (old sectors)[each] or sector < bids.size }
     invariant 0 <= count <= at and (count == 0 or handovers[count - 1].to() <= first_page + at)
     invariant lead_from(old bids, bids, handovers[..count], per_block)
     invariant won_in(old bids, bids, sectors, first_page, at)
+
+    // Each sector has its highest bid so far, which is that of its newest page.
     invariant if is_fit { are_taken(first, standings(bids, []), batch, first_page, at) }
 
     spec now = standings(bids, [])
@@ -455,10 +444,7 @@ fn take_short_bids(
     sectors[at] = sector
     handovers[count] = Handover(u32(highest & low_half), number)
     proof one_more_winner(old bids, before, listed, handovers[count], sector, bid, per_block)
-    prove handovers[..count] == listed and handovers[..count + 1] == listed + [handovers[count]]
-    prove bid > highest or bids == before
     prove if is_fit { bid == offer(batch, first_page, at) }
-    prove standings(bids, []) == if bid > highest { now.with_item_at(sector, bid) } else { now }
     count += Int(bid > highest)
   }
 

@@ -21,19 +21,10 @@ pub fn recover(edit device: Device, geometry: Geometry, sectors: Size) -> Findin
   }
 
   found = scan.run(edit device, geometry, sectors)
-  spec newest = found.map.pages
   proof if image.geometry == geometry { no_block_is_empty(image, found.map) }
   if found.map.empty_blocks().is_empty()
       and without_last_copies(edit device, found) is some(undone) {
-    prove if device.is_as_recorded and image.geometry == geometry {
-      is_recovered_from(image, undone.pages, newest)
-    }
-
     return Findings { ..found, map: undone }
-  }
-
-  prove if device.is_as_recorded and image.geometry == geometry {
-    is_recovered_from(image, newest, newest)
   }
 
   found
@@ -127,9 +118,7 @@ fn without_last_copies(edit device: Device, found: Findings) -> SectorMap? {
   block = map.geometry.block_of(try newest_page(edit device, found))
   Findings { map: undone, .. } =
     scan.run(edit device, map.geometry, map.sector_count(), ignored: block)
-  prove if device.is_as_recorded and is_known { come_before_last_block(image, undone.pages) }
   for sector in 0..map.sector_count() {
-    invariant device.follows(old device)
     invariant if device.is_as_recorded {
       have_same_checksums(image, undone.pages, map.pages, sector)
     }
@@ -160,7 +149,6 @@ fn newest_page(edit device: Device, found: Findings) -> Size? {
 
   var newest: Size? = none, highest = u64(0)
   for page in 0..found.map.geometry.pages() {
-    invariant device.follows(old device)
     invariant if device.is_as_recorded and newest is some(last) {
       last < page and image.at(last).is_tagged() and image.at(last).sequence() == highest
     }

@@ -221,24 +221,12 @@ pub proof fn a_torn_tag_is_refused(torn: Spare, tag: Tag) {
   require is_tear_of(torn, tag.encode())
   claim torn == tag.encode() or decode(torn) is none
 
-  own_zeros_are_counted(torn)
-  own_zeros_are_counted(tag.encode())
-  a_tear_adds_ones(torn[..checked_size], tag.encode()[..checked_size])
+  a_tear_fails_its_checksum(torn, tag.encode())
 }
 
 pub proof fn a_whole_tag_is_not_blank(spare: [u8]) {
   require spare.size == spare_size, passes_checksum(spare)
   claim spare.load_le32(checked_size + 4) <= checked_size * 8
-
-  own_zeros_are_counted(spare)
-  own_checksum_in_halves(spare)
-}
-
-pub proof fn a_tear_changes_the_checksum(torn: [u8], whole: [u8]) {
-  require is_tear_of(torn, whole)
-  claim torn == whole or checksum_of(torn) != checksum_of(whole)
-
-  a_tear_adds_ones(torn, whole)
 }
 
 pub proof fn a_tear_fails_its_checksum(torn: Spare, whole: Spare) {
@@ -246,12 +234,7 @@ pub proof fn a_tear_fails_its_checksum(torn: Spare, whole: Spare) {
   claim torn == whole or not passes_checksum(torn)
 
   if passes_checksum(torn) {
-    own_checksum_in_halves(torn)
-    own_checksum_in_halves(whole)
     a_tear_adds_ones(torn[..checked_size], whole[..checked_size])
     prove every at in checked_size..spare_size { torn[at] >= whole[at] }
-    prove torn.load_le32(checked_size + 4) >= whole.load_le32(checked_size + 4)
-    prove torn[..checked_size] == whole[..checked_size]
-    prove torn.load_le64(checked_size) == whole.load_le64(checked_size)
   }
 }

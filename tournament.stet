@@ -43,9 +43,7 @@ pub fn Tournament.new(places: Size, score_at: fn(Place) -> u32) -> Tournament {
   while leaves < places { leaves *= 2 }
   var nodes = List.filled(2 * leaves, no_entry)
   for place in 0..places {
-    invariant nodes.size == 2 * leaves
     invariant every done in 0..place { nodes[leaves + done] == entry(done, score_at(done)) }
-    invariant every left in place..leaves { nodes[leaves + left] == no_entry }
 
     nodes[leaves + place] = entry(place, score_at(place))
   }
@@ -94,12 +92,8 @@ pub fn Tournament.set(edit self, place: Place, score: u32?) {
     invariant if node < leaves { @nodes[leaves + place] == leaf }
     invariant if 0 < node < leaves { least == min(@nodes[2 * node], @nodes[2 * node + 1]) }
     invariant every other in 1..leaves { other == node or is_played(@nodes, other) }
-    invariant every other in 0..leaves {
-      other == place or @nodes[leaves + other] == before[leaves + other]
-    }
 
     @nodes[node] = least
-    prove (node ^ 1) == if node % 2 == 0 { node + 1 } else { node - 1 }
     least = min(least, @nodes[node ^ 1])
     node >>= 1
   }
@@ -124,12 +118,7 @@ fn play_all(edit nodes: [u64]) {
   claim every node in 1..nodes.size / 2 { is_played(nodes, node) }
   claim every leaf in nodes.size / 2..nodes.size { nodes[leaf] == (old nodes)[leaf] }
 
-  for node in reverse 1..nodes.size / 2 {
-    invariant every done in node..nodes.size / 2 { is_played(nodes, done) }
-    invariant every leaf in nodes.size / 2..nodes.size { nodes[leaf] == (old nodes)[leaf] }
-
-    nodes[node] = min(nodes[2 * node], nodes[2 * node + 1])
-  }
+  for node in reverse 1..nodes.size / 2 { nodes[node] = min(nodes[2 * node], nodes[2 * node + 1]) }
 }
 
 proof fn the_root_is_least(tree: Tournament, node: Int) {
@@ -137,10 +126,7 @@ proof fn the_root_is_least(tree: Tournament, node: Int) {
   decreases node
   claim tree.nodes[1] <= tree.nodes[node]
 
-  if node > 1 {
-    the_root_is_least(tree, node / 2)
-    prove is_played(tree.nodes, node / 2)
-  }
+  if node > 1 { the_root_is_least(tree, node / 2) }
 }
 
 proof fn it_comes_from_a_leaf(tree: Tournament, node: Int) {
@@ -150,11 +136,7 @@ proof fn it_comes_from_a_leaf(tree: Tournament, node: Int) {
     or tree.nodes[node] == leaf_at(tree.nodes, tree.nodes[node] % (1 << 32))
 
   if node < tree.nodes.size / 2 {
-    prove is_played(tree.nodes, node)
     it_comes_from_a_leaf(tree, 2 * node)
     it_comes_from_a_leaf(tree, 2 * node + 1)
-  } else {
-    spec place = node - tree.nodes.size / 2
-    prove is_entry_for(tree.nodes[tree.nodes.size / 2 + place], place)
   }
 }

@@ -78,7 +78,6 @@ proof fn joined_is_linear(a: Pair, b: Pair) {
   claim joined(cpu.xor128(a, b)) == joined(a) ^ joined(b)
 
   past_word_is_linear(a[0], b[0])
-  regroup(past_word(a[0]), past_word(b[0]), a[1], b[1])
 }
 
 // For each number of words, the factor that moves a word that far.
@@ -145,7 +144,6 @@ proof fn factors_move_a_pair(pair: Pair, by_factors: Pair, words: Int) {
   prove cpu.clmul_ll(pair, by_factors) == cpu.clmul_ll([pair[0], 0], [word_factors[words], 0])
   prove cpu.clmul_hh(pair, by_factors) == cpu.clmul_ll([pair[1], 0], [word_factors[words - 1], 0])
   past_is_linear(past_word(pair[0]), pair[1], words)
-  prove past(pair[0], 1) == past_word(pair[0])
   past_adds_up(pair[0], 1, words)
 }
 
@@ -213,24 +211,14 @@ proof fn next_pair(bytes: [u8], at: Int, later: Int) {
     == past(before, later + 2) ^ past(joined(pair), later + 1)
 
   next_word(bytes, at)
-  next_word(bytes, at + 8)
   past_word_is_linear(before, pair[0])
   reassociate(past_word(before), past_word(pair[0]), pair[1])
   spec sum = past(before, 1) ^ joined(pair)
-  prove past(before, 1) == past_word(before) and past(sum, 1) == past_word(sum)
-  prove register_after(bytes, at + 16) == past(sum, 1)
   past_adds_up(sum, 1, later)
   past_is_linear(past(before, 1), joined(pair), later + 1)
-  past_adds_up(before, 1, later + 1)
 }
 
-proof fn the_start_is_moved() {
-  claim past(all_ones, 3) ^ all_ones == ones_after_24
-
-  prove past_word(past_word(past_word(all_ones))) ^ all_ones == ones_after_24 by bits
-
-  unfold past(all_ones, 3) 4
-}
+proof fn the_start_is_moved() { claim past(all_ones, 3) ^ all_ones == ones_after_24 }
 
 proof fn inverting(start: u64, pair: u64, word: u64) {
   claim u32.wrap((pair ^ word) ^ (start ^ all_ones)) == ~u32.wrap((start ^ pair) ^ word) by bits
@@ -248,13 +236,11 @@ proof fn three_words(bytes: [u8]) {
   reducing_joins(last)
   joined_is_linear(moved(pair, over_16), [word, 0])
   factors_move_a_pair(pair, over_16, 2)
-  prove reduced(last) == past(joined(pair), 2) ^ past_word(word)
   next_pair(bytes, 0, 1)
   next_word(bytes, 16)
   past_word_is_linear(register_after(bytes, 16), word)
   prove past(register_after(bytes, 16), 1) == past_word(register_after(bytes, 16))
   prove register_after(bytes, 0) == all_ones
-  prove register_after(bytes, 24) == (past(all_ones, 3) ^ past(joined(pair), 2)) ^ past_word(word)
   the_start_is_moved()
   inverting(past(all_ones, 3), past(joined(pair), 2), past_word(word))
   crc.register_after_prefix(0xffff_ffff, std_polynomial, bytes, 24, 24)
@@ -309,8 +295,6 @@ proof fn first_row(bytes: [u8], sums: [Pair; 4]) {
   joined_is_linear(row[0], [all_ones, 0])
   prove joined([all_ones, 0]) == past(all_ones, 1)
   past_is_linear(joined(row[0]), past(all_ones, 1), 7)
-  past_adds_up(all_ones, 1, 7)
-  prove past(joined(sums[0]), 7) == start ^ past(joined(row[0]), 7)
   set_apart(
     start,
     past(joined(row[0]), 7),
@@ -331,7 +315,6 @@ proof fn folding(sum: Pair, pair: Pair, later: Int) {
   factors_move_a_pair(sum, to_next_row, 8)
   past_is_linear(past(joined(sum), 8), joined(pair), later)
   past_adds_up(joined(sum), 8, later)
-  past_adds_up(joined(sum), later, 8)
 }
 
 proof fn next_row(bytes: [u8], at: Int, before: [Pair; 4], sums: [Pair; 4]) {
@@ -367,10 +350,6 @@ proof fn gathering(sum: Pair, pair: Pair, k: Int) {
     == joined(sum) ^ past(joined(pair), 7 - 2 * k)
 
   joined_is_linear(sum, moved(pair, to_last_word[k]))
-  prove to_last_word[k][0] == word_factors[7 - 2 * k]
-      and to_last_word[k][1] == word_factors[6 - 2 * k] by {
-    cases k
-  }
 
   factors_move_a_pair(pair, to_last_word[k], 7 - 2 * k)
 }
@@ -397,5 +376,4 @@ proof fn last_row(sums: [Pair; 4], last: Pair) {
   gathering(three, sums[3], 3)
   reducing_joins(last)
   prove reduced(last) == row_register(sums)
-  inverting(0, 0, row_register(sums))
 }

@@ -28,7 +28,6 @@ proof fn a_page_is_used(before: Slots, was: Device, slots: Slots, device: Device
 
   claim are_being_filled(slots, device)
 
-  unfold are_being_filled(before, was)
   prove if slots[stream] is some(next) { next.next_page / per_block == next.block }
 }
 
@@ -67,9 +66,6 @@ proof fn a_block_is_opened(
   require is_opened(before, slots, stream, block, first)
 
   claim are_being_filled(slots, device)
-
-  unfold are_being_filled(before, was)
-  prove first / was.geometry.pages_per_block == block
 }
 
 spec fn only_changes(before: Slots, slots: Slots, stream: Int) -> Bool {
@@ -121,18 +117,6 @@ proof fn a_page_takes_no_block(
     device.geometry == map.geometry
   require moves_on(before, slots, stream, page, map.geometry.pages_per_block)
   claim free_blocks(map, slots) >= free_blocks(was, before)
-
-  unfold are_being_filled(before, device)
-  prove every each in 0..3 {
-    if before[each] is some(open) { open.block < map.geometry.blocks }
-  }
-
-  prove before[0] is none
-    or (before[0]?.block != before[1]?.block and before[0]?.block != before[2]?.block)
-  prove before[1] is none or before[1]?.block != before[2]?.block
-  prove before[stream]?.block == page / map.geometry.pages_per_block
-  prove free_blocks(map, before) >= free_blocks(was, before) by { cases stream }
-  prove free_blocks(map, slots) >= free_blocks(map, before) by { cases stream }
 }
 
 proof fn starting_is_sound(image: Image, map: SectorMap, next_sequence: Int, contents: Contents) {
@@ -141,7 +125,6 @@ proof fn starting_is_sound(image: Image, map: SectorMap, next_sequence: Int, con
   claim is_sound(image, map, [none; 3], next_sequence, contents)
 
   startup.the_contents_are_found(image, map, contents)
-  prove free_blocks(map, [none; 3]) > 0
 }
 
 proof fn what_soundness_gives(
@@ -172,9 +155,6 @@ proof fn a_sector_is_mapped(
     image.at(map.pages[sector]).is_whole()
       and contents.get(u32(sector)) == image.at(map.pages[sector]).data
   }
-
-  prove cuts.points_to(image, map.pages, contents)
-  prove page_in(map.pages, u32(sector)) == map.pages[sector]
 }
 
 proof fn closing_is_sound(
@@ -191,10 +171,6 @@ proof fn closing_is_sound(
   claim if is_sound(image, map, before, next_sequence, contents) {
     is_sound(image, map, slots, next_sequence, contents)
   }
-
-  prove free_blocks(map, slots) >= free_blocks(map, before)
-
-  unfold is_sound(image, map, before, next_sequence, contents)
 }
 
 proof fn a_cut_erase_is_safe(
@@ -209,8 +185,6 @@ proof fn a_cut_erase_is_safe(
   require 0 <= block < map.geometry.blocks, map.has_no_sector_in(block)
   claim cuts.survives(image, :erase(block), contents, contents)
 
-  unfold is_sound(image, map, slots, next_sequence, contents)
-  cuts.clear_means_empty(image, map, block)
   cuts.a_cut_erase_is_safe(image, map.pages, block, contents)
 }
 
@@ -235,14 +209,9 @@ proof fn an_erase_is_sound(
 
   claim is_sound(image.after_erase(block), map, slots, next_sequence, contents)
 
-  unfold is_sound(image, map, before, next_sequence, contents)
-  cuts.clear_means_empty(image, map, block)
   cuts.an_erase_is_safe(image, map.pages, block, contents)
   cuts.an_erase_leaves_the_rest(image, block, next_sequence)
   prove image.block_of(first) == block
-  prove every slot in slots {
-    if slot is some(open) { cuts.is_filled_to(image.after_erase(block), open.next_page) }
-  }
 }
 
 // Returns whether a sound Disk may program this page next.
@@ -283,17 +252,6 @@ proof fn a_free_block_is_spare(image: Image, map: SectorMap, slots: Slots, block
   require image.geometry == map.geometry, free_blocks(map, slots) > 0, is_filling(slots, block)
   claim another_empty(map, block) != block
     and cuts.is_clear(image, map.pages, another_empty(map, block))
-
-  spec empty = map.empty_blocks()
-  unfold free_blocks(map, slots)
-  prove empty.size > 0
-  prove if empty[0] == block {
-    map.ranking.live.get(block) == 0 and empty.size > 1 and empty[1] != block
-  }
-
-  prove 0 <= another_empty(map, block) < map.geometry.blocks
-    and map.has_no_sector_in(another_empty(map, block))
-  cuts.clear_means_empty(image, map, another_empty(map, block))
 }
 
 proof fn a_cut_program_is_safe(
@@ -316,9 +274,6 @@ proof fn a_cut_program_is_safe(
   claim cuts.is_settled(after, map.pages.with_item_at(new.sector(), u32(page)), written)
 
   spec block = image.block_of(page)
-  unfold is_sound(image, map, slots, next_sequence, contents)
-  prove 0 <= page < image.size() <= sector_map.unused
-  prove cuts.is_settled(image, map.pages, contents) and cuts.is_filled_to(image, page)
   if free_blocks(map, slots) > 0 { a_free_block_is_spare(image, map, slots, block) }
   cuts.a_program_is_safe(image, map.pages, page, new, another_empty(map, block), contents)
 }
@@ -349,18 +304,11 @@ proof fn a_program_is_sound(
 
   a_cut_program_is_safe(image, was, before, sequence, contents, stream, page, new)
   cuts.a_program_leaves_the_rest(image, page, new)
-  unfold is_sound(image, was, before, sequence, contents)
-  unfold are_being_filled(before, device)
   prove every each in 0..3 {
     if slots[each] is some(open) { cuts.is_filled_to(after, open.next_page) }
   } by {
     if each == stream {
       prove slots[each] is none or image.block_of(page + 1) == image.block_of(page)
-    } else {
-      prove if before[each] is some(open) {
-        image.block_of(open.next_page) != image.block_of(page)
-          and cuts.is_filled_to(image, open.next_page)
-      }
     }
   }
 

@@ -119,11 +119,6 @@ spec fn are_as_read(
   every at in from..to { is_as_read(image, first + at, spare_at(batch, at), ignored) }
 }
 
-proof fn in_block(page: Int, block: Int, per_block: Int) {
-  require page >= 0, per_block > 0
-  claim (page / per_block == block) == (block * per_block <= page < block * per_block + per_block)
-}
-
 proof fn ignoring(image: Image, whole: [u8], batch: [u8], block: Int, blocks: Int, ignored: Int?) {
   spec per_block = image.geometry.pages_per_block
   spec skip = ignored else -1
@@ -146,22 +141,6 @@ proof fn ignoring(image: Image, whole: [u8], batch: [u8], block: Int, blocks: In
   }
 
   claim are_as_read(image, batch, block * per_block, 0, blocks * per_block, ignored)
-
-  prove every at in 0..blocks * per_block {
-    is_as_read(image, block * per_block + at, spare_at(batch, at), ignored)
-  } by {
-    in_block(block * per_block + at, skip, per_block)
-    if image.block_of(block * per_block + at) == skip {
-      prove block <= skip < block + blocks
-      prove start <= at * spare_size
-        and at * spare_size + spare_size <= start + per_block * spare_size
-      prove is_blanked(spare_at(batch, at))
-    } else {
-      prove at * spare_size + spare_size <= start
-        or at * spare_size >= start + per_block * spare_size
-      prove spare_at(batch, at) == spare_at(whole, at)
-    }
-  }
 }
 
 // Checking last pages leaves the bidding alone.
@@ -259,36 +238,19 @@ proof fn a_block_is_checked(
 
   prove every page in 0..image.size() {
     (image.block_of(page) == block) == (first + start <= page < first + start + per_block)
-  } by {
-    in_block(page, block, per_block)
   }
 
   prove every page in first + start..first + start + per_block {
     if image.at(page).is_tagged() { not looks_blank(image.at(page).spare) }
-  } by {
-    tag.a_whole_tag_is_not_blank(image.at(page).spare)
   }
 
   prove every page in first + end..first + start + per_block {
     block == ignored or not image.at(page).is_tagged()
-  } by {
-    prove is_as_read(image, first + (page - first), spare_at(batch_before, page - first), ignored)
   }
 
   if end > start {
     prove is_as_read(image, first + (end - 1), spare_at(batch_before, end - 1), ignored)
-    prove image.at(last).is_tagged() and block != ignored
-    prove not image.is_followed(last)
-    prove image.counts(last) == image.at(last).is_whole()
     prove every page in first + start..last { image.is_followed(page) }
-  }
-
-  prove every at in start..start + per_block {
-    is_checked(image, first + at, spare_at(batch, at), scan.bids, ignored)
-  } by {
-    prove is_as_read(image, first + at, spare_at(batch_before, at), ignored)
-    prove image.block_of(first + at) == block
-    unfold image.counts(first + at)
   }
 }
 
@@ -365,8 +327,6 @@ proof fn one_more_bid(before: [Int], now: [Int], batch: [u8], first_page: Int, a
   claim if not is_blanked(spare_at(batch, at)) and sector < now.size and bid > now[sector] {
     are_taken(before, now.with_item_at(sector, bid), batch, first_page, at + 1)
   }
-
-  prove bid % (1 << 32) - 1 - first_page == at
 }
 
 // Of the first `done` pages, each sector is being won by its newest that counts.
@@ -426,36 +386,6 @@ proof fn a_batch_has_bid(
   }
 
   claim are_winning(now, image, end, ignored)
-
-  unfold are_winning(before, image, first, ignored)
-  unfold are_taken(before, now, batch, first, end - first)
-  prove every sector, standing in now {
-    page = standing % (1 << 32) - 1
-    standing == 0
-      or (standing == image.rank(page)
-        and image.counts(page)
-        and image.block_of(page) != ignored
-        and image.at(page).sector() == sector)
-  } by {
-    if standing != before[sector] {
-      spec at = standing % (1 << 32) - 1 - first
-      prove is_checked(image, first + at, spare_at(batch, at), bids, ignored)
-      prove spare_at(batch, at) == image.at(first + at).spare
-      prove standing == image.rank(first + at) and image.at(first + at).sector() == sector
-      prove not is_outbid(image.at(first + at), bids)
-    }
-  }
-
-  prove every page in 0..end {
-    if image.counts(page) and image.block_of(page) != ignored {
-      now.get(image.at(page).sector()) is some(standing) and image.rank(page) <= standing
-    }
-  } by {
-    if page >= first {
-      prove is_checked(image, first + (page - first), spare_at(batch, page - first), bids, ignored)
-      prove spare_at(batch, page - first) == image.at(page).spare
-    }
-  }
 }
 
 proof fn a_batch_is_seen(
@@ -485,12 +415,6 @@ proof fn a_batch_is_seen(
 
   claim scan.has_seen(image, end, ignored)
 
-  prove every at in 0..end - first {
-    is_checked(image, first + at, spare_at(batch, at), before.bids, ignored)
-  }
-
-  prove are_fit_to_bid(batch, scan.newest_sequence)
-
   a_batch_has_bid(
     image,
     before.bids,
@@ -501,12 +425,6 @@ proof fn a_batch_is_seen(
     end,
     ignored,
   )
-  prove every page in first..end {
-    not image.at(page).is_tagged() or image.at(page).sequence() <= scan.newest_sequence
-  } by {
-    prove not image.at(first + (page - first)).is_tagged()
-      or image.at(first + (page - first)).sequence() <= scan.newest_sequence
-  }
 }
 
 spec fn Findings.are_of(self, scan: Scan) -> Bool {
@@ -523,19 +441,4 @@ proof fn all_is_seen(image: Image, scan: Scan, found: Findings, ignored: Int?) {
   claim image.has_newest(found.map.pages, ignored)
   claim ignored is not none or image.is_older_than(found.next_sequence)
   claim every page in found.torn_pages { not image.counts(page) }
-
-  unfold are_winning(scan.standings(), image, image.size(), ignored)
-  prove every sector, page in found.map.pages {
-    if page == low_half {
-      scan.standings()[sector] == 0
-    } else {
-      scan.standings()[sector] == image.rank(page)
-        and image.counts(page)
-        and image.block_of(page) != ignored
-        and image.at(page).sector() == sector
-    }
-  } by {
-    prove scan.standings()[sector] % (1 << 32) == bidder(scan.bids[sector])
-    unfold image.counts(-1)
-  }
 }
