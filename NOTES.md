@@ -3,7 +3,7 @@
 ## Open questions
 - **Can a cut spoil a page without changing how it reads?** SPEC.md doesn't say. We assume that it can, as on real flash: a page that looks blank may have had its one write, and a block that looks blank may be half erased. So after a startup nothing is written to a block until it has been erased again. That costs the unused pages of the blocks that were being filled.
 - **How short can the time between cuts be?** No data is lost however short it is. But since each startup begins a new block, writes to a well-filled device and leveling need the power to hold, at least now and then, for a block's pages and four more programs or erases. If it never does, writes can stall, and the attempts wear a few blocks.
-- **Does flash decay, or have bad blocks?** SPEC.md speaks only of power cuts, so we assume that a page keeps its bits until its block is erased. If a page's data changes anyway, reading it fails with `damaged`. But damage to a tag, or to the last page written in a block, looks like a torn write, so the next startup falls back on an older write or on none.
+- **Does flash decay, or have bad blocks?** SPEC.md speaks only of power cuts, so we assume that a page keeps its bits until its block is erased, even one that a cut tore. If a page's data changes anyway, reading it fails with `damaged`. But damage to a tag, or to the last page written in a block, looks like a torn write, so the next startup falls back on an older write or on none.
 
 ## Rules that must always hold
 1. A write that was acknowledged reads back until I replace it, wherever the power fails.

@@ -75,19 +75,33 @@ A larger reserve means less copying.
 The checksums use the processor's carry-less multiplication (crc32c.stet). `stet run` and `stet test` imitate that instruction, and take about 20 µs for a write of 512 bytes, so use `stet build` or `stet test --optimized` for a large load. Expect a target that lacks the instruction to be slow too.
 
 ## What's proved
-- No block is erased while the map has a sector's live page in it. Each block's count of live pages is right, from startup on, and the map's two lists agree. That the map is right about the flash is only tested.
-- Whichever bits a cut leaves unprogrammed or half erased, a torn tag is refused, and torn data doesn't match its checksum. A whole tag reads back as it was written.
-- A write is acknowledged only after the flash has finished programming a page with that data, whose tag names the sector and has the data's checksum and the next sequence number, and the map has been pointed at that page.
-- Startup gives each sector its newest whole page, or if that leaves no block empty, one with the same checksum from before the last block was begun.
-- A Disk programs a block's pages only after it has finished erasing that block, in order and once each, and does nothing more after a cut.
-- Startup never programs or erases.
-- The blocks are always ranked by those counts.
-- The block that's erased next is empty, isn't being filled, and is the least worn of those, by the erase counts that the Disk has.
-- The CRCs are CRC-32C, as std defines it, given std's account of the carry-less multiplication.
+**Through any series of writes, cuts and startups,** beginning with a new device:
+- An acknowledged write reads back, byte for byte, until it's replaced. A sector that was never written reads as none.
+- An interrupted write leaves its sector wholly old or wholly new, and it then stays that way. No other sector changes, even if the cut comes in reclamation, leveling or an erase. So no erase takes the only copy of anything.
+- A valid read fails only if the power does.
+- Each new page has a higher sequence number than any whole tag on the flash.
+
+That's proved a call at a time, in terms of `holds` (cuts.stet), which says that the flash holds certain sectors. A new device holds none. If the flash holds some, startup finds just those, a read returns them, and a write leaves it holding the old or the new ones, whatever bits a cut has left.
+
+These proofs assume the following, which image.stet and device.stet spell out.
+- A page reads as it was programmed until its block is erased. A cut can only leave ones in place of zeros, in the page that was being programmed or the block that was being erased, and those bits then read the same every time. The simulated chip is only tested to tear pages in that way.
+- Only the latest Disk touches the flash.
+
+**On any flash that reads the same each time,** even if it's damaged, startup gives each sector its newest whole page. A page counts as whole if its tag passes its checksum, and so does its data if it's the last tagged page of its block. The one exception is when those pages leave no block empty. Startup then takes the newest outside the block that was written last, if every sector has one there with the same data checksum.
+
+**Whatever the flash does:**
+- No block is erased while the map has a sector's live page in it. Each block's count of live pages is right from startup on, and the map's lists from sectors to pages and back agree.
+- The block that's erased isn't being filled, and is the least worn free one by the Disk's erase counts. The block that's picked for reclamation has the fewest live pages, of those that have any and aren't being filled.
+- A write is acknowledged only after the flash has finished programming a page with that data, whose tag names the sector and has the data's checksum, and the map has been pointed at that page. Leveling may then move it.
+- A Disk programs a block's pages only after it has finished erasing that block, in order and once each. After a cut in a write, it programs and erases nothing more.
+- A write with a bad sector number or size fails and changes nothing. Startup and reads never program or erase.
+- A torn tag is refused, and torn data doesn't match its checksum. A whole tag reads back as it was written.
+- The CRCs are CRC-32C, given std's definitions of that and of the carry-less multiplication.
+
+**Where the proofs stop.** They don't say that a mount or a write succeeds, or that a call ends and doesn't panic. Indexes and sums that aren't proved are checked at run time. Each read checks the data's checksum, and the simulated chip checks the order of programs.
 
 ## What's only tested
-- Acknowledged writes read back, an interrupted one is wholly old or wholly new, live data has a copy outside any block that's erased, and the device stays writable. The tests compare small devices with a plain list while they cut the power at every operation of a workload with each kind of tear, again at every operation of the next write, and in random storms.
-- The choice of block to reclaim, the evenness of wear, the estimates of erase counts and the amount of copying.
+- Mounts and writes succeed once the power holds, so the device never gets stuck. The tests compare small devices with a plain list while they cut the power at every operation of a workload with each kind of tear, again at every operation of the next write, and in random storms. Before each erase, they also check that every sector's newest whole page outside that block has its data.
+- The erase counts and their estimates, the choice of cold data, the evenness of wear, the amount of copying and the speed.
+- Damaged data is reported, even after it has been copied.
 - The fast code gives the same answers, and leaves the same bits on the chip, as the plain version in tests/plain. They're compared through cuts, and on flash with damaged and conflicting tags.
-
-Each read checks the data's checksum. Indexes and sums that aren't proved are checked at run time.

@@ -241,6 +241,7 @@ pub fn Disk.sector_size(self) -> Size { @geometry.page_size }
 
 // Returns none if the sector has never been written.
 pub fn Disk.read(self, sector: Int) -> List<u8>? fails Error | PowerLost uses Flash {
+  claim Flash.program never called and Flash.erase never called
   claim if @is_tracked() and @reads_as_recorded() {
     succeeds == (@accepts(sector, @geometry.page_size) and Flash.read never failed _)
       and not fails Error.damaged(_)
