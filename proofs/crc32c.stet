@@ -369,11 +369,15 @@ proof fn last_row(sums: [Pair; 4], last: Pair) {
 
   claim u32.wrap(reduced(last) ^ all_ones) == ~u32.wrap(row_register(sums))
 
-  prove joined([0; 2]) == 0 by bits
-  gathering([0; 2], sums[0], 0)
-  gathering(one, sums[1], 1)
-  gathering(two, sums[2], 2)
-  gathering(three, sums[3], 3)
+  // Going a pair at a time keeps the search short.
+  prove joined(one) == past(joined(sums[0]), 7) by {
+    prove joined([0; 2]) == 0 by bits
+    gathering([0; 2], sums[0], 0)
+  }
+
+  prove joined(two) == joined(one) ^ past(joined(sums[1]), 5) by { gathering(one, sums[1], 1) }
+  prove joined(three) == joined(two) ^ past(joined(sums[2]), 3) by { gathering(two, sums[2], 2) }
+  prove joined(last) == joined(three) ^ past(joined(sums[3]), 1) by { gathering(three, sums[3], 3) }
+  prove joined(last) == row_register(sums)
   reducing_joins(last)
-  prove reduced(last) == row_register(sums)
 }
