@@ -97,3 +97,23 @@ test "the block that's open for reclamation is leveled too" with Flash = Chip(ge
   for n in 0..16_000 { disk.write(n % 160, [0]) }
   expect disk.wear().most - disk.wear().least <= 20
 }
+
+// At this beat, most cuts come before a newly erased block has a tag.
+test "cuts don't keep a lightly filled device's wear on a few blocks" {
+  var chip = Chip(geometry), rng = random.new(5)
+  for _ in 0..600 {
+    chip.cut_power_after(2 * (geometry.pages_per_block + 1) + 1)
+    with Flash = edit chip {
+      var disk = ftl.mount()
+      loop {
+        disk.write(rng.below(8), [0]) catch PowerLost(_) { break }
+      }
+    }
+  }
+
+  chip.restore_power()
+  reported = with Flash = edit chip { ftl.mount().wear() }
+  mean = chip.erase_counts.sum() / geometry.blocks
+  expect chip.erase_counts.all(count => mean / 2 < count < mean * 3 / 2)
+  expect reported.most < mean * 3 / 2
+}
