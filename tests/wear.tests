@@ -117,3 +117,32 @@ test "cuts don't keep a lightly filled device's wear on a few blocks" {
   expect chip.erase_counts.all(count => mean / 2 < count < mean * 3 / 2)
   expect reported.most < mean * 3 / 2
 }
+
+// A count that rose by itself would keep its block out of use, and the others would take its share.
+test "a block's count changes only when that block is erased" (seed: Int) {
+  set_time_limit(120s)
+  var rng = random.new(seed)
+  shape = Geometry { blocks: 5 + rng.below(8), pages_per_block: 1 + rng.below(4), page_size: 1 }
+  options = Options { wear_gap: 1 + rng.below(4) }
+  var chip = Chip(shape, seed)
+  var counts = List.filled(shape.blocks, 0)
+  in_use = 1 + rng.below((shape.blocks - 4) * shape.pages_per_block)
+  for _ in 0..60 {
+    erases_before = chip.erase_counts
+    chip.cut_power_after(rng.below(4 * shape.pages_per_block))
+    with Flash = edit chip {
+      var disk = ftl.mount(options)
+      loop {
+        disk.write(rng.below(in_use), [0]) catch PowerLost(_) { break }
+      }
+    }
+
+    chip.restore_power()
+    reported = with Flash = edit chip { ftl.mount(options).wear().erase_counts }
+    expect every block, count in reported {
+      count == counts[block] or chip.erase_counts[block] > erases_before[block]
+    }
+
+    counts = reported
+  }
+}

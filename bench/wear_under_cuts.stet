@@ -1,0 +1,79 @@
+// Wears down many small devices through frequent cuts, each with its own shape, load and tear. It
+// fails if the erases that the chip really had are uneven, or if the report is far from them.
+
+import ftl { Options }
+import random
+import ftl/chip { Chip, Tear }
+import ftl/flash { Flash, Geometry, PowerLost }
+
+const devices = 200
+const mean_erases = 300
+
+type Cuts = steady | irregular
+
+// Each is a multiple of the device's true mean.
+data Outcome { least: F64, most: F64, reported_mean: F64 }
+
+fn pick(edit rng: random.Rng, choices: [Int]) -> Int { choices[rng.below(choices.size)] }
+
+fn wear_down(seed: Int, cuts: Cuts) -> Outcome {
+  var rng = random.new(seed)
+  pages_per_block = pick(edit rng, [1, 2, 4, 8, 16])
+  geometry = Geometry { blocks: 20 + rng.below(50), pages_per_block, page_size: 1 }
+  options = Options { wear_gap: pick(edit rng, [1, 4, 16, 16]) }
+  percent_in_use = pick(edit rng, [5, 10, 30, 50, 80, 100, 100])
+  var chip = Chip(geometry, seed)
+  in_use = with Flash = edit chip {
+    var disk = ftl.mount(options)
+    sectors = max(1, disk.sector_count * percent_in_use / 100)
+    for sector in 0..sectors { disk.write(sector, [0]) }
+    sectors
+  }
+
+  busy = min(in_use, pick(edit rng, [1, 8, in_use / 4 + 1, in_use]))
+
+  // A faster beat leaves no time for leveling.
+  beat = pages_per_block + 4 + rng.below(4 * (pages_per_block + 1))
+  tear = Tear.all.get(rng.below(Tear.all.size + 3))
+  while chip.erase_counts.sum() < mean_erases * geometry.blocks {
+    chip.cut_power_after(if cuts == :steady { beat } else { rng.below(2 * beat) }, tear)
+    with Flash = edit chip {
+      var disk = ftl.mount(options)
+      loop {
+        disk.write(rng.below(busy), [0]) catch PowerLost(_) { break }
+      }
+    }
+
+    chip.restore_power()
+  }
+
+  reported = with Flash = edit chip { ftl.mount(options).wear() }
+  counts = chip.erase_counts.sorted()
+  mean = F64(counts.sum()) / F64(counts.size)
+  Outcome {
+    least: F64(counts[0]) / mean,
+    most: F64(counts[counts.size - 1]) / mean,
+    reported_mean: reported.mean / mean,
+  }
+}
+
+// Returns whether all three are within this factor of the true mean.
+fn Outcome.is_within(self, factor: F64) -> Bool {
+  [@least, @most, @reported_mean].all(ratio => 1.0 / factor <= ratio <= factor)
+}
+
+// A steady beat can make the same blocks lose their counts again and again, so it's allowed more.
+table worst_factor(cuts: Cuts) -> F64 {
+  :steady    => 5.0
+  :irregular => 2.0
+}
+
+fn main() {
+  for cuts in Cuts.all {
+    outcomes = List.filled_by(devices, seed => wear_down(seed, cuts))
+    close = outcomes.count(outcome => outcome.is_within(1.5))
+    far = outcomes.count(outcome => not outcome.is_within(worst_factor(cuts)))
+    Console.print("{cuts.name} cuts: {close} of {devices} devices are close to even, and {far} far")
+    if far > 0 or close < devices * 95 / 100 { panic("the wear or its report is off") }
+  }
+}
