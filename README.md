@@ -40,14 +40,14 @@ After a cut, a Disk fails with `PowerLost` until you mount again. Use only the l
 
 `Options` has `reserve_blocks`, which is a fifth of the device by default and at least 4, and `wear_gap`, which is 16.
 
-demo/main.stet bores a tunnel through 371 brownouts. Build it with `stet build demo/main.stet -o tmp/demo`, and run `tmp/demo`.
+demo/main.stet bores a tunnel through 379 brownouts. Build it with `stet build demo/main.stet -o tmp/demo`, and run `tmp/demo`.
 
 ## How it works
 - **Writing.** Each write goes to a fresh page. Its 32 spare bytes hold the sector number, a sequence number, the block's erase count and checksums (tag.stet).
 - **Startup** reads the spare bytes, and takes each sector's newest page (scan.stet). If a cut left no block free, it goes back to the originals of the last copies (startup.stet).
 - **Reclamation** copies out of the block with the fewest live pages, until three blocks are free. A block is erased only when it's about to be filled, and the least worn goes first.
 - **Leveling.** When the next free block has had `wear_gap` more erases than some block that holds data, it's filled with the oldest such data.
-- **A lost erase count** is taken to be that of the block that was written last.
+- **A lost erase count** is taken to be that of the block that was written last, but at most one more than any other free block's. The block that lost it is the next to be used, so that it gets a tag again.
 
 ## Speed
 These are the best of several runs of what `stet build` makes, on one core of a shared 2.5 GHz x86-64 machine, where a run can take twice as long. They include the simulated chip, and use the default options.
@@ -91,7 +91,7 @@ These proofs assume the following, which image.stet and device.stet spell out.
 
 **Whatever the flash does:**
 - No block is erased while the map has a sector's live page in it. Each block's count of live pages is right from startup on, and the map's lists from sectors to pages and back agree.
-- The block that's erased isn't being filled, and is the least worn free one by the Disk's erase counts. The block that's picked for reclamation has the fewest live pages, of those that have any and aren't being filled.
+- The block that's erased isn't being filled, and is the least worn free one by the Disk's erase counts, in which a block with no tag has none. The block that's picked for reclamation has the fewest live pages, of those that have any and aren't being filled.
 - A write is acknowledged only after the flash has finished programming a page with that data, whose tag names the sector and has the data's checksum, and the map has been pointed at that page. Leveling may then move it.
 - A Disk programs a block's pages only after it has finished erasing that block, in order and once each. After a cut in a write, it programs and erases nothing more.
 - A write with a bad sector number or size fails and changes nothing. Startup and reads never program or erase.

@@ -327,7 +327,7 @@ pub fn Disk.write(edit self, sector: Int, data: [u8]) fails Error | PowerLost us
 }
 
 pub fn Disk.wear(self) -> Wear {
-  erases = @histories.erases
+  erases = List.filled_by(@geometry.blocks, block => @histories.estimated_erases(block))
   Wear {
     erase_counts: erases.map(count => Size(count)),
     least: erases.min() else panic("a device has blocks"),
@@ -631,7 +631,7 @@ fn Disk.open_block(edit self, stream: Stream) {
   }
 
   @device.erase(block)
-  @histories.erases[block] += 1
+  @histories.erases[block] = @histories.estimated_erases(block) + 1
   @open[Int(stream)] = OpenBlock { block, next_page: @geometry.first_page(block) }
   @free_wear.set(@map.ranking.places[block], none)
   proof a_block_is_opened(slots, device, @open, @device, Int(stream), block)

@@ -2,23 +2,28 @@
 // erased until it's about to be filled, so a count is off the flash only from the start of an erase
 // to the end of the next program.
 
+// The count of a block with no tag, which is either new or lost its count in a cut. It's the lowest
+// there is, so the block is used first and gets a tag again. If it waited its turn by its estimate,
+// each startup would raise that along with the other blocks' counts, and its turn might never come.
+const untagged: u32 = 0
+
 pub data Histories {
-  // For each block, how often it has been erased.
+  // For each block, how often it has been erased, or `untagged`.
   erases: List<u32>,
 
   // For each block, the sequence number of its latest page, which says how old its data is.
   last_sequences: List<u64>,
+
+  // How often an untagged block is taken to have been erased.
+  estimate: u32 = 0,
+}
+
+pub fn Histories.estimated_erases(self, block: Size) -> u32 {
+  if @erases[block] == untagged { @estimate } else { @erases[block] }
 }
 
 // Collects the blocks' histories at startup.
-pub type Survey {
-  histories: Histories,
-
-  // The blocks that have no tag, which are either new or lost their count in a cut.
-  untagged: List<u32> = [],
-  most_erases: u32 = 0,
-  written_last: Size? = none,
-}
+pub type Survey { histories: Histories, most_erases: u32 = 0, written_last: Size? = none }
 
 pub spec fn Survey.blocks(self) -> Int { @histories.erases.size }
 
@@ -26,7 +31,10 @@ pub fn Survey.new(blocks: Size) -> Survey {
   claim result.blocks() == blocks
 
   Survey {
-    histories: Histories { erases: List.filled(blocks, 0), last_sequences: List.filled(blocks, 0) },
+    histories: Histories {
+      erases: List.filled(blocks, untagged),
+      last_sequences: List.filled(blocks, 0),
+    },
   }
 }
 
@@ -40,23 +48,29 @@ pub inline fn Survey.add(edit self, block: Size, erases: u32, last_sequence: u64
   @written_last = block
 }
 
-pub fn Survey.add_untagged(edit self, block: Size) { @untagged.push(u32(block)) }
-
 pub fn Survey.has_tags(self) -> Bool { @written_last is not none }
 
-pub fn Survey.with_estimates(take self) -> Histories {
+pub fn Survey.with_estimate(take self, free_blocks: [u32]) -> Histories {
   claim result.erases.size == @blocks()
 
-  erases = @estimate()
-  for block in @untagged { @histories.erases[block] = erases }
+  @histories.estimate = @estimate(free_blocks)
   take @histories
 }
 
-fn Survey.estimate(self) -> u32 {
+fn Survey.estimate(self, free_blocks: [u32]) -> u32 {
   // The least worn free block is always used first, so until one is erased twice the rest are new.
   if @most_erases <= 1 { return 0 }
 
   // The block was in use, so it's likely to be as worn as the one that was written last. The mean
   // would count idle blocks too, and frequent cuts would then hide the wear of the busy ones.
-  @histories.erases[@written_last else panic("some block was erased twice")]
+  var erases = @histories.erases[@written_last else panic("some block was erased twice")]
+
+  // But it was the least worn free block, and has been erased once since. Without this limit, each
+  // estimate could build on the last.
+  for block in free_blocks {
+    other = @histories.erases[block]
+    if other != untagged and other < erases { erases = other + 1 }
+  }
+
+  erases
 }

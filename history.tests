@@ -1,13 +1,11 @@
-fn estimated(known: [(u32, u64)?]) -> List<u32> {
+fn estimated(known: [(u32, u64)?], free_blocks: [u32] = []) -> List<u32> {
   var survey = Survey(known.size)
   for block, history in known {
-    match history {
-      some((erases, last_sequence)) => survey.add(block, erases, last_sequence)
-      none => survey.add_untagged(block)
-    }
+    if history is some((erases, last_sequence)) { survey.add(block, erases, last_sequence) }
   }
 
-  survey.with_estimates().erases
+  histories = survey.with_estimate(free_blocks)
+  List.filled_by(known.size, block => histories.estimated_erases(block))
 }
 
 // On a device that's still being filled, a block with no tag is new.
@@ -16,3 +14,7 @@ expect estimated([(1, 3), (1, 7), none]) == [1, 1, 0]
 
 // After that, it's as worn as the block that was written last.
 expect estimated([(2, 10), none, (9, 80), (12, 50)]) == [2, 9, 9, 12]
+expect estimated([(2, 10), none, (9, 80), (12, 50)], [1, 3]) == [2, 9, 9, 12]
+
+// But it's at most one erase ahead of any other free block.
+expect estimated([(2, 10), none, (9, 80), (12, 50)], [0, 1, 3]) == [2, 3, 9, 12]

@@ -258,9 +258,7 @@ simd fn Scan.check_last_pages(
     }
 
     spec var is_torn = false
-    if end == start {
-      @survey.add_untagged(block)
-    } else {
+    if end > start {
       edit spare = batch.chunk(end - 1, spare_size)
       page = @geometry.first_page(first_block) + end - 1
       @survey.add(block, tag.erases(spare), tag.sequence(spare))
@@ -466,9 +464,9 @@ simd fn Scan.findings(take self) -> Findings {
   }
 
   Findings {
-    map: SectorMap(@geometry, pages, take @sectors, take @ranking),
     next_sequence: if @survey.has_tags() { @newest_sequence + 1 } else { 0 },
-    histories: (take @survey).with_estimates(),
+    histories: (take @survey).with_estimate(@ranking.empty()),
+    map: SectorMap(@geometry, pages, take @sectors, take @ranking),
     torn_pages: take @torn_pages,
   }
 }

@@ -21,12 +21,12 @@ const geometries = [
 
 // What the plain version in tests/plain gives for each run.
 const expected: List<Text> = [
-  "1463 cuts, 2974053 programs, 86 to 97 erases a block, mean 92.3, reports 9248863743324302657",
-  "504 cuts, 1003120 programs, 30 to 32 erases a block, mean 31.1, reports 9845782316089737566",
-  "1445 cuts, 2948564 programs, 39 to 51 erases a block, mean 45.8, reports 2236722753458528330",
-  "497 cuts, 1005736 programs, 14 to 16 erases a block, mean 15.6, reports 15194267666111155020",
-  "1166 cuts, 1962514 programs, 21 to 38 erases a block, mean 30.0, reports 6406357158714562497",
-  "622 cuts, 1005766 programs, 14 to 16 erases a block, mean 15.4, reports 3803479519492252019",
+  "1463 cuts, 2974053 programs, 86 to 97 erases a block, mean 92.3, reports 1190340713214487873",
+  "504 cuts, 1003120 programs, 30 to 32 erases a block, mean 31.1, reports 4245463258154942655",
+  "1443 cuts, 2942975 programs, 38 to 52 erases a block, mean 45.7, reports 10857592159051906311",
+  "497 cuts, 1005736 programs, 14 to 16 erases a block, mean 15.6, reports 16665736046229610765",
+  "1166 cuts, 1961749 programs, 21 to 37 erases a block, mean 30.0, reports 8687943443645164900",
+  "622 cuts, 1005766 programs, 14 to 17 erases a block, mean 15.4, reports 15897820919626892397",
 ]
 
 type Controller {

@@ -17,6 +17,7 @@ pub unique type PlainDisk {
   wear_gap: WearGap,
   map: SectorMap,
   histories: List<History>,
+  estimate: u32,
   next_sequence: u64,
   next_pages: [Size?; 3] = [none; 3],
   erases_floor: Size = 0,
@@ -32,8 +33,17 @@ pub fn mount(options: Options = Options {}) -> PlainDisk fails Error | PowerLost
   }
 
   sector_count = (geometry.blocks - reserve) * geometry.pages_per_block
-  startup.Recovered { map, histories, next_sequence } = startup.recover(geometry, sector_count)
-  PlainDisk { geometry, sector_count, wear_gap: options.wear_gap, map, histories, next_sequence }
+  startup.Recovered { map, histories, estimate, next_sequence } =
+    startup.recover(geometry, sector_count)
+  PlainDisk {
+    geometry,
+    sector_count,
+    wear_gap: options.wear_gap,
+    map,
+    histories,
+    estimate,
+    next_sequence,
+  }
 }
 
 pub fn PlainDisk.sector_size(self) -> Size { @geometry.page_size }
@@ -71,7 +81,8 @@ pub fn PlainDisk.write(edit self, sector: Int, data: [u8]) fails Error | PowerLo
 }
 
 pub fn PlainDisk.wear(self) -> Wear {
-  erase_counts = @histories.map(block => Size(block.erases))
+  erase_counts =
+    @histories.map(block => Size(if block.erases == 0 { @estimate } else { block.erases }))
   Wear {
     least: erase_counts.min() else panic("a device has blocks"),
     most: erase_counts.max() else panic("a device has blocks"),
@@ -98,7 +109,7 @@ fn PlainDisk.reclaim(edit self) {
 fn PlainDisk.level_wear(edit self) {
   limit = Int(@histories[@next_free_block()].erases) - @wear_gap
   if limit < @erases_floor { return }
-  @erases_floor = @wear().least
+  @erases_floor = @histories.map(block => block.erases).min() else panic("a device has blocks")
 
   edit reclaimed = @next_pages[Int(Stream.reclaimed)]
   if reclaimed is some(page) and @histories[@geometry.block_of(page)].erases <= limit {
@@ -158,6 +169,7 @@ fn PlainDisk.append(edit self, stream: Stream, sector: Size, data: [u8], data_ch
 fn PlainDisk.open_block(edit self) -> Size {
   block = @next_free_block()
   Flash.erase(block)
+  if @histories[block].erases == 0 { @histories[block].erases = @estimate }
   @histories[block].erases += 1
   @geometry.first_page(block)
 }

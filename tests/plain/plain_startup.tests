@@ -5,9 +5,10 @@ import ftl/flash { Flash, Geometry }
 import ./plain_map { SectorMap }
 import ./plain_tag as tag { Tag }
 
+// A block with no tag has 0 for its erases.
 pub data History { erases: u32, last_sequence: u64 }
 
-pub data Recovered { map: SectorMap, histories: List<History>, next_sequence: u64 }
+pub data Recovered { map: SectorMap, histories: List<History>, estimate: u32, next_sequence: u64 }
 
 pub fn recover(geometry: Geometry, sectors: Size) -> Recovered {
   var tags = List<Tag?>(), next_sequence = u64(0)
@@ -23,11 +24,16 @@ pub fn recover(geometry: Geometry, sectors: Size) -> Recovered {
   for block in 0..geometry.blocks { forget_torn_page(edit tags, geometry, block) }
 
   var map = newest_pages(tags, geometry, sectors)
+  histories = known.map(history => history else History { erases: 0, last_sequence: 0 })
+  estimate = estimate_for(
+    known.filter_map(history => history),
+    map.ranking.empty().map(block => histories[block].erases),
+  )
   if map.ranking.empty().is_empty() and without_last_copies(tags, map, geometry) is some(undone) {
     map = undone
   }
 
-  Recovered { map, histories: with_estimates(known), next_sequence }
+  Recovered { map, histories, estimate, next_sequence }
 }
 
 fn without_last_copies(tags: [Tag?], map: SectorMap, geometry: Geometry) -> SectorMap? {
@@ -70,13 +76,10 @@ fn newest_pages(tags: [Tag?], geometry: Geometry, sectors: Size) -> SectorMap {
   map
 }
 
-fn with_estimates(known: [History?]) -> List<History> {
-  erases = estimate(known.filter_map(history => history))
-  known.map(history => history else History { erases, last_sequence: 0 })
-}
-
-fn estimate(known: [History]) -> u32 {
+fn estimate_for(known: [History], free_erases: [u32]) -> u32 {
   if known.all(history => history.erases <= 1) { return 0 }
 
-  known.max_by(history => history.last_sequence)?.erases else panic("some block was erased twice")
+  last = known.max_by(history => history.last_sequence) else panic("some block was erased twice")
+  least_free = free_erases.filter(erases => erases > 0).min() else return last.erases
+  min(last.erases, least_free + 1)
 }
