@@ -91,6 +91,18 @@ test "damaged data is still reported after it has been copied" with Flash = Chip
   expect disk.read(0) fails Error.damaged(0)
 }
 
+test "damaged data is still reported after a copy and a restart" with Flash = Chip(small) {
+  Flash.program(0, "rock", tag_for(0, 0, "rock"))
+  Flash.program(1, "sane", tag_for(0, 1, "sand"))
+  Flash.program(2, "clay", tag_for(1, 2, "clay"))
+  var rng = random.new(1)
+  for _ in 0..100 {
+    var disk = mount()
+    expect disk.read(0) fails Error.damaged(0)
+    disk.write(1 + rng.below(11), "silt")
+  }
+}
+
 test "if copies took the last free block, startup goes back to the originals"
     with Flash = Chip(small) {
   for block in 0..6 {
