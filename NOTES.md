@@ -19,4 +19,4 @@
 - If the power fails during the leveling that follows a write, the write is acknowledged, and the next call fails with `PowerLost`.
 - Erase counts are exact until a cut interrupts an erase or a block's first program. Then an erase may go uncounted, or the count is estimated. Until some block has been erased twice, a block with no tag counts as new.
 - If every block holds the only copy of something, which no cut can cause, sectors can be read, and writes fail with `no_free_block`.
-- A device has fewer than 2^32 pages, and a page is under 512 MiB. An erase count has 32 bits and a sequence number 64, and overflowing either panics.
+- A device has fewer than 2^32 pages, and a page is under 512 MiB. An erase count has 31 bits and a sequence number 64, and overflowing either panics.

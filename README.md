@@ -43,7 +43,7 @@ After a cut, a Disk fails with `PowerLost` until you mount again. Use only the l
 demo/main.stet bores a tunnel through 379 brownouts. Build it with `stet build demo/main.stet -o tmp/demo`, and run `tmp/demo`.
 
 ## How it works
-- **Writing.** Each write goes to a fresh page. Its 32 spare bytes hold the sector number, a sequence number, the block's erase count and checksums (tag.stet).
+- **Writing.** Each write goes to a fresh page. Its 32 spare bytes hold the sector number, a sequence number, the block's erase count and checksums (tag.stet). A copy of damaged data is marked there, so that startup doesn't take it for a torn write.
 - **Startup** reads the spare bytes, and takes each sector's newest page (scan.stet). If a cut left no block free, it goes back to the originals of the last copies (startup.stet).
 - **Reclamation** copies out of the block with the fewest live pages, until three blocks are free. A block is erased only when it's about to be filled, and the least worn goes first.
 - **Leveling.** When the next free block has had `wear_gap` more erases than some block that holds data, it's filled with the oldest such data.
@@ -87,7 +87,7 @@ These proofs assume the following, which image.stet and device.stet spell out.
 - A page reads as it was programmed until its block is erased. A cut can only leave ones in place of zeros, in the page that was being programmed or the block that was being erased, and those bits then read the same every time. The simulated chip is only tested to tear pages in that way.
 - Only the latest Disk touches the flash.
 
-**On any flash that reads the same each time,** even if it's damaged, startup gives each sector its newest whole page. A page counts as whole if its tag passes its checksum, and so does its data if it's the last tagged page of its block. The one exception is when those pages leave no block empty. Startup then takes the newest outside the block that was written last, if every sector has one there with the same data checksum.
+**On any flash that reads the same each time,** even if it's damaged, startup gives each sector its newest whole page. A page counts as whole if its tag passes its checksum, and so does its data if it's the last tagged page of its block and isn't marked as damaged. The one exception is when those pages leave no block empty. Startup then takes the newest outside the block that was written last, if every sector has one there with the same data checksum.
 
 **Whatever the flash does:**
 - No block is erased while the map has a sector's live page in it. Each block's count of live pages is right from startup on, and the map's lists from sectors to pages and back agree.
@@ -103,5 +103,5 @@ These proofs assume the following, which image.stet and device.stet spell out.
 ## What's only tested
 - Mounts and writes succeed once the power holds, so the device never gets stuck. The tests compare small devices with a plain list while they cut the power at every operation of a workload with each kind of tear, again at every operation of the next write, and in random storms. Before each erase, they also check that every sector's newest whole page outside that block has its data.
 - The erase counts and their estimates, the choice of cold data, the evenness of wear, the amount of copying and the speed.
-- Damaged data is reported, even after it has been copied.
+- Damaged data is reported, through any copies, cuts and startups. NOTES.md says which damage startup can't tell from a cut.
 - The fast code gives the same answers, and leaves the same bits on the chip, as the plain version in tests/plain. They're compared through cuts, and on flash with damaged and conflicting tags.

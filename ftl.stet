@@ -358,7 +358,7 @@ fn Disk.store(edit self, sector: Size, data: [u8]) {
   claim @has_written(old @contents, sector, data, succeeds)
   claim fails or @has_added_to(:fresh, old self)
 
-  @append(:fresh, sector, data, tag.checksum(data))
+  @append(:fresh, sector, data, tag.checksum(data), is_damaged: false)
 }
 
 spec fn Disk.has_programmed(self, sector: Size, data: [u8], checksum: Int, sequence: Int) -> Bool {
@@ -485,14 +485,24 @@ fn Disk.copy_if_live(edit self, page: Size, stream: Stream, edit data: [u8]) -> 
 
   spare = @device.read(page, edit data)
 
-  // A new checksum would make damaged data look sound.
-  @append(stream, sector, data, tag.data_checksum(spare))
+  // A new checksum would make damaged data look sound. With just the old one, startup could take
+  // the copy for a torn write.
+  checksum = tag.data_checksum(spare)
+  @append(stream, sector, data, checksum, is_damaged: tag.checksum(data) != checksum)
   true
 }
 
-fn Disk.append(edit self, stream: Stream, sector: Size, data: [u8], data_checksum: u64) {
+fn Disk.append(
+  edit self,
+  stream: Stream,
+  sector: Size,
+  data: [u8],
+  data_checksum: u64,
+  is_damaged: Bool,
+) {
   proved require not @device.is_interrupted, sector < @sector_count
-  proved require @may_append(stream, sector, data, data_checksum)
+  proved require @may_append(stream, sector, data, data_checksum),
+    not (@is_tracked() and is_damaged)
   claim if succeeds {
     @has_programmed(sector, data, data_checksum, old @next_sequence)
   }
@@ -502,7 +512,7 @@ fn Disk.append(edit self, stream: Stream, sector: Size, data: [u8], data_checksu
   claim fails or @has_added_to(stream, old self)
 
   if @open[Int(stream)] is none { @open_block(stream) }
-  @program_next(stream, sector, data, data_checksum)
+  @program_next(stream, sector, data, data_checksum, is_damaged)
 }
 
 inline fn Disk.program_next(
@@ -511,9 +521,11 @@ inline fn Disk.program_next(
   sector: Size,
   data: [u8],
   data_checksum: u64,
+  is_damaged: Bool,
 ) {
   proved require not @device.is_interrupted, sector < @sector_count
-  proved require @may_append(stream, sector, data, data_checksum)
+  proved require @may_append(stream, sector, data, data_checksum),
+    not (@is_tracked() and is_damaged)
   claim if succeeds {
     @has_programmed(sector, data, data_checksum, old @next_sequence)
   }
@@ -528,6 +540,7 @@ inline fn Disk.program_next(
     sequence: @next_sequence,
     erases: @histories.erases[block],
     data_checksum,
+    is_damaged,
   }
 
   spare = page_tag.encode()

@@ -12,6 +12,12 @@ pub spec fn Page.is_tagged(self) -> Bool { tag.passes_checksum(@spare) }
 // So is the data.
 pub spec fn Page.is_whole(self) -> Bool { @is_tagged() and tag.checksum_of(@data) == @checksum() }
 
+// The tag says that the data was damaged before it was copied here.
+pub spec fn Page.is_damaged(self) -> Bool { tag.is_damaged(@spare) }
+
+// Nothing about the page suggests that its program was cut.
+pub spec fn Page.stands_alone(self) -> Bool { @is_whole() or (@is_tagged() and @is_damaged()) }
+
 pub spec fn Page.sector(self) -> u32 { @spare.load_le32(0) }
 
 pub spec fn Page.sequence(self) -> u64 { @spare.load_le64(4) }
@@ -81,12 +87,13 @@ pub spec fn Image.is_left_by(self, cut: Cut, whole: Image) -> Bool {
 
 pub spec fn Image.block_of(self, page: Int) -> Int { page / @geometry.pages_per_block }
 
-// Returns whether startup should consider the page. Its tag has to be whole, and so does its data
-// unless a later page of its block has a tag. Then it wasn't torn by a cut in its program.
+// Returns whether startup should consider the page. Its tag has to be whole. So does its data,
+// unless the tag says that it's damaged, or a later page of its block has a tag. Then a cut in its
+// program isn't what spoiled it.
 pub spec fn Image.counts(self, page: Int) -> Bool {
   opaque
 
-  0 <= page < @size() and @at(page).is_tagged() and (@at(page).is_whole() or @is_followed(page))
+  0 <= page < @size() and @at(page).is_tagged() and (@at(page).stands_alone() or @is_followed(page))
 }
 
 pub spec fn Image.is_followed(self, page: Int) -> Bool {

@@ -263,8 +263,10 @@ simd fn Scan.check_last_pages(
       page = @geometry.first_page(first_block) + end - 1
       @survey.add(block, tag.erases(spare), tag.sequence(spare))
 
-      // A page that has already been outbid is ignored whatever its data is.
-      if tag.sequence(spare) >= (@bids.get(tag.sector(spare)) else no_bid) >> 32 {
+      // A page that has already been outbid is ignored whatever its data is. A copy of damaged data
+      // stands whatever its data is, or an older write would take its place.
+      is_outbid = tag.sequence(spare) < (@bids.get(tag.sector(spare)) else no_bid) >> 32
+      if not is_outbid and not tag.is_damaged(spare) {
         _ = device.read(page, edit @page_data)
         if tag.checksum(@page_data) != tag.data_checksum(spare) {
           spare.fill(blank)

@@ -2,7 +2,7 @@
 //
 //     0..4    sector
 //     4..12   sequence
-//     12..16  erases
+//     12..16  erases, and is_damaged in the top bit
 //     16..24  checksum of the page's data
 //     24..32  checksum of bytes 0..24
 //
@@ -13,27 +13,38 @@ import ./crc32c
 import ./flash { Spare, max_page_size, spare_size }
 
 const checked_size = 24
+const damaged_bit = 1 << 31
+
+pub type EraseCount = u32 where it < damaged_bit
 
 pub data Tag {
   sector: u32,
-  sequence: u64,  // Of a sector's pages, the one with the highest is live.
-  erases: u32,    // How often the page's block has been erased.
+  sequence: u64,       // Of a sector's pages, the one with the highest is live.
+  erases: EraseCount,  // How often the page's block has been erased.
   data_checksum: u64,
+
+  // The page is a copy of data that already didn't match its checksum.
+  is_damaged: Bool = false,
 }
 
 pub simd fn Tag.encode(self) -> Spare {
   claim decode(result) == self
   claim is_tag_for(result, @sector, @data_checksum) and sequence(result) == @sequence
+  claim is_damaged(result) == @is_damaged
 
   var spare: Spare = [0; spare_size]
 
   // Whole words are stored, because loading a word that was stored in parts stalls the processor.
   spare.store_le64(0, u64(@sector) | (@sequence <<% 32))
-  spare.store_le64(8, (@sequence >> 32) | (u64(@erases) << 32))
+  spare.store_le64(8, (@sequence >> 32) | (u64(@erases_and_damage()) << 32))
   spare.store_le64(16, @data_checksum)
   spare.store_le64(checked_size, own_checksum(spare))
   proof fields_in_words(spare, self)
   spare
+}
+
+fn Tag.erases_and_damage(self) -> u32 {
+  if @is_damaged { @erases + damaged_bit } else { @erases }
 }
 
 // Returns none if the spare bytes are blank or torn.
@@ -45,6 +56,7 @@ pub fn decode(spare: Spare) -> Tag? {
     sequence: sequence(spare),
     erases: erases(spare),
     data_checksum: data_checksum(spare),
+    is_damaged: is_damaged(spare),
   }
 }
 
@@ -75,7 +87,9 @@ pub fn sector(spare: [u8]) -> u32 { spare.load_le32(0) }
 
 pub fn sequence(spare: [u8]) -> u64 { spare.load_le64(4) }
 
-pub fn erases(spare: [u8]) -> u32 { spare.load_le32(12) }
+pub fn erases(spare: [u8]) -> EraseCount { spare.load_le32(12) % damaged_bit }
+
+pub fn is_damaged(spare: [u8]) -> Bool { spare.load_le32(12) >= damaged_bit }
 
 pub fn data_checksum(spare: [u8]) -> u64 { spare.load_le64(16) }
 
@@ -142,10 +156,10 @@ proof fn word_has_its_bytes_ones(bytes: [u8], at: Size) {
 
 proof fn fields_in_words(spare: Spare, tag: Tag) {
   require spare.load_le64(0) == (u64(tag.sector) | (tag.sequence <<% 32))
-  require spare.load_le64(8) == ((tag.sequence >> 32) | (u64(tag.erases) << 32))
+  require spare.load_le64(8) == ((tag.sequence >> 32) | (u64(tag.erases_and_damage()) << 32))
   claim sector(spare) == tag.sector
     and sequence(spare) == tag.sequence
-    and erases(spare) == tag.erases
+    and spare.load_le32(12) == tag.erases_and_damage()
 
   prove spare.load_le64(0) == spare.load_le32(0) + spare.load_le32(4) * (1 << 32)
 }

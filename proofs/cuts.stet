@@ -310,6 +310,7 @@ pub spec fn can_program(image: Image, page: Int, new: Page) -> Bool {
   0 <= page < image.size()
     and is_filled_to(image, page)
     and new.is_whole()
+    and not new.is_damaged()
     and new.data.size <= Size.max_items()
     and image.is_older_than(new.sequence())
 }
@@ -322,7 +323,7 @@ proof fn others_count_as_before(left: Image, image: Image, page: Int) {
     other == page or left.counts(other) == image.counts(other)
   }
 
-  claim left.counts(page) == left.at(page).is_whole() and not image.at(page).is_tagged()
+  claim left.counts(page) == left.at(page).stands_alone() and not image.at(page).is_tagged()
 
   prove not left.is_followed(page)
 }
@@ -406,7 +407,7 @@ proof fn a_torn_page_is_passed_over(
   contents: Contents,
 ) {
   require points_to(image, pages, contents), 0 <= page < image.size(), is_filled_to(image, page)
-  require left.geometry == image.geometry, not left.at(page).is_whole()
+  require left.geometry == image.geometry, not left.at(page).stands_alone()
   require every other in 0..image.size() { other == page or left.at(other) == image.at(other) }
   claim only_loses(left, image, image.block_of(page)) and spares_the_pages(left, image, pages)
 }

@@ -233,6 +233,7 @@ spec fn is_next(
     and image.block_of(page) == open.block
     and open.block < map.geometry.blocks
     and new.is_whole()
+    and not new.is_damaged()
     and new.sequence() == next_sequence
     and new.sector() < map.pages.size
     and new.data.size <= Size.max_items()

@@ -224,13 +224,13 @@ proof fn a_block_is_checked(
   require if is_torn {
     end > start
       and is_blanked(spare_at(batch, end - 1))
-      and not image.at(last).is_whole()
+      and not image.at(last).stands_alone()
       and every at in 0..size {
         at == end - 1 or spare_at(batch, at) == spare_at(batch_before, at)
       }
   } else {
     batch == batch_before
-      and (end == start or image.at(last).is_whole() or is_outbid(image.at(last), scan.bids))
+      and (end == start or image.at(last).stands_alone() or is_outbid(image.at(last), scan.bids))
   }
 
   claim scan.has_checked(were_torn, image, batch, first, start + per_block, ignored)

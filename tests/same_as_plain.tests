@@ -131,6 +131,7 @@ fn Pair.scribble(edit self, page: Size, sectors: Int, sequences: [u64]) {
     sequence: sequences[@rng.below(sequences.size)] + u64(@rng.below(6)),
     erases: u32(@rng.below(4)),
     data_checksum: plain_tag.checksum(data),
+    is_damaged: @rng.below(8) == 0,
   }.encode()
 
   match @rng.below(12) {

@@ -156,6 +156,7 @@ fn PlainDisk.append(edit self, stream: Stream, sector: Size, data: [u8], data_ch
     sequence: @next_sequence,
     erases: @histories[block].erases,
     data_checksum,
+    is_damaged: tag.checksum(data) != data_checksum,
   }
 
   Flash.program(page, data, page_tag.encode())

@@ -57,7 +57,10 @@ fn forget_torn_page(edit tags: [Tag?], geometry: Geometry, block: Size) {
     last_tag = tags[page] else continue
     var data = List.filled(geometry.page_size, u8(0))
     _ = Flash.read(page, edit data)
-    if tag.checksum(data) != last_tag.data_checksum { tags[page] = none }
+    if not last_tag.is_damaged and tag.checksum(data) != last_tag.data_checksum {
+      tags[page] = none
+    }
+
     return
   }
 }

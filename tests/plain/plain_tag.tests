@@ -5,13 +5,19 @@ import ftl/flash { Spare, spare_size }
 
 const checked_size = 24
 
-pub data Tag { sector: u32, sequence: u64, erases: u32, data_checksum: u64 }
+pub data Tag {
+  sector: u32,
+  sequence: u64,
+  erases: u32,
+  data_checksum: u64,
+  is_damaged: Bool = false,
+}
 
 pub fn Tag.encode(self) -> Spare {
   var spare: Spare = [0; spare_size]
   spare.store_le32(0, @sector)
   spare.store_le64(4, @sequence)
-  spare.store_le32(12, @erases)
+  spare.store_le32(12, @erases | (u32(Int(@is_damaged)) << 31))
   spare.store_le64(16, @data_checksum)
   spare.store_le64(checked_size, checksum(spare[..checked_size]))
   spare
@@ -23,8 +29,9 @@ pub fn decode(spare: Spare) -> Tag? {
   Tag {
     sector: spare.load_le32(0),
     sequence: spare.load_le64(4),
-    erases: spare.load_le32(12),
+    erases: spare.load_le32(12) & 0x7fff_ffff,
     data_checksum: data_checksum(spare),
+    is_damaged: spare[15] >= 0x80,
   }
 }
 
