@@ -1,4 +1,5 @@
-// Makes a million writes to a full device of 65,536 pages, and fails if they take ten seconds.
+// Makes a million writes to a full device of 65,536 pages, for each of several shapes, gaps and
+// loads. It fails if any takes ten seconds, as it will if a write's work grows with the device.
 
 import ftl { Options }
 import random
@@ -27,4 +28,10 @@ fn run(pages_per_block: Int, options: Options, busy: Int) {
   }
 }
 
-fn main() { run(2, Options { wear_gap: 1 }, pages) }
+fn main() {
+  for pages_per_block in [4096, 64, 4, 2, 1] {
+    for wear_gap in [16, 4, 1] {
+      for busy in [8, pages / 10, pages] { run(pages_per_block, Options { wear_gap }, busy) }
+    }
+  }
+}
