@@ -46,7 +46,7 @@ demo/main.stet bores a tunnel through 379 brownouts. Build it with `stet build d
 - **Writing.** Each write goes to a fresh page. Its 32 spare bytes hold the sector number, a sequence number, the block's erase count and checksums (tag.stet). A copy of damaged data is marked there, so that startup doesn't take it for a torn write.
 - **Startup** reads the spare bytes, and takes each sector's newest page (scan.stet). If a cut left no block free, it goes back to the originals of the last copies (startup.stet).
 - **Reclamation** copies out of the block with the fewest live pages, until three blocks are free. A block is erased only when it's about to be filled, and the least worn goes first.
-- **Leveling.** When the next free block has had `wear_gap` more erases than some block that holds data, it's filled with the oldest such data.
+- **Leveling.** When the next free block has had `wear_gap` more erases than some block that holds data, it's filled with the oldest such data (cold_blocks.stet).
 - **A lost erase count** is taken to be that of the block that was written last, but at most one more than any other free block's. The block that lost it is the next to be used, so that it gets a tag again.
 
 ## Speed
@@ -68,7 +68,7 @@ bench/million_writes.stet makes a million writes to a full device of 32,768 page
 | To 8 busy sectors | 0.2 s | 1.05 | 18 to 35 |
 | 90% to a tenth of the sectors | 0.4 s | 2.90 | 81 to 98 |
 | At random | 0.5 s | 2.65 | 77 to 85 |
-| At random, with 873 cuts and startups | 1.0 s | 2.68 | 77 to 88 |
+| At random, with 898 cuts and startups | 1.0 s | 2.68 | 77 to 88 |
 
 A larger reserve means less copying.
 

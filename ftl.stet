@@ -9,6 +9,7 @@
 
 pub module
 
+import ./cold_blocks { ColdBlocks }
 import ./cuts { Contents }
 import ./device { Device }
 import ./flash { Flash, Geometry, PowerLost }
@@ -113,8 +114,8 @@ pub unique type Disk {
   // The erase count of each free block, by its place in the ranking.
   free_wear: Tournament,
 
-  // No block has had fewer erases than this. It saves searching for cold data when wear is even.
-  erases_floor: Size = 0,
+  // The blocks that leveling can take data from.
+  cold: ColdBlocks = ColdBlocks(),
 
   // For proofs: what the sectors should read as, and whether the flash held that at startup.
   contents: ProofOnly<Contents>,
@@ -411,8 +412,6 @@ fn Disk.level_wear(edit self) {
   claim @still_holds(old @contents)
 
   limit = Int(@histories.erases[@next_free_block()]) - @wear_gap
-  if limit < @erases_floor { return }
-  @erases_floor = @histories.erases.min() else panic("a device has blocks")
 
   // While nothing needs reclaiming, the block that's open for it would never be erased.
   if @open[Int(Stream.reclaimed)] is some(open) and @histories.erases[open.block] <= limit {
@@ -452,21 +451,8 @@ fn Disk.fill_with_cold_data(edit self, coldest: Size, limit: Int) {
 
 // Returns the block with the oldest data, of those that have had at most `limit` erases. The least
 // worn block won't do, since it may have just been freed and given hot data.
-fn Disk.coldest_block(self, limit: Int) -> Size? {
-  var coldest: Size? = none, oldest = u64.max_value()
-  for block, erases in @histories.erases {
-    if erases > limit or @histories.last_sequences[block] > oldest { continue }
-    if @map.ranking.live[block] == 0 or is_open(@open, block) { continue }
-
-    // Only another writer could leave a tie. It goes to the block that's ranked first.
-    if coldest is some(other) and @histories.last_sequences[block] == oldest {
-      if @map.ranking.places[other] < @map.ranking.places[block] { continue }
-    }
-
-    (coldest, oldest) = (block, @histories.last_sequences[block])
-  }
-
-  coldest
+fn Disk.coldest_block(edit self, limit: Int) -> Size? {
+  @cold.oldest(limit, @histories, @map.ranking.live, block => is_open(@open, block))
 }
 
 // `data` is scratch space for one page.
@@ -574,6 +560,7 @@ inline fn Disk.program_next(
   })
 
   is_full = page + 1 == @geometry.first_page(block + 1)
+  if is_full { @cold.add(block, @histories) }
   @open[Int(stream)] = if is_full { none } else { OpenBlock { block, next_page: page + 1 } }
   proof a_page_is_used(slots, device, @open, @device, Int(stream))
   proof stays_in_step(@free_wear, @map, slots, @open, @histories.erases, block)
@@ -672,6 +659,7 @@ fn Disk.close(edit self, stream: Stream) {
 
   spec slots = @open
   open = @open[Int(stream)].take() else return
+  @cold.add(open.block, @histories)
   proof closing_is_sound(@device.image, @map, slots, @open, @next_sequence, @contents, Int(stream))
   place = @map.ranking.places[open.block]
   if place < @map.empty_blocks().size {

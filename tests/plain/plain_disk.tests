@@ -136,7 +136,7 @@ fn PlainDisk.fill_with_cold_data(edit self, limit: Int) {
 
 fn PlainDisk.coldest_block(self, limit: Int) -> Size? {
   @map.ranking.occupied().filter(block => not @is_open(block)).min_by(block => {
-    (@histories[block].erases > limit, @histories[block].last_sequence)
+    (@histories[block].erases > limit, @histories[block].last_sequence, block)
   })
 }
 
