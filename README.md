@@ -36,7 +36,7 @@ fn main() {
 | `disk.wear()` | Each block's erase count, and the least, the most and the mean. |
 | `disk.activity` | The writes and copies since this mount, and their `amplification()`. |
 
-After a cut, a Disk fails with `PowerLost` until you mount again. Use only the latest Disk. For another device, provide the `Flash` port in flash.stet.
+After a cut in a write, a Disk fails with `PowerLost` until you mount again. Use only the latest Disk: nothing checks that, and an earlier one can destroy data. For another device, provide the `Flash` port in flash.stet.
 
 `Options` has `reserve_blocks`, which is a fifth of the device by default and at least 4, and `wear_gap`, which is 16.
 
@@ -70,7 +70,9 @@ bench/million_writes.stet makes a million writes to a full device of 32,768 page
 | At random | 0.5 s | 2.65 | 77 to 85 |
 | At random, with 898 cuts and startups | 1.0 s | 2.68 | 77 to 88 |
 
-A larger reserve means less copying.
+A larger reserve means less copying. With the smallest, 4 blocks, the random writes above take about 54 programs each.
+
+bench/shapes.stet makes a million writes to 65,536 pages of one byte, in blocks of 1 to 4,096 pages and with gaps down to 1. Each takes under a second.
 
 The checksums use the processor's carry-less multiplication (crc32c.stet). `stet run` and `stet test` imitate that instruction, and take about 20 µs for a write of 512 bytes, so use `stet build` or `stet test --optimized` for a large load. Expect a target that lacks the instruction to be slow too.
 
@@ -102,6 +104,6 @@ These proofs assume the following, which image.stet and device.stet spell out.
 
 ## What's only tested
 - Mounts and writes succeed once the power holds, so the device never gets stuck. The tests compare small devices with a plain list while they cut the power at every operation of a workload with each kind of tear, again at every operation of the next write, and in random storms. Before each erase, they also check that every sector's newest whole page outside that block has its data.
-- The erase counts and their estimates, the choice of cold data, the evenness of wear, the amount of copying and the speed.
+- The erase counts and their estimates, the choice of cold data, the evenness of wear, the amount of copying and the speed. bench/wear_under_cuts.stet checks the chip's true wear on 400 devices with frequent cuts.
 - Damaged data is reported, through any copies, cuts and startups. NOTES.md says which damage startup can't tell from a cut.
 - The fast code gives the same answers, and leaves the same bits on the chip, as the plain version in tests/plain. They're compared through cuts, and on flash with damaged and conflicting tags.

@@ -56,7 +56,7 @@ pub fn Chip.new(geometry: Geometry, seed: Int = 0) -> Chip {
 }
 
 // Lets this many more programs and erases finish, and cuts the power during the next one. With no
-// `tear`, each page that it touches gets one at random.
+// `tear`, each page that it touches gets one at random. If the power was off, this turns it on.
 pub fn Chip.cut_power_after(edit self, operations: Size, tear: Tear? = none) {
   @power = :failing(operations)
   @tear = tear
