@@ -29,18 +29,30 @@ fn main() {
 
 | Call | What it does |
 |-|-|
-| `ftl.mount(options)` | Rebuilds the map, and returns a Disk. A new chip needs no formatting. |
+| `ftl.mount(options)` | Rebuilds the map, returns a Disk, and finishes the device's earlier ones. A new chip needs no formatting. |
 | `disk.write(sector, data)` | Replaces a sector, which is one page long. Once it returns, the data survives any cut. |
 | `disk.read(sector)` | Returns the data, or none if the sector was never written. `read_into` fills your own buffer. |
 | `disk.sector_count`, `disk.sector_size()` | The device's size. |
 | `disk.wear()` | Each block's erase count, and the least, the most and the mean. |
 | `disk.activity` | The writes and copies since this mount, and their `amplification()`. |
 
-After a cut in a write, a Disk fails with `PowerLost` until you mount again. Use only the latest Disk: nothing checks that, and an earlier one can destroy data. For another device, provide the `Flash` port in flash.stet.
+After a cut in a write, that Disk's reads and writes always fail with `PowerLost`, so mount again for a new one.
+
+Once a mount succeeds, the device's other Disks are finished for good. Their `write`, `read` and `read_into` fail with `Error.mounted_again`, whatever the sector or the size, and leave the flash and your buffer alone. One that a cut had stopped keeps to `PowerLost`. Their sizes, activity and wear reports stay as they were. A mount that fails finishes no Disk.
+
+Use a Disk only with the device that it came from. Using it with another, even a copy of its Chip, is your mistake. It may go unnoticed, and can destroy data.
 
 `Options` has `reserve_blocks`, which is a fifth of the device by default and at least 4, and `wear_gap`, which is 16.
 
 demo/main.stet bores a tunnel through 379 brownouts. Build it with `stet build demo/main.stet -o tmp/demo`, and run `tmp/demo`.
+
+## Your own device
+Provide the `Flash` port in flash.stet. Besides its geometry, reads, programs and erases, a device has to keep a count of its mounts, by which a Disk tells whether it's the latest.
+- `count_mount()` adds one and returns the new count, and `mount_count()` returns the count. Neither can fail, even with the power off.
+- Keep the count in memory, one for each device. It has to last as long as any Disk does, so a cut mustn't reset it.
+- A provider that wraps another passes both on, with `forward count_mount, mount_count`.
+
+A Disk asks once, as each call begins. If threads share a device, let only one at a time mount it, read or write.
 
 ## How it works
 - **Writing.** Each write goes to a fresh page. Its 32 spare bytes hold the sector number, a sequence number, the block's erase count and checksums (tag.stet). A copy of damaged data is marked there, so that startup doesn't take it for a torn write.
@@ -80,14 +92,14 @@ The checksums use the processor's carry-less multiplication (crc32c.stet). `stet
 **Through any series of writes, cuts and startups,** beginning with a new device:
 - An acknowledged write reads back, byte for byte, until it's replaced. A sector that was never written reads as none.
 - An interrupted write leaves its sector wholly old or wholly new, and it then stays that way. No other sector changes, even if the cut comes in reclamation, leveling or an erase. So no erase takes the only copy of anything.
-- A valid read fails only if the power does.
+- A valid read on the latest Disk fails only if the power does.
 - Each new page has a higher sequence number than any whole tag on the flash.
 
 That's proved a call at a time, in terms of `holds` (cuts.stet), which says that the flash holds certain sectors. A new device holds none. If the flash holds some, startup finds just those, a read returns them, and a write leaves it holding the old or the new ones, whatever bits a cut has left.
 
 These proofs assume the following, which image.stet and device.stet spell out.
 - A page reads as it was programmed until its block is erased. A cut can only leave ones in place of zeros, in the page that was being programmed or the block that was being erased, and those bits then read the same every time. The simulated chip is only tested to tear pages in that way.
-- Only the latest Disk touches the flash.
+- Only the device's own Disks touch its flash, one call at a time, and it counts mounts as the port asks. The simulated chip's count is only tested.
 
 **On any flash that reads the same each time,** even if it's damaged, startup gives each sector its newest whole page. A page counts as whole if its tag passes its checksum, and so does its data if it's the last tagged page of its block and isn't marked as damaged. The one exception is when those pages leave no block empty. Startup then takes the newest outside the block that was written last, if every sector has one there with the same data checksum.
 
@@ -96,6 +108,8 @@ These proofs assume the following, which image.stet and device.stet spell out.
 - The block that's erased isn't being filled, and is the least worn free one by the Disk's erase counts, in which a block with no tag has none. The block that's picked for reclamation has the fewest live pages, of those that have any and aren't being filled.
 - A write is acknowledged only after the flash has finished programming a page with that data, whose tag names the sector and has the data's checksum, and the map has been pointed at that page. Leveling may then move it.
 - A Disk programs a block's pages only after it has finished erasing that block, in order and once each. After a cut in a write, it programs and erases nothing more.
+- A mount is counted once if it succeeds, and not at all if it fails. Its Disk keeps the count that it got, and no read or write counts a mount.
+- Unless the device gives that same count during the call, a read or a write fails, programs and erases nothing, and leaves the buffer alone. If it gives another, the error is `mounted_again`.
 - A write with a bad sector number or size fails and changes nothing. Startup and reads never program or erase.
 - A torn tag is refused, and torn data doesn't match its checksum. A whole tag reads back as it was written.
 - The CRCs are CRC-32C, given std's definitions of that and of the carry-less multiplication.
@@ -104,6 +118,7 @@ These proofs assume the following, which image.stet and device.stet spell out.
 
 ## What's only tested
 - Mounts and writes succeed once the power holds, so the device never gets stuck. The tests compare small devices with a plain list while they cut the power at every operation of a workload with each kind of tear, again at every operation of the next write, and in random storms. Before each erase, they also check that every sector's newest whole page outside that block has its data.
+- A Disk that a cut has stopped keeps to `PowerLost` after a later mount. tests/many_disks.tests calls all the Disks of two chips at random, among mounts, failed mounts and cuts, and checks each answer.
 - The erase counts and their estimates, the choice of cold data, the evenness of wear, the amount of copying and the speed. bench/wear_under_cuts.stet checks the chip's true wear on 400 devices with frequent cuts.
 - Damaged data is reported, through any copies, cuts and startups. NOTES.md says which damage startup can't tell from a cut.
 - The fast code gives the same answers, and leaves the same bits on the chip, as the plain version in tests/plain. They're compared through cuts, and on flash with damaged and conflicting tags.

@@ -32,6 +32,7 @@ pub type Chip {
   power: Power = :on,
   tear: Tear? = none,
   rng: random.Rng,
+  mounts: Size = 0,
 
   // For each block, how many erases have been started.
   pub readonly erase_counts: List<Size>,
@@ -124,6 +125,13 @@ pub Chip is Flash {
 
     @states[first] = :ready
   }
+
+  fn count_mount(edit self) -> Size {
+    @mounts += 1
+    @mounts
+  }
+
+  fn mount_count(self) -> Size { @mounts }
 }
 
 fn Chip.page_data(self, page: Size) -> edit [u8] {

@@ -45,4 +45,11 @@ pub port Flash {
   program(page: Size, data: [u8], spare: Spare) keeps fails PowerLost
 
   erase(block: Size) keeps fails PowerLost
+
+  // Adds one to the device's count of mounts, and returns the new count. It's kept in memory, and
+  // has to last as long as any Disk does, so a cut mustn't reset it.
+  count_mount() -> Size
+
+  // Returns that count, even if the power is off.
+  mount_count() readonly -> Size
 }

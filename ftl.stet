@@ -51,6 +51,7 @@ pub type Error =
   | wrong_size(given: Size, sector_size: Size)
   | damaged(sector: Size)
   | no_free_block
+  | mounted_again
 
 Error is Shown {
   fn text(self) -> Text {
@@ -62,6 +63,7 @@ Error is Shown {
       :wrong_size(given, sector_size) => "a sector has {sector_size} bytes, and not {given}"
       :damaged(sector) => "sector {sector} doesn't match its checksum"
       :no_free_block => "every block holds live data, so none can be erased"
+      :mounted_again => "the device has been mounted again, so this Disk is finished"
     }
   }
 }
@@ -98,8 +100,8 @@ Wear is Shown {
   }
 }
 
-// The controller's memory of a mounted device. Use only the latest one that `mount` returned, and
-// only with the device that it came from.
+// The controller's memory of a mounted device. Once the device has been mounted again, its reads
+// and writes fail with `mounted_again`. Use it only with the device that it came from.
 pub unique type Disk {
   pub readonly geometry: Geometry,
   pub readonly sector_count: Size,
@@ -110,6 +112,9 @@ pub unique type Disk {
   histories: Histories,
   next_sequence: u64,
   open: Slots = [none; 3],
+
+  // The device's count of mounts, for as long as this is its latest Disk.
+  mount_number: Size,
 
   // The erase count of each free block, by its place in the ranking.
   free_wear: Tournament,
@@ -133,6 +138,7 @@ pub unique type Disk {
   claim every method {
     @geometry == old @geometry
       and @sector_count == old @sector_count
+      and @mount_number == old @mount_number
       and @next_sequence >= old @next_sequence
   }
   claim every method except [write] {
@@ -180,10 +186,15 @@ spec fn Disk.is_least_worn_free(self, block: Int) -> Bool {
   }
 }
 
-// Starts up on a new device, or on one that has been used, however it lost power.
+// Starts up on a new device, or on one that has been used, however it lost power. If it succeeds,
+// the device's earlier Disks are finished.
 pub fn mount(options: Options = Options {}) -> Disk fails Error | PowerLost | SectorLeftOut
     uses Flash {
   claim Flash.program never called and Flash.erase never called
+  claim Flash.count_mount.calls.size == Int(succeeds)
+  claim if succeeds {
+    last Flash.count_mount returned count and result.mount_number == count
+  }
 
   start_up(
     options,
@@ -224,6 +235,8 @@ fn start_up(options: Options, image: ProofOnly<Image>, contents: ProofOnly<Conte
     starting_is_sound(image, map, next_sequence, contents)
   }
 
+  // This comes last, so that a mount that fails finishes no Disk.
+  mount_number = Flash.count_mount()
   Disk {
     geometry,
     sector_count,
@@ -232,6 +245,7 @@ fn start_up(options: Options, image: ProofOnly<Image>, contents: ProofOnly<Conte
     map,
     histories,
     next_sequence,
+    mount_number,
     free_wear,
     contents,
     began_sound,
@@ -243,6 +257,8 @@ pub fn Disk.sector_size(self) -> Size { @geometry.page_size }
 // Returns none if the sector has never been written.
 pub fn Disk.read(self, sector: Int) -> List<u8>? fails Error | PowerLost uses Flash {
   claim Flash.program never called and Flash.erase never called
+  claim never uses Flash.count_mount
+  claim (fails or @is_latest()) and (fails Error.mounted_again) == @is_finished()
   claim if @is_tracked() and @reads_as_recorded() {
     succeeds == (@accepts(sector, @geometry.page_size) and Flash.read never failed _)
       and not fails Error.damaged(_)
@@ -258,6 +274,9 @@ pub fn Disk.read(self, sector: Int) -> List<u8>? fails Error | PowerLost uses Fl
 pub fn Disk.read_into(self, sector: Int, edit data: [u8]) -> Bool fails Error | PowerLost
     uses Flash {
   claim Flash.program never called and Flash.erase never called
+  claim never uses Flash.count_mount
+  claim @is_latest() or (fails and data == old data)
+  claim (fails Error.mounted_again) == @is_finished()
   claim if @is_tracked() and @reads_as_recorded() {
     succeeds == (@accepts(sector, data.size) and Flash.read never failed _)
       and not fails Error.damaged(_)
@@ -285,16 +304,34 @@ spec fn Disk.reads_as_recorded(self) -> Bool {
   every Flash.read(page, data) returned spare { @device.image.at(page) == Page { data, spare } }
 }
 
+// These say what the device has answered during this call. If it wasn't asked, both are false.
+spec fn Disk.is_latest(self) -> Bool {
+  any Flash.mount_count returned count { count == @mount_number }
+}
+
+spec fn Disk.is_finished(self) -> Bool {
+  any Flash.mount_count returned count { count != @mount_number }
+}
+
 spec fn Disk.accepts(self, sector: Int, size: Int) -> Bool {
-  not @device.is_interrupted and 0 <= sector < @sector_count and size == @geometry.page_size
+  not @device.is_interrupted
+    and not @is_finished()
+    and 0 <= sector < @sector_count
+    and size == @geometry.page_size
 }
 
 // Replaces a whole sector. Once this returns, the data survives any cut. If it fails with
-// PowerLost, the sector is wholly old or wholly new, and every call fails in that way until the
-// device is mounted again.
+// PowerLost, the sector is wholly old or wholly new. This Disk's reads and writes then always fail
+// in that way, so mount the device again for a new one.
 pub fn Disk.write(edit self, sector: Int, data: [u8]) fails Error | PowerLost uses Flash {
   claim never uses Flash.erase except [Disk.open_block]
   claim never uses Flash.program except [Device.program]
+  claim never uses Flash.count_mount
+
+  // Only the latest Disk changes the flash, or acknowledges a write.
+  claim (old self).is_latest()
+    or (fails and Flash.program never called and Flash.erase never called)
+  claim if (old self).is_finished() { fails Error.mounted_again }
 
   // A new Device would have a new record, and the claims below could then say nothing.
   claim never uses Device.new
@@ -339,8 +376,10 @@ pub fn Disk.wear(self) -> Wear {
 
 fn Disk.check_request(self, sector: Int, size: Size) {
   claim succeeds == @accepts(sector, size) and not fails Error.damaged(_)
+  claim (fails or @is_latest()) and (fails Error.mounted_again) == @is_finished()
 
   if @device.is_interrupted { fail PowerLost {} }
+  if Flash.mount_count() != @mount_number { fail Error.mounted_again }
   if not 0 <= sector < @sector_count { fail Error.no_such_sector(sector) }
   if size != @sector_size() { fail Error.wrong_size(size, @sector_size()) }
 }

@@ -7,7 +7,7 @@ import ftl/flash { Flash, Geometry, PowerLost, Spare }
 type Decay { bit: Int }
 
 Decay is Flash {
-  forward geometry, read, read_spare, erase
+  forward geometry, read, read_spare, erase, count_mount, mount_count
 
   fn program(self, page: Size, data: [u8], spare: Spare) fails PowerLost {
     var decayed = copy data

@@ -24,7 +24,7 @@ fn Call.make(self, edit disk: Disk) -> Answer {
   answer = @make_with(edit disk, edit buffer) catch e {
     match e {
       PowerLost(_) => Answer.power_lost
-      Error(_) => if "{e}".contains("mounted again") { :mounted_again } else { :bad_request }
+      Error(error) => if error is :mounted_again { :mounted_again } else { :bad_request }
     }
   }
 

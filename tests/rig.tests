@@ -75,7 +75,7 @@ fn contents(disk: Disk) -> List<List<u8>?> {
 type EraseWatcher { live: [List<u8>?], sector: Int, new_data: u32 }
 
 EraseWatcher is Flash {
-  forward geometry, read, read_spare, program
+  forward geometry, read, read_spare, program, count_mount, mount_count
 
   fn erase(self, block: Size) fails PowerLost {
     left = left_without(block, @live.size)

@@ -17,6 +17,7 @@ pub type PlainChip {
   power: Power = :on,
   tear: Tear? = none,
   rng: random.Rng,
+  mounts: Size = 0,
   pub readonly erase_counts: List<Size>,
   pub readonly programs: Size = 0,
 }
@@ -93,6 +94,13 @@ pub PlainChip is Flash {
       @spares[page] = blank_spare
     }
   }
+
+  fn count_mount(edit self) -> Size {
+    @mounts += 1
+    @mounts
+  }
+
+  fn mount_count(self) -> Size { @mounts }
 }
 
 fn PlainChip.page_data(self, page: Size) -> edit [u8] {

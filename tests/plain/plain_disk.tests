@@ -14,6 +14,7 @@ pub unique type PlainDisk {
   pub readonly geometry: Geometry,
   pub readonly sector_count: Size,
   pub readonly activity: Activity = Activity {},
+  mount_number: Size,
   wear_gap: WearGap,
   map: SectorMap,
   histories: List<History>,
@@ -38,6 +39,7 @@ pub fn mount(options: Options = Options {}) -> PlainDisk fails Error | PowerLost
   PlainDisk {
     geometry,
     sector_count,
+    mount_number: Flash.count_mount(),
     wear_gap: options.wear_gap,
     map,
     histories,
@@ -93,6 +95,7 @@ pub fn PlainDisk.wear(self) -> Wear {
 
 fn PlainDisk.check_request(self, sector: Int, size: Size) {
   if @is_interrupted { fail PowerLost {} }
+  if Flash.mount_count() > @mount_number { fail Error.mounted_again }
   if not 0 <= sector < @sector_count { fail Error.no_such_sector(sector) }
   if size != @sector_size() { fail Error.wrong_size(size, @sector_size()) }
 }
