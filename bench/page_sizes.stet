@@ -37,6 +37,26 @@ fn time_a_million_writes(page_size: Int) {
   if time > longer_time * 2 { panic("an ordinary page size is slow") }
 }
 
+// Each device has its quickest of many short turns, since a busy machine can stall any one.
+fn is_slow(page_size: Int) -> Bool {
+  geometry = Geometry { blocks: 5, pages_per_block: 1, page_size }
+  var writer = Writer(geometry), longer = Writer(Geometry { ..geometry, page_size: page_size + 8 })
+  var best = writer.time(10), longer_best = longer.time(10)
+  for _ in 0..10 {
+    best = min(best, writer.time(10))
+    longer_best = min(longer_best, longer.time(10))
+  }
+
+  best > longer_best * 2
+}
+
+fn time_every_size() {
+  slow = List.filled_by(4096, at => at + 1).filter(page_size => is_slow(page_size))
+  Console.print("slow page sizes: {slow}")
+  if not slow.is_empty() { panic("some page sizes are slow") }
+}
+
 fn main() {
+  time_every_size()
   for page_size in [256, 512, 1024] { time_a_million_writes(page_size) }
 }
