@@ -86,7 +86,7 @@ A larger reserve means less copying. With the smallest, 4 blocks, the random wri
 
 bench/shapes.stet makes a million writes to 65,536 pages of one byte, in blocks of 1 to 4,096 pages and with gaps down to 1. Each takes under a second.
 
-The checksums use the processor's carry-less multiplication (crc32c.stet). `stet run` and `stet test` imitate that instruction, and take about 20 µs for a write of 512 bytes, so use `stet build` or `stet test --optimized` for a large load. Expect a target that lacks the instruction to be slow too.
+Unoptimized, under `stet run`, a million random writes to 32,768 pages take about 3 s with pages of 256 bytes, 4 s with 512 and 6 s with 1,024 (bench/page_sizes.stet).
 
 ## What's proved
 **Through any series of writes, cuts and startups,** beginning with a new device:

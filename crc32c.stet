@@ -1,6 +1,6 @@
-// CRC-32C by carry-less multiplication, for a tag and for a small page. Startup checks every tag
-// and a page of every block, and at these sizes a call of std's CRC costs as much as its
-// arithmetic.
+// CRC-32C of a tag, by carry-less multiplication. Startup checks every tag, and at that size a call
+// of std's CRC costs as much as its arithmetic. Leave anything longer to std's, since `stet run`
+// imitates these multiplications slowly.
 //
 // Bytes stand for a polynomial in y, lowest bit first. Running a CRC over n bits divides them by
 // y^n, modulo `polynomial`. So a word can be moved n bits later in the message by multiplying it by
@@ -78,42 +78,4 @@ pub inline fn follows_24(bytes: [u8]) -> Bool {
 proof fn xor_moves_across(high: u64, stored: u64, carry: u64) {
   claim (u32.wrap(high ^ stored ^ carry) == u32.wrap(ones_after_24))
     == (u32.wrap(high ^ carry ^ ones_after_24) == u32.wrap(stored)) by bits
-}
-
-const row_size = 64
-
-pub inline fn of(bytes: [u8]) -> u32 {
-  claim result == crc.crc32c_of(0, bytes)
-
-  if 256 <= bytes.size <= 1024 and bytes.size % row_size == 0 { return of_rows(bytes) }
-  crc.crc32c(0, bytes)
-}
-
-const to_next_row = factors(row_size)
-const to_last_word = [factors(56), factors(40), factors(24), factors(8)]
-
-inline fn of_rows(bytes: [u8]) -> u32 {
-  require bytes.size >= row_size
-  claim if bytes.size % row_size == 0 { result == crc.crc32c_of(0, bytes) }
-
-  var sums: [Pair; 4] = [[0; 2]; 4]
-  for k in 0..4 { sums[k] = cpu.load128(bytes, 16 * k) }
-  sums[0] = cpu.xor128(sums[0], [all_ones, 0])
-  proof first_row(bytes, sums)
-  for row in 1..bytes.size / row_size {
-    // The four sums stand for all the rows so far, since they have the same CRC.
-    invariant row_register(sums) == register_after(bytes, row * row_size)
-
-    spec before = sums
-    for k in 0..4 {
-      sums[k] = cpu.xor128(moved(sums[k], to_next_row), cpu.load128(bytes, row * row_size + 16 * k))
-    }
-
-    proof next_row(bytes, row * row_size, before, sums)
-  }
-
-  var last: Pair = [0; 2]
-  for k in 0..4 { last = cpu.xor128(last, moved(sums[k], to_last_word[k])) }
-  proof last_row(sums, last)
-  u32.wrap(reduced(last) ^ all_ones)
 }

@@ -1,22 +1,8 @@
-import random
-
-test "it agrees with std's CRC at every size" {
-  bytes = random.new(1).bytes(1100)
-  for size in 0..=bytes.size { expect of(bytes[..size]) == crc.crc32c(0, bytes[..size]) }
-}
-
-// A CRC is linear, so these two tests cover every message of their sizes.
+// A CRC is linear, so this covers every message of that size.
 test "three words agree with std's CRC, with no bit set and with any one" {
   for bit in 0..=24 * 8 {
     bytes = with_one_bit(24, bit)
     expect of_24(bytes) == crc.crc32c(0, bytes)
-  }
-}
-
-test "rows agree with std's CRC, with no bit set and with any one" {
-  for bit in 0..=256 * 8 {
-    bytes = with_one_bit(256, bit)
-    expect of_rows(bytes) == crc.crc32c(0, bytes)
   }
 }
 

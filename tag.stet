@@ -103,7 +103,7 @@ pub simd fn checksum(bytes: [u8]) -> u64 {
   claim result >> 32 == bytes.size * 8 - one_bits(bytes)
   claim result == checksum_of(bytes)
 
-  (u64(count_zero_bits(bytes)) << 32) | u64(crc32c.of(bytes))
+  (u64(count_zero_bits(bytes)) << 32) | u64(crc.crc32c(0, bytes))
 }
 
 pub spec fn checksum_of(bytes: [u8]) -> Int {

@@ -1,4 +1,5 @@
 import crc
+import random
 
 const sample = Tag { sector: 0x0102, sequence: 0x0304, erases: 5, data_checksum: 0x0607 }
 
@@ -12,6 +13,13 @@ test "the layout on flash stays the same" {
 
 expect decode([0xff; spare_size]) is none
 expect decode([0; spare_size]) is none
+
+test "a checksum has std's CRC at every size" {
+  bytes = random.new(1).bytes(1100)
+  for size in 0..=bytes.size {
+    expect u32.wrap(checksum(bytes[..size])) == crc.crc32c(0, bytes[..size])
+  }
+}
 
 test "zero bits are counted as they would be one at a time" (bytes: List<u8>) {
   var zeros = 0

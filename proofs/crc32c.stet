@@ -40,14 +40,6 @@ spec fn joined(pair: Pair) -> u64 {
   past_word(pair[0]) ^ pair[1]
 }
 
-// The register after a row, if it was zero before.
-spec fn row_register(row: [Pair; 4]) -> u64 {
-  past(joined(row[0]), 7)
-    ^ past(joined(row[1]), 5)
-    ^ past(joined(row[2]), 3)
-    ^ past(joined(row[3]), 1)
-}
-
 proof fn past_word_is_linear(a: u64, b: u64) {
   claim past_word(a ^ b) == past_word(a) ^ past_word(b) by bits
 }
@@ -70,10 +62,6 @@ proof fn past_adds_up(word: u64, first: Int, more: Int) {
   if more > 0 { past_adds_up(word, first, more - 1) }
 }
 
-proof fn regroup(a: u64, b: u64, c: u64, d: u64) {
-  claim (a ^ b) ^ (c ^ d) == (a ^ c) ^ (b ^ d) by bits
-}
-
 proof fn joined_is_linear(a: Pair, b: Pair) {
   claim joined(cpu.xor128(a, b)) == joined(a) ^ joined(b)
 
@@ -81,17 +69,7 @@ proof fn joined_is_linear(a: Pair, b: Pair) {
 }
 
 // For each number of words, the factor that moves a word that far.
-const word_factors = [
-  shifted(1, 0),
-  shifted(1, 64),
-  shifted(1, 128),
-  shifted(1, 192),
-  shifted(1, 256),
-  shifted(1, 320),
-  shifted(1, 384),
-  shifted(1, 448),
-  shifted(1, 512),
-]
+const word_factors = [shifted(1, 0), shifted(1, 64), shifted(1, 128)]
 
 spec fn product(word: u64, factor: u64) -> u64 { joined(cpu.clmul_ll([word, 0], [factor, 0])) }
 
@@ -100,26 +78,14 @@ proof fn each_factor_moves_one_more(word: u64) {
   spec p0 = cpu.clmul_ll([word, 0], [word_factors[0], 0])
   spec p1 = cpu.clmul_ll([word, 0], [word_factors[1], 0])
   spec p2 = cpu.clmul_ll([word, 0], [word_factors[2], 0])
-  spec p3 = cpu.clmul_ll([word, 0], [word_factors[3], 0])
-  spec p4 = cpu.clmul_ll([word, 0], [word_factors[4], 0])
-  spec p5 = cpu.clmul_ll([word, 0], [word_factors[5], 0])
-  spec p6 = cpu.clmul_ll([word, 0], [word_factors[6], 0])
-  spec p7 = cpu.clmul_ll([word, 0], [word_factors[7], 0])
-  spec p8 = cpu.clmul_ll([word, 0], [word_factors[8], 0])
 
   claim past_word(p0[0]) ^ p0[1] == past_word(word) by bits
   claim past_word(p1[0]) ^ p1[1] == past_word(past_word(p0[0]) ^ p0[1]) by bits
   claim past_word(p2[0]) ^ p2[1] == past_word(past_word(p1[0]) ^ p1[1]) by bits
-  claim past_word(p3[0]) ^ p3[1] == past_word(past_word(p2[0]) ^ p2[1]) by bits
-  claim past_word(p4[0]) ^ p4[1] == past_word(past_word(p3[0]) ^ p3[1]) by bits
-  claim past_word(p5[0]) ^ p5[1] == past_word(past_word(p4[0]) ^ p4[1]) by bits
-  claim past_word(p6[0]) ^ p6[1] == past_word(past_word(p5[0]) ^ p5[1]) by bits
-  claim past_word(p7[0]) ^ p7[1] == past_word(past_word(p6[0]) ^ p6[1]) by bits
-  claim past_word(p8[0]) ^ p8[1] == past_word(past_word(p7[0]) ^ p7[1]) by bits
 }
 
 proof fn a_factor_moves_a_word(word: u64, words: Int) {
-  require 0 <= words <= 8
+  require 0 <= words <= 2
   decreases words
   claim product(word, word_factors[words]) == past(word, words + 1)
 
@@ -134,7 +100,7 @@ proof fn a_factor_moves_a_word(word: u64, words: Int) {
 }
 
 proof fn factors_move_a_pair(pair: Pair, by_factors: Pair, words: Int) {
-  require 1 <= words <= 8
+  require 1 <= words <= 2
   require by_factors[0] == word_factors[words], by_factors[1] == word_factors[words - 1]
   claim joined(moved(pair, by_factors)) == past(joined(pair), words)
 
@@ -244,140 +210,4 @@ proof fn three_words(bytes: [u8]) {
   the_start_is_moved()
   inverting(past(all_ones, 3), past(joined(pair), 2), past_word(word))
   crc.register_after_prefix(0xffff_ffff, std_polynomial, bytes, 24, 24)
-}
-
-spec fn row_at(bytes: [u8], at: Int) -> [Pair; 4] {
-  require 0 <= at, at + row_size <= bytes.size <= 1 << 48
-
-  [
-    cpu.load128(bytes, at),
-    cpu.load128(bytes, at + 16),
-    cpu.load128(bytes, at + 32),
-    cpu.load128(bytes, at + 48),
-  ]
-}
-
-proof fn set_apart(start: u64, a: u64, b: u64, c: u64, d: u64) {
-  claim start ^ a ^ b ^ c ^ d == start ^ (a ^ b ^ c ^ d) by bits
-}
-
-proof fn four_pairs(bytes: [u8], at: Int) {
-  require 0 <= at, at + row_size <= bytes.size <= 1 << 48
-
-  spec start = past(register_after(bytes, at), 8)
-  spec row = row_at(bytes, at)
-
-  claim register_after(bytes, at + row_size) == start ^ row_register(row)
-
-  next_pair(bytes, at, 6)
-  next_pair(bytes, at + 16, 4)
-  next_pair(bytes, at + 32, 2)
-  next_pair(bytes, at + 48, 0)
-  set_apart(
-    start,
-    past(joined(row[0]), 7),
-    past(joined(row[1]), 5),
-    past(joined(row[2]), 3),
-    past(joined(row[3]), 1),
-  )
-}
-
-proof fn first_row(bytes: [u8], sums: [Pair; 4]) {
-  require row_size <= bytes.size <= 1 << 48
-  require sums[0] == cpu.xor128(cpu.load128(bytes, 0), [all_ones, 0])
-  require every k in 1..4 { sums[k] == cpu.load128(bytes, 16 * k) }
-  claim row_register(sums) == register_after(bytes, row_size)
-
-  spec row = row_at(bytes, 0)
-  spec start = past(all_ones, 8)
-  four_pairs(bytes, 0)
-  prove register_after(bytes, 0) == all_ones
-  joined_is_linear(row[0], [all_ones, 0])
-  prove joined([all_ones, 0]) == past(all_ones, 1)
-  past_is_linear(joined(row[0]), past(all_ones, 1), 7)
-  set_apart(
-    start,
-    past(joined(row[0]), 7),
-    past(joined(row[1]), 5),
-    past(joined(row[2]), 3),
-    past(joined(row[3]), 1),
-  )
-}
-
-spec fn folded(sum: Pair, pair: Pair) -> Pair { cpu.xor128(moved(sum, to_next_row), pair) }
-
-proof fn folding(sum: Pair, pair: Pair, later: Int) {
-  require later >= 0
-  claim past(joined(folded(sum, pair)), later)
-    == past(past(joined(sum), later), 8) ^ past(joined(pair), later)
-
-  joined_is_linear(moved(sum, to_next_row), pair)
-  factors_move_a_pair(sum, to_next_row, 8)
-  past_is_linear(past(joined(sum), 8), joined(pair), later)
-  past_adds_up(joined(sum), 8, later)
-}
-
-proof fn next_row(bytes: [u8], at: Int, before: [Pair; 4], sums: [Pair; 4]) {
-  require 0 <= at, at + row_size <= bytes.size <= 1 << 48
-  require row_register(before) == register_after(bytes, at)
-  require every k in 0..4 {
-    sums[k] == folded(before[k], cpu.load128(bytes, at + 16 * k))
-  }
-
-  claim row_register(sums) == register_after(bytes, at + row_size)
-
-  spec row = row_at(bytes, at)
-  spec (a, b) = (past(joined(before[0]), 7), past(joined(before[1]), 5))
-  spec (c, d) = (past(joined(before[2]), 3), past(joined(before[3]), 1))
-  spec (e, f) = (past(joined(row[0]), 7), past(joined(row[1]), 5))
-  spec (g, h) = (past(joined(row[2]), 3), past(joined(row[3]), 1))
-  four_pairs(bytes, at)
-  folding(before[0], row[0], 7)
-  folding(before[1], row[1], 5)
-  folding(before[2], row[2], 3)
-  folding(before[3], row[3], 1)
-  past_is_linear(a, b, 8)
-  past_is_linear(a ^ b, c, 8)
-  past_is_linear(a ^ b ^ c, d, 8)
-  regroup(past(a, 8), e, past(b, 8), f)
-  regroup(past(a ^ b, 8), e ^ f, past(c, 8), g)
-  regroup(past(a ^ b ^ c, 8), e ^ f ^ g, past(d, 8), h)
-}
-
-proof fn gathering(sum: Pair, pair: Pair, k: Int) {
-  require 0 <= k < 4
-  claim joined(cpu.xor128(sum, moved(pair, to_last_word[k])))
-    == joined(sum) ^ past(joined(pair), 7 - 2 * k)
-
-  joined_is_linear(sum, moved(pair, to_last_word[k]))
-
-  factors_move_a_pair(pair, to_last_word[k], 7 - 2 * k)
-}
-
-spec fn gathered(sum: Pair, sums: [Pair; 4], k: Int) -> Pair {
-  require 0 <= k < 4
-
-  cpu.xor128(sum, moved(sums[k], to_last_word[k]))
-}
-
-proof fn last_row(sums: [Pair; 4], last: Pair) {
-  spec one = gathered([0; 2], sums, 0)
-  spec two = gathered(one, sums, 1)
-  spec three = gathered(two, sums, 2)
-
-  require last == gathered(three, sums, 3)
-
-  claim u32.wrap(reduced(last) ^ all_ones) == ~u32.wrap(row_register(sums))
-
-  // Going a pair at a time keeps the search short.
-  prove joined(one) == past(joined(sums[0]), 7) by {
-    prove joined([0; 2]) == 0 by bits
-    gathering([0; 2], sums[0], 0)
-  }
-
-  prove joined(two) == joined(one) ^ past(joined(sums[1]), 5) by { gathering(one, sums[1], 1) }
-  prove joined(three) == joined(two) ^ past(joined(sums[2]), 3) by { gathering(two, sums[2], 2) }
-  prove joined(last) == joined(three) ^ past(joined(sums[3]), 1) by { gathering(three, sums[3], 3) }
-  prove joined(last) == row_register(sums)
-  reducing_joins(last)
 }

@@ -1,6 +1,5 @@
 #!/bin/sh
-# Runs the full-size loads, each of which checks its own answers. They're optimized first, because
-# a development build imitates the carry-less multiplication in crc32c.stet and is far slower.
+# Runs the full-size loads, each of which checks its own answers, in optimized builds.
 set -e
 out=$(mktemp -d)
 trap 'rm -rf "$out"' EXIT
