@@ -46,6 +46,12 @@ Use a Disk only with the device that it came from. Using it with another, even a
 
 demo/main.stet bores a tunnel through 379 brownouts. Build it with `stet build demo/main.stet -o tmp/demo`, and run `tmp/demo`.
 
+## Limits
+- **Blank flash may be spoiled.** A cut can spoil a page or a block that still reads blank. So after a startup nothing is written to a block until it has been erased again, which costs the unused pages of the blocks that were being filled.
+- **Short runs of power.** Data is safe however short they are. Progress and even wear are promised only if the power now and then holds for a block's pages and four more programs or erases. If it never does, writes can stall even on a device that's a tenth full, and the attempts wear a few blocks.
+- **Decay, bad blocks and torn bits that read differently each time** are outside the promises. If a page's data changes anyway, reading it fails with `damaged`, wherever it's later copied. But damage to a tag, or to a page while it's the last one written in its block, looks like a torn write. The next startup then falls back on an older write or on none, with no error.
+- **Erase counts after cuts** are estimates, and a perfectly steady beat of cuts can make the same blocks lose theirs again and again. We've then seen the reported mean range from under half the true one to over 4 times it, and a block take nearly 8 times the mean wear. With irregular cuts, the report was from 20% low to 7% high, and the worst block had 1.75 times the mean. Those are the worst of some 3,000 devices of each kind, and not bounds.
+
 ## Your own device
 Provide the `Flash` port in flash.stet. Besides its geometry, reads, programs and erases, a device has to keep a count of its mounts, by which a Disk tells whether it's the latest.
 - `count_mount()` adds one and returns the new count, and `mount_count()` returns the count. Neither can fail, even with the power off.
@@ -87,6 +93,8 @@ A larger reserve means less copying. With the smallest, 4 blocks, the random wri
 bench/shapes.stet makes a million writes to 65,536 pages of one byte, in blocks of 1 to 4,096 pages and with gaps down to 1. Each takes under a second.
 
 Unoptimized, under `stet run`, a million random writes to 32,768 pages take about 3 s with pages of 256 bytes, 4 s with 512 and 6 s with 1,024 (bench/page_sizes.stet).
+
+A tag's checksum uses the processor's carry-less multiplication (crc32c.stet), which `stet run` and `stet test` imitate. There a mount of that device takes 15 to 30 ms, so use `stet build` or `stet test --optimized` for hundreds of mounts. Expect slow mounts on a target that lacks the instruction too.
 
 ## What's proved
 **Through any series of writes, cuts and startups,** beginning with a new device:
