@@ -1,28 +1,35 @@
 # Notes
 
 ## Open questions
-- **May a built mount be a fifth slower, so that an unoptimized one is quick?** `stet run` imitates the instruction that checks each tag, so a million writes with 1,463 mounts take 45 s there. With std's CRC they took 5 s, but a built mount then took at least 19% longer. Built programs may lose only a tenth of their speed, so we've kept the instruction.
+None.
 
 The owner has settled these, and README.md gives the limits.
 - **Settled:** A cut can spoil a page or a block that reads blank.
 - **Settled:** Data is safe however short the runs of power are. Progress and even wear are promised only if the power now and then holds for a block's pages and four more operations.
 - **Settled:** Decay, bad blocks and torn bits that read differently each time are outside the promises. The damage that's reported stays reported, and no write takes a second program.
 - **Settled:** The estimate of a lost erase count is good enough.
+- **Settled:** Unoptimized mounts have to be quick, since that's how users test their brownouts. For that and groups together, a built mount may take a third longer than it did before either.
 
 ## Rules that must always hold
 1. A write that was acknowledged reads back until I replace it, wherever the power fails and whichever of the device's Disks I call. An earlier Disk never changes the flash or returns data.
 2. A write that was interrupted leaves its sector wholly old or wholly new, and the sector doesn't change its mind later.
 3. No block is erased while it holds the only copy of live data.
 4. No page is written twice between two finished erases of its block.
-5. No series of cuts leaves the device stuck: once the power holds, I can write every sector again.
-6. Data that never changes doesn't leave a few blocks to take all the wear, if the power now and then holds for a block's pages and four more operations.
+5. No series of cuts leaves the device stuck: once the power holds, I can write every sector again, alone or in the largest group.
+6. Data that never changes doesn't leave a few blocks to take all the wear, even if I write nothing but groups. The power has to hold now and then for a block's pages, four more operations and a group's programs.
+7. Wherever the power fails, a group is wholly old or wholly new, and never changes its mind.
+8. Each sector of an acknowledged group reads back until I replace that sector, whatever becomes of the others.
+9. No block is erased while it holds the only copy of data that an unfinished group could fall back on.
 
 ## Other rules
 - A sector number that's out of range, or data that isn't exactly one sector long, is refused and changes nothing.
-- The reserve isn't stored. A later mount may use another, but fails with `SectorLeftOut` if that would hide a sector that was written.
-- If the power fails during the leveling that follows a write, the write is acknowledged, and the next call fails with `PowerLost`.
+- A stopped or finished Disk refuses any group, even an empty one. Next, a group is refused if it has more entries than a block has pages. Then its first faulty entry decides, by its sector number, then its size, and then whether an earlier entry named that sector.
+- A refused or empty group programs and erases nothing, and leaves the Disk as it was. A group that fails for any reason but lost power changes no sector.
+- Apart from reclamation and leveling, a group takes one program for each sector. Once it's acknowledged, each sector counts as one write in the activity.
+- The reserve isn't stored. A later mount may use another, but fails with `SectorLeftOut` if that would hide a sector that was written. A group that came out old was never written.
+- If the power fails during the leveling that follows a write or a group, that is acknowledged, and the next call fails with `PowerLost`.
 - If the power fails during `read`, only that call fails. The Disk is still right about the flash, and works again once the power is back.
 - A finished Disk fails with `mounted_again` even while the power is off, unless a cut had already stopped it.
 - Erase counts are exact until a cut interrupts an erase or a block's first program. Then an erase may go uncounted, or the count is estimated. Until some block has been erased twice, a block with no tag counts as new.
 - If every block holds the only copy of something, which no cut can cause, sectors can be read, and writes fail with `no_free_block`.
-- A device has fewer than 2^32 pages, and a page is under 512 MiB. An erase count has 31 bits and a sequence number 64, and overflowing either panics.
+- A device has fewer than 2^32 pages, and a page is under 512 MiB. An erase count has 31 bits and a sequence number 63, and overflowing either panics.
