@@ -94,7 +94,7 @@ bench/shapes.stet makes a million writes to 65,536 pages of one byte, in blocks 
 
 Unoptimized, under `stet run`, a million random writes to 32,768 pages take about 3 s with pages of 256 bytes, 4 s with 512 and 6 s with 1,024 (bench/page_sizes.stet).
 
-A tag's checksum uses the processor's carry-less multiplication (crc32c.stet), which `stet run` and `stet test` imitate. There a mount of that device takes 15 to 30 ms, so use `stet build` or `stet test --optimized` for hundreds of mounts. Expect slow mounts on a target that lacks the instruction too.
+A mount of that device takes 1 to 2 ms there, so with 1,500 cuts and mounts the writes take about 2.7 times as long (bench/mounts.stet).
 
 ## What's proved
 **Through any series of writes, cuts and startups,** beginning with a new device:
@@ -120,7 +120,7 @@ These proofs assume the following, which image.stet and device.stet spell out.
 - Unless the device gives that same count during the call, a read or a write fails, programs and erases nothing, and leaves the buffer alone. If it gives another, the error is `mounted_again`.
 - A write with a bad sector number or size fails and changes nothing. Startup and reads never program or erase.
 - A torn tag is refused, and torn data doesn't match its checksum. A whole tag reads back as it was written.
-- The CRCs are CRC-32C, given std's definitions of that and of the carry-less multiplication.
+- The CRCs are CRC-32C, given std's definition of that.
 
 **Where the proofs stop.** They don't say that a mount or a write succeeds, or that a call ends and doesn't panic. Indexes and sums that aren't proved are checked at run time. Each read checks the data's checksum, and the simulated chip checks the order of programs.
 

@@ -79,7 +79,7 @@ pub Chip is Flash {
     @spares[page]
   }
 
-  fn read_spare(self, page: Size) -> Spare fails PowerLost {
+  inline fn read_spare(self, page: Size) -> Spare fails PowerLost {
     if @power is :off { fail PowerLost {} }
     @spares.prefetch(page + spares_ahead)
     @spares[page]

@@ -63,7 +63,7 @@ pub inline fn Ranking.remove_page(edit self, block: Size) {
 pub type Handover { word: u64 }
 
 // The pages are numbered from 1 here, so that 0 can stand for none.
-pub fn Handover.new(from: u32, to: u32) -> Handover {
+pub inline fn Handover.new(from: u32, to: u32) -> Handover {
   claim result.from() == from and result.to() == to
 
   Handover { word: (u64(from) << 32) | u64(to) }

@@ -9,7 +9,6 @@
 // The tag has a checksum of its own so that startup can trust it without reading the data.
 
 import crc
-import ./crc32c
 import ./flash { Spare, max_page_size, spare_size }
 
 const checked_size = 24
@@ -66,7 +65,8 @@ pub inline fn is_whole(spare: [u8]) -> Bool {
 
   proof own_zeros_are_counted(spare)
   proof own_checksum_in_halves(spare)
-  spare.load_le32(checked_size + 4) == own_zeros(spare) and crc32c.follows_24(spare)
+  spare.load_le32(checked_size + 4) == own_zeros(spare)
+    and spare.load_le32(checked_size) == own_crc(spare)
 }
 
 pub spec fn passes_checksum(spare: [u8]) -> Bool {
@@ -83,9 +83,9 @@ pub spec fn is_tag_for(spare: Spare, of_sector: Int, checksum: Int) -> Bool {
 // Tells blank spare bytes from a whole tag, whose checksum can't count that many zeros.
 pub fn is_blank(spare: [u8]) -> Bool { spare.load_le32(checked_size + 4) == u32.max_value() }
 
-pub fn sector(spare: [u8]) -> u32 { spare.load_le32(0) }
+pub inline fn sector(spare: [u8]) -> u32 { spare.load_le32(0) }
 
-pub fn sequence(spare: [u8]) -> u64 { spare.load_le64(4) }
+pub inline fn sequence(spare: [u8]) -> u64 { spare.load_le64(4) }
 
 pub fn erases(spare: [u8]) -> EraseCount { spare.load_le32(12) % damaged_bit }
 
@@ -112,10 +112,11 @@ pub spec fn checksum_of(bytes: [u8]) -> Int {
   (bytes.size * 8 - one_bits(bytes)) * (1 << 32) + crc.crc32c_of(0, bytes)
 }
 
-// Returns `checksum(spare[..checked_size])`, without a call or a loop.
-inline fn own_checksum(spare: Spare) -> u64 {
-  (u64(own_zeros(spare)) << 32) | u64(crc32c.of_24(spare))
-}
+// Returns `checksum(spare[..checked_size])`, with no loop to count the zeros.
+inline fn own_checksum(spare: Spare) -> u64 { (u64(own_zeros(spare)) << 32) | u64(own_crc(spare)) }
+
+// A CRC of our own by `cpu`'s instructions is faster once it's built, but `stet run` imitates them.
+inline fn own_crc(spare: [u8]) -> u32 { crc.crc32c(0, spare[..checked_size]) }
 
 inline fn own_zeros(spare: [u8]) -> Int {
   checked_size * 8

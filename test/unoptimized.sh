@@ -1,3 +1,5 @@
 #!/bin/sh
-# Times writes in a development build, which is how users run their own programs and tests.
-exec stet run bench/page_sizes.stet
+# Times writes and mounts in a development build, as users run their own programs and tests.
+set -e
+stet run bench/page_sizes.stet
+stet run bench/mounts.stet
