@@ -152,8 +152,50 @@ test "the highest sector number isn't taken for a blank one" with Flash = Chip(s
   expect mount() fails SectorLeftOut { sector: 0xffff_ffff }
 }
 
-fn tag_for(sector: u32, sequence: u64, data: [u8]) -> Spare {
-  Tag { sector, sequence, erases: 1, data_checksum: tag.checksum(data) }.encode()
+fn tag_for(sector: u32, sequence: u64, data: [u8], is_pending: Bool = false) -> Spare {
+  Tag { sector, sequence, erases: 1, data_checksum: tag.checksum(data), is_pending }.encode()
+}
+
+type LastPage = whole | missing | torn_data | torn_tag
+
+fn end_group(page: Size, sector: u32, sequence: u64, last: LastPage) {
+  var spare = tag_for(sector, sequence, "clay")
+  if last == :torn_tag { spare[3] = 0xff }
+  if last != :missing {
+    Flash.program(page, if last == :torn_data { "cloy" } else { "clay" }, spare)
+  }
+}
+
+test "pending pages count only if their group's last page is whole" with Flash = Chip(small) {
+  last = each(LastPage.all)
+  Flash.program(0, "rock", tag_for(0, 0, "rock"))
+  Flash.program(1, "sand", tag_for(0, 1, "sand", is_pending: true))
+
+  // Half an erase may have taken this tag.
+  Flash.program(2, "silt", each(tag_for(1, 2, "silt", is_pending: true), [0xff; 32]))
+  end_group(3, 2, 3, last)
+  Flash.program(4, "peat", tag_for(3, 4, "peat"))
+  expect mount().text(0) == if last == :whole { "sand" } else { "rock" }
+}
+
+// The device is large enough for startup to have taken the newer page before it meets the group.
+test "a group's last page decides even after its own sector has been replaced"
+    with Flash = Chip(Geometry { ..small, blocks: 300 }) {
+  last = each(LastPage.all)
+  Flash.program(0, "peat", tag_for(1, 2, "peat"))
+  Flash.program(1000, "sand", tag_for(0, 0, "sand", is_pending: true))
+  end_group(1001, 1, 1, last)
+  disk = mount()
+  expect disk.text(1) == "peat" and (disk.text(0) is none) == (last != :whole)
+}
+
+test "damage just before an unfinished group is reported" with Flash = Chip(small) {
+  Flash.program(0, "sane", tag_for(0, 0, "sand"))
+  Flash.program(1, "silt", tag_for(1, 1, "silt", is_pending: true))
+  end_group(2, 2, 2, each(LastPage.missing, :torn_data, :torn_tag))
+  disk = mount()
+  expect disk.read(0) fails Error.damaged(0)
+  expect disk.text(1) is none
 }
 
 test "the blocks with the fewest live pages are the ones reclaimed" with Flash = Chip(small) {

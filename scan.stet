@@ -213,9 +213,9 @@ simd fn read_tags(edit device: Device, first_page: Size, edit batch: [u8], bids:
   newest
 }
 
-// A cut can finish a page's tag and not its data. Nothing is added to a block after a cut, so only
-// the last page that was written to each block needs its data checked. Its tag also gives the
-// block's history.
+// A cut can finish a page's tag and not its data, or some of a group's pages and not the rest.
+// Nothing is added to a block after a cut, so only the last write to each block needs checking. Its
+// last tag also gives the block's history.
 simd fn Scan.check_last_pages(
   edit self,
   edit device: Device,
@@ -259,20 +259,16 @@ simd fn Scan.check_last_pages(
 
     spec var is_torn = false
     if end > start {
-      edit spare = batch.chunk(end - 1, spare_size)
+      spare = batch.chunk(end - 1, spare_size)
       page = @geometry.first_page(first_block) + end - 1
       @survey.add(block, tag.erases(spare), tag.sequence(spare))
 
-      // A page that has already been outbid is ignored whatever its data is. A copy of damaged data
-      // stands whatever its data is, or an older write would take its place.
-      is_outbid = tag.sequence(spare) < (@bids.get(tag.sector(spare)) else no_bid) >> 32
-      if not is_outbid and not tag.is_damaged(spare) {
-        _ = device.read(page, edit @page_data)
-        if tag.checksum(@page_data) != tag.data_checksum(spare) {
-          spare.fill(blank)
-          @torn_pages.add(page)
-          spec is_torn = true
-        }
+      // Pages that have all been outbid are ignored, so their data needn't be read.
+      from = start_of_last_write(batch, start, end)
+      if tag.is_pending(spare)
+          or (not are_outbid(batch, from, end, @bids) and @finds_torn(edit device, page, spare)) {
+        batch[from * spare_size..end * spare_size].fill(blank)
+        spec is_torn = true
       }
     }
 
@@ -297,6 +293,32 @@ simd fn Scan.check_last_pages(
     block += 1
     start += per_block
   }
+}
+
+// A write is its last page and the pending ones before it. A blanked page reads as pending too, so
+// the holes that half an erase leaves in a group don't split it.
+inline fn start_of_last_write(batch: [u8], start: Size, end: Size) -> Size {
+  var from = end - 1
+  while from > start and tag.is_pending(batch.chunk(from - 1, spare_size)) { from -= 1 }
+  from
+}
+
+inline fn are_outbid(batch: [u8], from: Size, end: Size, bids: [u64]) -> Bool {
+  for at in from..end {
+    spare = batch.chunk(at, spare_size)
+    if tag.sequence(spare) >= (bids.get(tag.sector(spare)) else no_bid) >> 32 { return false }
+  }
+
+  true
+}
+
+// A copy of damaged data stands whatever its data is, or an older write would take its place.
+inline fn Scan.finds_torn(edit self, edit device: Device, page: Size, spare: [u8]) -> Bool {
+  if tag.is_damaged(spare) { return false }
+  _ = device.read(page, edit @page_data)
+  is_torn = tag.checksum(@page_data) != tag.data_checksum(spare)
+  if is_torn { @torn_pages.add(page) }
+  is_torn
 }
 
 // Gives each sector to the batch's pages that outbid all before them.

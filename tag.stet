@@ -1,7 +1,7 @@
 // What a page's spare bytes say about it. Every number is little-endian.
 //
 //     0..4    sector
-//     4..12   sequence
+//     4..12   sequence, and is_pending in the top bit
 //     12..16  erases, and is_damaged in the top bit
 //     16..24  checksum of the page's data
 //     24..32  checksum of bytes 0..24
@@ -13,33 +13,42 @@ import ./flash { Spare, max_page_size, spare_size }
 
 const checked_size = 24
 const damaged_bit = 1 << 31
+const pending_bit: u64 = 1 << 63
 
+pub type Sequence = u64 where it < pending_bit
 pub type EraseCount = u32 where it < damaged_bit
 
 pub data Tag {
   sector: u32,
-  sequence: u64,       // Of a sector's pages, the one with the highest is live.
+  sequence: Sequence,  // Of a sector's pages, the one with the highest is live.
   erases: EraseCount,  // How often the page's block has been erased.
   data_checksum: u64,
 
   // The page is a copy of data that already didn't match its checksum.
   is_damaged: Bool = false,
+
+  // More pages of the same group follow in this block, and it counts only if they were all written.
+  is_pending: Bool = false,
 }
 
 pub simd fn Tag.encode(self) -> Spare {
   claim decode(result) == self
   claim is_tag_for(result, @sector, @data_checksum) and sequence(result) == @sequence
-  claim is_damaged(result) == @is_damaged
+  claim is_damaged(result) == @is_damaged and is_pending(result) == @is_pending
 
   var spare: Spare = [0; spare_size]
 
   // Whole words are stored, because loading a word that was stored in parts stalls the processor.
-  spare.store_le64(0, u64(@sector) | (@sequence <<% 32))
-  spare.store_le64(8, (@sequence >> 32) | (u64(@erases_and_damage()) << 32))
+  spare.store_le64(0, u64(@sector) | (@sequence_and_pending() <<% 32))
+  spare.store_le64(8, (@sequence_and_pending() >> 32) | (u64(@erases_and_damage()) << 32))
   spare.store_le64(16, @data_checksum)
   spare.store_le64(checked_size, own_checksum(spare))
   proof fields_in_words(spare, self)
   spare
+}
+
+fn Tag.sequence_and_pending(self) -> u64 {
+  if @is_pending { @sequence + pending_bit } else { @sequence }
 }
 
 fn Tag.erases_and_damage(self) -> u32 {
@@ -56,6 +65,7 @@ pub fn decode(spare: Spare) -> Tag? {
     erases: erases(spare),
     data_checksum: data_checksum(spare),
     is_damaged: is_damaged(spare),
+    is_pending: is_pending(spare),
   }
 }
 
@@ -85,7 +95,9 @@ pub fn is_blank(spare: [u8]) -> Bool { spare.load_le32(checked_size + 4) == u32.
 
 pub inline fn sector(spare: [u8]) -> u32 { spare.load_le32(0) }
 
-pub inline fn sequence(spare: [u8]) -> u64 { spare.load_le64(4) }
+pub inline fn sequence(spare: [u8]) -> Sequence { spare.load_le64(4) % pending_bit }
+
+pub fn is_pending(spare: [u8]) -> Bool { spare.load_le64(4) >= pending_bit }
 
 pub fn erases(spare: [u8]) -> EraseCount { spare.load_le32(12) % damaged_bit }
 
@@ -156,10 +168,11 @@ proof fn word_has_its_bytes_ones(bytes: [u8], at: Size) {
 }
 
 proof fn fields_in_words(spare: Spare, tag: Tag) {
-  require spare.load_le64(0) == (u64(tag.sector) | (tag.sequence <<% 32))
-  require spare.load_le64(8) == ((tag.sequence >> 32) | (u64(tag.erases_and_damage()) << 32))
+  require spare.load_le64(0) == (u64(tag.sector) | (tag.sequence_and_pending() <<% 32))
+  require spare.load_le64(8)
+    == ((tag.sequence_and_pending() >> 32) | (u64(tag.erases_and_damage()) << 32))
   claim sector(spare) == tag.sector
-    and sequence(spare) == tag.sequence
+    and spare.load_le64(4) == tag.sequence_and_pending()
     and spare.load_le32(12) == tag.erases_and_damage()
 
   prove spare.load_le64(0) == spare.load_le32(0) + spare.load_le32(4) * (1 << 32)

@@ -9,6 +9,7 @@ test "the layout on flash stays the same" {
     == [2, 1, 0, 0, 4, 3, 0, 0, 0, 0, 0, 0, 5, 0, 0, 0, 7, 6, 0, 0, 0, 0, 0, 0]
   expect sample.encode().load_le64(24) == checksum(sample.encode()[..24])
   expect Tag { ..sample, is_damaged: true }.encode()[12..16] == [5, 0, 0, 0x80]
+  expect Tag { ..sample, is_pending: true }.encode()[4..12] == [4, 3, 0, 0, 0, 0, 0, 0x80]
 }
 
 expect decode([0xff; spare_size]) is none

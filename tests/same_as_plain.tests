@@ -124,7 +124,7 @@ test "larger devices agree, both full and a tenth full" {
 
 // Programs a page as another writer, or decay, might have left it. Its sequence number and its data
 // may well be those of another page.
-fn Pair.scribble(edit self, page: Size, sectors: Int, sequences: [u64]) {
+fn Pair.scribble(edit self, page: Size, sectors: Int, sequences: [u64], pending_share: F64) {
   var data = List.filled(@geometry.page_size, u8(@rng.below(2)))
   var spare = Tag {
     sector: u32(if @rng.below(200) == 0 { sectors } else { @rng.below(sectors) }),
@@ -132,6 +132,7 @@ fn Pair.scribble(edit self, page: Size, sectors: Int, sequences: [u64]) {
     erases: u32(@rng.below(4)),
     data_checksum: plain_tag.checksum(data),
     is_damaged: @rng.below(8) == 0,
+    is_pending: @rng.chance(pending_share),
   }.encode()
 
   match @rng.below(12) {
@@ -151,10 +152,11 @@ test "they agree on flash that no series of cuts could leave" (seed: Int) {
   geometry = Geometry { blocks: 5 + rng.below(8), pages_per_block: 1 + rng.below(6), page_size: 2 }
   sectors = (geometry.blocks - 4) * geometry.pages_per_block
   sequences = List.filled_by(1 + rng.below(3), _ => rng.next() >> (1 + rng.below(63)))
+  pending_share = each(0.0, 0.4)
   var pair = Pair(geometry, seed)
   for block in 0..geometry.blocks {
     for page in 0..min(rng.below(3 * geometry.pages_per_block), geometry.pages_per_block) {
-      pair.scribble(geometry.first_page(block) + page, sectors, [0] + sequences)
+      pair.scribble(geometry.first_page(block) + page, sectors, [0] + sequences, pending_share)
     }
   }
 

@@ -55,6 +55,7 @@ fn without_last_copies(tags: [Tag?], map: SectorMap, geometry: Geometry) -> Sect
 fn forget_torn_page(edit tags: [Tag?], geometry: Geometry, block: Size) {
   for page in reverse geometry.first_page(block)..geometry.first_page(block + 1) {
     last_tag = tags[page] else continue
+    if last_tag.is_pending { return }
     var data = List.filled(geometry.page_size, u8(0))
     _ = Flash.read(page, edit data)
     if not last_tag.is_damaged and tag.checksum(data) != last_tag.data_checksum {
@@ -65,10 +66,17 @@ fn forget_torn_page(edit tags: [Tag?], geometry: Geometry, block: Size) {
   }
 }
 
+// A group is finished by a page that isn't pending, in the same block.
+fn is_finished(tags: [Tag?], geometry: Geometry, page: Size) -> Bool {
+  end = geometry.first_page(geometry.block_of(page) + 1)
+  tags[page..end].any(found => found is some(later) and not later.is_pending)
+}
+
 fn newest_pages(tags: [Tag?], geometry: Geometry, sectors: Size) -> SectorMap {
   var map = SectorMap(geometry, sectors), sequences = List.filled(sectors, u64(0))
   for page, found in tags {
     Tag { sector, sequence, .. } = found else continue
+    if not is_finished(tags, geometry, page) { continue }
     if sector >= sectors { fail SectorLeftOut { sector } }
     if sequence >= sequences[sector] {
       sequences[sector] = sequence

@@ -11,12 +11,13 @@ pub data Tag {
   erases: u32,
   data_checksum: u64,
   is_damaged: Bool = false,
+  is_pending: Bool = false,
 }
 
 pub fn Tag.encode(self) -> Spare {
   var spare: Spare = [0; spare_size]
   spare.store_le32(0, @sector)
-  spare.store_le64(4, @sequence)
+  spare.store_le64(4, @sequence | (u64(Int(@is_pending)) << 63))
   spare.store_le32(12, @erases | (u32(Int(@is_damaged)) << 31))
   spare.store_le64(16, @data_checksum)
   spare.store_le64(checked_size, checksum(spare[..checked_size]))
@@ -28,10 +29,11 @@ pub fn decode(spare: Spare) -> Tag? {
 
   Tag {
     sector: spare.load_le32(0),
-    sequence: spare.load_le64(4),
+    sequence: spare.load_le64(4) & 0x7fff_ffff_ffff_ffff,
     erases: spare.load_le32(12) & 0x7fff_ffff,
     data_checksum: data_checksum(spare),
     is_damaged: spare[15] >= 0x80,
+    is_pending: spare[11] >= 0x80,
   }
 }
 
