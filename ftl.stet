@@ -13,6 +13,7 @@ import ./cold_blocks { ColdBlocks }
 import ./cuts { Contents }
 import ./device { Device }
 import ./flash { Flash, Geometry, PowerLost }
+import ./group
 import ./history { Histories }
 import ./image { Image, Page, page_in }
 import ./scan
@@ -21,7 +22,7 @@ import ./startup
 import ./tag { Tag }
 import ./tournament { Tournament }
 
-part disk_state, proofs/disk
+part disk_state, group_writes, proofs/disk
 
 pub type SectorLeftOut = scan.SectorLeftOut
 
@@ -52,6 +53,8 @@ pub type Error =
   | damaged(sector: Size)
   | no_free_block
   | mounted_again
+  | too_many_entries(given: Size, limit: Size)
+  | repeated_sector(sector: Size)
 
 Error is Shown {
   fn text(self) -> Text {
@@ -64,6 +67,9 @@ Error is Shown {
       :damaged(sector) => "sector {sector} doesn't match its checksum"
       :no_free_block => "every block holds live data, so none can be erased"
       :mounted_again => "the device has been mounted again, so this Disk is finished"
+      :too_many_entries(given, limit) =>
+        "a group may have {limit.with_noun("entry", "entries")}, and not {given}"
+      :repeated_sector(sector) => "the group names sector {sector} more than once"
     }
   }
 }
@@ -344,14 +350,7 @@ pub fn Disk.write(edit self, sector: Int, data: [u8]) fails Error | PowerLost us
 
   @check_request(sector, data.size)
   starts_block = @open[Int(Stream.fresh)] is none
-  while starts_block and @free_count() < free_goal {
-    invariant not @device.is_interrupted and @still_holds(old @contents)
-    invariant (old self).is_tracked() or not @is_tracked()
-    invariant starts_block == (@open[Int(Stream.fresh)] is none)
-
-    @reclaim()
-  }
-
+  if starts_block { @make_room() }
   prove not @is_tracked() or starts_block or free_blocks(@map, @open) > 0
 
   @store(sector, data)
@@ -378,8 +377,16 @@ fn Disk.check_request(self, sector: Int, size: Size) {
   claim succeeds == @accepts(sector, size) and not fails Error.damaged(_)
   claim (fails or @is_latest()) and (fails Error.mounted_again) == @is_finished()
 
+  @check_working()
+  @check_entry(sector, size)
+}
+
+inline fn Disk.check_working(self) {
   if @device.is_interrupted { fail PowerLost {} }
   if Flash.mount_count() != @mount_number { fail Error.mounted_again }
+}
+
+inline fn Disk.check_entry(self, sector: Int, size: Size) {
   if not 0 <= sector < @sector_count { fail Error.no_such_sector(sector) }
   if size != @sector_size() { fail Error.wrong_size(size, @sector_size()) }
 }
@@ -408,6 +415,23 @@ spec fn Disk.has_programmed(self, sector: Size, data: [u8], checksum: Int, seque
       and tag.sequence(spare) == sequence
       and sector < @sector_count
       and @map.page_of(sector) == page
+  }
+}
+
+// Comes before new writes start a block.
+fn Disk.make_room(edit self) {
+  proved require not @device.is_interrupted, @open[Int(Stream.fresh)] is none
+  claim @still_holds(old @contents)
+  claim if succeeds {
+    @open[Int(Stream.fresh)] is none and free_blocks(@map, @open) >= free_goal
+  }
+
+  while @free_count() < free_goal {
+    invariant not @device.is_interrupted and @still_holds(old @contents)
+    invariant (old self).is_tracked() or not @is_tracked()
+    invariant @open[Int(Stream.fresh)] is none
+
+    @reclaim()
   }
 }
 
