@@ -1,7 +1,8 @@
 // Drives a disk through power cuts as a caller would, and checks the rules in NOTES.md against a
 // plain list of what each sector should hold. The chip itself checks that no page is written twice.
 
-import ftl { Disk, Options }
+import ftl { Disk, Entry, Options }
+import random
 import ftl/chip { Chip, Tear }
 import ftl/flash { Flash, Geometry, PowerLost, Spare }
 import ./plain/plain_tag { Tag }
@@ -26,18 +27,29 @@ pub fn Rig.run_with_cut(edit self, sectors: [Int], operations: Size, tear: Tear?
 }
 
 pub fn Rig.run(edit self, sectors: [Int]) -> Size {
-  var done = 0, interrupted: List<u8>? = none
+  @run_groups(sectors.map(sector => List.filled(1, sector)))
+}
+
+// Does the same with groups of sectors. A sector that's alone gets a single write.
+pub fn Rig.run_groups(edit self, groups: [List<Int>]) -> Size {
+  var done = 0, interrupted: List<List<u8>?>? = none
   var disk = with Flash = edit @chip { ftl.mount(@options) }
   with Flash = edit @chip {
-    for sector in sectors {
-      @writes += 1
-      data = copy @writes.le_bytes()[..]  // No two writes have the same data.
-      with Flash = EraseWatcher { live: @expected, sector, new_data: @writes } {
-        disk.write(sector, data) catch PowerLost(_) { interrupted = data }
+    for sectors in groups {
+      var entries = List<Entry>(), after = copy @expected
+      for sector in sectors {
+        @writes += 1
+        data = copy @writes.le_bytes()[..]  // No two writes have the same data.
+        entries.push(Entry { sector, data })
+        after[sector] = data
+      }
+
+      with Flash = EraseWatcher { before: @expected, after } {
+        write(edit disk, entries) catch PowerLost(_) { interrupted = after }
       }
 
       if interrupted is not none { break }
-      @expected[sector] = data
+      @expected = after
       done += 1
     }
   }
@@ -53,12 +65,27 @@ pub fn Rig.run(edit self, sectors: [Int]) -> Size {
   }
 
   found = with Flash = edit @chip { contents(ftl.mount(@options)) }
-  if interrupted is not none and found[sectors[done]] == interrupted {
-    @expected[sectors[done]] = interrupted
-  }
-
+  if found == interrupted { @expected = found }
   expect found == @expected
   done
+}
+
+fn write(edit disk: Disk, entries: [Entry]) {
+  if entries is [only] { disk.write(only.sector, only.data) } else { disk.write_group(entries) }
+}
+
+// Returns this many different sectors, in any order.
+pub fn draw_group(edit rng: random.Rng, size: Int, sectors: Int) -> List<Int> {
+  var group = List<Int>()
+  while group.size < size { group.push_unique(rng.below(sectors)) }
+  group
+}
+
+pub fn Rig.expect_largest_groups_writable(edit self) {
+  size = with Flash = edit @chip { Flash.geometry().pages_per_block }
+  count = @expected.size / size
+  groups = List.filled_by(count, group => List.filled_by(size, at => at * count + group))
+  expect @run_groups(groups) == count
 }
 
 pub fn Rig.expect_every_sector_writable(edit self) {
@@ -70,35 +97,38 @@ fn contents(disk: Disk) -> List<List<u8>?> {
   List.filled_by(disk.sector_count, sector => disk.read(sector))
 }
 
-// Checks, before each erase, that every sector would be as it is without that block. For the sector
-// that's being written, the new data will do.
-type EraseWatcher { live: [List<u8>?], sector: Int, new_data: u32 }
+// Checks, before each erase, that without that block the sectors would all be as they were before
+// the call, or all as they'll be after it.
+type EraseWatcher { before: [List<u8>?], after: [List<u8>?] }
 
 EraseWatcher is Flash {
   forward geometry, read, read_spare, program, count_mount, mount_count
 
   fn erase(self, block: Size) fails PowerLost {
-    left = left_without(block, @live.size)
-    for sector, live in @live {
-      if sector == @sector and left[sector] == @new_data { continue }
-      expect left[sector] == live.map(bytes => bytes.load_le32(0))
-    }
-
+    left = left_without(block, @before.size)
+    expect are_same(left, @before) or are_same(left, @after)
     Flash.erase(block)
   }
 }
 
+fn are_same(stamps: [u32?], sectors: [List<u8>?]) -> Bool {
+  stamps == sectors.map(data => data.map(bytes => bytes.load_le32(0)))
+}
+
 // Returns each sector's newest data outside the block. The same bytes in a page that's torn, that's
-// another sector's or that has been superseded are no copy, since startup would never use them.
+// another sector's, that has been superseded or whose group is unfinished are no copy, since
+// startup would never use them.
 fn left_without(block: Size, sectors: Size) -> List<u32?> {
   geometry = Flash.geometry()
   var left = List<u32?>.filled(sectors, none), sequences = List.filled(sectors, u64(0))
-  var data = [u8(0); 4]
-  for page in 0..geometry.pages() {
-    if page / geometry.pages_per_block == block { continue }
+  var data = [u8(0); 4], finished_block: Int? = none
+  for page in reverse 0..geometry.pages() {
+    if geometry.block_of(page) == block { continue }
     found = plain_tag.decode(Flash.read(page, edit data)) else continue
-    if found.sequence < sequences[found.sector] { continue }
     if plain_tag.checksum(data) != found.data_checksum { continue }
+    if not found.is_pending { finished_block = geometry.block_of(page) }
+    if finished_block != geometry.block_of(page) { continue }
+    if found.sequence < sequences[found.sector] { continue }
     (left[found.sector], sequences[found.sector]) = (data.load_le32(0), found.sequence)
   }
 
@@ -115,7 +145,7 @@ fn tag_for(sector: u32, sequence: u64, stamp: u32) -> Tag {
   Tag { sector, sequence, erases: 1, data_checksum: plain_tag.checksum(stamp.le_bytes()) }
 }
 
-type Decoy = true_copy | torn_tag | wrong_checksum | other_sector | superseded
+type Decoy = true_copy | torn_tag | wrong_checksum | other_sector | superseded | unfinished
 
 test "the erase watcher counts only a copy that startup would use"
     with Flash = Chip(Geometry { blocks: 2, pages_per_block: 2, page_size: 4 }) {
@@ -128,6 +158,7 @@ test "the erase watcher counts only a copy that startup would use"
     :wrong_checksum => program_stamp(3, 77, tag_for(0, 10, 76))
     :other_sector => program_stamp(3, 77, tag_for(1, 10, 77))
     :superseded => program_stamp(3, 77, tag_for(0, 4, 77))
+    :unfinished => program_stamp(3, 77, Tag { ..tag_for(0, 10, 77), is_pending: true })
   }
 
   expect left_without(1, 2)[0] == 77
