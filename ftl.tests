@@ -132,6 +132,10 @@ test "if every block holds an only copy, none is erased" with Flash = Chip(small
   Flash.program(24, "sand", tag_for(u32(newest), 7, "sand"))
   var disk = mount()
   for _ in 0..2 { expect disk.write(1, "silt") fails Error.no_free_block }
+  entries = [Entry { sector: 1, data: "silt".bytes }, Entry { sector: 8, data: "silt".bytes }]
+  expect disk.write_group(entries) fails Error.no_free_block
+  expect disk.write_group([]) succeeds
+  expect disk.text(8) is none
   expect disk.text(newest) == "sand" and disk.text(1) == "rock"
   expect Flash.erase never called
 }

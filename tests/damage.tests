@@ -1,4 +1,4 @@
-import ftl { Error, Options }
+import ftl { Entry, Error, Options }
 import random
 import ftl/chip { Chip }
 import ftl/flash { Flash, Geometry, PowerLost, Spare }
@@ -70,4 +70,29 @@ test "a damaged sector says so until it's replaced, through any copies and cuts"
     if found[sector] == :holds(stamp) { expected[sector] = :holds(stamp) }
     expect found == expected
   }
+}
+
+// Lets the data of just this page decay.
+type DecayIn { page: Size }
+
+DecayIn is Flash {
+  forward geometry, read, read_spare, erase, count_mount, mount_count
+
+  fn program(self, page: Size, data: [u8], spare: Spare) fails PowerLost {
+    if page != @page { return Flash.program(page, data, spare) }
+    with Flash = Decay { bit: 0 } { Flash.program(page, data, spare) }
+  }
+}
+
+test "damage in a group is reported, but in its block's last page it takes the whole group back"
+    with Flash = Chip(Geometry { blocks: 5, pages_per_block: 4, page_size: 4 }) {
+  (page, is_followed) = (each(0..3), each(false, true))
+  var disk = ftl.mount()
+  group = List.filled_by(3, sector => Entry { sector, data: [1, 0, 0, 0] })
+  with Flash = DecayIn { page } { disk.write_group(group) }
+  if is_followed { disk.write(3, "rock") }
+
+  var expected = List.filled(3, Reading.holds(1))
+  if page == 2 and not is_followed { expected.fill(:unwritten) } else { expected[page] = :damaged }
+  expect readings(Options {})[..3] == expected
 }

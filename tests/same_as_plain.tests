@@ -1,13 +1,14 @@
 // Runs the package beside the plain version in plain/, and checks that the two give the same
 // answers and leave the same bits on their chips.
 
-import ftl { Activity, Options, SectorLeftOut, Wear }
+import ftl { Activity, Entry, Options, SectorLeftOut, Wear }
 import random
 import ftl/chip { Chip }
 import ftl/flash { Flash, Geometry, PowerLost, Spare, spare_size }
 import ./plain/plain_chip { PlainChip }
 import ./plain/plain_disk
 import ./plain/plain_tag { Tag }
+import ./rig { draw_group }
 
 // What a caller sees from one startup to the next.
 data Session {
@@ -17,14 +18,22 @@ data Session {
   failures: List<Text> = [],
 }
 
-data Write { sector: Int, data: List<u8> }
+// An entry that's alone gets a single write.
+type Write = List<Entry>
 
 fn tuned_session(options: Options, writes: [Write]) -> Session {
   var disk = ftl.mount(options) catch e { return Session { failures: ["{e}"] } }
   var seen = Session { wear: [disk.wear()] }
-  for Write { sector, data } in writes {
-    { seen.reads.push(disk.read(sector)) } catch e { seen.failures.push("{e}") }
-    disk.write(sector, data) catch e { seen.failures.push("{e}") }
+  for entries in writes {
+    for entry in entries {
+      { seen.reads.push(disk.read(entry.sector)) } catch e { seen.failures.push("{e}") }
+    }
+
+    if entries is [only] {
+      disk.write(only.sector, only.data) catch e { seen.failures.push("{e}") }
+    } else {
+      disk.write_group(entries) catch e { seen.failures.push("{e}") }
+    }
   }
 
   seen.wear.push(disk.wear())
@@ -34,9 +43,16 @@ fn tuned_session(options: Options, writes: [Write]) -> Session {
 fn plain_session(options: Options, writes: [Write]) -> Session {
   var disk = plain_disk.mount(options) catch e { return Session { failures: ["{e}"] } }
   var seen = Session { wear: [disk.wear()] }
-  for Write { sector, data } in writes {
-    { seen.reads.push(disk.read(sector)) } catch e { seen.failures.push("{e}") }
-    disk.write(sector, data) catch e { seen.failures.push("{e}") }
+  for entries in writes {
+    for entry in entries {
+      { seen.reads.push(disk.read(entry.sector)) } catch e { seen.failures.push("{e}") }
+    }
+
+    if entries is [only] {
+      disk.write(only.sector, only.data) catch e { seen.failures.push("{e}") }
+    } else {
+      disk.write_group(entries) catch e { seen.failures.push("{e}") }
+    }
   }
 
   seen.wear.push(disk.wear())
@@ -64,7 +80,14 @@ fn Pair.new(geometry: Geometry, seed: Int) -> Pair {
 
 // Starts both up, and writes these sectors with a cut after that many operations.
 fn Pair.run(edit self, options: Options, sectors: [Int], operations: Size) {
-  writes = sectors.map(sector => Write { sector, data: @rng.bytes(@geometry.page_size) })
+  @run_groups(options, sectors.map(sector => List.filled(1, sector)), operations)
+}
+
+fn Pair.run_groups(edit self, options: Options, groups: [List<Int>], operations: Size) {
+  writes = groups.map(sectors => {
+    sectors.map(sector => Entry { sector, data: @rng.bytes(@geometry.page_size) })
+  })
+
   @tuned.cut_power_after(operations)
   @plain.cut_power_after(operations)
   tuned = with Flash = edit @tuned { tuned_session(options, writes) }
@@ -106,6 +129,39 @@ test "small devices agree through a storm of cuts" (seed: Int) {
   options = Options { reserve_blocks: 4, wear_gap: 1 + rng.below(4) }
   var pair = Pair(geometry, seed)
   pair.storm(options, in_use, 20, 2 + rng.below(40))
+}
+
+test "they agree on groups, some of which are faulty" (seed: Int) {
+  set_time_limit(120s)
+  var rng = random.new(seed)
+  limit = 1 + rng.below(7)
+  geometry = Geometry { blocks: 5 + rng.below(12), pages_per_block: limit, page_size: 2 }
+  sectors = (geometry.blocks - 4) * limit
+  options = Options { reserve_blocks: 4, wear_gap: 1 + rng.below(4) }
+  var pair = Pair(geometry, seed)
+  for _ in 0..20 {
+    groups = List.filled_by(30, _ => {
+      List.filled_by(rng.below(limit + 2), _ => rng.below(1 + rng.below(sectors + 1)))
+    })
+
+    pair.run_groups(options, groups, rng.below(60))
+  }
+
+  pair.expect_same_bits()
+}
+
+// Startup takes these in several batches, so it can skip the data of groups that have been outbid.
+test "they agree on groups on larger devices" {
+  set_time_limit(120s)
+  (limit, in_use) = (each(3, 16), each(20, 120, 1200))
+  var rng = random.new(1)
+  var pair = Pair(Geometry { blocks: 1536 / limit, pages_per_block: limit, page_size: 2 }, 1)
+  for _ in 0..200 {
+    groups = List.filled_by(40, _ => draw_group(edit rng, 1 + rng.below(limit), in_use))
+    pair.run_groups(Options { wear_gap: 2 }, groups, rng.below(60))
+  }
+
+  pair.expect_same_bits()
 }
 
 test "larger devices agree, both full and a tenth full" {

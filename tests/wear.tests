@@ -1,7 +1,8 @@
-import ftl { Options }
+import ftl { Entry, Options }
 import random
 import ftl/chip { Chip }
 import ftl/flash { Flash, Geometry, PowerLost }
+import ./rig { draw_group }
 
 // This has 160 sectors.
 const geometry = Geometry { blocks: 25, pages_per_block: 8, page_size: 1 }
@@ -51,6 +52,22 @@ test "wear stays close to the gap, however few sectors are busy" {
   wear_gap = each(1, 4, 16)
   chip = worn_chip(Options { wear_gap }, each(1, 16, 60, 160), 12_000, (edit _) => no_cut)
   expect spread(chip) <= wear_gap + 4
+}
+
+test "wear stays close to the gap with nothing but groups" with Flash = Chip(geometry) {
+  (wear_gap, size, busy) = (each(1, 4, 16), each(2, 3, 5, 8), each(8, 60, 160))
+  var disk = ftl.mount(Options { wear_gap }), rng = random.new(5)
+  for first in 0..160 by 8 {
+    disk.write_group(List.filled_by(8, at => Entry { sector: first + at, data: [0] }))
+  }
+
+  for _ in 0..12_000 / size {
+    sectors = draw_group(edit rng, size, busy)
+    disk.write_group(sectors.map(sector => Entry { sector, data: [0] }))
+  }
+
+  expect disk.wear().most - disk.wear().least <= wear_gap + 4
+  expect disk.wear().erase_counts == Flash.erase_counts
 }
 
 test "without leveling, a busy sector wears out a few blocks" {

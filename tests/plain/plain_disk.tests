@@ -1,6 +1,6 @@
 // The translation layer as it was before it was tuned. ftl.stet gives the reasons for its steps.
 
-import ftl { Activity, Error, Options, SectorLeftOut, Wear, WearGap, min_reserve_blocks }
+import ftl { Activity, Entry, Error, Options, SectorLeftOut, Wear, WearGap, min_reserve_blocks }
 import ftl/flash { Flash, Geometry, PowerLost }
 import ./plain_map { SectorMap }
 import ./plain_startup as startup { History }
@@ -66,20 +66,46 @@ pub fn PlainDisk.read_into(self, sector: Int, edit data: [u8]) -> Bool fails Err
 
 pub fn PlainDisk.write(edit self, sector: Int, data: [u8]) fails Error | PowerLost uses Flash {
   @check_request(sector, data.size)
+  @write_entries([Entry { sector, data }])
+}
+
+fn PlainDisk.write_entries(edit self, entries: [Entry]) {
   starts_block = @next_pages[Int(Stream.fresh)] is none
   {
     while starts_block and @free_blocks().size < free_goal { @reclaim() }
-    @append(:fresh, sector, data, tag.checksum(data))
+    for at, Entry { sector, data } in entries {
+      @append(:fresh, sector, data, tag.checksum(data), is_pending: at != entries.size - 1)
+    }
   } catch PowerLost(lost) {
     @is_interrupted = true
     fail lost
   }
 
-  @activity.writes += 1
+  @activity.writes += entries.size
 
   if starts_block {
     @level_wear() catch PowerLost(_) { @is_interrupted = true }
   }
+}
+
+pub fn PlainDisk.write_group(edit self, entries: [Entry]) fails Error | PowerLost uses Flash {
+  if @is_interrupted { fail PowerLost {} }
+  if Flash.mount_count() > @mount_number { fail Error.mounted_again }
+  limit = @geometry.pages_per_block
+  if entries.size > limit { fail Error.too_many_entries(entries.size, limit) }
+  for at, entry in entries {
+    @check_request(entry.sector, entry.data.size)
+    if entries[..at].any(earlier => earlier.sector == entry.sector) {
+      fail Error.repeated_sector(entry.sector)
+    }
+  }
+
+  if entries.is_empty() { return }
+  if @next_pages[Int(Stream.fresh)] is some(page) and page % limit + entries.size > limit {
+    @next_pages[Int(Stream.fresh)] = none
+  }
+
+  @write_entries(entries)
 }
 
 pub fn PlainDisk.wear(self) -> Wear {
@@ -151,7 +177,14 @@ fn PlainDisk.copy_if_live(edit self, page: Size, stream: Stream, edit data: [u8]
   true
 }
 
-fn PlainDisk.append(edit self, stream: Stream, sector: Size, data: [u8], data_checksum: u64) {
+fn PlainDisk.append(
+  edit self,
+  stream: Stream,
+  sector: Size,
+  data: [u8],
+  data_checksum: u64,
+  is_pending: Bool = false,
+) {
   page = @next_pages[Int(stream)] else @open_block()
   block = @geometry.block_of(page)
   page_tag = Tag {
@@ -160,6 +193,7 @@ fn PlainDisk.append(edit self, stream: Stream, sector: Size, data: [u8], data_ch
     erases: @histories[block].erases,
     data_checksum,
     is_damaged: tag.checksum(data) != data_checksum,
+    is_pending,
   }
 
   Flash.program(page, data, page_tag.encode())
