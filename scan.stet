@@ -264,9 +264,10 @@ simd fn Scan.check_last_pages(
       @survey.add(block, tag.erases(spare), tag.sequence(spare))
 
       // Pages that have all been outbid are ignored, so their data needn't be read.
-      from = start_of_last_write(batch, start, end)
       if tag.is_pending(spare)
-          or (not are_outbid(batch, from, end, @bids) and @finds_torn(edit device, page, spare)) {
+          or (not is_last_write_outbid(batch, start, end, @bids)
+            and @finds_torn(edit device, page, spare)) {
+        from = start_of_last_write(batch, start, end)
         batch[from * spare_size..end * spare_size].fill(blank)
         spec is_torn = true
       }
@@ -303,13 +304,14 @@ inline fn start_of_last_write(batch: [u8], start: Size, end: Size) -> Size {
   from
 }
 
-inline fn are_outbid(batch: [u8], from: Size, end: Size, bids: [u64]) -> Bool {
-  for at in from..end {
+inline fn is_last_write_outbid(batch: [u8], start: Size, end: Size, bids: [u64]) -> Bool {
+  var at = end - 1
+  loop {
     spare = batch.chunk(at, spare_size)
     if tag.sequence(spare) >= (bids.get(tag.sector(spare)) else no_bid) >> 32 { return false }
+    if at == start or not tag.is_pending(batch.chunk(at - 1, spare_size)) { return true }
+    at -= 1
   }
-
-  true
 }
 
 // A copy of damaged data stands whatever its data is, or an older write would take its place.
