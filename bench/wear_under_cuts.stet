@@ -1,7 +1,7 @@
 // Wears down many small devices through frequent cuts, each with its own shape, load and tear. It
 // fails if the erases that the chip really had are uneven, or if the report is far from them.
 
-import ftl { Options }
+import ftl { Disk, Entry, Options }
 import random
 import ftl/chip { Chip, Tear }
 import ftl/flash { Flash, Geometry, PowerLost }
@@ -11,36 +11,52 @@ const mean_erases = 300
 
 type Cuts = steady | irregular
 
+// `least` is the fewest sectors that a call writes. Over thousands of devices with a steady beat,
+// about 95% are close to even with either load, so a sample of 200 can fall on either side of that.
+table Load | least: Int | percent_close: Int {
+  singles  | 1          | 95
+  groups   | 2          | 92
+}
+
 // Each is a multiple of the device's true mean.
 data Outcome { least: F64, most: F64, reported_mean: F64 }
 
 fn pick(edit rng: random.Rng, choices: [Int]) -> Int { choices[rng.below(choices.size)] }
 
-fn wear_down(seed: Int, cuts: Cuts) -> Outcome {
+// Writes this many of the busy sectors, as one.
+fn write(edit disk: Disk, edit rng: random.Rng, size: Int, busy: Int) {
+  first = rng.below(busy)
+  if size == 1 { return disk.write(first, [0]) }
+  disk.write_group(List.filled_by(size, at => Entry { sector: (first + at) % busy, data: [0] }))
+}
+
+fn wear_down(seed: Int, cuts: Cuts, load: Load) -> Outcome {
   var rng = random.new(seed)
-  pages_per_block = pick(edit rng, [1, 2, 4, 8, 16])
+  pages_per_block = max(load.least, pick(edit rng, [1, 2, 4, 8, 16]))
   geometry = Geometry { blocks: 20 + rng.below(50), pages_per_block, page_size: 1 }
   options = Options { wear_gap: pick(edit rng, [1, 4, 16, 16]) }
   percent_in_use = pick(edit rng, [5, 10, 30, 50, 80, 100, 100])
   var chip = Chip(geometry, seed)
   in_use = with Flash = edit chip {
     var disk = ftl.mount(options)
-    sectors = max(1, disk.sector_count * percent_in_use / 100)
+    sectors = max(load.least, disk.sector_count * percent_in_use / 100)
     for sector in 0..sectors { disk.write(sector, [0]) }
     sectors
   }
 
-  busy = min(in_use, pick(edit rng, [1, 8, in_use / 4 + 1, in_use]))
+  busy = min(in_use, pick(edit rng, [load.least, 8, in_use / 4 + load.least, in_use]))
+  size = if load == :groups { min(busy, 2 + rng.below(pages_per_block - 1)) } else { 1 }
 
   // A faster beat leaves no time for leveling.
-  beat = pages_per_block + 4 + rng.below(4 * (pages_per_block + 1))
+  fastest = pages_per_block + 4 + if load == :groups { size } else { 0 }
+  beat = fastest + rng.below(4 * (pages_per_block + 1))
   tear = Tear.all.get(rng.below(Tear.all.size + 3))
   while chip.erase_counts.sum() < mean_erases * geometry.blocks {
     chip.cut_power_after(if cuts == :steady { beat } else { rng.below(2 * beat) }, tear)
     with Flash = edit chip {
       var disk = ftl.mount(options)
       loop {
-        disk.write(rng.below(busy), [0]) catch PowerLost(_) { break }
+        write(edit disk, edit rng, size, busy) catch PowerLost(_) { break }
       }
     }
 
@@ -68,12 +84,19 @@ table worst_factor(cuts: Cuts) -> F64 {
   :irregular => 2.0
 }
 
+fn check(cuts: Cuts, load: Load) {
+  outcomes = List.filled_by(devices, seed => wear_down(seed, cuts, load))
+  close = outcomes.count(outcome => outcome.is_within(1.5))
+  far = outcomes.count(outcome => not outcome.is_within(worst_factor(cuts)))
+  title = "{load.name}, {cuts.name} cuts"
+  Console.print("{title}: {close} of {devices} devices are close to even, and {far} far")
+  if far > 0 or close < devices * load.percent_close / 100 {
+    panic("the wear or its report is off")
+  }
+}
+
 fn main() {
-  for cuts in Cuts.all {
-    outcomes = List.filled_by(devices, seed => wear_down(seed, cuts))
-    close = outcomes.count(outcome => outcome.is_within(1.5))
-    far = outcomes.count(outcome => not outcome.is_within(worst_factor(cuts)))
-    Console.print("{cuts.name} cuts: {close} of {devices} devices are close to even, and {far} far")
-    if far > 0 or close < devices * 95 / 100 { panic("the wear or its report is off") }
+  for load in Load.all {
+    for cuts in Cuts.all { check(cuts, load) }
   }
 }
