@@ -44,7 +44,7 @@ Use a Disk only with the device that it came from. Using it with another, even a
 
 `Options` has `reserve_blocks`, which is a fifth of the device by default and at least 4, and `wear_gap`, which is 16.
 
-demo/main.stet bores a tunnel through 379 brownouts. Build it with `stet build demo/main.stet -o tmp/demo`, and run `tmp/demo`.
+demo/main.stet bores a tunnel through 371 brownouts, and saves each ring's record and the counter as one group. Build it with `stet build demo/main.stet -o tmp/demo`, and run `tmp/demo`.
 
 ## Limits
 - **Blank flash may be spoiled.** A cut can spoil a page or a block that still reads blank. So after a startup nothing is written to a block until it has been erased again, which costs the unused pages of the blocks that were being filled.

@@ -1,7 +1,7 @@
 // A tunnel-boring machine logs each ring of lining that it places. Whenever the cutter head bites,
 // the controller browns out and forgets everything, and it carries on from what the flash holds.
 
-import ftl { Disk }
+import ftl { Disk, Entry }
 import random
 import ftl/chip { Chip }
 import ftl/flash { Flash, Geometry, PowerLost }
@@ -37,13 +37,15 @@ fn save_survey() {
   }
 }
 
-// Runs from a startup until the tunnel is finished or the power fails. A ring is counted only after
-// its record is safe, so a cut between the two writes just has it logged again.
+// Runs from a startup until the tunnel is finished or the power fails. A ring's record and the
+// counter are saved as one, so they always agree.
 fn bore() {
   var disk = ftl.mount()
   for ring in rings_placed(disk) + 1..=tunnel_rings {
-    disk.write(log_sector(ring), record("ring {ring} placed at {ring * 3 / 2} m"))
-    disk.write(progress_sector, record("{ring}"))
+    disk.write_group([
+      Entry { sector: log_sector(ring), data: record("ring {ring} placed at {ring * 3 / 2} m") },
+      Entry { sector: progress_sector, data: record("{ring}") },
+    ])
   }
 }
 
