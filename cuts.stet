@@ -1,12 +1,13 @@
 // What it means for the flash to hold the sectors safely, and why no program, erase or cut that a
-// Disk can cause changes that. The proofs are in proofs/cuts.stet.
+// Disk can cause changes that. The proofs are in proofs/cuts.stet and proofs/group_cuts.stet.
 
 import ./flash { Geometry }
+import ./group { Entry, Placed }
 import ./image { Cut, Image, Page, page_in }
 import ./sector_map { SectorMap, unused }
 import ./tag
 
-part proofs/cuts
+part proofs/cuts, proofs/group_cuts
 
 // What each sector that has been written should read as.
 pub spec data Contents { sectors: SpecMap<Int, List<u8>> = SpecMap() }
@@ -21,6 +22,30 @@ pub spec fn Contents.after_write(self, sector: u32, data: [u8]) -> Contents {
   claim if @get(sector) == data { identical(result, self) }
 
   if @get(sector) == data { self } else { Contents { sectors: @sectors.with_entry(sector, data) } }
+}
+
+// A whole group does what its entries would do one by one.
+pub spec fn Contents.after_group(self, entries: [Entry]) -> Contents {
+  opaque
+
+  last = entries.last() else return self
+  @after_group(entries[..entries.size - 1]).after_write(u32.wrap(last.sector), last.data)
+}
+
+// So each of its sectors has its entry's data, and no other sector changes.
+pub proof fn a_group_replaces_just_its_sectors(contents: Contents, entries: [Entry], sector: u32) {
+  spec data = contents.after_group(entries).get(sector)
+
+  require group.are_apart(entries, 1 << 32)
+  decreases entries.size
+
+  claim every entry in entries { entry.sector != sector or data == entry.data }
+  claim (any entry in entries { entry.sector == sector }) or data == contents.get(sector)
+
+  unfold contents.after_group(entries)
+  if entries.size > 0 {
+    a_group_replaces_just_its_sectors(contents, entries[..entries.size - 1], sector)
+  }
 }
 
 // Returns whether the flash holds these contents in a way that startup will find.
@@ -44,20 +69,25 @@ pub spec fn is_laid_out(image: Image, pages: [u32], spare_block: Int, contents: 
     and (are_newest(image, pages, none) or is_undone(image, pages, spare_block))
 }
 
-// Each sector that has been written has a whole page with its data, and no other sector has a page.
+// Each sector that has been written has a whole page that counts, with its data. No other sector
+// has a page.
 pub spec fn points_to(image: Image, pages: [u32], contents: Contents) -> Bool {
   opaque
 
   every sector: u32 {
-    page = page_in(pages, sector)
-    if page == unused {
-      contents.get(sector) is none
-    } else {
-      page < image.size()
-        and image.at(page).is_whole()
-        and image.at(page).sector() == sector
-        and contents.get(sector) == image.at(page).data
-    }
+    is_right_for(image, page_in(pages, sector), contents, sector)
+  }
+}
+
+spec fn is_right_for(image: Image, page: u32, contents: Contents, sector: u32) -> Bool {
+  if page == unused {
+    contents.get(sector) is none
+  } else {
+    page < image.size()
+      and image.counts(page)
+      and image.at(page).is_whole()
+      and image.at(page).sector() == sector
+      and contents.get(sector) == image.at(page).data
   }
 }
 
@@ -66,11 +96,14 @@ pub spec fn are_newest(image: Image, pages: [u32], ignored: Int?) -> Bool {
   opaque
 
   every page in 0..image.size() {
-    live = page_in(pages, image.at(page).sector())
     if image.counts(page) and image.block_of(page) != ignored {
-      live != unused and (live == page or image.at(page).sequence() < image.at(live).sequence())
+      yields_to(image, page, page_in(pages, image.at(page).sector()))
     }
   }
+}
+
+spec fn yields_to(image: Image, page: Int, live: u32) -> Bool {
+  live != unused and (live == page or image.at(page).sequence() < image.at(live).sequence())
 }
 
 pub spec fn is_clear(image: Image, pages: [u32], block: Int) -> Bool {
@@ -167,13 +200,13 @@ spec fn undoes(image: Image, pages: [u32], block: Int, contents: Contents) -> Bo
     and are_copied_to(image, pages, block)
 }
 
-// The pages before this one in its block are whole, and the rest have no tag.
+// The pages before this one in its block are whole and count, and the rest have no tag.
 pub spec fn is_filled_to(image: Image, next_page: Int) -> Bool {
   opaque
 
   every page in 0..image.size() {
     if image.block_of(page) == image.block_of(next_page) and image.at(page).is_tagged() {
-      page < next_page and image.at(page).is_whole()
+      page < next_page and image.at(page).is_whole() and image.counts(page)
     }
   }
 }

@@ -54,6 +54,13 @@ pub spec fn Device.is_ready(self, page: Int) -> Bool {
   @next_pages.get(page / @geometry.pages_per_block) == page
 }
 
+// Returns whether this is the block's next page, and the other blocks have the ones that they had.
+pub spec fn Device.has_moved_on(self, before: Device, block: Int, next_page: Int) -> Bool {
+  @next_pages.get(block) == next_page and every other: Size {
+    other == block or @next_pages.get(other) == before.next_pages.get(other)
+  }
+}
+
 pub inline fn Device.read(edit self, page: Size, edit data: [u8]) -> Spare {
   claim @has_same_record(old self) and @is_interrupted == (fails or old @is_interrupted)
   claim @is_as_recorded

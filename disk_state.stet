@@ -52,6 +52,9 @@ spec fn Disk.may_copy_to(self, stream: Stream) -> Bool {
     or (stream is :reclaimed and @open[Int(Stream.fresh)] is none)
 }
 
+// Only reclamation can find no block free, so any other step fails only for this reason.
+spec fn Disk.was_cut(self) -> Bool { not @is_tracked() or @device.is_interrupted }
+
 // Anything but a copy has to leave a block free.
 spec fn Disk.may_append(self, stream: Stream, sector: Int, data: [u8], checksum: Int) -> Bool {
   not @is_tracked()

@@ -13,7 +13,7 @@ import ./cold_blocks { ColdBlocks }
 import ./cuts { Contents }
 import ./device { Device }
 import ./flash { Flash, Geometry, PowerLost }
-import ./group
+import ./group { Placed }
 import ./history { Histories }
 import ./image { Image, Page, page_in }
 import ./scan
@@ -22,7 +22,7 @@ import ./startup
 import ./tag { Tag }
 import ./tournament { Tournament }
 
-part disk_state, group_writes, proofs/disk
+part disk_state, group_writes, proofs/disk, proofs/group_writes
 
 pub type SectorLeftOut = scan.SectorLeftOut
 
@@ -147,7 +147,7 @@ pub unique type Disk {
       and @mount_number == old @mount_number
       and @next_sequence >= old @next_sequence
   }
-  claim every method except [write] {
+  claim every method except [write, write_group, write_checked_group] {
     fails or @device.is_interrupted == old @device.is_interrupted
   }
 
@@ -178,7 +178,10 @@ spec fn Disk.has_written(
   data: [u8],
   is_finished: Bool,
 ) -> Bool {
-  after = before.after_write(u32.wrap(sector), data)
+  @has_become(before, before.after_write(u32.wrap(sector), data), is_finished)
+}
+
+spec fn Disk.has_become(self, before: Contents, after: Contents, is_finished: Bool) -> Bool {
   if is_finished { @still_holds(after) } else { not @is_tracked() or @holds_either(before, after) }
 }
 
@@ -473,7 +476,9 @@ fn Disk.emptiest_block(self) -> Size? {
 fn Disk.level_wear(edit self) {
   proved require not @device.is_interrupted, not @is_tracked() or free_blocks(@map, @open) >= 2
   claim @still_holds(old @contents)
+  claim succeeds or @was_cut()
 
+  proof a_block_is_free(@map, @open)
   limit = Int(@histories.erases[@next_free_block()]) - @wear_gap
 
   // While nothing needs reclaiming, the block that's open for it would never be erased.
@@ -489,6 +494,7 @@ fn Disk.level_wear(edit self) {
 fn Disk.fill_with_cold_data(edit self, coldest: Size, limit: Int) {
   proved require not @device.is_interrupted, @may_copy_to(:leveled)
   claim @still_holds(old @contents)
+  claim succeeds or @was_cut()
 
   var scratch = List.filled(@sector_size(), u8(0)), cold = coldest
   loop {
@@ -522,6 +528,7 @@ fn Disk.coldest_block(edit self, limit: Int) -> Size? {
 fn Disk.copy_if_live(edit self, page: Size, stream: Stream, edit data: [u8]) -> Bool {
   proved require not @device.is_interrupted, @may_copy_to(stream)
   claim @still_holds(old @contents)
+  claim succeeds or stream is :reclaimed or @was_cut()
   claim if succeeds {
     if result { @has_added_to(stream, old self) } else { identical(self, old self) }
   }
@@ -559,6 +566,7 @@ fn Disk.append(
   claim @has_written(old @contents, sector, data, succeeds)
   claim succeeds or not @is_tracked() or identical(@contents, old @contents)
   claim fails or @has_added_to(stream, old self)
+  claim succeeds or stream is :reclaimed or @was_cut()
 
   if @open[Int(stream)] is none { @open_block(stream) }
   @program_next(stream, sector, data, data_checksum, is_damaged)
@@ -582,6 +590,7 @@ inline fn Disk.program_next(
   claim @has_written(old @contents, sector, data, succeeds)
   claim succeeds or not @is_tracked() or identical(@contents, old @contents)
   claim fails or @has_added_to(stream, old self)
+  claim succeeds or @was_cut()
 
   OpenBlock { block, next_page: page } = @open[Int(stream)] else panic("the stream has a block")
   page_tag = Tag {
@@ -681,13 +690,17 @@ fn Disk.open_block(edit self, stream: Stream) {
 
   // Only the least worn free block is erased, so it has no live page and isn't being filled.
   claim before Flash.erase(erased) { (old self).is_least_worn_free(erased) }
+  claim succeeds or stream is :reclaimed or @was_cut()
   claim identical(@map, old @map) and @next_sequence == old @next_sequence
   claim @still_holds(old @contents) and @is_tracked() == (old self).is_tracked()
   claim if succeeds {
-    @open[Int(stream)] is not none and @has_added_to(stream, old self)
+    @open[Int(stream)] is some(open)
+      and open.next_page == open.block * @geometry.pages_per_block
+      and @has_added_to(stream, old self)
   }
 
   spec (slots, device) = (@open, @device)
+  proof a_block_is_free(@map, @open)
   block = @next_free_block()
   proof if @is_tracked() {
     a_cut_erase_is_safe(device.image, @map, slots, @next_sequence, @contents, block)

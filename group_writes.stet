@@ -12,13 +12,48 @@ pub fn Disk.group_limit(self) -> Size { @geometry.pages_per_block }
 // sectors again. If it fails with PowerLost, they're all old or all new, and this Disk is stopped
 // as it is by a cut in `write`. Any other failure changes no sector.
 pub fn Disk.write_group(edit self, entries: [Entry]) fails Error | PowerLost uses Flash {
+  claim never uses Flash.erase except [Disk.open_block]
+  claim never uses Flash.program except [Device.program]
+  claim never uses Flash.count_mount
+  claim never uses Device.new
+
+  // Only the latest Disk changes the flash, or acknowledges a group.
+  claim (old self).is_latest()
+    or (fails and Flash.program never called and Flash.erase never called)
+  claim if (old self).is_finished() { fails Error.mounted_again }
+
+  // A refused or empty group programs and erases nothing.
+  claim never uses Flash.program except [Disk.write_checked_group]
+  claim never uses Flash.erase except [Disk.write_checked_group]
+  claim if entries.is_empty() or not (old self).is_valid_group(entries) {
+    Disk.write_checked_group never called
+  }
+
+  claim if not (old self).accepts_group(entries) {
+    fails and identical(self, old self)
+  } else if entries.is_empty() {
+    succeeds and identical(self, old self)
+  } else {
+    @has_become(old @contents, (old @contents).after_group(entries), succeeds)
+  }
+
+  // Only a cut can leave a group that failed on the flash.
+  claim if fails and not @device.is_interrupted { @still_holds(old @contents) }
+
   @check_group(entries)
-  if entries.is_empty() { return }
+  if not entries.is_empty() { @write_checked_group(entries) }
+}
+
+fn Disk.write_checked_group(edit self, entries: [Entry]) {
+  proved require not @device.is_interrupted, @is_valid_group(entries), not entries.is_empty()
+  claim @has_become(old @contents, (old @contents).after_group(entries), succeeds)
+  claim if fails and not @device.is_interrupted { @still_holds(old @contents) }
 
   starts_block = @fresh_pages_left() < entries.size
   if starts_block {
     @close(:fresh)
     @make_room()
+    @open_block(:fresh)
   }
 
   @store_group(entries)
@@ -30,12 +65,34 @@ pub fn Disk.write_group(edit self, entries: [Entry]) fails Error | PowerLost use
   }
 }
 
+spec fn Disk.accepts_group(self, entries: [Entry]) -> Bool {
+  not @device.is_interrupted and not @is_finished() and @is_valid_group(entries)
+}
+
+spec fn Disk.is_valid_group(self, entries: [Entry]) -> Bool {
+  entries.size <= @geometry.pages_per_block
+    and group.are_apart(entries, @sector_count)
+    and every entry in entries { entry.data.size == @geometry.page_size }
+}
+
 fn Disk.check_group(self, entries: [Entry]) {
+  claim succeeds == @accepts_group(entries)
+  claim (fails or @is_latest()) and (fails Error.mounted_again) == @is_finished()
+
   @check_working()
   if entries.size > @group_limit() { fail Error.too_many_entries(entries.size, @group_limit()) }
 
   var named = Set<Int>()
-  for entry in entries {
+  for at, entry in entries {
+    invariant group.are_apart(entries[..at], @sector_count)
+    invariant every done in entries[..at] {
+      named.has(done.sector) and done.data.size == @geometry.page_size
+    }
+
+    invariant every sector in named {
+      any done in entries[..at] { done.sector == sector }
+    }
+
     @check_entry(entry.sector, entry.data.size)
     if named.has(entry.sector) { fail Error.repeated_sector(entry.sector) }
     named.add(entry.sector)
@@ -49,19 +106,79 @@ fn Disk.fresh_pages_left(self) -> Int {
 
 // The sectors' old pages stay live until the whole group is on the flash.
 fn Disk.store_group(edit self, entries: [Entry]) {
-  if @open[Int(Stream.fresh)] is none { @open_block(:fresh) }
+  proved require not @device.is_interrupted, group.are_apart(entries, @sector_count)
+  proved require @open[Int(Stream.fresh)] is some(open)
+    and 0 < entries.size <= (open.block + 1) * @geometry.pages_per_block - open.next_page
+  proved require not @is_tracked() or free_blocks(@map, @open) > 0
+  claim @has_become(old @contents, (old @contents).after_group(entries), succeeds)
+  claim @device.is_interrupted == fails
+  claim fails or free_blocks(@map, @open) >= free_blocks(old @map, old @open)
+
   OpenBlock { block, next_page: first } =
     @open[Int(Stream.fresh)] else panic("the stream has a block")
+  spec (slots, device, map, contents) = (@open, @device, @map, @contents)
+  spec placed = Placed { entries, first_page: first, first_sequence: @next_sequence }
+  proof an_open_block(slots, device, Int(Stream.fresh))
+  proof if @is_tracked() {
+    any_cut_in_a_group_is_safe(device.image, map, slots, contents, placed)
+  }
+
   group.program(edit @device, entries, first, @next_sequence, @histories.erases[block])
+  @contents = proof_only(@contents.after_group(entries))
   @next_sequence += u64(entries.size)
   @histories.last_sequences[block] = @next_sequence - 1
-  for at, entry in entries {
-    to = OpenBlock { block, next_page: first + at }
-    assign(edit @map, edit @free_wear, @open, @histories.erases, entry.sector, to)
-  }
+  assign_group(edit @map, edit @free_wear, @open, @histories.erases, entries, OpenBlock {
+    block,
+    next_page: first,
+  })
 
   next_page = first + entries.size
   is_full = next_page == @geometry.first_page(block + 1)
   if is_full { @cold.add(block, @histories) }
   @open[Int(Stream.fresh)] = if is_full { none } else { OpenBlock { block, next_page } }
+  proof pages_are_used(slots, device, @open, @device, next_page)
+  proof stays_in_step(@free_wear, @map, slots, @open, @histories.erases, block)
+  prove free_blocks(@map, @open) >= free_blocks(@map, slots)
+  proof if @is_tracked() {
+    a_group_is_sound(device, @device.image, map, @map, slots, @open, contents, placed)
+  }
+}
+
+// Makes the block's next pages the entries' live ones.
+fn assign_group(
+  edit map: SectorMap,
+  edit free_wear: Tournament,
+  slots: Slots,
+  erases: [u32],
+  entries: [Entry],
+  to: OpenBlock,
+) {
+  spec per_block = (old map.geometry).pages_per_block
+
+  proved require to.block * per_block <= to.next_page,
+    to.next_page + entries.size <= (to.block + 1) * per_block
+  proved require is_filling(slots, to.block),
+    have_own_blocks(slots),
+    is_in_step(free_wear, map, slots, erases)
+  claim is_in_step(free_wear, map, slots, erases) and map.geometry == old map.geometry
+  claim map.pages == cuts.pages_after(old map.pages, entries, to.next_page)
+  claim free_blocks(map, slots) >= free_blocks(old map, slots)
+  claim entries.is_empty() or map.ranking.live.get(to.block) != 0
+
+  for at, entry in entries {
+    invariant is_in_step(free_wear, map, slots, erases) and map.geometry == old map.geometry
+    invariant map.pages == cuts.pages_after(old map.pages, entries[..at], to.next_page)
+    invariant free_blocks(map, slots) >= free_blocks(old map, slots)
+    invariant at == 0 or map.ranking.live.get(to.block) != 0
+
+    page = to.next_page + at
+    spec was = map
+    prove page / per_block == to.block
+    assign(edit map, edit free_wear, slots, erases, entry.sector, OpenBlock {
+      ..to,
+      next_page: page,
+    })
+
+    proof assigning_takes_no_block(was, map, slots, entry.sector, page)
+  }
 }

@@ -20,7 +20,10 @@ pub spec fn Page.stands_alone(self) -> Bool { @is_whole() or (@is_tagged() and @
 
 pub spec fn Page.sector(self) -> u32 { @spare.load_le32(0) }
 
-pub spec fn Page.sequence(self) -> u64 { @spare.load_le64(4) }
+pub spec fn Page.sequence(self) -> u64 { @spare.load_le64(4) % (1 << 63) }
+
+// The tag says that more pages of its group follow.
+pub spec fn Page.is_pending(self) -> Bool { @spare.load_le64(4) >= 1 << 63 }
 
 pub spec fn Page.checksum(self) -> u64 { @spare.load_le64(16) }
 
@@ -87,13 +90,28 @@ pub spec fn Image.is_left_by(self, cut: Cut, whole: Image) -> Bool {
 
 pub spec fn Image.block_of(self, page: Int) -> Int { page / @geometry.pages_per_block }
 
-// Returns whether startup should consider the page. Its tag has to be whole. So does its data,
-// unless the tag says that it's damaged, or a later page of its block has a tag. Then a cut in its
-// program isn't what spoiled it.
+// Returns whether startup should consider the page. Its tag has to be whole, and its write has to
+// have been ended, by the page itself or by a later one of its block.
 pub spec fn Image.counts(self, page: Int) -> Bool {
   opaque
 
-  0 <= page < @size() and @at(page).is_tagged() and (@at(page).stands_alone() or @is_followed(page))
+  0 <= page < @size()
+    and @at(page).is_tagged()
+    and if @at(page).is_pending() { @is_ended_later(page) } else { @ends_write(page) }
+}
+
+// The page isn't pending, and its tag is whole. So is its data, unless the tag says that it's
+// damaged, or a later page of its block has a tag. Then a cut in its program isn't what spoiled it.
+pub spec fn Image.ends_write(self, page: Int) -> Bool {
+  @at(page).is_tagged()
+    and not @at(page).is_pending()
+    and (@at(page).stands_alone() or @is_followed(page))
+}
+
+pub spec fn Image.is_ended_later(self, page: Int) -> Bool {
+  opaque
+
+  any later in page + 1..@size() { @block_of(later) == @block_of(page) and @ends_write(later) }
 }
 
 pub spec fn Image.is_followed(self, page: Int) -> Bool {
@@ -130,4 +148,10 @@ pub spec fn Image.is_older_than(self, sequence: Int) -> Bool {
   opaque
 
   every page in 0..@size() { not @at(page).is_tagged() or @at(page).sequence() < sequence }
+}
+
+pub proof fn Image.an_ended_page_counts(self, page: Int, last: Int) {
+  require 0 <= page <= last < @size(), @block_of(page) == @block_of(last)
+  require @at(page).is_tagged(), @ends_write(last)
+  claim @counts(page)
 }

@@ -257,7 +257,7 @@ simd fn Scan.check_last_pages(
       end -= 1
     }
 
-    spec var is_torn = false
+    spec var is_dropped = false
     if end > start {
       spare = batch.chunk(end - 1, spare_size)
       page = @geometry.first_page(first_block) + end - 1
@@ -269,11 +269,11 @@ simd fn Scan.check_last_pages(
             and @finds_torn(edit device, page, spare)) {
         from = start_of_last_write(batch, start, end)
         batch[from * spare_size..end * spare_size].fill(blank)
-        spec is_torn = true
+        proof blanking(batch_before, batch, from, end)
+        spec is_dropped = true
       }
     }
 
-    proof if is_torn { one_spare_changes(batch_before, batch, end - 1) }
     proof if device.is_as_recorded and was_read {
       a_block_is_checked(
         image,
@@ -286,7 +286,7 @@ simd fn Scan.check_last_pages(
         block,
         end,
         size,
-        is_torn,
+        is_dropped,
         ignored,
       )
     }
@@ -299,14 +299,30 @@ simd fn Scan.check_last_pages(
 // A write is its last page and the pending ones before it. A blanked page reads as pending too, so
 // the holes that half an erase leaves in a group don't split it.
 inline fn start_of_last_write(batch: [u8], start: Size, end: Size) -> Size {
+  proved require start < end
+  claim result == write_start(batch, start, end - 1)
+
   var from = end - 1
-  while from > start and tag.is_pending(batch.chunk(from - 1, spare_size)) { from -= 1 }
+  while from > start and tag.is_pending(batch.chunk(from - 1, spare_size)) {
+    invariant write_start(batch, start, from) == write_start(batch, start, end - 1)
+
+    from -= 1
+  }
+
   from
 }
 
 inline fn is_last_write_outbid(batch: [u8], start: Size, end: Size, bids: [u64]) -> Bool {
+  proved require start < end
+  claim if result {
+    are_outbid(batch, write_start(batch, start, end - 1), end, bids)
+  }
+
   var at = end - 1
   loop {
+    invariant start <= at < end and are_outbid(batch, at + 1, end, bids)
+    invariant write_start(batch, start, at) == write_start(batch, start, end - 1)
+
     spare = batch.chunk(at, spare_size)
     if tag.sequence(spare) >= (bids.get(tag.sector(spare)) else no_bid) >> 32 { return false }
     if at == start or not tag.is_pending(batch.chunk(at - 1, spare_size)) { return true }

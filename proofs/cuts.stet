@@ -27,16 +27,48 @@ spec fn only_loses(left: Image, image: Image, block: Int) -> Bool {
   opaque
 
   left.geometry == image.geometry and every page in 0..image.size() {
-    (image.block_of(page) == block or left.at(page) == image.at(page))
+    (image.block_of(page) == block or is_spared(left, image, page))
       and (not left.counts(page)
         or (image.counts(page) and left.at(page).spare == image.at(page).spare))
   }
 }
 
+spec fn is_spared(left: Image, image: Image, page: Int) -> Bool {
+  left.at(page) == image.at(page) and left.counts(page) == image.counts(page)
+}
+
+// Whether a page counts depends only on its own block, and fading can't make it count.
+proof fn it_counted_before(left: Image, image: Image, page: Int) {
+  require left.geometry == image.geometry, left.counts(page)
+  require every other in 0..image.size() {
+    image.block_of(other) != image.block_of(page) or has_faded(left.at(other), image.at(other))
+  }
+
+  claim image.counts(page)
+
+  prove every last in page..image.size() {
+    if left.block_of(last) == left.block_of(page) and left.ends_write(last) { image.counts(page) }
+  } by {
+    prove image.ends_write(last)
+    image.an_ended_page_counts(page, last)
+  }
+}
+
+proof fn an_unchanged_block_is_spared(left: Image, image: Image, page: Int) {
+  require left.geometry == image.geometry, 0 <= page < image.size()
+  require every other in 0..image.size() {
+    image.block_of(other) != image.block_of(page) or left.at(other) == image.at(other)
+  }
+
+  claim is_spared(left, image, page)
+
+  if left.counts(page) { it_counted_before(left, image, page) }
+  if image.counts(page) { it_counted_before(image, left, page) }
+}
+
 spec fn spares_the_pages(left: Image, image: Image, pages: [u32]) -> Bool {
   every sector: u32 {
-    page_in(pages, sector) == unused
-      or left.at(page_in(pages, sector)) == image.at(page_in(pages, sector))
+    page_in(pages, sector) == unused or is_spared(left, image, page_in(pages, sector))
   }
 }
 
@@ -209,6 +241,20 @@ spec fn fades_in(left: Image, image: Image, block: Int) -> Bool {
 proof fn fading_only_loses(left: Image, image: Image, block: Int) {
   require is_genuine(image), fades_in(left, image, block)
   claim only_loses(left, image, block) and is_genuine(left)
+
+  prove every page in 0..image.size() {
+    if left.counts(page) {
+      image.counts(page) and left.at(page).spare == image.at(page).spare
+    }
+  } by {
+    it_counted_before(left, image, page)
+  }
+
+  prove every page in 0..image.size() {
+    if image.block_of(page) != block { is_spared(left, image, page) }
+  } by {
+    an_unchanged_block_is_spared(left, image, page)
+  }
 }
 
 proof fn a_cut_fades(left: Image, image: Image, cut: Cut, block: Int) {
@@ -311,11 +357,43 @@ pub spec fn can_program(image: Image, page: Int, new: Page) -> Bool {
     and is_filled_to(image, page)
     and new.is_whole()
     and not new.is_damaged()
+    and not new.is_pending()
     and new.data.size <= Size.max_items()
     and image.is_older_than(new.sequence())
 }
 
-// Changing the next page of a block makes no difference to which other pages count.
+// Only the pages from `first` on in its block may differ.
+spec fn differs_from(left: Image, image: Image, first: Int) -> Bool {
+  left.geometry == image.geometry and every page in 0..image.size() {
+    is_from(image, page, first) or left.at(page) == image.at(page)
+  }
+}
+
+spec fn is_from(image: Image, page: Int, first: Int) -> Bool {
+  page >= first and image.block_of(page) == image.block_of(first)
+}
+
+// Changing the unused pages of a block makes no difference to which other pages count.
+proof fn used_pages_are_spared(left: Image, image: Image, first: Int) {
+  require is_filled_to(image, first), differs_from(left, image, first)
+  claim every page in 0..image.size() {
+    if not is_from(image, page, first) { is_spared(left, image, page) }
+  } by {
+    if image.block_of(page) != image.block_of(first) {
+      an_unchanged_block_is_spared(left, image, page)
+    } else if image.at(page).is_tagged() {
+      prove image.counts(page)
+      prove every last in page..image.size() {
+        if image.block_of(last) == image.block_of(page) and image.ends_write(last) {
+          left.counts(page)
+        }
+      } by {
+        left.an_ended_page_counts(page, last)
+      }
+    }
+  }
+}
+
 proof fn others_count_as_before(left: Image, image: Image, page: Int) {
   require 0 <= page < image.size(), is_filled_to(image, page), left.geometry == image.geometry
   require every other in 0..image.size() { other == page or left.at(other) == image.at(other) }
@@ -323,8 +401,11 @@ proof fn others_count_as_before(left: Image, image: Image, page: Int) {
     other == page or left.counts(other) == image.counts(other)
   }
 
-  claim left.counts(page) == left.at(page).stands_alone() and not image.at(page).is_tagged()
+  claim left.counts(page) == (left.at(page).stands_alone() and not left.at(page).is_pending())
+  claim not image.at(page).is_tagged()
 
+  used_pages_are_spared(left, image, page)
+  prove not left.is_ended_later(page)
   prove not left.is_followed(page)
 }
 
@@ -410,6 +491,19 @@ proof fn a_torn_page_is_passed_over(
   require left.geometry == image.geometry, not left.at(page).stands_alone()
   require every other in 0..image.size() { other == page or left.at(other) == image.at(other) }
   claim only_loses(left, image, image.block_of(page)) and spares_the_pages(left, image, pages)
+
+  others_count_as_before(left, image, page)
+}
+
+// A cut that leaves its page whole is as good as none.
+proof fn a_whole_tear_holds(left: Image, after: Image, page: Int, contents: Contents) {
+  require holds(after, contents),
+    left.is_left_by(:program(page), after),
+    left.at(page) == after.at(page)
+  claim holds(left, contents)
+
+  no_cut_is_safe(after, contents)
+  prove left.is_left_by(:nothing, after)
 }
 
 // A program that finishes replaces its sector. One that's cut leaves it wholly old or wholly new.
@@ -450,9 +544,8 @@ pub proof fn a_program_is_safe(
     if left.is_left_by(:program(page), after) { holds(left, contents) or holds(left, written) }
   } by {
     a_cut_fades(left, after, :program(page), block)
-    fading_only_loses(left, after, block)
     if left.at(page).is_whole() {
-      losing_holds(left, after, moved, spare, block, written)
+      a_whole_tear_holds(left, after, page, written)
     } else {
       a_torn_page_is_passed_over(left, image, pages, page, contents)
       losing_holds(left, image, pages, spare, block, contents)

@@ -234,11 +234,34 @@ spec fn is_next(
     and open.block < map.geometry.blocks
     and new.is_whole()
     and not new.is_damaged()
+    and not new.is_pending()
     and new.sequence() == next_sequence
     and new.sector() < map.pages.size
     and new.data.size <= Size.max_items()
     and (free_blocks(map, slots) > 0
       or (stream == Int(Stream.reclaimed) and contents.get(new.sector()) == new.data))
+}
+
+// At most three empty blocks are being filled, so one of the first four is free if any is.
+proof fn a_block_is_free(map: SectorMap, slots: Slots) {
+  claim free_blocks(map, slots) <= 0 or any block in 0..map.geometry.blocks {
+    map.has_no_sector_in(block) and not is_filling(slots, block)
+  }
+
+  spec empty = map.empty_blocks()
+  prove every at, block in empty {
+    map.ranking.places[block] == at and map.ranking.live[block] == 0
+  }
+
+  prove free_blocks(map, slots) <= 0
+    or is_free_at(empty, slots, 0)
+    or is_free_at(empty, slots, 1)
+    or is_free_at(empty, slots, 2)
+    or is_free_at(empty, slots, 3)
+}
+
+spec fn is_free_at(empty: [u32], slots: Slots, place: Int) -> Bool {
+  empty.get(place) is some(block) and not is_filling(slots, block)
 }
 
 // Returns an empty block that isn't this one, if there's any.

@@ -72,15 +72,23 @@ spec fn spare_at(batch: [u8], at: Int) -> [u8] {
   batch[at * spare_size..at * spare_size + spare_size]
 }
 
-proof fn one_spare_changes(before: [u8], batch: [u8], at: Int) {
-  require before.size == batch.size
+spec fn blanks_only(before: [u8], batch: [u8], from: Int, end: Int) -> Bool {
+  every at: Size {
+    if from <= at < end {
+      is_blanked(spare_at(batch, at))
+    } else {
+      spare_at(batch, at) == spare_at(before, at)
+    }
+  }
+}
+
+proof fn blanking(before: [u8], batch: [u8], from: Int, end: Int) {
+  require before.size == batch.size, 0 <= from, end * spare_size <= batch.size
   require every byte in 0..batch.size {
-    at * spare_size <= byte < at * spare_size + spare_size or batch[byte] == before[byte]
+    batch[byte] == if from * spare_size <= byte < end * spare_size { blank } else { before[byte] }
   }
 
-  claim every other: Size {
-    other == at or spare_at(batch, other) == spare_at(before, other)
-  }
+  claim blanks_only(before, batch, from, end)
 }
 
 spec fn sector_in(spare: [u8]) -> Int {
@@ -88,14 +96,41 @@ spec fn sector_in(spare: [u8]) -> Int {
 }
 
 spec fn sequence_in(spare: [u8]) -> Int {
-  if spare.size == spare_size { spare.load_le64(4) } else { 0 }
+  if spare.size == spare_size { spare.load_le64(4) % (1 << 63) } else { 0 }
 }
 
 spec fn looks_blank(spare: [u8]) -> Bool {
   spare.size == spare_size and spare.load_le32(28) == low_half
 }
 
-spec fn is_blanked(spare: [u8]) -> Bool { looks_blank(spare) and sector_in(spare) == low_half }
+spec fn looks_pending(spare: [u8]) -> Bool {
+  spare.size == spare_size and spare.load_le64(4) >= 1 << 63
+}
+
+// Returns where the run of pending or blanked pages before `last` begins.
+spec fn write_start(batch: [u8], start: Int, last: Int) -> Int {
+  decreases last - start
+  claim if start <= last { start <= result <= last }
+  claim result <= start or not looks_pending(spare_at(batch, result - 1))
+  claim every at in result..last { looks_pending(spare_at(batch, at)) }
+
+  if last > start and looks_pending(spare_at(batch, last - 1)) {
+    write_start(batch, start, last - 1)
+  } else {
+    last
+  }
+}
+
+spec fn are_outbid(batch: [u8], from: Int, end: Int, bids: [u64]) -> Bool {
+  every at in from..end {
+    spare = spare_at(batch, at)
+    sequence_in(spare) < (bids.get(sector_in(spare)) else no_bid) / (1 << 32)
+  }
+}
+
+spec fn is_blanked(spare: [u8]) -> Bool {
+  looks_blank(spare) and looks_pending(spare) and sector_in(spare) == low_half
+}
 
 // The batch has the page's tag if that's whole and isn't ignored, and is otherwise blanked.
 spec fn is_as_read(image: Image, page: Int, spare: [u8], ignored: Int?) -> Bool {
@@ -202,12 +237,13 @@ proof fn a_block_is_checked(
   block: Int,
   end: Int,
   size: Int,
-  is_torn: Bool,
+  is_dropped: Bool,
   ignored: Int?,
 ) {
   spec per_block = image.geometry.pages_per_block
   spec start = block * per_block - first
   spec last = first + end - 1
+  spec from = write_start(batch_before, start, end - 1)
 
   require first >= 0, 0 <= start <= end <= start + per_block <= size, first + size <= image.size()
   require before.has_checked(were_torn, image, batch_before, first, start, ignored)
@@ -218,19 +254,19 @@ proof fn a_block_is_checked(
   }
 
   require every page in scan.torn_pages {
-    before.torn_pages.has(page) or (is_torn and page == last)
+    before.torn_pages.has(page) or (is_dropped and page == last)
   }
 
-  require if is_torn {
+  require if is_dropped {
     end > start
-      and is_blanked(spare_at(batch, end - 1))
-      and not image.at(last).stands_alone()
-      and every at in 0..size {
-        at == end - 1 or spare_at(batch, at) == spare_at(batch_before, at)
-      }
+      and blanks_only(batch_before, batch, from, end)
+      and (image.at(last).is_pending() or not image.at(last).stands_alone())
   } else {
     batch == batch_before
-      and (end == start or image.at(last).stands_alone() or is_outbid(image.at(last), scan.bids))
+      and if end > start {
+        not image.at(last).is_pending()
+          and (image.at(last).stands_alone() or are_outbid(batch_before, from, end, scan.bids))
+      }
   }
 
   claim scan.has_checked(were_torn, image, batch, first, start + per_block, ignored)
@@ -250,7 +286,41 @@ proof fn a_block_is_checked(
 
   if end > start {
     prove is_as_read(image, first + (end - 1), spare_at(batch_before, end - 1), ignored)
-    prove every page in first + start..last { image.is_followed(page) }
+    if from > start {
+      prove is_as_read(image, first + (from - 1), spare_at(batch_before, from - 1), ignored)
+      prove image.ends_write(first + from - 1)
+      prove every page in first + start..first + from {
+        if image.at(page).is_tagged() { image.counts(page) }
+      } by {
+        image.an_ended_page_counts(page, first + from - 1)
+      }
+    }
+
+    if is_dropped {
+      prove not image.is_followed(last)
+      prove every page in first + from..last { not image.ends_write(page) } by {
+        prove is_as_read(
+          image,
+          first + (page - first),
+          spare_at(batch_before, page - first),
+          ignored,
+        )
+      }
+
+      prove every page in first + from..first + end { not image.counts(page) }
+    } else if image.at(last).stands_alone() {
+      prove every page in first + start..first + end {
+        if image.at(page).is_tagged() { image.counts(page) }
+      } by {
+        image.an_ended_page_counts(page, last)
+      }
+    }
+  }
+
+  prove every at in start..start + per_block {
+    is_checked(image, first + at, spare_at(batch, at), scan.bids, ignored)
+  } by {
+    prove is_as_read(image, first + at, spare_at(batch_before, at), ignored)
   }
 }
 

@@ -1,0 +1,135 @@
+// Why storing a group keeps a Disk's claims.
+
+part of ftl
+
+spec fn have_own_blocks(slots: Slots) -> Bool {
+  every stream, slot in slots {
+    if slot is some(open) {
+      every other in 0..stream { slots[other]?.block != open.block }
+    }
+  }
+}
+
+proof fn assigning_takes_no_block(
+  was: SectorMap,
+  map: SectorMap,
+  slots: Slots,
+  sector: Int,
+  page: Int,
+) {
+  require map.is_after_assigning(was, sector, page), have_own_blocks(slots)
+  require is_filling(slots, page / map.geometry.pages_per_block)
+  claim free_blocks(map, slots) >= free_blocks(was, slots)
+}
+
+// New writes go on from this page of their block, unless it's full.
+spec fn moves_to(before: Slots, slots: Slots, page: Int, per_block: Int) -> Bool {
+  only_changes(before, slots, Int(Stream.fresh))
+    and before[Int(Stream.fresh)] is some(open)
+    and if slots[Int(Stream.fresh)] is some(next) {
+      next.block == open.block and next.next_page == page and page / per_block == open.block
+    }
+}
+
+proof fn pages_are_used(before: Slots, was: Device, slots: Slots, device: Device, end: Int) {
+  require are_being_filled(before, was), not was.is_interrupted, device.geometry == was.geometry
+  require moves_to(before, slots, end, was.geometry.pages_per_block)
+  require before[Int(Stream.fresh)] is some(open) and device.has_moved_on(was, open.block, end)
+  claim are_being_filled(slots, device)
+}
+
+// Returns whether a sound Disk may program this group next.
+spec fn is_next_group(
+  image: Image,
+  map: SectorMap,
+  slots: Slots,
+  contents: Contents,
+  placed: Placed,
+) -> Bool {
+  is_sound(image, map, slots, placed.first_sequence, contents)
+    and image.geometry == map.geometry
+    and free_blocks(map, slots) > 0
+    and group.are_apart(placed.entries, map.pages.size)
+    and slots[Int(Stream.fresh)] is some(open)
+    and open.next_page == placed.first_page
+    and image.block_of(placed.first_page) == open.block
+    and open.block < map.geometry.blocks
+    and placed.first_page < placed.end() <= (open.block + 1) * map.geometry.pages_per_block
+}
+
+proof fn a_group_can_be_placed(
+  image: Image,
+  map: SectorMap,
+  slots: Slots,
+  contents: Contents,
+  placed: Placed,
+) {
+  spec block = image.block_of(placed.first_page)
+
+  require is_next_group(image, map, slots, contents, placed)
+
+  claim cuts.is_settled(image, map.pages, contents) and cuts.can_place(image, map.pages, placed)
+  claim another_empty(map, block) != block
+    and cuts.is_clear(image, map.pages, another_empty(map, block))
+
+  a_free_block_is_spare(image, map, slots, block)
+}
+
+proof fn any_cut_in_a_group_is_safe(
+  image: Image,
+  map: SectorMap,
+  slots: Slots,
+  contents: Contents,
+  placed: Placed,
+) {
+  spec spare = another_empty(map, image.block_of(placed.first_page))
+
+  require is_next_group(image, map, slots, contents, placed)
+
+  claim every after: Image {
+    every page in placed.first_page..placed.end() {
+      if placed.is_programmed(image, after, page + 1) {
+        cuts.survives(after, :program(page), contents, contents.after_group(placed.entries))
+      }
+    }
+  } by {
+    a_group_can_be_placed(image, map, slots, contents, placed)
+    cuts.a_cut_group_is_safe(image, after, map.pages, placed, page, spare, contents)
+  }
+}
+
+proof fn a_group_is_sound(
+  device: Device,
+  after: Image,
+  was: SectorMap,
+  map: SectorMap,
+  before: Slots,
+  slots: Slots,
+  contents: Contents,
+  placed: Placed,
+) {
+  spec (image, entries) = (device.image, placed.entries)
+
+  require is_next_group(image, was, before, contents, placed),
+    placed.is_programmed(image, after, placed.end())
+  require map.pages == cuts.pages_after(was.pages, entries, placed.first_page),
+    free_blocks(map, slots) > 0
+  require are_being_filled(before, device), device.geometry == was.geometry
+  require moves_to(before, slots, placed.end(), was.geometry.pages_per_block)
+
+  claim is_sound(
+    after,
+    map,
+    slots,
+    placed.first_sequence + entries.size,
+    contents.after_group(entries),
+  )
+
+  spec spare = another_empty(was, image.block_of(placed.first_page))
+  a_group_can_be_placed(image, was, before, contents, placed)
+  cuts.a_group_settles(image, after, was.pages, placed, spare, contents)
+  cuts.a_group_leaves_the_rest(image, after, was.pages, placed)
+  prove every each in 0..3 {
+    if slots[each] is some(open) { cuts.is_filled_to(after, open.next_page) }
+  }
+}
