@@ -42,7 +42,6 @@ pub proof fn a_group_replaces_just_its_sectors(contents: Contents, entries: [Ent
   claim every entry in entries { entry.sector != sector or data == entry.data }
   claim (any entry in entries { entry.sector == sector }) or data == contents.get(sector)
 
-  unfold contents.after_group(entries)
   if entries.size > 0 {
     a_group_replaces_just_its_sectors(contents, entries[..entries.size - 1], sector)
   }

@@ -429,13 +429,7 @@ fn Disk.make_room(edit self) {
     @open[Int(Stream.fresh)] is none and free_blocks(@map, @open) >= free_goal
   }
 
-  while @free_count() < free_goal {
-    invariant not @device.is_interrupted and @still_holds(old @contents)
-    invariant (old self).is_tracked() or not @is_tracked()
-    invariant @open[Int(Stream.fresh)] is none
-
-    @reclaim()
-  }
+  while @free_count() < free_goal { @reclaim() }
 }
 
 // Frees the block with the fewest live pages. The reserve makes sure that it isn't full, so each

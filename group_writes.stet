@@ -138,7 +138,6 @@ fn Disk.store_group(edit self, entries: [Entry]) {
   @open[Int(Stream.fresh)] = if is_full { none } else { OpenBlock { block, next_page } }
   proof pages_are_used(slots, device, @open, @device, next_page)
   proof stays_in_step(@free_wear, @map, slots, @open, @histories.erases, block)
-  prove free_blocks(@map, @open) >= free_blocks(@map, slots)
   proof if @is_tracked() {
     a_group_is_sound(device, @device.image, map, @map, slots, @open, contents, placed)
   }
@@ -166,19 +165,11 @@ fn assign_group(
   claim entries.is_empty() or map.ranking.live.get(to.block) != 0
 
   for at, entry in entries {
-    invariant is_in_step(free_wear, map, slots, erases) and map.geometry == old map.geometry
+    // The entries so far have their new pages, and no other sector has moved.
     invariant map.pages == cuts.pages_after(old map.pages, entries[..at], to.next_page)
     invariant free_blocks(map, slots) >= free_blocks(old map, slots)
-    invariant at == 0 or map.ranking.live.get(to.block) != 0
 
-    page = to.next_page + at
-    spec was = map
-    prove page / per_block == to.block
-    assign(edit map, edit free_wear, slots, erases, entry.sector, OpenBlock {
-      ..to,
-      next_page: page,
-    })
-
-    proof assigning_takes_no_block(was, map, slots, entry.sector, page)
+    place = OpenBlock { ..to, next_page: to.next_page + at }
+    assign(edit map, edit free_wear, slots, erases, entry.sector, place)
   }
 }

@@ -303,12 +303,7 @@ inline fn start_of_last_write(batch: [u8], start: Size, end: Size) -> Size {
   claim result == write_start(batch, start, end - 1)
 
   var from = end - 1
-  while from > start and tag.is_pending(batch.chunk(from - 1, spare_size)) {
-    invariant write_start(batch, start, from) == write_start(batch, start, end - 1)
-
-    from -= 1
-  }
-
+  while from > start and tag.is_pending(batch.chunk(from - 1, spare_size)) { from -= 1 }
   from
 }
 

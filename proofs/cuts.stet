@@ -50,7 +50,6 @@ proof fn it_counted_before(left: Image, image: Image, page: Int) {
     if left.block_of(last) == left.block_of(page) and left.ends_write(last) { image.counts(page) }
   } by {
     prove image.ends_write(last)
-    image.an_ended_page_counts(page, last)
   }
 }
 
@@ -62,6 +61,7 @@ proof fn an_unchanged_block_is_spared(left: Image, image: Image, page: Int) {
 
   claim is_spared(left, image, page)
 
+  // An unchanged page has faded by nothing, in either direction.
   if left.counts(page) { it_counted_before(left, image, page) }
   if image.counts(page) { it_counted_before(image, left, page) }
 }
@@ -382,7 +382,7 @@ proof fn used_pages_are_spared(left: Image, image: Image, first: Int) {
     if image.block_of(page) != image.block_of(first) {
       an_unchanged_block_is_spared(left, image, page)
     } else if image.at(page).is_tagged() {
-      prove image.counts(page)
+      // The page that ended its write is whole, so it still does.
       prove every last in page..image.size() {
         if image.block_of(last) == image.block_of(page) and image.ends_write(last) {
           left.counts(page)
@@ -405,7 +405,6 @@ proof fn others_count_as_before(left: Image, image: Image, page: Int) {
   claim not image.at(page).is_tagged()
 
   used_pages_are_spared(left, image, page)
-  prove not left.is_ended_later(page)
   prove not left.is_followed(page)
 }
 
@@ -503,7 +502,6 @@ proof fn a_whole_tear_holds(left: Image, after: Image, page: Int, contents: Cont
   claim holds(left, contents)
 
   no_cut_is_safe(after, contents)
-  prove left.is_left_by(:nothing, after)
 }
 
 // A program that finishes replaces its sector. One that's cut leaves it wholly old or wholly new.

@@ -249,9 +249,6 @@ proof fn a_block_is_free(map: SectorMap, slots: Slots) {
   }
 
   spec empty = map.empty_blocks()
-  prove every at, block in empty {
-    map.ranking.places[block] == at and map.ranking.live[block] == 0
-  }
 
   prove free_blocks(map, slots) <= 0
     or is_free_at(empty, slots, 0)

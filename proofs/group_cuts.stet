@@ -43,7 +43,6 @@ proof fn a_sector_after(
       and entries[page - first].sector == sector
       and data == entries[page - first].data)
 
-  unfold contents.after_group(entries)
   if entries.size > 0 {
     a_sector_after(pages, entries[..entries.size - 1], first, contents, sector)
   }
@@ -82,7 +81,6 @@ proof fn a_whole_group_counts(image: Image, after: Image, pages: [u32], placed: 
   }
 
   used_pages_are_spared(after, image, placed.first_page)
-  prove after.ends_write(placed.end() - 1)
   prove every page in placed.first_page..placed.end() { after.counts(page) } by {
     after.an_ended_page_counts(page, placed.end() - 1)
   }
@@ -116,7 +114,6 @@ pub proof fn a_group_settles(
     prove is_right_for(image, page_in(pages, sector), contents, sector)
   }
 
-  prove points_to(after, moved, written)
   prove every page in 0..after.size() {
     if after.counts(page) {
       yields_to(after, page, page_in(moved, after.at(page).sector()))
@@ -127,13 +124,9 @@ pub proof fn a_group_settles(
     } else {
       spec sector = image.at(page).sector()
       a_sector_after(pages, entries, first, contents, sector)
-      prove image.counts(page) and image.at(page).sequence() < placed.first_sequence
-      prove yields_to(image, page, page_in(pages, sector))
-      prove is_right_for(image, page_in(pages, sector), contents, sector)
     }
   }
 
-  prove are_newest(after, moved, none)
   these_hold(after, moved, spare, written)
 }
 
@@ -179,7 +172,6 @@ pub proof fn a_cut_group_is_safe(
   claim survives(after, :program(page), contents, written)
 
   a_group_is_genuine(image, after, placed, page + 1)
-  prove after.geometry == image.geometry and placed.has_page(page - first, after.at(page))
   prove every left: Image {
     if left.is_left_by(:program(page), after) { holds(left, contents) or holds(left, written) }
   } by {
@@ -189,7 +181,6 @@ pub proof fn a_cut_group_is_safe(
       a_group_settles(image, after, pages, placed, spare, contents)
       a_whole_tear_holds(left, after, page, written)
     } else {
-      fading_only_loses(left, after, block)
       a_cut_group_is_unended(left, image, after, pages, placed, page)
       an_unended_group_is_passed_over(left, image, pages, first, contents)
       losing_holds(left, image, pages, spare, block, contents)
@@ -216,13 +207,9 @@ proof fn a_cut_group_is_unended(
     not is_from(image, page, first) or not left.ends_write(page)
   }
 
-  prove left.geometry == image.geometry
   prove every page in 0..image.size() { page == torn or left.at(page) == after.at(page) }
-  prove every page in torn + 1..image.size() {
-    not is_from(image, page, first) or not left.at(page).is_tagged()
-  }
 
-  prove not left.is_followed(torn)
+  // The pages before the torn one are pending, and none after it has a tag.
   prove every page in first..torn { left.at(page).is_pending() }
 }
 

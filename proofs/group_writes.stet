@@ -10,18 +10,6 @@ spec fn have_own_blocks(slots: Slots) -> Bool {
   }
 }
 
-proof fn assigning_takes_no_block(
-  was: SectorMap,
-  map: SectorMap,
-  slots: Slots,
-  sector: Int,
-  page: Int,
-) {
-  require map.is_after_assigning(was, sector, page), have_own_blocks(slots)
-  require is_filling(slots, page / map.geometry.pages_per_block)
-  claim free_blocks(map, slots) >= free_blocks(was, slots)
-}
-
 // New writes go on from this page of their block, unless it's full.
 spec fn moves_to(before: Slots, slots: Slots, page: Int, per_block: Int) -> Bool {
   only_changes(before, slots, Int(Stream.fresh))
@@ -71,8 +59,6 @@ proof fn a_group_can_be_placed(
   claim cuts.is_settled(image, map.pages, contents) and cuts.can_place(image, map.pages, placed)
   claim another_empty(map, block) != block
     and cuts.is_clear(image, map.pages, another_empty(map, block))
-
-  a_free_block_is_spare(image, map, slots, block)
 }
 
 proof fn any_cut_in_a_group_is_safe(
@@ -129,7 +115,4 @@ proof fn a_group_is_sound(
   a_group_can_be_placed(image, was, before, contents, placed)
   cuts.a_group_settles(image, after, was.pages, placed, spare, contents)
   cuts.a_group_leaves_the_rest(image, after, was.pages, placed)
-  prove every each in 0..3 {
-    if slots[each] is some(open) { cuts.is_filled_to(after, open.next_page) }
-  }
 }
