@@ -1,7 +1,7 @@
 # Notes
 
 ## Open questions
-None.
+- **Does the third that a built mount may lose also cover flash that's written in groups?** On the same flash, a mount takes 4% to 15% longer than before. But after groups it has to read more blocks' last pages. Beside the old package after single writes, that's 10% to 35% longer with blocks of 64 pages, and 40% to 60% on a device that's a tenth full with blocks of 4 or 8. We've taken the limit to compare the same flash.
 
 The owner has settled these, and README.md gives the limits.
 - **Settled:** A cut can spoil a page or a block that reads blank.
@@ -26,6 +26,7 @@ The owner has settled these, and README.md gives the limits.
 - A stopped or finished Disk refuses any group, even an empty one. Next, a group is refused if it has more entries than a block has pages. Then its first faulty entry decides, by its sector number, then its size, and then whether an earlier entry named that sector.
 - A refused or empty group programs and erases nothing, and leaves the Disk as it was. A group that fails for any reason but lost power changes no sector.
 - Apart from reclamation and leveling, a group takes one program for each sector. Once it's acknowledged, each sector counts as one write in the activity.
+- A group with one entry is the same as a single write.
 - The reserve isn't stored. A later mount may use another, but fails with `SectorLeftOut` if that would hide a sector that was written. A group that came out old was never written.
 - If the power fails during the leveling that follows a write or a group, that is acknowledged, and the next call fails with `PowerLost`.
 - If the power fails during `read`, only that call fails. The Disk is still right about the flash, and works again once the power is back.
