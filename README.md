@@ -21,7 +21,7 @@ fn main() {
 
   chip.restore_power()
   with Flash = edit chip {
-    disk = ftl.mount()
+    var disk = ftl.mount()
     if disk.read(7) is some(data) { Console.print(data.utf8_lossy()) }  // ring 041
 
     // No cut can leave the record and its counter at odds.
