@@ -22,7 +22,7 @@ import ./startup
 import ./tag { Tag }
 import ./tournament { Tournament }
 
-part disk_state, group_writes, proofs/disk, proofs/group_writes
+part disk_state, getting_ready, group_writes, proofs/disk, proofs/group_writes
 
 pub type SectorLeftOut = scan.SectorLeftOut
 
@@ -55,6 +55,7 @@ pub type Error =
   | mounted_again
   | too_many_entries(given: Size, limit: Size)
   | repeated_sector(sector: Size)
+  | bad_sector_count(given: Int, limit: Size)
 
 Error is Shown {
   fn text(self) -> Text {
@@ -70,6 +71,8 @@ Error is Shown {
       :too_many_entries(given, limit) =>
         "a group may have {limit.with_noun("entry", "entries")}, and not {given}"
       :repeated_sector(sector) => "the group names sector {sector} more than once"
+      :bad_sector_count(given, limit) =>
+        "a Disk can get ready for 0 to {limit} sectors, and not {given}"
     }
   }
 }

@@ -135,6 +135,8 @@ test "if every block holds an only copy, none is erased" with Flash = Chip(small
   entries = [Entry { sector: 1, data: "silt".bytes }, Entry { sector: 8, data: "silt".bytes }]
   expect disk.write_group(entries) fails Error.no_free_block
   expect disk.write_group([]) succeeds
+  expect disk.get_ready(1) fails Error.no_free_block
+  expect disk.get_ready(0) succeeds
   expect disk.text(8) is none
   expect disk.text(newest) == "sand" and disk.text(1) == "rock"
   expect Flash.erase never called
