@@ -20,5 +20,20 @@ fn Disk.start_block_early(edit self) {
   @close(:fresh)
   @make_room()
   @open_block(:fresh)
+  @save_erase_count()
   @level_wear()
+}
+
+// Only a tag keeps a block's erase count, and the power may fail before anything is written. If the
+// count were lost each time, the same few blocks would take all the wear. So the new block starts
+// with a copy of a page that's soon to be reclaimed anyway, unless the device has none.
+fn Disk.save_erase_count(edit self) {
+  victim = @emptiest_block() else return
+  var scratch = List.filled(@sector_size(), u8(0))
+  for page in @geometry.first_page(victim)..@geometry.first_page(victim + 1) {
+    if @copy_if_live(page, :fresh, edit scratch) {
+      @activity.reclaim_copies += 1
+      return
+    }
+  }
 }

@@ -163,3 +163,36 @@ test "a block's count changes only when that block is erased" (seed: Int) {
     counts = reported
   }
 }
+
+test "wear stays close to the gap if every save is got ready for" with Flash = Chip(geometry) {
+  (wear_gap, size, busy) = (each(1, 4, 16), each(1, 3, 4), each(8, 160))
+  var disk = ftl.mount(Options { wear_gap }), rng = random.new(5)
+  for sector in 0..160 { disk.write(sector, [0]) }
+  for _ in 0..8000 / size {
+    disk.get_ready(size)
+    disk.write_group(draw_group(edit rng, size, busy).map(sector => Entry { sector, data: [0] }))
+  }
+
+  expect disk.wear().most - disk.wear().least <= wear_gap + 4
+  expect disk.wear().erase_counts == Flash.erase_counts
+}
+
+// Each startup ends with a block that has been erased for a save that never comes.
+test "getting ready in vain leaves the wear even, and its counts exact"
+    with Flash = Chip(geometry) {
+  (in_use, saves) = (each(4, 160), each(0, 1, 2))
+  options = Options { wear_gap: 4 }
+  var disk = ftl.mount(options)
+  for sector in 0..in_use { disk.write(sector, [0]) }
+  for _ in 0..500 {
+    disk = ftl.mount(options)
+    disk.get_ready(4)
+    for _ in 0..saves {
+      for sector in 0..4 { disk.write(sector, [0]) }
+      disk.get_ready(4)
+    }
+  }
+
+  wear = ftl.mount().wear()
+  expect wear.erase_counts == Flash.erase_counts and wear.most - wear.least <= 8
+}
