@@ -72,6 +72,16 @@ test "a damaged sector says so until it's replaced, through any copies and cuts"
   }
 }
 
+test "damage is still reported when its page is the copy that starts a block"
+    with Flash = Chip(Geometry { blocks: 5, pages_per_block: 4, page_size: 4 }) {
+  var disk = ftl.mount()
+  with Flash = Decay { bit: 0 } { disk.write(0, "rock") }
+  for sector in 1..3 { disk.write(sector, u32(1).le_bytes()) }
+  disk.get_ready(2)
+  expect disk.activity.reclaim_copies == 1
+  expect readings(Options {}) == [:damaged, :holds(1), :holds(1), :unwritten]
+}
+
 // Lets the data of just this page decay.
 type DecayIn { page: Size }
 

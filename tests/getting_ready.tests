@@ -2,7 +2,7 @@
 
 import ftl { Activity, Disk, Entry, Error, Options }
 import random
-import ftl/chip { Chip }
+import ftl/chip { Chip, Tear }
 import ftl/flash { Flash, Geometry, PowerLost }
 import ./rig { draw_group }
 
@@ -143,4 +143,50 @@ test "a block that's started early gets one copy, if there's any data" with Flas
   expect Flash.work() == Work { programs: 6, erases: 2 }
   expect disk.activity == Activity { writes: 5, reclaim_copies: 1 }
   expect ftl.mount().wear().erase_counts == Flash.erase_counts
+}
+
+test "a cut anywhere in getting ready stops the Disk, and changes no sector" {
+  (tear, options, seed) = (each(Tear.all), each(Options {}, Options { wear_gap: 1 }), each(1..4))
+  var used = Chip(geometry), rng = random.new(seed)
+  all = List.filled_by(32, sector => sector)
+  expected = with Flash = edit used {
+    var disk = ftl.mount()
+    for sector in all { disk.write(sector, "first {sector.zero_pad(2)}") }
+    for done in 0..200 { disk.write(rng.below(32), "ring {done.zero_pad(3)}") }
+    texts(disk, all)
+  }
+
+  operations = with Flash = copy used {
+    var disk = ftl.mount(options)
+    disk.get_ready(4)
+    work = Flash.work_since(used.work())
+    work.programs + work.erases
+  }
+
+  expect operations >= 2
+  for cut in 0..operations {
+    with Flash = copy used {
+      var disk = ftl.mount(options)
+      Flash.cut_power_after(cut, tear)
+      expect disk.get_ready(4) fails PowerLost {}
+      Flash.restore_power()
+      expect disk.read(0) fails PowerLost {}
+
+      disk = ftl.mount(options)
+      expect texts(disk, all) == expected
+      disk.get_ready(4)
+      ready = Flash.work()
+      disk.write_group(group_for([0, 1, 2, 3]))
+      expect Flash.work_since(ready) == Work { programs: 4 }
+    }
+  }
+}
+
+test "a cut in one of the call's reads stops the Disk too" with Flash = Chip(geometry) {
+  var disk = ftl.mount()
+  disk.write_group(group_for([0, 1, 2, 3, 4]))
+  Flash.read.answer_next(PowerLost {})
+  expect disk.get_ready(4) fails PowerLost {}
+  expect disk.get_ready(0) fails PowerLost {}
+  expect texts(ftl.mount(), [0, 1, 2, 3, 4]).all(text => text == "ring 001")
 }

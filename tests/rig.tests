@@ -12,6 +12,9 @@ pub type Rig {
   options: Options,
   pub readonly expected: List<List<u8>?>,
   writes: u32 = 0,
+
+  // How many sectors to get ready for before each write or group.
+  pub ready_for: Size? = none,
 }
 
 pub fn Rig.new(blocks: Int, pages_per_block: Int, options: Options, seed: Int = 0) -> Rig {
@@ -36,6 +39,13 @@ pub fn Rig.run_groups(edit self, groups: [List<Int>]) -> Size {
   var disk = with Flash = edit @chip { ftl.mount(@options) }
   with Flash = edit @chip {
     for sectors in groups {
+      if @ready_for is some(count) {
+        with Flash = EraseWatcher { before: @expected, after: @expected } {
+          disk.get_ready(count) catch PowerLost(_) { interrupted = @expected }
+        }
+      }
+
+      if interrupted is not none { break }
       var entries = List<Entry>(), after = copy @expected
       for sector in sectors {
         @writes += 1
@@ -44,11 +54,16 @@ pub fn Rig.run_groups(edit self, groups: [List<Int>]) -> Size {
         after[sector] = data
       }
 
+      (programs, erases) = (Flash.programs, Flash.erase_counts.sum())
       with Flash = EraseWatcher { before: @expected, after } {
         write(edit disk, entries) catch PowerLost(_) { interrupted = after }
       }
 
       if interrupted is not none { break }
+      if @ready_for is some(count) and sectors.size <= count {
+        expect Flash.programs == programs + sectors.size and Flash.erase_counts.sum() == erases
+      }
+
       @expected = after
       done += 1
     }
