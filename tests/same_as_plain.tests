@@ -18,13 +18,17 @@ data Session {
   failures: List<Text> = [],
 }
 
-// An entry that's alone gets a single write.
-type Write = List<Entry>
+// An entry that's alone gets a single write. The Disk may first get ready for some sectors.
+data Write { entries: List<Entry>, ready_for: Int? }
 
 fn tuned_session(options: Options, writes: [Write]) -> Session {
   var disk = ftl.mount(options) catch e { return Session { failures: ["{e}"] } }
   var seen = Session { wear: [disk.wear()] }
-  for entries in writes {
+  for Write { entries, ready_for } in writes {
+    if ready_for is some(count) {
+      disk.get_ready(count) catch e { seen.failures.push("{e}") }
+    }
+
     for entry in entries {
       { seen.reads.push(disk.read(entry.sector)) } catch e { seen.failures.push("{e}") }
     }
@@ -43,7 +47,11 @@ fn tuned_session(options: Options, writes: [Write]) -> Session {
 fn plain_session(options: Options, writes: [Write]) -> Session {
   var disk = plain_disk.mount(options) catch e { return Session { failures: ["{e}"] } }
   var seen = Session { wear: [disk.wear()] }
-  for entries in writes {
+  for Write { entries, ready_for } in writes {
+    if ready_for is some(count) {
+      disk.get_ready(count) catch e { seen.failures.push("{e}") }
+    }
+
     for entry in entries {
       { seen.reads.push(disk.read(entry.sector)) } catch e { seen.failures.push("{e}") }
     }
@@ -67,7 +75,13 @@ fn all_pages() -> List<(List<u8>, Spare)> {
   })
 }
 
-type Pair { geometry: Geometry, tuned: Chip, plain: PlainChip, rng: random.Rng }
+type Pair {
+  geometry: Geometry,
+  tuned: Chip,
+  plain: PlainChip,
+  rng: random.Rng,
+  gets_ready: Bool = false,
+}
 
 fn Pair.new(geometry: Geometry, seed: Int) -> Pair {
   Pair {
@@ -84,8 +98,9 @@ fn Pair.run(edit self, options: Options, sectors: [Int], operations: Size) {
 }
 
 fn Pair.run_groups(edit self, options: Options, groups: [List<Int>], operations: Size) {
-  writes = groups.map(sectors => {
-    sectors.map(sector => Entry { sector, data: @rng.bytes(@geometry.page_size) })
+  writes = groups.map(sectors => Write {
+    entries: sectors.map(sector => Entry { sector, data: @rng.bytes(@geometry.page_size) }),
+    ready_for: if @gets_ready { @rng.below(@geometry.pages_per_block / 2 + 3) - 1 } else { none },
   })
 
   @tuned.cut_power_after(operations)
@@ -145,6 +160,22 @@ test "they agree on groups, some of which are faulty" (seed: Int) {
     })
 
     pair.run_groups(options, groups, rng.below(60))
+  }
+
+  pair.expect_same_bits()
+}
+
+test "they agree on getting ready, for numbers in and out of range" (seed: Int) {
+  set_time_limit(120s)
+  var rng = random.new(seed)
+  limit = 1 + rng.below(9)
+  geometry = Geometry { blocks: 5 + rng.below(8), pages_per_block: limit, page_size: 2 }
+  sectors = (geometry.blocks - 4) * limit
+  options = Options { reserve_blocks: 4, wear_gap: 1 + rng.below(4) }
+  var pair = Pair { ..Pair(geometry, seed), gets_ready: true }
+  for _ in 0..20 {
+    groups = List.filled_by(rng.below(30), _ => draw_group(edit rng, rng.below(limit + 1), sectors))
+    pair.run_groups(options, groups, rng.below(100))
   }
 
   pair.expect_same_bits()

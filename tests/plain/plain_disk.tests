@@ -108,6 +108,33 @@ pub fn PlainDisk.write_group(edit self, entries: [Entry]) fails Error | PowerLos
   @write_entries(entries)
 }
 
+pub fn PlainDisk.get_ready(edit self, sectors: Int) fails Error | PowerLost uses Flash {
+  if @is_interrupted { fail PowerLost {} }
+  if Flash.mount_count() > @mount_number { fail Error.mounted_again }
+  per_block = @geometry.pages_per_block
+  if sectors < 0 or sectors > per_block / 2 { fail Error.bad_sector_count(sectors, per_block / 2) }
+  if sectors == 0 { return }
+  if @next_pages[Int(Stream.fresh)] is some(page) and page % per_block + sectors <= per_block {
+    return
+  }
+
+  @next_pages[Int(Stream.fresh)] = none
+  {
+    while @free_blocks().size < free_goal { @reclaim() }
+    @next_pages[Int(Stream.fresh)] = @open_block()
+    if @map.ranking.occupied().first_where(block => not @is_open(block)) is some(block) {
+      var scratch = List.filled(@sector_size(), u8(0)), page = @geometry.first_page(block)
+      while not @copy_if_live(page, :fresh, edit scratch) { page += 1 }
+      @activity.reclaim_copies += 1
+    }
+
+    @level_wear()
+  } catch PowerLost(lost) {
+    @is_interrupted = true
+    fail lost
+  }
+}
+
 pub fn PlainDisk.wear(self) -> Wear {
   erase_counts =
     @histories.map(block => Size(if block.erases == 0 { @estimate } else { block.erases }))
