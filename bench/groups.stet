@@ -1,19 +1,35 @@
 // Writes a million random sectors to a full device in groups, and the same ones singly. It fails if
 // a sector is wrong, if that takes more than seconds, or if small groups cost over a tenth more.
+// Then it gets ready for each group, which mustn't add more than a twentieth for groups of five.
 
 import ftl { Entry }
 import random
 import ftl/chip { Chip }
-import ftl/flash { Flash, Geometry }
+import ftl/flash { Flash, Geometry, PowerLost, Spare }
 
 const writes = 1_000_000
 const time_limit = 20s
 const usual = Geometry { blocks: 512, pages_per_block: 64, page_size: 512 }
 
 data Load { geometry: Geometry, smallest: Int, largest: Int }
+type Way = singly | grouped | got_ready
 data Cost { time: Duration, programs: Int, erases: Int }
 
-fn measure(load: Load, is_grouped: Bool) -> Cost {
+// Counts programs, and allows no erase.
+type JustPrograms { programs: Int = 0 }
+
+JustPrograms is Flash {
+  forward geometry, read, read_spare, count_mount, mount_count
+
+  fn program(edit self, page: Size, data: [u8], spare: Spare) fails PowerLost {
+    @programs += 1
+    Flash.program(page, data, spare)
+  }
+
+  fn erase(self, _block: Size) fails PowerLost { panic("a save erased a block") }
+}
+
+fn measure(load: Load, way: Way) -> Cost {
   var chip = Chip(load.geometry), rng = random.new(1), done = 0, stamp = u32(0)
   var data = List.filled(load.geometry.page_size, u8(0))
   var disk = with Flash = edit chip { ftl.mount() }
@@ -22,7 +38,7 @@ fn measure(load: Load, is_grouped: Bool) -> Cost {
   }
 
   // For each sector, the number of the last group that had it.
-  var stamps = List.filled(disk.sector_count, stamp)
+  var stamps = List.filled(disk.sector_count, stamp), counter = JustPrograms {}
   (start, programs, erases) = (Clock.monotonic(), chip.programs, chip.erase_counts.sum())
   with Flash = edit chip {
     while done < writes {
@@ -36,10 +52,15 @@ fn measure(load: Load, is_grouped: Bool) -> Cost {
         stamps[sector] = stamp
       }
 
-      if is_grouped {
-        disk.write_group(entries)
-      } else {
-        for entry in entries { disk.write(entry.sector, entry.data) }
+      match way {
+        :singly => {
+          for entry in entries { disk.write(entry.sector, entry.data) }
+        }
+        :grouped => disk.write_group(entries)
+        :got_ready => {
+          disk.get_ready(size)
+          with Flash = edit counter { disk.write_group(entries) }
+        }
       }
 
       done += size
@@ -47,6 +68,7 @@ fn measure(load: Load, is_grouped: Bool) -> Cost {
   }
 
   time = Clock.monotonic() - start
+  if way == :got_ready and counter.programs != writes { panic("a save copied a page") }
   with Flash = edit chip { check_sectors(stamps) }
   Cost { time, programs: chip.programs - programs, erases: chip.erase_counts.sum() - erases }
 }
@@ -60,15 +82,15 @@ fn check_sectors(stamps: [u32]) {
   }
 }
 
-// Returns the groups' programs or their erases, whichever is the larger multiple of the singles'.
-fn compare(load: Load) -> F64 {
-  (grouped, single) = (measure(load, is_grouped: true), measure(load, is_grouped: false))
-  programs = F64(grouped.programs) / F64(single.programs)
-  erases = F64(grouped.erases) / F64(single.erases)
-  title = "{load.smallest} to {load.largest} entries of {load.geometry.pages_per_block}"
-  times = "{grouped.time.ms()} ms for {single.time.ms()}"
+// Returns this way's programs or its erases, whichever is the larger multiple of the other way's.
+fn compare(load: Load, way: Way = :grouped, other_way: Way = :singly) -> F64 {
+  (cost, other) = (measure(load, way), measure(load, other_way))
+  programs = F64(cost.programs) / F64(other.programs)
+  erases = F64(cost.erases) / F64(other.erases)
+  title = "{load.smallest} to {load.largest} of {load.geometry.pages_per_block}, {way.name}"
+  times = "{cost.time.ms()} ms for {other.time.ms()}"
   Console.print("{title}: {times}, programs x{programs.to_fixed(3)}, erases x{erases.to_fixed(3)}")
-  if grouped.time > time_limit { panic("the groups are too slow") }
+  if cost.time > time_limit { panic("the groups are too slow") }
   max(programs, erases)
 }
 
@@ -83,4 +105,15 @@ fn main() {
 
   long_blocks = Geometry { blocks: 16, pages_per_block: 65_536, page_size: 4 }
   _ = compare(Load { geometry: long_blocks, smallest: 65_536, largest: 65_536 })
+
+  if compare(Load { geometry: usual, smallest: 5, largest: 5 }, :got_ready, :grouped) > 1.05 {
+    panic("getting ready costs too much")
+  }
+
+  for size in [8, 16, 32] {
+    _ = compare(Load { geometry: usual, smallest: size, largest: size }, :got_ready, :grouped)
+  }
+
+  largest_save = Load { geometry: long_blocks, smallest: 32_768, largest: 32_768 }
+  _ = compare(largest_save, :got_ready, :grouped)
 }
