@@ -11,11 +11,13 @@ const mean_erases = 300
 
 type Cuts = steady | irregular
 
-// `least` is the fewest sectors that a call writes. Over thousands of devices with a steady beat,
-// about 95% are close to even with either load, so a sample of 200 can fall on either side of that.
+// Saves are groups that are each got ready for. `least` is the fewest pages and sectors that a load
+// needs. Over thousands of devices with a steady beat, about 95% are close to even with singles or
+// groups, so a sample of 200 can fall on either side of that.
 table Load | least: Int | percent_close: Int {
   singles  | 1          | 95
   groups   | 2          | 92
+  saves    | 2          | 95
 }
 
 // Each is a multiple of the device's true mean.
@@ -45,10 +47,14 @@ fn wear_down(seed: Int, cuts: Cuts, load: Load) -> Outcome {
   }
 
   busy = min(in_use, pick(edit rng, [load.least, 8, in_use / 4 + load.least, in_use]))
-  size = if load == :groups { min(busy, 2 + rng.below(pages_per_block - 1)) } else { 1 }
+  size = match load {
+    :singles => 1
+    :groups => min(busy, 2 + rng.below(pages_per_block - 1))
+    :saves => min(busy, 1 + rng.below(pages_per_block / 2))
+  }
 
   // A faster beat leaves no time for leveling.
-  fastest = pages_per_block + 4 + if load == :groups { size } else { 0 }
+  fastest = pages_per_block + 4 + if load == :singles { 0 } else { size }
   beat = fastest + rng.below(4 * (pages_per_block + 1))
   tear = Tear.all.get(rng.below(Tear.all.size + 3))
   while chip.erase_counts.sum() < mean_erases * geometry.blocks {
@@ -56,6 +62,10 @@ fn wear_down(seed: Int, cuts: Cuts, load: Load) -> Outcome {
     with Flash = edit chip {
       var disk = ftl.mount(options)
       loop {
+        if load == :saves {
+          disk.get_ready(size) catch PowerLost(_) { break }
+        }
+
         write(edit disk, edit rng, size, busy) catch PowerLost(_) { break }
       }
     }
