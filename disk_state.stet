@@ -69,6 +69,18 @@ spec fn Disk.has_added_to(self, stream: Stream, before: Disk) -> Bool {
     and (stream is :fresh or @open[Int(Stream.fresh)] == before.open[Int(Stream.fresh)])
 }
 
+// Returns whether this many sectors took one program each and nothing else, or the power failed.
+spec fn Disk.took_just_programs(self, before: Disk, sectors: Int, is_finished: Bool) -> Bool {
+  Flash.erase never called
+    and if is_finished {
+      Flash.program.calls.size == sectors
+        and @fresh_pages_left() == before.fresh_pages_left() - sectors
+        and not @device.is_interrupted
+    } else {
+      @device.is_interrupted
+    }
+}
+
 // Each stream has a block of its own, whose next page is ready to be programmed.
 spec fn are_being_filled(slots: Slots, device: Device) -> Bool {
   opaque

@@ -150,7 +150,7 @@ pub unique type Disk {
       and @mount_number == old @mount_number
       and @next_sequence >= old @next_sequence
   }
-  claim every method except [write, write_group, write_checked_group] {
+  claim every method except [write, write_group, write_checked_group, write_group_in_new_block] {
     fails or @device.is_interrupted == old @device.is_interrupted
   }
 
@@ -354,6 +354,11 @@ pub fn Disk.write(edit self, sector: Int, data: [u8]) fails Error | PowerLost us
     fails and identical(self, old self)
   }
 
+  // This is the room that `get_ready` makes.
+  claim not (old self).accepts(sector, data.size)
+    or (old self).fresh_pages_left() < 1
+    or @took_just_programs(old self, 1, succeeds)
+
   @check_request(sector, data.size)
   starts_block = @open[Int(Stream.fresh)] is none
   if starts_block { @make_room() }
@@ -410,6 +415,7 @@ fn Disk.store(edit self, sector: Size, data: [u8]) {
 
   claim @has_written(old @contents, sector, data, succeeds)
   claim fails or @has_added_to(:fresh, old self)
+  claim if old @open[Int(Stream.fresh)] is not none { @took_just_programs(old self, 1, succeeds) }
 
   @append(:fresh, sector, data, tag.checksum(data), is_damaged: false)
 }
@@ -474,6 +480,7 @@ fn Disk.level_wear(edit self) {
   proved require not @device.is_interrupted, not @is_tracked() or free_blocks(@map, @open) >= 2
   claim @still_holds(old @contents)
   claim succeeds or @was_cut()
+  claim fails or @open[Int(Stream.fresh)] == old @open[Int(Stream.fresh)]
 
   proof a_block_is_free(@map, @open)
   limit = Int(@histories.erases[@next_free_block()]) - @wear_gap
@@ -492,17 +499,20 @@ fn Disk.fill_with_cold_data(edit self, coldest: Size, limit: Int) {
   proved require not @device.is_interrupted, @may_copy_to(:leveled)
   claim @still_holds(old @contents)
   claim succeeds or @was_cut()
+  claim fails or @open[Int(Stream.fresh)] == old @open[Int(Stream.fresh)]
 
   var scratch = List.filled(@sector_size(), u8(0)), cold = coldest
   loop {
     invariant not @device.is_interrupted and @may_copy_to(:leveled) and @still_holds(old @contents)
     invariant (old self).is_tracked() or not @is_tracked()
+    invariant @open[Int(Stream.fresh)] == old @open[Int(Stream.fresh)]
 
     for page in @geometry.first_page(cold)..@geometry.first_page(cold + 1) {
       invariant not @device.is_interrupted
         and @may_copy_to(:leveled)
         and @still_holds(old @contents)
       invariant (old self).is_tracked() or not @is_tracked()
+      invariant @open[Int(Stream.fresh)] == old @open[Int(Stream.fresh)]
 
       if not @copy_if_live(page, :leveled, edit scratch) { continue }
       @activity.leveling_copies += 1
@@ -528,6 +538,10 @@ fn Disk.copy_if_live(edit self, page: Size, stream: Stream, edit data: [u8]) -> 
   claim succeeds or stream is :reclaimed or @was_cut()
   claim if succeeds {
     if result { @has_added_to(stream, old self) } else { identical(self, old self) }
+  }
+
+  claim if succeeds and stream is :fresh {
+    @fresh_pages_left() >= (old self).fresh_pages_left() - 1
   }
 
   sector = @map.sector_at(page) else return false
@@ -564,6 +578,9 @@ fn Disk.append(
   claim succeeds or not @is_tracked() or identical(@contents, old @contents)
   claim fails or @has_added_to(stream, old self)
   claim succeeds or stream is :reclaimed or @was_cut()
+  claim if stream is :fresh and old @open[Int(stream)] is not none {
+    @took_just_programs(old self, 1, succeeds)
+  }
 
   if @open[Int(stream)] is none { @open_block(stream) }
   @program_next(stream, sector, data, data_checksum, is_damaged)
@@ -588,6 +605,7 @@ inline fn Disk.program_next(
   claim succeeds or not @is_tracked() or identical(@contents, old @contents)
   claim fails or @has_added_to(stream, old self)
   claim succeeds or @was_cut()
+  claim if stream is :fresh { @took_just_programs(old self, 1, succeeds) }
 
   OpenBlock { block, next_page: page } = @open[Int(stream)] else panic("the stream has a block")
   page_tag = Tag {

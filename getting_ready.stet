@@ -9,14 +9,51 @@ part of ftl
 // nothing else. The number may be up to half a block's pages. If there's room already, this does
 // nothing. It changes no sector, but a cut stops this Disk as it does in `write`.
 pub fn Disk.get_ready(edit self, sectors: Int) fails Error | PowerLost uses Flash {
+  claim never uses Flash.erase except [Disk.open_block]
+  claim never uses Flash.program except [Device.program]
+  claim never uses Flash.count_mount
+  claim never uses Device.new
+
+  // Only the latest Disk changes the flash.
+  claim (old self).is_latest()
+    or (fails and Flash.program never called and Flash.erase never called)
+  claim if (old self).is_finished() { fails Error.mounted_again }
+
+  // `write` and `write_group` claim that sectors which fit in this room take just their programs.
+  claim if succeeds {
+    @fresh_pages_left() >= sectors and not @device.is_interrupted
+  }
+
+  // No sector changes, wherever the power fails.
+  claim if not old @device.is_interrupted { @still_holds(old @contents) }
+
+  // A refused call does nothing, and nor does one that has its room already.
+  claim never uses Flash.program except [Disk.start_block_early]
+  claim never uses Flash.erase except [Disk.start_block_early]
+  claim if not (old self).accepts_count(sectors) or (old self).fresh_pages_left() >= sectors {
+    succeeds == (old self).accepts_count(sectors)
+      and identical(self, old self)
+      and Disk.start_block_early never called
+  }
+
   @check_working()
   limit = @geometry.pages_per_block / 2
   if not 0 <= sectors <= limit { fail Error.bad_sector_count(sectors, limit) }
   if @fresh_pages_left() < sectors { @start_block_early() }
 }
 
+spec fn Disk.accepts_count(self, sectors: Int) -> Bool {
+  not @device.is_interrupted
+    and not @is_finished()
+    and 0 <= 2 * sectors <= @geometry.pages_per_block
+}
+
 // The writes won't start a block, so their leveling has to be done here too.
 fn Disk.start_block_early(edit self) {
+  proved require not @device.is_interrupted
+  claim @still_holds(old @contents)
+  claim if succeeds { @fresh_pages_left() >= @geometry.pages_per_block - 1 }
+
   @close(:fresh)
   @make_room()
   @open_block(:fresh)
@@ -28,9 +65,18 @@ fn Disk.start_block_early(edit self) {
 // count were lost each time, the same few blocks would take all the wear. So the new block starts
 // with a copy of a page that's soon to be reclaimed anyway, unless the device has none.
 fn Disk.save_erase_count(edit self) {
+  proved require not @device.is_interrupted, @fresh_pages_left() > 0, free_blocks(@map, @open) > 0
+  claim @still_holds(old @contents)
+  claim if succeeds {
+    @fresh_pages_left() >= (old self).fresh_pages_left() - 1
+      and free_blocks(@map, @open) >= free_blocks(old @map, old @open)
+  }
+
   victim = @emptiest_block() else return
   var scratch = List.filled(@sector_size(), u8(0))
   for page in @geometry.first_page(victim)..@geometry.first_page(victim + 1) {
+    invariant identical(self, old self)
+
     if @copy_if_live(page, :fresh, edit scratch) {
       @activity.reclaim_copies += 1
       return

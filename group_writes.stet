@@ -40,6 +40,11 @@ pub fn Disk.write_group(edit self, entries: [Entry]) fails Error | PowerLost use
   // Only a cut can leave a group that failed on the flash.
   claim if fails and not @device.is_interrupted { @still_holds(old @contents) }
 
+  // This is the room that `get_ready` makes.
+  claim not (old self).accepts_group(entries)
+    or (old self).fresh_pages_left() < entries.size
+    or @took_just_programs(old self, entries.size, succeeds)
+
   @check_group(entries)
   if not entries.is_empty() { @write_checked_group(entries) }
 }
@@ -48,21 +53,28 @@ fn Disk.write_checked_group(edit self, entries: [Entry]) {
   proved require not @device.is_interrupted, @is_valid_group(entries), not entries.is_empty()
   claim @has_become(old @contents, (old @contents).after_group(entries), succeeds)
   claim if fails and not @device.is_interrupted { @still_holds(old @contents) }
-
-  starts_block = @fresh_pages_left() < entries.size
-  if starts_block {
-    @close(:fresh)
-    @make_room()
-    @open_block(:fresh)
+  claim if (old self).fresh_pages_left() >= entries.size {
+    @took_just_programs(old self, entries.size, succeeds)
   }
 
+  if @fresh_pages_left() < entries.size { return @write_group_in_new_block(entries) }
+  @store_group(entries)
+  @activity.writes += entries.size
+}
+
+fn Disk.write_group_in_new_block(edit self, entries: [Entry]) {
+  proved require not @device.is_interrupted, @is_valid_group(entries), not entries.is_empty()
+  claim @has_become(old @contents, (old @contents).after_group(entries), succeeds)
+  claim if fails and not @device.is_interrupted { @still_holds(old @contents) }
+
+  @close(:fresh)
+  @make_room()
+  @open_block(:fresh)
   @store_group(entries)
   @activity.writes += entries.size
 
   // As in `write`, a cut in the leveling is left for the next call to report.
-  if starts_block {
-    @level_wear() catch PowerLost(_) {}
-  }
+  @level_wear() catch PowerLost(_) {}
 }
 
 spec fn Disk.accepts_group(self, entries: [Entry]) -> Bool {
@@ -112,6 +124,7 @@ fn Disk.store_group(edit self, entries: [Entry]) {
   proved require not @is_tracked() or free_blocks(@map, @open) > 0
   claim @has_become(old @contents, (old @contents).after_group(entries), succeeds)
   claim @device.is_interrupted == fails
+  claim @took_just_programs(old self, entries.size, succeeds)
   claim fails or free_blocks(@map, @open) >= free_blocks(old @map, old @open)
 
   OpenBlock { block, next_page: first } =
