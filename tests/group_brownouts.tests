@@ -114,20 +114,19 @@ test "a storm of cuts while getting ready changes no sector, and leaves room" (s
   rig.expect_largest_groups_writable()
 }
 
-test "saves that are got ready for get through on the power that a group needs" (seed: Int) {
+// The leveling that would follow a group has to finish before it.
+test "getting ready gets through if the power holds for another block's pages" (seed: Int) {
   set_time_limit(120s)
-  var rng = random.new(seed), done = 0
+  var rng = random.new(seed), in_vain = 0
   pages_per_block = 2 + rng.below(7)
   size = 1 + rng.below(pages_per_block / 2)
   var rig = Rig(5 + rng.below(5), pages_per_block, tight, seed)
   rig.expect_every_sector_writable()
   rig.ready_for = size
-  for start in 0..60 {
+  for _ in 0..60 {
     groups = List.filled_by(20, _ => draw_group(edit rng, size, rig.expected.size))
-    rig.chip.cut_power_after(pages_per_block + 4 + size)
-    acknowledged = rig.run_groups(groups)
-    if start >= 40 { done += acknowledged }
+    rig.chip.cut_power_after(2 * pages_per_block + 4 + size)
+    in_vain = if rig.run_groups(groups) > 0 { 0 } else { in_vain + 1 }
+    expect in_vain < 20
   }
-
-  expect done > 0
 }
