@@ -1,7 +1,7 @@
 # Notes
 
 ## Open questions
-- **May getting ready use one page of each block that it starts?** A block's erase count is only in its pages' tags, so an erased block that waits empty loses it at the next mount. With nothing in it, a controller that gets ready and then loses power wore one block up to 69 times the mean, against rule 6. So the call copies one live page there. That costs saves of five sectors almost nothing, but a block of 64 pages then takes three saves of 16 and not four, and one of 32 and not two.
+- **May getting ready use one page of each block that it starts?** A block's erase count is only in its pages' tags, so an erased block that waits empty loses it at the next mount. With nothing in it, a controller that gets ready and then loses power wore one block up to 69 times the mean, against rule 6. So the call copies one live page there. That costs saves of five sectors nothing, but a block of 64 pages then takes seven saves of 8, three of 16 or one of 32, for 20%, 43% or 76% more erases on a full device.
 
 The owner has settled these, and README.md gives the limits.
 - **Settled:** A cut can spoil a page or a block that reads blank.

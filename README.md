@@ -24,6 +24,9 @@ fn main() {
     var disk = ftl.mount()
     if disk.read(7) is some(data) { Console.print(data.utf8_lossy()) }  // ring 041
 
+    // While the cutter is idle. The next two sectors will then take one program each.
+    disk.get_ready(2)
+
     // No cut can leave the record and its counter at odds.
     disk.write_group([
       Entry { sector: 7, data: "ring 042".bytes },
@@ -38,14 +41,15 @@ fn main() {
 | `ftl.mount(options)` | Rebuilds the map, returns a Disk, and finishes the device's earlier ones. A new chip needs no formatting. |
 | `disk.write(sector, data)` | Replaces a sector, which is one page long. Once it returns, the data survives any cut. |
 | `disk.write_group(entries)` | Replaces several sectors, all or nothing. There may be up to `disk.group_limit()`, which is a block's pages. |
+| `disk.get_ready(sectors)` | Does any erasing and copying now, so that this many sectors written next take one program each. It may be up to half a block's pages. |
 | `disk.read(sector)` | Returns the data, or none if the sector was never written. `read_into` fills your own buffer. |
 | `disk.sector_count`, `disk.sector_size()` | The device's size. |
 | `disk.wear()` | Each block's erase count, and the least, the most and the mean. |
 | `disk.activity` | The writes and copies since this mount, and their `amplification()`. |
 
-After a cut in a write or a group, that Disk's reads and writes always fail with `PowerLost`, so mount again for a new one.
+After a cut in a write, a group or `get_ready`, that Disk's reads, writes and `get_ready` always fail with `PowerLost`, so mount again for a new one.
 
-Once a mount succeeds, the device's other Disks are finished for good. Their `write`, `write_group`, `read` and `read_into` fail with `Error.mounted_again`, whatever the sector or the size, and leave the flash and your buffer alone. One that a cut had stopped keeps to `PowerLost`. Their sizes, activity and wear reports stay as they were. A mount that fails finishes no Disk.
+Once a mount succeeds, the device's other Disks are finished for good. Their `write`, `write_group`, `get_ready`, `read` and `read_into` fail with `Error.mounted_again`, whatever the sector or the size, and leave the flash and your buffer alone. One that a cut had stopped keeps to `PowerLost`. Their sizes, activity and wear reports stay as they were. A mount that fails finishes no Disk.
 
 Use a Disk only with the device that it came from. Using it with another, even a copy of its Chip, is your mistake. It may go unnoticed, and can destroy data.
 
@@ -68,12 +72,29 @@ A group takes one program for each sector, all in one block. If it doesn't fit i
 
 Flash from before there were groups mounts as it did, and takes them. But once it holds a group, don't go back to that older package, which would misread it.
 
+## Getting ready for a last save
+A write that starts a block may first have to reclaim space, erase and level, which can take over a hundred operations. Call `disk.get_ready(5)` when there's time, and the next five sectors that this Disk writes, singly or in groups, take five programs and nothing else. A group that goes past the number isn't covered, and nor is a new Disk, so call it again after each save and each mount.
+
+If there's room already, it programs and erases nothing, so you can repeat it freely. Reads and refused calls use none of the room. Calls don't add up, and a smaller one doesn't take back a larger. It changes no sector, and the activity counts its copies.
+
+A stopped or finished Disk refuses it, even for 0. Next, a number that isn't from 0 to half a block's pages, rounded down, fails with `bad_sector_count`, which has the number and the limit. A refused call changes nothing. A cut anywhere in the call fails it with `PowerLost` and stops the Disk, and if no block can be freed, it fails with `no_free_block`.
+
+If the block that's being filled has too few pages left, the call gives them up and starts another. It copies one live page there, so that the block's erase count survives a cut. So it's cheapest for saves that are small and don't divide a block exactly. This is what it adds when it comes before each group, on the same device as above.
+
+| Sectors in a save | More programs | More erases |
+|-|-:|-:|
+| 5 | 2% fewer | 2% fewer |
+| 8 | 16% | 20% |
+| 16 | 31% | 43% |
+| 32 | 39% | 76% |
+
 ## Limits
 - **Blank flash may be spoiled.** A cut can spoil a page or a block that still reads blank. So after a startup nothing is written to a block until it has been erased again, which costs the unused pages of the blocks that were being filled.
-- **Short runs of power.** Data is safe however short they are. Progress and even wear are promised only if the power now and then holds for a block's pages and four more programs or erases, and for a group's programs on top of those. If it never does, writes can stall even on a device that's a tenth full, and the attempts wear a few blocks.
+- **Short runs of power.** Data is safe however short they are. Progress and even wear are promised only if the power now and then holds for a block's pages and four more programs or erases, and for a group's programs on top of those. A save that waits for `get_ready` needs another block's pages, since the leveling then comes first. If it never does, writes can stall even on a device that's a tenth full, and the attempts wear a few blocks.
 - **Decay, bad blocks and torn bits that read differently each time** are outside the promises. If a page's data changes anyway, reading it fails with `damaged`, wherever it's later copied. But damage to a tag, or to a page while it's the last one written in its block, looks like a torn write. The next startup then falls back on an older write or on none, with no error.
 - **Damage can split a group, or take it back.** A sector whose data is damaged reads as `damaged`, and one whose tag is damaged falls back, while the rest of its group stays new. But if the group's last page is the last one written in its block, damage to that page looks like a cut, even after its own sector has been replaced. Then all the group's sectors that are still in that block fall back, with no error. Any that have been copied elsewhere stay new.
 - **Erase counts after cuts** are estimates, and a perfectly steady beat of cuts can make the same blocks lose theirs again and again. We've then seen the reported mean range from under half the true one to over 4 times it, and a block take nearly 8 times the mean wear. With irregular cuts, the report was from 20% low to 7% high, and the worst block had 1.75 times the mean. Those are the worst of some 3,000 devices of each kind, and not bounds. With nothing but groups and a steady beat, the worst block on 1,500 devices had nearly 10 times the mean.
+- **A device that has never been written** has no page for `get_ready` to copy. Until its first write, each startup that gets ready erases the same block, and the wear report leaves those erases out.
 
 ## Your own device
 Provide the `Flash` port in flash.stet. Besides its geometry, reads, programs and erases, a device has to keep a count of its mounts, by which a Disk tells whether it's the latest.
@@ -86,6 +107,7 @@ A Disk asks once, as each call begins. If threads share a device, let only one a
 ## How it works
 - **Writing.** Each write goes to a fresh page. Its 32 spare bytes hold the sector number, a sequence number, the block's erase count and checksums (tag.stet). A copy of damaged data is marked there, so that startup doesn't take it for a torn write.
 - **A group** takes consecutive pages of one block, and all but the last are marked as pending (group.stet). Startup ignores pending pages unless a later page of their block ends the group. Copies of them are ordinary pages.
+- **Getting ready** starts the next block early, with the reclamation and leveling that a write would have done (getting_ready.stet).
 - **Startup** reads the spare bytes, and takes each sector's newest page (scan.stet). If a cut left no block free, it goes back to the originals of the last copies (startup.stet).
 - **Reclamation** copies out of the block with the fewest live pages, until three blocks are free. A block is erased only when it's about to be filled, and the least worn goes first.
 - **Leveling.** When the next free block has had `wear_gap` more erases than some block that holds data, it's filled with the oldest such data (cold_blocks.stet).
@@ -121,10 +143,11 @@ Unoptimized, under `stet run`, a million random writes to 32,768 pages take abou
 A mount of that device takes 1 to 2 ms there, so with 1,500 cuts and mounts the writes take about 2.7 times as long (bench/mounts.stet).
 
 ## What's proved
-**Through any series of writes, groups, cuts and startups,** beginning with a new device:
+**Through any series of writes, groups, calls of `get_ready`, cuts and startups,** beginning with a new device:
 - An acknowledged write reads back, byte for byte, until it's replaced. A sector that was never written reads as none.
 - An interrupted write leaves its sector wholly old or wholly new, and it then stays that way. No other sector changes, even if the cut comes in reclamation, leveling or an erase. So no erase takes the only copy of anything.
 - The same goes for a group as a whole. If it's acknowledged, each of its sectors reads back until that sector is replaced. If it's interrupted, they're all old or all new, and stay that way. If it fails with no cut, no sector changes.
+- Getting ready changes no sector, wherever the power fails.
 - A valid read on the latest Disk fails only if the power does.
 - Each new page has a higher sequence number than any whole tag on the flash.
 
@@ -141,18 +164,20 @@ These proofs assume the following, which image.stet and device.stet spell out.
 - The block that's erased isn't being filled, and is the least worn free one by the Disk's erase counts, in which a block with no tag has none. The block that's picked for reclamation has the fewest live pages, of those that have any and aren't being filled.
 - A single write is acknowledged only after the flash has finished programming a page with that data, whose tag names the sector and has the data's checksum, and the map has been pointed at that page. Leveling may then move it.
 - A Disk programs a block's pages only after it has finished erasing that block, in order and once each. After a cut in a write, it programs and erases nothing more.
+- Once `get_ready` succeeds, the Disk has room for that many sectors. A valid write or group that fits in the room erases nothing, and unless the power fails, it succeeds with one program for each sector and uses just that much of the room. A valid `get_ready` that has its room already succeeds and changes nothing, and one with a number out of range fails and changes nothing.
 - A mount is counted once if it succeeds, and not at all if it fails. Its Disk keeps the count that it got, and no read or write counts a mount.
-- Unless the device gives that same count during the call, a read, a write or a group fails, programs and erases nothing, and leaves the buffer alone. If it gives another, the error is `mounted_again`.
+- Unless the device gives that same count during the call, a read, a write, a group or `get_ready` fails, programs and erases nothing, and leaves the buffer alone. If it gives another, the error is `mounted_again`.
 - A write or a group with a bad sector number or size fails and changes nothing, as does a group with too many entries or a repeated sector. An empty group on a working Disk succeeds and changes nothing. Startup and reads never program or erase.
 - A torn tag is refused, and torn data doesn't match its checksum. A whole tag reads back as it was written.
 - The CRCs are CRC-32C, given std's definition of that.
 
-**Where the proofs stop.** They don't say that a mount, a write or a group with entries succeeds, or that a call ends and doesn't panic. Indexes and sums that aren't proved are checked at run time. Each read checks the data's checksum, and the simulated chip checks the order of programs.
+**Where the proofs stop.** They don't say that a mount succeeds, or a write, a group or `get_ready` that has to start a block, or that a call ends and doesn't panic. Indexes and sums that aren't proved are checked at run time. Each read checks the data's checksum, and the simulated chip checks the order of programs.
 
 ## What's only tested
 - Mounts, writes and the largest groups succeed once the power holds, so the device never gets stuck. The tests compare small devices with a plain list while they cut the power at every operation of a workload with each kind of tear, again at every operation of the next write, and in random storms. Before each erase, they also check that every sector's newest whole page outside that block has its data, leaving out unfinished groups. Groups get the first kind of cut and the storms.
 - Which error a faulty group gets, its programs and its count in the activity, and that flash from before groups mounts as it did.
+- `get_ready` succeeds once the power holds, however full the device is. It gets the first kind of cut and the storms too. Which error a bad number gets and what the activity counts are only tested.
 - A Disk that a cut has stopped keeps to `PowerLost` after a later mount. tests/many_disks.tests calls all the Disks of two chips at random, among mounts, failed mounts and cuts, and checks each answer.
-- The erase counts and their estimates, the choice of cold data, the evenness of wear, the amount of copying and the speed. bench/wear_under_cuts.stet checks the chip's true wear on 800 devices with frequent cuts, half of which get nothing but groups.
+- The erase counts and their estimates, the choice of cold data, the evenness of wear, the amount of copying and the speed. bench/wear_under_cuts.stet checks the chip's true wear on 1,200 devices with frequent cuts. A third get nothing but groups, and a third get ready for each.
 - Damaged data is reported, through any copies, cuts and startups. NOTES.md says which damage startup can't tell from a cut.
 - The fast code gives the same answers, and leaves the same bits on the chip, as the plain version in tests/plain. They're compared through cuts, and on flash with damaged and conflicting tags.
