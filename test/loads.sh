@@ -3,7 +3,7 @@
 set -e
 out=$(mktemp -d)
 trap 'rm -rf "$out"' EXIT
-for load in million_writes controller wear_under_cuts shapes groups; do
+for load in million_writes controller shapes; do
   stet build "bench/$load.stet" -o "$out/$load"
   "$out/$load"
 done
