@@ -5,7 +5,7 @@ I found two bugs, both in wear, and no lost data, wrong read, panic or hang.
 
 I tried these from built callers, which aren't committed:
 - 30,000 small devices against a plain list, with 80 startups each. They mixed writes, groups and `get_ready` with every kind of tear, blocks of 1 to 513 pages, all-ones data, and a reserve and a gap that changed between mounts. The sectors, the readied room, the activity, `SectorLeftOut` and the erase counts without cuts were always right.
-- The true wear of some 4,500 devices, with cuts that were steady, irregular, mostly short, or timed from a brownout warning.
+- The true wear of some 5,000 devices, with cuts that were steady, irregular, mostly short, or timed from a brownout warning.
 - A million sectors in each of 40 mixes of shape, gap, reserve and `get_ready`. They took about a second at most, except with the smallest reserve, where the slowest took 11 s.
 - The README's example as an added package, the demo, and the gaps that are listed below.
 
@@ -40,7 +40,7 @@ for _ in 0..startups {
 - **Input:** `wear_down` with 20,000 startups, 12 saves, 5 or 6 last operations and `:random_bits`. With 6, `:nothing` does the same. Every save is acknowledged.
 - **Right answer:** roughly even wear, and a report near the true mean of 79. Rule 6 covers getting ready for every write, and README.md says to call it after each save. Each startup only uses 62 or 63 operations, but the power would hold for any number before the warning. NOTES.md says that an untagged block counts as new only until some block has been erased twice.
 - **What it did:** three blocks had 13,070, 13,268 and 13,365 erases, and the median block had 1. `wear()` said "0 to 1 erases a block, mean 1.0", so nothing warns the user.
-- One save of 32 for each startup, with `get_ready(32)` and 32 last operations, put over 9,800 erases on each of four blocks, with the same report. With no `tear`, the wear in the first case stayed under 3 times the mean.
+- One save of 32 for each startup, with `get_ready(32)` and 32 last operations, put 9,800 erases or more on each of four blocks, with the same report. With no `tear`, the wear in the first case stayed under 3 times the mean.
 
 ### For the owner to decide
 README.md names each of these gaps. I tried them, and each could hurt a user.
