@@ -143,35 +143,48 @@ Unoptimized, under `stet run`, a million random writes to 32,768 pages take abou
 A mount of that device takes 1 to 2 ms there, so with 1,500 cuts and mounts the writes take about 2.7 times as long (bench/mounts.stet).
 
 ## What's proved
-**Through any series of writes, groups, calls of `get_ready`, cuts and startups,** beginning with a new device:
-- An acknowledged write reads back, byte for byte, until it's replaced. A sector that was never written reads as none.
-- An interrupted write leaves its sector wholly old or wholly new, and it then stays that way. No other sector changes, even if the cut comes in reclamation, leveling or an erase. So no erase takes the only copy of anything.
-- The same goes for a group as a whole. If it's acknowledged, each of its sectors reads back until that sector is replaced. If it's interrupted, they're all old or all new, and stay that way. If it fails with no cut, no sector changes.
+The proofs are about keeping your data safe. They say nothing of how evenly the flash wears, or whether the wear report is right, and REVIEWS.md has cases where both go badly wrong.
+
+**Your data.** These hold through any series of writes, groups, calls of `get_ready`, cuts and startups, beginning with a new device.
+- An acknowledged write reads back, byte for byte, until it's replaced. So does each sector of an acknowledged group. A sector that was never written reads as none.
+- An interrupted write leaves its sector wholly old or wholly new, and an interrupted group leaves its sectors all old or all new. They then stay that way.
+- No other sector changes, even if the cut comes in reclamation, leveling or an erase. So no erase takes the only copy of anything.
+- A group that fails with no cut changes no sector.
 - Getting ready changes no sector, wherever the power fails.
-- A valid read on the latest Disk fails only if the power does.
-- Each new page has a higher sequence number than any whole tag on the flash.
+- A valid read on the latest Disk fails only if the power does, or if a cut has already stopped that Disk.
+- Each new page has a higher sequence number than any intact tag on the flash.
 
-That's proved a call at a time, in terms of `holds` (cuts.stet), which says that the flash holds certain sectors. A new device holds none. If the flash holds some, startup finds just those, a read returns them, and a write or a group leaves it holding the old or the new ones, whatever bits a cut has left.
+They're proved a call at a time: a new device holds no sectors, startup finds just what the flash holds, and each call leaves it holding the old sectors or the new ones (`holds` in cuts.stet). They assume the following, which image.stet and device.stet spell out. The simulated chip's tears and its count of mounts are only tested.
+- The flash is never damaged: a page reads as it was programmed until its block is erased.
+- A cut only affects the page that was being programmed or the block that was being erased. It can only leave ones in place of zeros, and those bits then read the same every time.
+- Only the device's own Disks touch its flash, one call at a time, and it counts mounts as the port asks.
 
-These proofs assume the following, which image.stet and device.stet spell out.
-- A page reads as it was programmed until its block is erased. A cut can only leave ones in place of zeros, in the page that was being programmed or the block that was being erased, and those bits then read the same every time. The simulated chip is only tested to tear pages in that way.
-- Only the device's own Disks touch its flash, one call at a time, and it counts mounts as the port asks. The simulated chip's count is only tested.
+**Startup on damaged flash.** As long as the flash reads the same each time, startup gives each sector its newest page that passes the checks below. After damage, that may be an older write or none, with no error (see Limits).
+- The page's tag has to match its checksum.
+- If it's the last tagged page of its block, so does its data, unless the page is marked as a copy of damaged data.
+- If it's a pending page of a group, a later page of its block has to pass these checks and not be pending.
 
-**On any flash that reads the same each time,** even if it's damaged, startup gives each sector its newest whole page. A page counts as whole if its tag passes its checksum, and so does its data if it's the last tagged page of its block and isn't marked as damaged. A pending page needs a whole tag, and a later page of its block that's whole and isn't pending. The one exception is when those pages leave no block empty. Startup then takes the newest outside the block that was written last, if every sector has one there with the same data checksum.
+The one exception is when those pages leave no block free. Startup then leaves out the block that was written last, provided that this changes no sector's data checksum.
 
-**Whatever the flash does:**
-- No block is erased while the map has a sector's live page in it. Each block's count of live pages is right from startup on, and the map's lists from sectors to pages and back agree.
-- The block that's erased isn't being filled, and is the least worn free one by the Disk's erase counts, in which a block with no tag has none. The block that's picked for reclamation has the fewest live pages, of those that have any and aren't being filled.
-- A single write is acknowledged only after the flash has finished programming a page with that data, whose tag names the sector and has the data's checksum, and the map has been pointed at that page. Leveling may then move it.
-- A Disk programs a block's pages only after it has finished erasing that block, in order and once each. After a cut in a write, it programs and erases nothing more.
-- Once `get_ready` succeeds, the Disk has room for that many sectors. A valid write or group that fits in the room erases nothing, and unless the power fails, it succeeds with one program for each sector and uses just that much of the room. A valid `get_ready` that has its room already succeeds and changes nothing, and one with a number out of range fails and changes nothing.
-- A mount is counted once if it succeeds, and not at all if it fails. Its Disk keeps the count that it got, and no read or write counts a mount.
-- Unless the device gives that same count during the call, a read, a write, a group or `get_ready` fails, programs and erases nothing, and leaves the buffer alone. If it gives another, the error is `mounted_again`.
-- A write or a group with a bad sector number or size fails and changes nothing, as does a group with too many entries or a repeated sector. An empty group on a working Disk succeeds and changes nothing. Startup and reads never program or erase.
-- A torn tag is refused, and torn data doesn't match its checksum. A whole tag reads back as it was written.
+**Calls,** whatever the flash does:
+- Once `get_ready(n)` succeeds, the next n sectors that you write on that Disk take one program each, with no erase or copying. They succeed unless the power fails. This covers single writes, and groups that don't go past n.
+- If the block that's being filled already has that many pages left, a valid `get_ready` succeeds and changes nothing.
+- A call fails and changes nothing if it has a bad sector number or size, too many entries, a repeated sector, or a number that's out of range for `get_ready`. An empty group on a working Disk succeeds and changes nothing.
+- Startup and reads never program or erase. Nor does a Disk that a cut has stopped.
+- A mount that succeeds is counted once, and nothing else changes the device's count of mounts.
+- Once that count has moved on, an earlier Disk's reads, writes, groups and `get_ready` fail, and leave the flash and your buffer alone.
+- A single write is acknowledged only after the flash has finished programming a page with its data, sector number and checksum, and the map points to that page.
+
+**Inside the Disk,** whatever the flash does:
+- No block is erased while it's being filled, or while the map has a live page in it.
+- A block's pages are programmed only after this Disk has finished erasing it, in order and once each.
+- The block that's erased is the free one with the lowest erase count in the Disk's records. After cuts, that needn't be the one that's really least worn.
+- Reclamation picks the block with the fewest live pages, of those that have any and aren't being filled.
+- Each block's count of live pages is right, and the map's lists from sectors to pages and back agree.
+- A torn tag is refused, and torn data doesn't match its checksum. An intact tag reads back as it was written.
 - The CRCs are CRC-32C, given std's definition of that.
 
-**Where the proofs stop.** They don't say that a mount succeeds, or a write, a group or `get_ready` that has to start a block, or that a call ends and doesn't panic. Indexes and sums that aren't proved are checked at run time. Each read checks the data's checksum, and the simulated chip checks the order of programs.
+**Where the proofs stop.** They don't say that a mount succeeds, or that a write, a group or `get_ready` succeeds when it has to start a new block. Nor do they say that a call ends, that it never panics, or, in most cases, which error a refused call gets. Indexes and sums that aren't proved are checked at run time. Each read checks the data's checksum, and the simulated chip checks the order of programs.
 
 ## What's only tested
 - Mounts, writes and the largest groups succeed once the power holds, so the device never gets stuck. The tests compare small devices with a plain list while they cut the power at every operation of a workload with each kind of tear, again at every operation of the next write, and in random storms. Before each erase, they also check that every sector's newest whole page outside that block has its data, leaving out unfinished groups. Groups get the first kind of cut and the storms.
