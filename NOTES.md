@@ -1,7 +1,7 @@
 # Notes
 
 ## Open questions
-- **May getting ready use one page of each block that it starts?** A block's erase count is only in its pages' tags, so an erased block that waits empty loses it at the next mount. With nothing in it, a controller that gets ready and then loses power wore one block up to 69 times the mean, against rule 6. So the call copies one live page there. That costs saves of five sectors nothing, but a block of 64 pages then takes seven saves of 8, three of 16 or one of 32, for 20%, 43% or 76% more erases on a full device.
+None.
 
 The owner has settled these, and README.md gives the limits.
 - **Settled:** A cut can spoil a page or a block that reads blank.
@@ -10,6 +10,8 @@ The owner has settled these, and README.md gives the limits.
 - **Settled:** The estimate of a lost erase count is good enough.
 - **Settled:** Unoptimized mounts have to be quick, since that's how users test their brownouts. For that and groups together, a built mount may take a third longer than it did before either.
 - **Settled:** That third compares the same flash. The longer mounts of flash that was written in groups are fine.
+- **Settled:** Getting ready may use one page of each block that it starts, also on a chip that has never been written.
+- **Settled:** A save that waits for getting ready may need another block's pages of power.
 
 ## Rules that must always hold
 1. A write that was acknowledged reads back until I replace it, wherever the power fails and whichever of the device's Disks I call. An earlier Disk never changes the flash or returns data.
@@ -23,6 +25,7 @@ The owner has settled these, and README.md gives the limits.
 9. No block is erased while it holds the only copy of data that an unfinished group could fall back on.
 10. The sectors that I got ready for take one program each and nothing else, however full the device is.
 11. Getting ready changes no sector, wherever the power fails.
+12. Until a cut interrupts an erase or a block's first program, the wear report is exact, even if I've never written.
 
 ## Other rules
 - A sector number that's out of range, or data that isn't exactly one sector long, is refused and changes nothing.
@@ -31,13 +34,13 @@ The owner has settled these, and README.md gives the limits.
 - Apart from reclamation and leveling, a group takes one program for each sector. Once it's acknowledged, each sector counts as one write in the activity.
 - A group with one entry is the same as a single write.
 - I can get ready for 0 sectors up to half a block's pages, rounded down. That covers the sectors that are written next on that Disk, singly or in groups, but not a group that goes past the number. Reads and refused calls use none of the room. Calls don't add up, and a smaller one doesn't take back a larger.
-- If those writes would have needed nothing more, getting ready programs and erases nothing. Otherwise it gives up the rest of the block that's being filled. Its copies count in the activity, the one that starts the new block as reclamation, and it counts no writes.
+- If those writes would have needed nothing more, getting ready programs and erases nothing. Otherwise it gives up the rest of the block that's being filled. Its copies count in the activity, the one that starts the new block as reclamation, and it counts no writes. If there's nothing to copy, the block starts with a stub, which the activity doesn't count.
 - A stopped or finished Disk refuses to get ready, even for 0. Next, a number that's out of range fails with `bad_sector_count`. A refused call changes nothing.
 - If the power fails while getting ready, even in the leveling, that call fails with `PowerLost` and the Disk is stopped. Since the leveling comes before the save, progress with the call is promised only if the power now and then holds for a block's pages more than the save alone needs.
 - The reserve isn't stored. A later mount may use another, but fails with `SectorLeftOut` if that would hide a sector that was written. A group that came out old was never written.
 - If the power fails during the leveling that follows a write or a group, that is acknowledged, and the next call fails with `PowerLost`.
 - If the power fails during `read`, only that call fails. The Disk is still right about the flash, and works again once the power is back.
 - A finished Disk fails with `mounted_again` even while the power is off, unless a cut had already stopped it.
-- Erase counts are exact until a cut interrupts an erase or a block's first program. Then an erase may go uncounted, or the count is estimated. Until some block has been erased twice, a block with no tag counts as new. On a device that has never been written, getting ready has no page to copy, so its erase goes uncounted if a mount comes before the first write.
+- Once a cut has interrupted an erase or a block's first program, an erase may go uncounted, or the count is estimated. Until some block has been erased twice, a block with no tag counts as new.
 - If every block holds the only copy of something, which no cut can cause, sectors can be read, and writes fail with `no_free_block`, as does getting ready for any.
 - A device has fewer than 2^32 pages, and a page is under 512 MiB. An erase count has 31 bits and a sequence number 63, and overflowing either panics.

@@ -79,7 +79,7 @@ If there's room already, it programs and erases nothing, so you can repeat it fr
 
 A stopped or finished Disk refuses it, even for 0. Next, a number that isn't from 0 to half a block's pages, rounded down, fails with `bad_sector_count`, which has the number and the limit. A refused call changes nothing. A cut anywhere in the call fails it with `PowerLost` and stops the Disk, and if no block can be freed, it fails with `no_free_block`.
 
-If the block that's being filled has too few pages left, the call gives them up and starts another. It copies one live page there, so that the block's erase count survives a cut. So it's cheapest for saves that are small and don't divide a block exactly. This is what it adds when it comes before each group, on the same device as above.
+If the block that's being filled has too few pages left, the call gives them up and starts another. It copies one live page there, so that the block's erase count survives a cut. If there's nothing to copy, it programs a stub, which holds just the count. So it's cheapest for saves that are small and don't divide a block exactly. This is what it adds when it comes before each group, on the same device as above.
 
 | Sectors in a save | More programs | More erases |
 |-|-:|-:|
@@ -94,7 +94,6 @@ If the block that's being filled has too few pages left, the call gives them up 
 - **Decay, bad blocks and torn bits that read differently each time** are outside the promises. If a page's data changes anyway, reading it fails with `damaged`, wherever it's later copied. But damage to a tag, or to a page while it's the last one written in its block, looks like a torn write. The next startup then falls back on an older write or on none, with no error.
 - **Damage can split a group, or take it back.** A sector whose data is damaged reads as `damaged`, and one whose tag is damaged falls back, while the rest of its group stays new. But if the group's last page is the last one written in its block, damage to that page looks like a cut, even after its own sector has been replaced. Then all the group's sectors that are still in that block fall back, with no error. Any that have been copied elsewhere stay new.
 - **Erase counts after cuts** are estimates, and a perfectly steady beat of cuts can make the same blocks lose theirs again and again. We've then seen the reported mean range from under half the true one to over 4 times it, and a block take nearly 8 times the mean wear. With irregular cuts, the report was from 20% low to 7% high, and the worst block had 1.75 times the mean. Those are the worst of some 3,000 devices of each kind, and not bounds. With nothing but groups and a steady beat, the worst block on 1,500 devices had nearly 10 times the mean.
-- **A device that has never been written** has no page for `get_ready` to copy. Until its first write, each startup that gets ready erases the same block, and the wear report leaves those erases out.
 
 ## Your own device
 Provide the `Flash` port in flash.stet. Besides its geometry, reads, programs and erases, a device has to keep a count of its mounts, by which a Disk tells whether it's the latest.
@@ -107,7 +106,7 @@ A Disk asks once, as each call begins. If threads share a device, let only one a
 ## How it works
 - **Writing.** Each write goes to a fresh page. Its 32 spare bytes hold the sector number, a sequence number, the block's erase count and checksums (tag.stet). A copy of damaged data is marked there, so that startup doesn't take it for a torn write.
 - **A group** takes consecutive pages of one block, and all but the last are marked as pending (group.stet). Startup ignores pending pages unless a later page of their block ends the group. Copies of them are ordinary pages.
-- **Getting ready** starts the next block early, with the reclamation and leveling that a write would have done (getting_ready.stet).
+- **Getting ready** starts the next block early, with the reclamation and leveling that a write would have done (getting_ready.stet). A stub's tag is marked so that it can't pass for a sector's, and startup looks for one only in a block that has no other tag.
 - **Startup** reads the spare bytes, and takes each sector's newest page (scan.stet). If a cut left no block free, it goes back to the originals of the last copies (startup.stet).
 - **Reclamation** copies out of the block with the fewest live pages, until three blocks are free. A block is erased only when it's about to be filled, and the least worn goes first.
 - **Leveling.** When the next free block has had `wear_gap` more erases than some block that holds data, it's filled with the oldest such data (cold_blocks.stet).

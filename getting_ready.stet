@@ -56,21 +56,19 @@ fn Disk.start_block_early(edit self) {
 
   @close(:fresh)
   @make_room()
-  @open_block(:fresh)
-  @save_erase_count()
+
+  // Only a tag keeps a block's erase count, and the power may fail before anything is written.
+  @start_with_copy()
+  if @open[Int(Stream.fresh)] is none { @start_with_stub() }
   @level_wear()
 }
 
-// Only a tag keeps a block's erase count, and the power may fail before anything is written. If the
-// count were lost each time, the same few blocks would take all the wear. So the new block starts
-// with a copy of a page that's soon to be reclaimed anyway, unless the device has none.
-fn Disk.save_erase_count(edit self) {
-  proved require not @device.is_interrupted, @fresh_pages_left() > 0, free_blocks(@map, @open) > 0
+// Copies a page that's soon to be reclaimed anyway, if there's one. It's read before the block is
+// erased, so that a cut in the read loses no count.
+fn Disk.start_with_copy(edit self) {
+  proved require not @device.is_interrupted, @open[Int(Stream.fresh)] is none
+  proved require free_blocks(@map, @open) >= free_goal
   claim @still_holds(old @contents)
-  claim if succeeds {
-    @fresh_pages_left() >= (old self).fresh_pages_left() - 1
-      and free_blocks(@map, @open) >= free_blocks(old @map, old @open)
-  }
 
   victim = @emptiest_block() else return
   var scratch = List.filled(@sector_size(), u8(0))
@@ -82,4 +80,19 @@ fn Disk.save_erase_count(edit self) {
       return
     }
   }
+}
+
+fn Disk.start_with_stub(edit self) {
+  proved require not @device.is_interrupted, @open[Int(Stream.fresh)] is none
+  proved require free_blocks(@map, @open) >= free_goal, @geometry.pages_per_block >= 2
+  claim @still_holds(old @contents)
+
+  @open_block(:fresh)
+  OpenBlock { block, next_page: page } =
+    @open[Int(Stream.fresh)] else panic("the stream has a block")
+  data = List.filled(@sector_size(), u8(0xff))
+  @device.program(page, data, tag.encode_stub(@next_sequence, @histories.erases[block]))
+  @histories.last_sequences[block] = @next_sequence
+  @next_sequence += 1
+  @open[Int(Stream.fresh)] = OpenBlock { block, next_page: page + 1 }
 }

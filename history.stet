@@ -48,6 +48,8 @@ pub inline fn Survey.add(edit self, block: Size, erases: u32, last_sequence: u64
   @written_last = block
 }
 
+pub fn Survey.has_count(self, block: Size) -> Bool { @histories.erases[block] != untagged }
+
 pub fn Survey.has_tags(self) -> Bool { @written_last is not none }
 
 pub fn Survey.with_estimate(take self, free_blocks: [u32]) -> Histories {

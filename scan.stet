@@ -121,6 +121,7 @@ pub fn run(
     block += blocks
   }
 
+  scan.find_stubs(edit device)
   spec last = scan
   found = scan.findings()
   proof if device.is_as_recorded and image.geometry == geometry {
@@ -332,6 +333,19 @@ inline fn Scan.finds_torn(edit self, edit device: Device, page: Size, spare: [u8
   is_torn = tag.checksum(@page_data) != tag.data_checksum(spare)
   if is_torn { @torn_pages.add(page) }
   is_torn
+}
+
+// A block with no tag of a sector may still have its history in a stub.
+fn Scan.find_stubs(edit self, edit device: Device) {
+  claim if succeeds { device.follows(old device) }
+
+  for block in 0..@geometry.blocks {
+    if @survey.has_count(block) { continue }
+    spare = device.read_spare(@geometry.first_page(block))
+    if not tag.is_stub(spare) { continue }
+    @survey.add(block, tag.erases(spare), tag.sequence(spare))
+    @newest_sequence = max(@newest_sequence, tag.sequence(spare))
+  }
 }
 
 // Gives each sector to the batch's pages that outbid all before them.

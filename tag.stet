@@ -7,6 +7,9 @@
 //     24..32  checksum of bytes 0..24
 //
 // The tag has a checksum of its own so that startup can trust it without reading the data.
+//
+// A stub is a page that holds no sector, and is only there to keep its block's erase count. Its tag
+// has all ones in the last byte, so neither it nor any tear of it passes for a sector's.
 
 import crc
 import ./flash { Spare, max_page_size, spare_size }
@@ -14,6 +17,7 @@ import ./flash { Spare, max_page_size, spare_size }
 const checked_size = 24
 const damaged_bit = 1 << 31
 const pending_bit: u64 = 1 << 63
+const stub_mark: u8 = 0xff
 
 pub type Sequence = u64 where it < pending_bit
 pub type EraseCount = u32 where it < damaged_bit
@@ -67,6 +71,21 @@ pub fn decode(spare: Spare) -> Tag? {
     is_damaged: is_damaged(spare),
     is_pending: is_pending(spare),
   }
+}
+
+pub fn encode_stub(sequence: Sequence, erases: EraseCount) -> Spare {
+  claim is_marked_as_stub(result)
+
+  var spare = Tag { sector: 0, sequence, erases, data_checksum: 0 }.encode()
+  spare[spare_size - 1] = stub_mark
+  spare
+}
+
+pub spec fn is_marked_as_stub(spare: Spare) -> Bool { spare[spare_size - 1] == stub_mark }
+
+// A whole tag's last byte is 0, since it has fewer than 256 zeros to count.
+pub fn is_stub(take spare: Spare) -> Bool {
+  replace(edit spare[spare_size - 1], 0) == stub_mark and is_whole(spare)
 }
 
 pub inline fn is_whole(spare: [u8]) -> Bool {

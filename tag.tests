@@ -14,6 +14,16 @@ test "the layout on flash stays the same" {
 
 expect decode([0xff; spare_size]) is none
 expect decode([0; spare_size]) is none
+expect not is_stub([0xff; spare_size]) and not is_stub(sample.encode())
+
+test "a stub keeps its numbers, is no sector's tag, and is refused if any bit changes" {
+  var spare = encode_stub(0x0304, 5)
+  expect is_stub(spare) and sequence(spare) == 0x0304 and erases(spare) == 5
+  expect decode(spare) is none
+
+  spare[each(0..spare_size)] ^= u8(1) << each(0..8)
+  expect not is_stub(spare) and decode(spare) is none
+}
 
 test "a checksum has std's CRC at every size" {
   bytes = random.new(1).bytes(1100)

@@ -133,14 +133,14 @@ test "2,000 saves on a full device take just their programs" with Flash = Chip(g
   expect texts(disk, all) == expected and texts(ftl.mount(), all) == expected
 }
 
-test "a block that's started early gets one copy, if there's any data" with Flash = Chip(geometry) {
+test "a block that's started early gets one copy, or else a stub" with Flash = Chip(geometry) {
   var disk = ftl.mount()
   disk.get_ready(4)
-  expect Flash.work() == Work { erases: 1 }
+  expect Flash.work() == Work { programs: 1, erases: 1 }
 
   disk.write_group(group_for([0, 1, 2, 3, 4]))
   disk.get_ready(4)
-  expect Flash.work() == Work { programs: 6, erases: 2 }
+  expect Flash.work() == Work { programs: 7, erases: 2 }
   expect disk.activity == Activity { writes: 5, reclaim_copies: 1 }
   expect ftl.mount().wear().erase_counts == Flash.erase_counts
 }

@@ -121,11 +121,12 @@ pub fn PlainDisk.get_ready(edit self, sectors: Int) fails Error | PowerLost uses
   @next_pages[Int(Stream.fresh)] = none
   {
     while @free_blocks().size < free_goal { @reclaim() }
-    @next_pages[Int(Stream.fresh)] = @open_block()
     if @map.ranking.occupied().first_where(block => not @is_open(block)) is some(block) {
       var scratch = List.filled(@sector_size(), u8(0)), page = @geometry.first_page(block)
       while not @copy_if_live(page, :fresh, edit scratch) { page += 1 }
       @activity.reclaim_copies += 1
+    } else {
+      @start_with_stub()
     }
 
     @level_wear()
@@ -133,6 +134,16 @@ pub fn PlainDisk.get_ready(edit self, sectors: Int) fails Error | PowerLost uses
     @is_interrupted = true
     fail lost
   }
+}
+
+fn PlainDisk.start_with_stub(edit self) {
+  page = @open_block()
+  block = @geometry.block_of(page)
+  spare = tag.encode_stub(@next_sequence, @histories[block].erases)
+  Flash.program(page, List.filled(@sector_size(), u8(0xff)), spare)
+  @histories[block].last_sequence = @next_sequence
+  @next_sequence += 1
+  @next_pages[Int(Stream.fresh)] = page + 1
 }
 
 pub fn PlainDisk.wear(self) -> Wear {

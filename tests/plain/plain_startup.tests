@@ -21,6 +21,13 @@ pub fn recover(geometry: Geometry, sectors: Size) -> Recovered {
     next_sequence = max(next_sequence, sequence + 1)
   }
 
+  for block in 0..geometry.blocks {
+    if known[block] is not none { continue }
+    stub = tag.decode_stub(Flash.read_spare(geometry.first_page(block))) else continue
+    known[block] = History { erases: stub.erases, last_sequence: stub.sequence }
+    next_sequence = max(next_sequence, stub.sequence + 1)
+  }
+
   for block in 0..geometry.blocks { forget_torn_page(edit tags, geometry, block) }
 
   var map = newest_pages(tags, geometry, sectors)

@@ -37,6 +37,18 @@ pub fn decode(spare: Spare) -> Tag? {
   }
 }
 
+pub fn encode_stub(sequence: u64, erases: u32) -> Spare {
+  var spare = Tag { sector: 0, sequence, erases, data_checksum: 0 }.encode()
+  spare[31] = 0xff
+  spare
+}
+
+pub fn decode_stub(take spare: Spare) -> Tag? {
+  if spare[31] != 0xff { return none }
+  spare[31] = 0
+  decode(spare)
+}
+
 pub fn data_checksum(spare: Spare) -> u64 { spare.load_le64(16) }
 
 pub fn checksum(bytes: [u8]) -> u64 {
