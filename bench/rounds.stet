@@ -1,0 +1,166 @@
+// Puts a chip through rounds of startups and cuts, and measures its true wear and its saves. It
+// panics if a sector ever reads wrongly.
+
+import ftl { Disk, Entry, Options }
+import random
+import ftl/chip { Chip, Tear }
+import ftl/flash { Flash, Geometry, PowerLost }
+
+// A startup saves until its power fails. That's after so many programs and erases, counted from the
+// mount or from a warning that comes just before the last of its saves.
+pub type Run = of(operations: Size) | warned(saves: Size, last_operations: Size)
+
+pub data Trial {
+  blocks: Int = 512,
+  pages_per_block: Int = 64,
+  options: Options = Options {},
+  percent_full: Int = 100,
+
+  // Saves are drawn from this many sectors, or else from all that are in use.
+  busy: Int? = none,
+  save_size: Int = 1,
+  gets_ready: Bool = false,
+
+  // A round is one of each run. Up to `jitter` operations are added to each at random.
+  round: List<Run>,
+  jitter: Int = 0,
+  tear: Tear?,
+}
+
+pub data Outcome {
+  // The most erases of any block, and the reported mean, as multiples of the chip's true mean.
+  most: F64,
+  reported_mean: F64,
+
+  saves: Int,
+
+  // The most rounds in a row in which no save was acknowledged.
+  stall: Int,
+}
+
+Outcome is Shown {
+  fn text(self) -> Text {
+    wear = "worst block x{@most.to_fixed(2)}, reported mean x{@reported_mean.to_fixed(2)}"
+    "{wear}, {@saves} saves, longest stall {@stall}"
+  }
+}
+
+pub fn Outcome.is_even(self) -> Bool { @most <= 4.0 }
+
+pub fn Outcome.keeps_saving(self) -> Bool { @stall < 100 }
+
+pub fn runs_of(lengths: [Int]) -> List<Run> { lengths.map(operations => Run.of(operations)) }
+
+type Controller {
+  trial: Trial,
+  busy: Int,
+  rng: random.Rng = random.new(0),
+
+  // For each sector, the number of the last save that it's known to hold.
+  stamps: List<u64?>,
+  stamp: u64 = 0,
+  acknowledged: Int = 0,
+
+  // The sectors of a save that hasn't been acknowledged.
+  unsure: List<Int> = [],
+}
+
+fn stamp_in(disk: Disk, sector: Int) -> u64? { disk.read(sector).map(data => data.load_le64(0)) }
+
+fn Controller.mount(edit self) -> Disk {
+  disk = ftl.mount(@trial.options)
+  if @unsure.all(sector => stamp_in(disk, sector) == @stamp) {
+    for sector in @unsure { @stamps[sector] = @stamp }
+  }
+
+  @unsure.clear()
+  disk
+}
+
+fn Controller.get_ready(self, edit disk: Disk) {
+  if @trial.gets_ready { disk.get_ready(@trial.save_size) }
+}
+
+// Writes the next save, and then gets ready for another.
+fn Controller.save(edit self, edit disk: Disk) {
+  @stamp += 1
+  while @unsure.size < @trial.save_size {
+    @unsure.push_unique(if @busy == @trial.save_size { @unsure.size } else { @rng.below(@busy) })
+  }
+
+  if @unsure is [only] {
+    disk.write(only, @stamp.le_bytes())
+  } else {
+    disk.write_group(@unsure.map(sector => Entry { sector, data: @stamp.le_bytes() }))
+  }
+
+  for sector in @unsure { @stamps[sector] = @stamp }
+  @unsure.clear()
+  @acknowledged += 1
+  @get_ready(edit disk)
+}
+
+fn Controller.start_up(edit self, edit chip: Chip, run: Run) {
+  var disk = with Flash = edit chip { @mount() }
+  match run {
+    :of(operations) => {
+      jitter = if @trial.jitter > 0 { @rng.below(@trial.jitter + 1) } else { 0 }
+      chip.cut_power_after(operations + jitter, @trial.tear)
+      with Flash = edit chip {
+        @get_ready(edit disk)
+        loop { @save(edit disk) }
+      }
+    }
+    :warned(saves, last_operations) => {
+      with Flash = edit chip { @get_ready(edit disk) }
+      for done in 1..=saves {
+        if done == saves { chip.cut_power_after(last_operations, @trial.tear) }
+        with Flash = edit chip { @save(edit disk) }
+      }
+    }
+  }
+}
+
+// Makes that many rounds, and goes on until the blocks have had `mean_erases`.
+pub fn Trial.run(self, rounds: Int, mean_erases: Int = 0) -> Outcome {
+  var chip = Chip(Geometry { blocks: @blocks, pages_per_block: @pages_per_block, page_size: 8 })
+  var controller = with Flash = edit chip { @fill() }
+  var done = 0, stall = 0, longest_stall = 0
+  while done < rounds or chip.erase_counts.sum() < mean_erases * @blocks {
+    acknowledged = controller.acknowledged
+    for run in @round {
+      controller.start_up(edit chip, run) catch PowerLost(_) {}
+      chip.restore_power()
+    }
+
+    stall = if controller.acknowledged > acknowledged { 0 } else { stall + 1 }
+    longest_stall = max(longest_stall, stall)
+    done += 1
+  }
+
+  disk = with Flash = edit chip { controller.mount() }
+  with Flash = edit chip {
+    for sector, stamp in controller.stamps {
+      if stamp_in(disk, sector) != stamp { panic("a sector lost its last write") }
+    }
+  }
+
+  mean = F64(chip.erase_counts.sum()) / F64(@blocks)
+  Outcome {
+    most: F64(chip.erase_counts.max() else panic("a device has blocks")) / mean,
+    reported_mean: disk.wear().mean / mean,
+    saves: controller.acknowledged,
+    stall: longest_stall,
+  }
+}
+
+fn Trial.fill(self) -> Controller {
+  var disk = ftl.mount(@options)
+  in_use = disk.sector_count * @percent_full / 100
+  for sector in 0..in_use { disk.write(sector, u64(0).le_bytes()) }
+  Controller {
+    trial: self,
+    busy: max(@save_size, min(@busy else in_use, in_use)),
+    stamps: List.filled_by(disk.sector_count, sector => if sector < in_use { u64(0) } else { none }),
+  }
+}
