@@ -26,6 +26,7 @@ The owner has settled these, and README.md gives the limits.
 10. The sectors that I got ready for take one program each and nothing else, however full the device is.
 11. Getting ready changes no sector, wherever the power fails.
 12. Until a cut interrupts an erase or a block's first program, the wear report is exact, even if I've never written.
+13. If the power now and then holds for a block's pages, four more operations, a group's programs and, if I get ready, another block's pages, my saves keep getting through, whatever shorter runs come between.
 
 ## Other rules
 - A sector number that's out of range, or data that isn't exactly one sector long, is refused and changes nothing.
@@ -36,7 +37,7 @@ The owner has settled these, and README.md gives the limits.
 - I can get ready for 0 sectors up to half a block's pages, rounded down. That covers the sectors that are written next on that Disk, singly or in groups, but not a group that goes past the number. Reads and refused calls use none of the room. Calls don't add up, and a smaller one doesn't take back a larger.
 - If those writes would have needed nothing more, getting ready programs and erases nothing. Otherwise it gives up the rest of the block that's being filled. Its copies count in the activity, the one that starts the new block as reclamation, and it counts no writes. If there's nothing to copy, the block starts with a stub, which the activity doesn't count.
 - A stopped or finished Disk refuses to get ready, even for 0. Next, a number that's out of range fails with `bad_sector_count`. A refused call changes nothing.
-- If the power fails while getting ready, even in the leveling, that call fails with `PowerLost` and the Disk is stopped. Since the leveling comes before the save, progress with the call is promised only if the power now and then holds for a block's pages more than the save alone needs.
+- If the power fails while getting ready, even in the leveling, that call fails with `PowerLost` and the Disk is stopped. If a Disk has saved nothing yet and has reclaimed more than a block's pages, getting ready leaves out its leveling half the time.
 - The reserve isn't stored. A later mount may use another, but fails with `SectorLeftOut` if that would hide a sector that was written. A group that came out old was never written.
 - If the power fails during the leveling that follows a write or a group, that is acknowledged, and the next call fails with `PowerLost`.
 - If the power fails during `read`, only that call fails. The Disk is still right about the flash, and works again once the power is back.

@@ -12,6 +12,7 @@ pub module
 import ./cold_blocks { ColdBlocks }
 import ./cuts { Contents }
 import ./device { Device }
+import ./dice
 import ./flash { Flash, Geometry, PowerLost }
 import ./group { Placed }
 import ./history { Histories }
@@ -473,6 +474,10 @@ fn Disk.emptiest_block(self) -> Size? {
 
   try @map.ranking.occupied().first_where(block => not is_open(@open, block))
 }
+
+// The power may not last for both a Disk's first save and its leveling. If either always came
+// first, the other might never be done.
+fn Disk.levels_first(self) -> Bool { dice.roll(@next_sequence, :leveling_first, 2) == 0 }
 
 // Rests the next free block under cold data, if that frees a block that's far less worn. Picking
 // the most worn free block would let regular cuts have that one block erased again and again.

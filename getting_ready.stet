@@ -57,10 +57,14 @@ fn Disk.start_block_early(edit self) {
   @close(:fresh)
   @make_room()
 
+  // The power is only promised for a block's worth of reclamation besides the leveling. Leveling
+  // that's cut leaves more than that to the next startup.
+  is_late = @activity.writes == 0 and @activity.reclaim_copies > @geometry.pages_per_block
+
   // Only a tag keeps a block's erase count, and the power may fail before anything is written.
   @start_with_copy()
   if @open[Int(Stream.fresh)] is none { @start_with_stub() }
-  @level_wear()
+  if not is_late or @levels_first() { @level_wear() }
 }
 
 // Copies a page that's soon to be reclaimed anyway, if there's one. It's read before the block is

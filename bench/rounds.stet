@@ -161,6 +161,10 @@ fn Trial.fill(self) -> Controller {
   Controller {
     trial: self,
     busy: max(@save_size, min(@busy else in_use, in_use)),
-    stamps: List.filled_by(disk.sector_count, sector => if sector < in_use { u64(0) } else { none }),
+    stamps: List.filled_by(disk.sector_count, sector => if sector < in_use {
+      u64(0)
+    } else {
+      none
+    }),
   }
 }

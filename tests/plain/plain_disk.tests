@@ -1,6 +1,7 @@
 // The translation layer as it was before it was tuned. ftl.stet gives the reasons for its steps.
 
 import ftl { Activity, Entry, Error, Options, SectorLeftOut, Wear, WearGap, min_reserve_blocks }
+import random
 import ftl/flash { Flash, Geometry, PowerLost }
 import ./plain_map { SectorMap }
 import ./plain_startup as startup { History }
@@ -121,6 +122,7 @@ pub fn PlainDisk.get_ready(edit self, sectors: Int) fails Error | PowerLost uses
   @next_pages[Int(Stream.fresh)] = none
   {
     while @free_blocks().size < free_goal { @reclaim() }
+    is_late = @activity.writes == 0 and @activity.reclaim_copies > per_block
     if @map.ranking.occupied().first_where(block => not @is_open(block)) is some(block) {
       var scratch = List.filled(@sector_size(), u8(0)), page = @geometry.first_page(block)
       while not @copy_if_live(page, :fresh, edit scratch) { page += 1 }
@@ -129,7 +131,7 @@ pub fn PlainDisk.get_ready(edit self, sectors: Int) fails Error | PowerLost uses
       @start_with_stub()
     }
 
-    @level_wear()
+    if not is_late or @roll(0, 2) == 0 { @level_wear() }
   } catch PowerLost(lost) {
     @is_interrupted = true
     fail lost
@@ -171,6 +173,11 @@ fn PlainDisk.reclaim(edit self) {
   for page in @geometry.first_page(victim)..@geometry.first_page(victim + 1) {
     if @copy_if_live(page, :reclaimed, edit scratch) { @activity.reclaim_copies += 1 }
   }
+}
+
+fn PlainDisk.roll(self, choice: Int, sides: Int) -> Int {
+  var rng = random.stream(@next_sequence, choice)
+  rng.below(sides)
 }
 
 fn PlainDisk.level_wear(edit self) {
