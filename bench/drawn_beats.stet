@@ -1,5 +1,6 @@
 // Draws devices, loads and rounds of cuts. Each round has up to nine short runs of power, and then
-// one that's as long as README.md asks. It fails if saves stall on any of them.
+// one that's as long as README.md asks. It fails if saves stall on any of them, or if by the
+// chip's own counts any block has had more than four times the mean wear.
 
 import ftl { Options }
 import random
@@ -68,11 +69,11 @@ fn main() {
   for seed in 0..devices {
     trial = draw(seed)
     outcome = trial.run(0, mean_erases)
-    if outcome.keeps_saving() { continue }
+    if outcome.keeps_saving() and outcome.is_even() { continue }
     Console.print("seed {seed}: {outcome}, for {trial}")
     faults += 1
   }
 
-  Console.print("saves stalled on {faults} of {devices} devices")
-  if faults > 0 { panic("saves stalled") }
+  Console.print("saves stalled or the wear was uneven on {faults} of {devices} devices")
+  if faults > 0 { panic("saves stalled, or the wear is uneven") }
 }
