@@ -98,8 +98,10 @@ pub data Activity {
 // Returns how many pages were programmed for each write, so 1 means that nothing was copied.
 pub fn Activity.amplification(self) -> F64 {
   if @writes == 0 { return 1.0 }
-  F64(@writes + @reclaim_copies + @leveling_copies) / F64(@writes)
+  F64(@pages()) / F64(@writes)
 }
+
+fn Activity.pages(self) -> Size { @writes + @reclaim_copies + @leveling_copies }
 
 // How often the blocks have been erased in the device's life. Cuts can make these estimates.
 pub data Wear { erase_counts: List<Size>, least: Size, most: Size, mean: F64 }
@@ -197,6 +199,16 @@ spec fn Disk.is_least_worn_free(self, block: Int) -> Bool {
   @is_free(block) and every other, erases in @histories.erases {
     not @is_free(other) or @histories.erases[block] <= erases
   }
+}
+
+// It has to be the least worn free block, unless the Disk is drawing among blocks with known
+// counts.
+spec fn Disk.may_erase_next(self, block: Int) -> Bool {
+  @is_least_worn_free(block) or (@is_free(block) and not @has_run_long() and @knows_free_counts())
+}
+
+spec fn Disk.knows_free_counts(self) -> Bool {
+  every block in 0..@geometry.blocks { not @is_free(block) or @histories.has_count(block) }
 }
 
 // Starts up on a new device, or on one that has been used, however it lost power. If it succeeds,
@@ -708,8 +720,8 @@ fn Disk.open_block(edit self, stream: Stream) {
   proved require @open[Int(stream)] is none, not @device.is_interrupted, @may_copy_to(stream)
   claim never uses Flash.erase except [Device.erase]
 
-  // Only the least worn free block is erased, so it has no live page and isn't being filled.
-  claim before Flash.erase(erased) { (old self).is_least_worn_free(erased) }
+  // Only a free block is erased, so it has no live page and isn't being filled.
+  claim before Flash.erase(erased) { (old self).may_erase_next(erased) }
   claim succeeds or stream is :reclaimed or @was_cut()
   claim identical(@map, old @map) and @next_sequence == old @next_sequence
   claim @still_holds(old @contents) and @is_tracked() == (old self).is_tracked()
@@ -763,7 +775,43 @@ fn Disk.close(edit self, stream: Stream) {
   }
 }
 
+// Always taking the least worn block would give each the same place in every run of power, such as
+// the one that's cut or soon reclaimed. And a count that cuts keep too low would bring its block
+// every erase. The less worn of two drawn blocks has at most twice its share, whatever the counts.
 fn Disk.next_free_block(self) -> Size {
+  claim if succeeds { @may_erase_next(result) }
+  claim if fails {
+    every block in 0..@geometry.blocks { not @is_free(block) }
+  }
+
+  least = @least_worn_free_block()
+  if @has_run_long() or not @histories.has_count(least) { return least }
+  first = @draw_free_block(:first_candidate) else return least
+  second = @draw_free_block(:second_candidate) else return least
+  if @histories.erases[second] < @histories.erases[first] { second } else { first }
+}
+
+// Cuts that are this far apart can do little to the wear.
+fn Disk.has_run_long(self) -> Bool { @activity.pages() >= @geometry.pages() }
+
+// Leaves out the block with the newest tag. Erasing that could take the sequence number back, and
+// then the dice would repeat themselves.
+fn Disk.draw_free_block(self, choice: dice.Choice) -> Size? {
+  require not @map.empty_blocks().is_empty()
+  claim if result is some(block) { @is_free(block) }
+
+  empty = @map.empty_blocks()
+  start = dice.roll(@next_sequence, choice, empty.size)
+  for step in 0..empty.size {
+    block = empty[(start + step) % empty.size]
+    is_newest = @histories.last_sequences[block] + 1 == @next_sequence
+    if not is_newest and not is_open(@open, block) { return block }
+  }
+
+  none
+}
+
+fn Disk.least_worn_free_block(self) -> Size {
   claim if succeeds { @is_least_worn_free(result) }
   claim if fails {
     every block in 0..@geometry.blocks { not @is_free(block) }

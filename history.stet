@@ -18,8 +18,10 @@ pub data Histories {
   estimate: u32 = 0,
 }
 
+pub fn Histories.has_count(self, block: Size) -> Bool { @erases[block] != untagged }
+
 pub fn Histories.estimated_erases(self, block: Size) -> u32 {
-  if @erases[block] == untagged { @estimate } else { @erases[block] }
+  if @has_count(block) { @erases[block] } else { @estimate }
 }
 
 // Collects the blocks' histories at startup.
@@ -48,7 +50,7 @@ pub inline fn Survey.add(edit self, block: Size, erases: u32, last_sequence: u64
   @written_last = block
 }
 
-pub fn Survey.has_count(self, block: Size) -> Bool { @histories.erases[block] != untagged }
+pub fn Survey.has_count(self, block: Size) -> Bool { @histories.has_count(block) }
 
 pub fn Survey.has_tags(self) -> Bool { @written_last is not none }
 
@@ -60,15 +62,15 @@ pub fn Survey.with_estimate(take self, free_blocks: [u32]) -> Histories {
 }
 
 fn Survey.estimate(self, free_blocks: [u32]) -> u32 {
-  // The least worn free block is always used first, so until one is erased twice the rest are new.
+  // A block with no tag is always used first, so until one is erased twice the rest are new.
   if @most_erases <= 1 { return 0 }
 
   // The block was in use, so it's likely to be as worn as the one that was written last. The mean
   // would count idle blocks too, and frequent cuts would then hide the wear of the busy ones.
   var erases = @histories.erases[@written_last else panic("some block was erased twice")]
 
-  // But it was the least worn free block, and has been erased once since. Without this limit, each
-  // estimate could build on the last.
+  // But it was picked as a little worn free block, and has been erased once since. Without this
+  // limit, each estimate could build on the last.
   for block in free_blocks {
     other = @histories.erases[block]
     if other != untagged and other < erases { erases = other + 1 }

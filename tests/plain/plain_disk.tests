@@ -258,7 +258,21 @@ fn PlainDisk.open_block(edit self) -> Size {
 }
 
 fn PlainDisk.next_free_block(self) -> Size {
-  @free_blocks().min_by(block => @histories[block].erases) else fail Error.no_free_block
+  least = @free_blocks().min_by(block => @histories[block].erases) else fail Error.no_free_block
+  Activity { writes, reclaim_copies, leveling_copies } = @activity
+  if writes + reclaim_copies + leveling_copies >= @geometry.pages() { return least }
+  if @histories[least].erases == 0 { return least }
+  drawn = [1, 2].filter_map(choice => @draw_free_block(choice))
+  drawn.min_by(block => @histories[block].erases) else least
+}
+
+fn PlainDisk.draw_free_block(self, choice: Int) -> Size? {
+  empty = @map.empty_blocks()
+  start = @roll(choice, empty.size)
+  in_turn = empty[start..] + empty[..start]
+  try in_turn.first_where(block => {
+    not @is_open(block) and @histories[block].last_sequence + 1 != @next_sequence
+  })
 }
 
 fn PlainDisk.free_blocks(self) -> List<Size> {
