@@ -6,7 +6,7 @@
 
 import random
 
-pub type Choice = leveling_first | first_candidate | second_candidate
+pub type Choice = leveling_first | first_candidate | second_candidate | leveling_by_age
 
 pub fn roll(sequence: u64, choice: Choice, sides: Int) -> Int {
   require sides >= 1

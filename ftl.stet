@@ -35,6 +35,10 @@ const free_goal = 3
 // that some other block has a stale page to reclaim.
 pub const min_reserve_blocks = 4
 
+// A lost count may hide any number of erases. Leveling takes it for this many, so it moves data
+// after every loss unless the gap is wider.
+const hidden_erases = 16
+
 pub type WearGap = Int where it >= 1
 
 pub data Options {
@@ -133,6 +137,9 @@ pub unique type Disk {
 
   // The blocks that leveling can take data from.
   cold: ColdBlocks = ColdBlocks(),
+
+  // Whether startup found that a count may have been lost, and leveling has yet to allow for it.
+  doubts_counts: Bool,
 
   // For proofs: what the sectors should read as, and whether the flash held that at startup.
   contents: ProofOnly<Contents>,
@@ -255,6 +262,7 @@ fn start_up(options: Options, image: ProofOnly<Image>, contents: ProofOnly<Conte
   empty = map.empty_blocks()
   free_wear = Tournament(empty.size, place => histories.erases[empty[place]])
   wear_gap = options.wear_gap
+  doubts_counts = histories.may_have_lost_count()
   began_sound: ProofOnly<Bool> = proof_only(cuts.holds(image, contents))
   proof if began_sound and device.is_as_recorded {
     starting_is_sound(image, map, next_sequence, contents)
@@ -272,6 +280,7 @@ fn start_up(options: Options, image: ProofOnly<Image>, contents: ProofOnly<Conte
     next_sequence,
     mount_number,
     free_wear,
+    doubts_counts,
     contents,
     began_sound,
   }
@@ -500,13 +509,19 @@ fn Disk.level_wear(edit self) {
   claim fails or @open[Int(Stream.fresh)] == old @open[Int(Stream.fresh)]
 
   proof a_block_is_free(@map, @open)
-  limit = Int(@histories.erases[@next_free_block()]) - @wear_gap
+  var limit = Int(@histories.erases[@next_free_block()]) - @wear_gap
 
   // While nothing needs reclaiming, the block that's open for it would never be erased.
   if @open[Int(Stream.reclaimed)] is some(open) and @histories.erases[open.block] <= limit {
     @close(:reclaimed)
   }
 
+  // Counts that keep being lost may never show a gap, so the oldest data moves whatever they say.
+  if @doubts_counts and dice.roll(@next_sequence, :leveling_by_age, @wear_gap) < hidden_erases {
+    limit = Int.max_value()
+  }
+
+  @doubts_counts = false
   if @coldest_block(limit) is some(cold) { @fill_with_cold_data(cold, limit) }
 }
 

@@ -20,6 +20,12 @@ pub data Histories {
 
 pub fn Histories.has_count(self, block: Size) -> Bool { @erases[block] != untagged }
 
+// A block with no tag is the next to be used, so cuts leave at most one. If there are more, the
+// device still has new blocks to take the wear. The last new block can't be told from a lost count.
+pub fn Histories.may_have_lost_count(self) -> Bool {
+  @erases.count(erases => erases == untagged) == 1
+}
+
 pub fn Histories.estimated_erases(self, block: Size) -> u32 {
   if @has_count(block) { @erases[block] } else { @estimate }
 }

@@ -22,7 +22,7 @@ pub unique type PlainDisk {
   estimate: u32,
   next_sequence: u64,
   next_pages: [Size?; 3] = [none; 3],
-  erases_floor: Size = 0,
+  doubts_counts: Bool,
   is_interrupted: Bool = false,
 }
 
@@ -43,6 +43,7 @@ pub fn mount(options: Options = Options {}) -> PlainDisk fails Error | PowerLost
     mount_number: Flash.count_mount(),
     wear_gap: options.wear_gap,
     map,
+    doubts_counts: histories.count(block => block.erases == 0) == 1,
     histories,
     estimate,
     next_sequence,
@@ -181,15 +182,13 @@ fn PlainDisk.roll(self, choice: Int, sides: Int) -> Int {
 }
 
 fn PlainDisk.level_wear(edit self) {
-  limit = Int(@histories[@next_free_block()].erases) - @wear_gap
-  if limit < @erases_floor { return }
-  @erases_floor = @histories.map(block => block.erases).min() else panic("a device has blocks")
-
+  var limit = Int(@histories[@next_free_block()].erases) - @wear_gap
   edit reclaimed = @next_pages[Int(Stream.reclaimed)]
   if reclaimed is some(page) and @histories[@geometry.block_of(page)].erases <= limit {
     reclaimed = none
   }
 
+  if replace(edit @doubts_counts, false) and @roll(3, @wear_gap) < 16 { limit = Int.max_value() }
   if @coldest_block(limit) is some(cold) and @histories[cold].erases <= limit {
     @fill_with_cold_data(limit)
   }
