@@ -40,6 +40,7 @@ fn last_saves() -> List<Bool> {
     check("with nothing torn", Trial { ..warned(5, 12, 6), tear: :nothing }, 10_000, 120_000),
     check("one save of 32", warned(32, 1, 32), 10_000, 10_000),
     check("24 saves of 5", Trial { ..warned(5, 24, 7), tear: none }, 10_000, 240_000),
+    check("a tenth full", Trial { ..warned(5, 12, 6), percent_full: 10 }, 2000, 24_000),
   ]
 }
 
