@@ -69,7 +69,10 @@ fn main() {
   for seed in 0..devices {
     trial = draw(seed)
     outcome = trial.run(0, mean_erases)
-    if outcome.keeps_saving() and outcome.is_even() { continue }
+
+    // A new block may be cut at the end of one round and in each short run, and then gets its turn.
+    starts_evenly = outcome.most_while_young <= trial.round.size + 1
+    if outcome.keeps_saving() and outcome.is_even() and starts_evenly { continue }
     Console.print("seed {seed}: {outcome}, for {trial}")
     faults += 1
   }

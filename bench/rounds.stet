@@ -32,6 +32,8 @@ pub data Outcome {
   most: F64,
   reported_mean: F64,
 
+  // The most erases of any block at a time when another had never been erased.
+  most_while_young: Int,
   saves: Int,
 
   // The most rounds in a row in which no save was acknowledged.
@@ -125,7 +127,7 @@ fn Controller.start_up(edit self, edit chip: Chip, run: Run) {
 pub fn Trial.run(self, rounds: Int, mean_erases: Int = 0) -> Outcome {
   var chip = Chip(Geometry { blocks: @blocks, pages_per_block: @pages_per_block, page_size: 8 })
   var controller = with Flash = edit chip { @fill() }
-  var done = 0, stall = 0, longest_stall = 0
+  var done = 0, stall = 0, longest_stall = 0, most_while_young = 0
   while done < rounds or chip.erase_counts.sum() < mean_erases * @blocks {
     acknowledged = controller.acknowledged
     for run in @round {
@@ -135,6 +137,7 @@ pub fn Trial.run(self, rounds: Int, mean_erases: Int = 0) -> Outcome {
 
     stall = if controller.acknowledged > acknowledged { 0 } else { stall + 1 }
     longest_stall = max(longest_stall, stall)
+    if chip.erase_counts.has(0) { most_while_young = most_erases(chip) }
     done += 1
   }
 
@@ -147,12 +150,15 @@ pub fn Trial.run(self, rounds: Int, mean_erases: Int = 0) -> Outcome {
 
   mean = F64(chip.erase_counts.sum()) / F64(@blocks)
   Outcome {
-    most: F64(chip.erase_counts.max() else panic("a device has blocks")) / mean,
+    most: F64(most_erases(chip)) / mean,
     reported_mean: disk.wear().mean / mean,
+    most_while_young,
     saves: controller.acknowledged,
     stall: longest_stall,
   }
 }
+
+fn most_erases(chip: Chip) -> Int { chip.erase_counts.max() else panic("a device has blocks") }
 
 fn Trial.fill(self) -> Controller {
   var disk = ftl.mount(@options)
