@@ -754,7 +754,7 @@ fn Disk.open_block(edit self, stream: Stream) {
   }
 
   @device.erase(block)
-  @histories.erases[block] = @histories.estimated_erases(block) + 1
+  @histories.count_erase(block)
   @open[Int(stream)] = OpenBlock { block, next_page: @geometry.first_page(block) }
   @free_wear.set(@map.ranking.places[block], none)
   proof a_block_is_opened(slots, device, @open, @device, Int(stream), block)
@@ -799,11 +799,21 @@ fn Disk.next_free_block(self) -> Size {
     every block in 0..@geometry.blocks { not @is_free(block) }
   }
 
+  if @first_untagged_block() is some(block) { return block }
   least = @least_worn_free_block()
   if @has_run_long() or not @histories.has_count(least) { return least }
   first = @draw_free_block(:first_candidate) else return least
   second = @draw_free_block(:second_candidate) else return least
   if @histories.erases[second] < @histories.erases[first] { second } else { first }
+}
+
+// Only another writer could leave live pages in a block with no count.
+fn Disk.first_untagged_block(self) -> Size? {
+  claim if result is some(block) { @is_least_worn_free(block) }
+
+  block = @histories.first_untagged
+  if block >= @geometry.blocks or @histories.has_count(block) { return none }
+  if @map.ranking.live[block] == 0 and not is_open(@open, block) { block } else { none }
 }
 
 // Cuts that are this far apart can do little to the wear.

@@ -16,6 +16,10 @@ pub data Histories {
 
   // How often an untagged block is taken to have been erased.
   estimate: u32 = 0,
+
+  // The first block that's untagged, or the number of blocks. They're used in order, so one that a
+  // cut has erased comes before those that are still new.
+  first_untagged: Size = 0,
 }
 
 pub fn Histories.has_count(self, block: Size) -> Bool { @erases[block] != untagged }
@@ -28,6 +32,17 @@ pub fn Histories.may_have_lost_count(self) -> Bool {
 
 pub fn Histories.estimated_erases(self, block: Size) -> u32 {
   if @has_count(block) { @erases[block] } else { @estimate }
+}
+
+pub fn Histories.count_erase(edit self, block: Size) {
+  claim @erases == (old @erases).with_item_at(block, @erases[block])
+
+  @erases[block] = @estimated_erases(block) + 1
+  @skip_tagged()
+}
+
+fn Histories.skip_tagged(edit self) {
+  while @first_untagged < @erases.size and @has_count(@first_untagged) { @first_untagged += 1 }
 }
 
 // Collects the blocks' histories at startup.
@@ -64,6 +79,7 @@ pub fn Survey.with_estimate(take self, free_blocks: [u32]) -> Histories {
   claim result.erases.size == @blocks()
 
   @histories.estimate = @estimate(free_blocks)
+  @histories.skip_tagged()
   take @histories
 }
 

@@ -258,6 +258,11 @@ fn PlainDisk.open_block(edit self) -> Size {
 
 fn PlainDisk.next_free_block(self) -> Size {
   least = @free_blocks().min_by(block => @histories[block].erases) else fail Error.no_free_block
+  if @histories.find_where(block => block.erases == 0) is some(block)
+      and @free_blocks().has(block) {
+    return block
+  }
+
   Activity { writes, reclaim_copies, leveling_copies } = @activity
   if writes + reclaim_copies + leveling_copies >= @geometry.pages() { return least }
   if @histories[least].erases == 0 { return least }
