@@ -55,7 +55,18 @@ fn tight_reserve() -> List<Bool> {
   }
 
   nine_short = Trial { ..trial, round: runs_of([2, 2, 2, 2, 2, 2, 2, 2, 2, 23]), tear: :nothing }
-  [check("5 and 24", trial, 40_000), check("nine of 2, and 23", nine_short, 10_000)]
+  no_time_to_level = Trial {
+    options: trial.options,
+    busy: 1,
+    round: runs_of([13, 13, 68]),
+    tear: :random_bits,
+  }
+
+  [
+    check("5 and 24", trial, 40_000),
+    check("nine of 2, and 23", nine_short, 10_000),
+    check("13, 13 and 68", no_time_to_level, 10_000),
+  ]
 }
 
 fn steady_beat() -> List<Bool> {

@@ -1,5 +1,5 @@
 #!/bin/sh
-# Gets ready for each save with the smallest reserve, through short and long runs of power.
+# Checks the saves and the wear with the smallest reserve, through short and long runs of power.
 set -e
 out=$(mktemp -d)
 trap 'rm -rf "$out"' EXIT
