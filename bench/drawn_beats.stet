@@ -25,7 +25,7 @@ fn draw_round(edit rng: random.Rng, per_block: Int, save_size: Int, needed: Int)
     saves = 2 + rng.below(3 * per_block / save_size)
     round.push(:warned(saves, save_size + rng.below(4)))
   } else {
-    round.push(:of(needed + rng.below(pick(edit rng, [1, 1, 4, 4, per_block, 8 * per_block]))))
+    round.push(:of(needed + rng.below(pick(edit rng, [1, 1, 1, 1, 4, per_block, 8 * per_block]))))
   }
 
   round
@@ -55,7 +55,7 @@ fn draw(seed: Int) -> Trial {
       wear_gap: pick(edit rng, [1, 4, 16, 16]),
     },
     percent_full: pick(edit rng, [10, 80, 100, 100, 100, 100]),
-    busy: if rng.chance(0.4) { none } else { pick(edit rng, [1, 8, per_block, 5 * per_block]) },
+    busy: if rng.chance(0.4) { none } else { pick(edit rng, [1, 1, per_block, 5 * per_block]) },
     save_size,
     gets_ready: load == :readied,
     round: draw_round(edit rng, per_block, save_size, needed),
