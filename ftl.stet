@@ -383,15 +383,15 @@ pub fn Disk.write(edit self, sector: Int, data: [u8]) fails Error | PowerLost us
 
   @check_request(sector, data.size)
   starts_block = @open[Int(Stream.fresh)] is none
-  if starts_block { @make_room() }
+  if starts_block { @make_room_for_save() }
+  levels_after = starts_block and not @is_late()
   prove not @is_tracked() or starts_block or free_blocks(@map, @open) > 0
 
   @store(sector, data)
   @activity.writes += 1
 
-  // Leveling comes last, or frequent cuts could keep any write from getting through. The write is
-  // already safe, so a cut here is left for the next call to report.
-  if starts_block {
+  // The write is already safe, so a cut here is left for the next call to report.
+  if levels_after {
     @level_wear() catch PowerLost(_) {}
   }
 }
@@ -452,6 +452,21 @@ spec fn Disk.has_programmed(self, sector: Size, data: [u8], checksum: Int, seque
   }
 }
 
+// Leveling follows a save, but a Disk's first may have to wait for it too.
+fn Disk.make_room_for_save(edit self) {
+  proved require not @device.is_interrupted, @open[Int(Stream.fresh)] is none
+  claim @still_holds(old @contents)
+  claim if succeeds {
+    @open[Int(Stream.fresh)] is none and free_blocks(@map, @open) >= free_goal
+  }
+
+  @make_room()
+  if @levels_first() {
+    @level_wear()
+    @make_room()
+  }
+}
+
 // Comes before new writes start a block.
 fn Disk.make_room(edit self) {
   proved require not @device.is_interrupted, @open[Int(Stream.fresh)] is none
@@ -498,7 +513,15 @@ fn Disk.emptiest_block(self) -> Size? {
 
 // The power may not last for both a Disk's first save and its leveling. If either always came
 // first, the other might never be done.
-fn Disk.levels_first(self) -> Bool { dice.roll(@next_sequence, :leveling_first, 2) == 0 }
+fn Disk.levels_first(self) -> Bool {
+  @activity.writes == 0 and dice.roll(@next_sequence, :leveling_first, 2) == 0
+}
+
+// Returns whether reclamation has used the power that's promised for a first save. Leveling would
+// then risk being cut, which wastes an erase and leaves more for the next startup to reclaim.
+fn Disk.is_late(self) -> Bool {
+  @activity.writes == 0 and @activity.reclaim_copies >= @geometry.pages_per_block
+}
 
 // Rests the next free block under cold data, if that frees a block that's far less worn. Picking
 // the most worn free block would let regular cuts have that one block erased again and again.

@@ -56,10 +56,7 @@ fn Disk.start_block_early(edit self) {
 
   @close(:fresh)
   @make_room()
-
-  // The power is only promised for a block's worth of reclamation besides the leveling. Leveling
-  // that's cut leaves more than that to the next startup.
-  is_late = @activity.writes == 0 and @activity.reclaim_copies > @geometry.pages_per_block
+  is_late = @is_late()
 
   // Only a tag keeps a block's erase count, and the power may fail before anything is written.
   @start_with_copy()

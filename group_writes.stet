@@ -68,13 +68,16 @@ fn Disk.write_group_in_new_block(edit self, entries: [Entry]) {
   claim if fails and not @device.is_interrupted { @still_holds(old @contents) }
 
   @close(:fresh)
-  @make_room()
+  @make_room_for_save()
+  levels_after = not @is_late()
   @open_block(:fresh)
   @store_group(entries)
   @activity.writes += entries.size
 
   // As in `write`, a cut in the leveling is left for the next call to report.
-  @level_wear() catch PowerLost(_) {}
+  if levels_after {
+    @level_wear() catch PowerLost(_) {}
+  }
 }
 
 spec fn Disk.accepts_group(self, entries: [Entry]) -> Bool {

@@ -73,8 +73,14 @@ pub fn PlainDisk.write(edit self, sector: Int, data: [u8]) fails Error | PowerLo
 
 fn PlainDisk.write_entries(edit self, entries: [Entry]) {
   starts_block = @next_pages[Int(Stream.fresh)] is none
+  is_first = @activity.writes == 0
   {
     while starts_block and @free_blocks().size < free_goal { @reclaim() }
+    if starts_block and is_first and @roll(0, 2) == 0 {
+      @level_wear()
+      while @free_blocks().size < free_goal { @reclaim() }
+    }
+
     for at, Entry { sector, data } in entries {
       @append(:fresh, sector, data, tag.checksum(data), is_pending: at != entries.size - 1)
     }
@@ -85,7 +91,8 @@ fn PlainDisk.write_entries(edit self, entries: [Entry]) {
 
   @activity.writes += entries.size
 
-  if starts_block {
+  is_late = is_first and @activity.reclaim_copies >= @geometry.pages_per_block
+  if starts_block and not is_late {
     @level_wear() catch PowerLost(_) { @is_interrupted = true }
   }
 }
@@ -123,7 +130,7 @@ pub fn PlainDisk.get_ready(edit self, sectors: Int) fails Error | PowerLost uses
   @next_pages[Int(Stream.fresh)] = none
   {
     while @free_blocks().size < free_goal { @reclaim() }
-    is_late = @activity.writes == 0 and @activity.reclaim_copies > per_block
+    is_late = @activity.writes == 0 and @activity.reclaim_copies >= per_block
     if @map.ranking.occupied().first_where(block => not @is_open(block)) is some(block) {
       var scratch = List.filled(@sector_size(), u8(0)), page = @geometry.first_page(block)
       while not @copy_if_live(page, :fresh, edit scratch) { page += 1 }
