@@ -55,7 +55,7 @@ Use a Disk only with the device that it came from. Using it with another, even a
 
 `Options` has `reserve_blocks`, which is a fifth of the device by default and at least 4, and `wear_gap`, which is 16.
 
-demo/main.stet bores a tunnel through 365 brownouts, and saves each ring's record and the counter as one group. Build it with `stet build demo/main.stet -o tmp/demo`, and run `tmp/demo`.
+demo/main.stet bores a tunnel through 359 brownouts, and saves each ring's record and the counter as one group. Build it with `stet build demo/main.stet -o tmp/demo`, and run `tmp/demo`.
 
 ## Groups
 A group's sectors may be anywhere, in any order. Once `write_group` returns, they're ordinary sectors, and replacing one leaves the others as they are. If it fails with `PowerLost`, the next mount finds them all old or all new, and they stay that way. Any other failure changes no sector, and an empty group does nothing.

@@ -89,14 +89,12 @@ fn Survey.estimate(self, free_blocks: [u32]) -> u32 {
 
   // The block was in use, so it's likely to be as worn as the one that was written last. The mean
   // would count idle blocks too, and frequent cuts would then hide the wear of the busy ones.
-  var erases = @histories.erases[@written_last else panic("some block was erased twice")]
+  erases = @histories.erases[@written_last else panic("some block was erased twice")]
 
-  // But it was picked as a little worn free block, and has been erased once since. Without this
-  // limit, each estimate could build on the last.
-  for block in free_blocks {
-    other = @histories.erases[block]
-    if other != untagged and other < erases { erases = other + 1 }
-  }
-
-  erases
+  // But it was drawn from the free blocks, and has been erased once since. Without this limit, each
+  // estimate could build on the last.
+  others = free_blocks.count(block => @has_count(block))
+  if others == 0 { return erases }
+  mean = free_blocks.sum(block => Int(@histories.erases[block])) / others
+  min(erases, u32(mean + 1))
 }

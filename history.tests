@@ -16,5 +16,6 @@ expect estimated([(1, 3), (1, 7), none]) == [1, 1, 0]
 expect estimated([(2, 10), none, (9, 80), (12, 50)]) == [2, 9, 9, 12]
 expect estimated([(2, 10), none, (9, 80), (12, 50)], [1, 3]) == [2, 9, 9, 12]
 
-// But it's at most one erase ahead of any other free block.
-expect estimated([(2, 10), none, (9, 80), (12, 50)], [0, 1, 3]) == [2, 3, 9, 12]
+// But it's at most one erase ahead of the other free blocks' mean.
+expect estimated([(2, 10), none, (9, 80), (12, 50)], [0, 1]) == [2, 3, 9, 12]
+expect estimated([(2, 10), none, (9, 80), (12, 50)], [0, 1, 3]) == [2, 8, 9, 12]

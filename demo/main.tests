@@ -5,10 +5,10 @@ test "the machine breaks through with its records intact" {
   code = with Console = edit stdout, Log = FakeLog.new() { main() }
   expect code == 0
   expect stdout.out.utf8_lossy() == """
-    broke through after 365 brownouts
+    broke through after 359 brownouts
     last record: ring 20000 placed at 30000 m
     survey: 412 of 412 points intact
-    wear: 104 to 123 erases a block, mean 112.3
+    wear: 103 to 121 erases a block, mean 111.0
 
     """
 }

@@ -98,6 +98,7 @@ fn estimate_for(known: [History], free_erases: [u32]) -> u32 {
   if known.all(history => history.erases <= 1) { return 0 }
 
   last = known.max_by(history => history.last_sequence) else panic("some block was erased twice")
-  least_free = free_erases.filter(erases => erases > 0).min() else return last.erases
-  min(last.erases, least_free + 1)
+  others = free_erases.filter_map(erases => if erases > 0 { Int(erases) } else { none })
+  if others.is_empty() { return last.erases }
+  min(last.erases, u32(others.sum() / others.size + 1))
 }
