@@ -595,8 +595,8 @@ fn Disk.copy_if_live(edit self, page: Size, stream: Stream, edit data: [u8]) -> 
     if result { @has_added_to(stream, old self) } else { identical(self, old self) }
   }
 
-  claim if succeeds and stream is :fresh {
-    @fresh_pages_left() >= (old self).fresh_pages_left() - 1
+  claim if succeeds and result and stream is :fresh and old @open[Int(stream)] is none {
+    @fresh_pages_left() == @geometry.pages_per_block - 1
   }
 
   sector = @map.sector_at(page) else return false
@@ -635,6 +635,10 @@ fn Disk.append(
   claim succeeds or stream is :reclaimed or @was_cut()
   claim if stream is :fresh and old @open[Int(stream)] is not none {
     @took_just_programs(old self, 1, succeeds)
+  }
+
+  claim if succeeds and stream is :fresh and old @open[Int(stream)] is none {
+    @fresh_pages_left() == @geometry.pages_per_block - 1
   }
 
   if @open[Int(stream)] is none { @open_block(stream) }

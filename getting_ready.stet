@@ -50,7 +50,7 @@ spec fn Disk.accepts_count(self, sectors: Int) -> Bool {
 
 // The writes won't start a block, so their leveling has to be done here too.
 fn Disk.start_block_early(edit self) {
-  proved require not @device.is_interrupted
+  proved require not @device.is_interrupted, @geometry.pages_per_block >= 2
   claim @still_holds(old @contents)
   claim if succeeds { @fresh_pages_left() >= @geometry.pages_per_block - 1 }
 
@@ -64,12 +64,18 @@ fn Disk.start_block_early(edit self) {
   if not is_late or @levels_first() { @level_wear() }
 }
 
+// Only the block's first page has been used, and leveling still has the free blocks that it needs.
+spec fn Disk.has_just_started_block(self) -> Bool {
+  @fresh_pages_left() == @geometry.pages_per_block - 1 and free_blocks(@map, @open) >= free_goal - 1
+}
+
 // Copies a page that's soon to be reclaimed anyway, if there's one. It's read before the block is
 // erased, so that a cut in the read loses no count.
 fn Disk.start_with_copy(edit self) {
   proved require not @device.is_interrupted, @open[Int(Stream.fresh)] is none
   proved require free_blocks(@map, @open) >= free_goal
   claim @still_holds(old @contents)
+  claim fails or identical(self, old self) or @has_just_started_block()
 
   victim = @emptiest_block() else return
   var scratch = List.filled(@sector_size(), u8(0))
@@ -87,13 +93,30 @@ fn Disk.start_with_stub(edit self) {
   proved require not @device.is_interrupted, @open[Int(Stream.fresh)] is none
   proved require free_blocks(@map, @open) >= free_goal, @geometry.pages_per_block >= 2
   claim @still_holds(old @contents)
+  claim fails or @has_just_started_block()
 
   @open_block(:fresh)
   OpenBlock { block, next_page: page } =
     @open[Int(Stream.fresh)] else panic("the stream has a block")
   data = List.filled(@sector_size(), u8(0xff))
-  @device.program(page, data, tag.encode_stub(@next_sequence, @histories.erases[block]))
+  spare = tag.encode_stub(@next_sequence, @histories.erases[block])
+  spec (slots, device) = (@open, @device)
+  proof an_open_block(slots, device, Int(Stream.fresh))
+  proof if @is_tracked() {
+    a_stub_is_sound(
+      device,
+      @map,
+      slots,
+      @next_sequence,
+      @contents,
+      OpenBlock { block, next_page: page },
+      Page { data, spare },
+    )
+  }
+
+  @device.program(page, data, spare)
   @histories.last_sequences[block] = @next_sequence
   @next_sequence += 1
   @open[Int(Stream.fresh)] = OpenBlock { block, next_page: page + 1 }
+  proof a_page_is_used(slots, device, @open, @device, Int(Stream.fresh))
 }

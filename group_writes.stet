@@ -64,8 +64,10 @@ fn Disk.write_checked_group(edit self, entries: [Entry]) {
 
 fn Disk.write_group_in_new_block(edit self, entries: [Entry]) {
   proved require not @device.is_interrupted, @is_valid_group(entries), not entries.is_empty()
+  proved require @fresh_pages_left() < entries.size
   claim @has_become(old @contents, (old @contents).after_group(entries), succeeds)
   claim if fails and not @device.is_interrupted { @still_holds(old @contents) }
+  claim before Flash.erase(_) { (old self).fresh_pages_left() < entries.size }
 
   @close(:fresh)
   @make_room_for_save()

@@ -338,8 +338,11 @@ inline fn Scan.finds_torn(edit self, edit device: Device, page: Size, spare: [u8
 // A block with no tag of a sector may still have its history in a stub.
 fn Scan.find_stubs(edit self, edit device: Device) {
   claim if succeeds { device.follows(old device) }
+  claim @only_learns_history(old self)
 
   for block in 0..@geometry.blocks {
+    invariant device.follows(old device) and @only_learns_history(old self)
+
     if @survey.has_count(block) { continue }
     spare = device.read_spare(@geometry.first_page(block))
     if not tag.is_stub(spare) { continue }

@@ -565,6 +565,81 @@ pub proof fn a_program_leaves_the_rest(image: Image, page: Int, new: Page) {
   }
 }
 
+proof fn a_stub_can_only_fade(stub: Page) {
+  require tag.is_marked_as_stub(stub.spare)
+  claim can_only_fade(stub) and not stub.is_tagged()
+
+  tag.a_stub_is_no_tag(stub.spare)
+  prove every torn: Page { not torn.is_tear_of(stub) or has_faded(torn, stub) } by {
+    if torn.is_tear_of(stub) { tag.a_stub_is_no_tag(torn.spare) }
+  }
+}
+
+proof fn an_untagged_page_changes_nothing(
+  left: Image,
+  image: Image,
+  pages: [u32],
+  page: Int,
+  spare: Int,
+  contents: Contents,
+) {
+  require is_settled(image, pages, contents), 0 <= page < image.size(), is_filled_to(image, page)
+  require spare != image.block_of(page), is_clear(image, pages, spare)
+  require left.geometry == image.geometry,
+    can_only_fade(left.at(page)),
+    not left.at(page).is_tagged()
+  require every other in 0..image.size() { other == page or left.at(other) == image.at(other) }
+  claim is_settled(left, pages, contents) and holds(left, contents)
+
+  a_torn_page_is_passed_over(left, image, pages, page, contents)
+  prove is_genuine(left)
+  losing_holds(left, image, pages, spare, image.block_of(page), contents)
+}
+
+// A stub changes no sector, whether or not its program is cut.
+pub proof fn a_stub_is_safe(
+  image: Image,
+  pages: [u32],
+  page: Int,
+  stub: Page,
+  spare: Int,
+  contents: Contents,
+) {
+  spec after = image.after_program(page, stub)
+
+  require is_settled(image, pages, contents), 0 <= page < image.size(), is_filled_to(image, page)
+  require spare != image.block_of(page), is_clear(image, pages, spare)
+  require tag.is_marked_as_stub(stub.spare)
+
+  claim is_settled(after, pages, contents) and holds(after, contents)
+  claim survives(after, :program(page), contents, contents)
+
+  a_stub_can_only_fade(stub)
+  an_untagged_page_changes_nothing(after, image, pages, page, spare, contents)
+  prove every left: Image {
+    if left.is_left_by(:program(page), after) { holds(left, contents) }
+  } by {
+    a_tear_can_only_fade(left.at(page), stub)
+    an_untagged_page_changes_nothing(left, image, pages, page, spare, contents)
+  }
+}
+
+pub proof fn a_stub_leaves_the_rest(image: Image, page: Int, stub: Page, sequence: Int) {
+  spec after = image.after_program(page, stub)
+
+  require 0 <= page < image.size(), is_filled_to(image, page), tag.is_marked_as_stub(stub.spare)
+  require image.is_older_than(sequence)
+
+  claim after.is_older_than(sequence + 1)
+  claim if image.block_of(page + 1) == image.block_of(page) { is_filled_to(after, page + 1) }
+  claim every next: Size {
+    if is_filled_to(image, next) { is_filled_to(after, next) }
+  }
+
+  a_stub_can_only_fade(stub)
+  others_count_as_before(after, image, page)
+}
+
 // With no cut in a program or an erase, the flash is as it's recorded.
 pub proof fn no_cut_is_safe(image: Image, contents: Contents) {
   require holds(image, contents)

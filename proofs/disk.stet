@@ -335,3 +335,37 @@ proof fn a_program_is_sound(
 
   if free_blocks(was, before) <= 0 { cuts.a_copy_can_be_undone(image, page, new, contents) }
 }
+
+// A stub that starts the block for new writes changes no sector, even if its program is cut.
+proof fn a_stub_is_sound(
+  device: Device,
+  map: SectorMap,
+  slots: Slots,
+  sequence: Int,
+  contents: Contents,
+  open: OpenBlock,
+  stub: Page,
+) {
+  spec (image, page) = (device.image, open.next_page)
+  spec after = image.after_program(page, stub)
+
+  require is_sound(image, map, slots, sequence, contents), free_blocks(map, slots) > 0
+  require image.geometry == map.geometry, device.geometry == map.geometry
+  require are_being_filled(slots, device), slots[Int(Stream.fresh)] == open
+  require page == open.block * map.geometry.pages_per_block, map.geometry.pages_per_block >= 2
+  require tag.is_marked_as_stub(stub.spare)
+
+  claim cuts.survives(after, :program(page), contents, contents)
+  claim every next: Slots {
+    if next[Int(Stream.fresh)] is not none
+        and moves_on(slots, next, Int(Stream.fresh), page, map.geometry.pages_per_block) {
+      is_sound(after, map, next, sequence + 1, contents)
+    }
+  }
+
+  an_open_block(slots, device, Int(Stream.fresh))
+  a_free_block_is_spare(image, map, slots, open.block)
+  cuts.a_stub_is_safe(image, map.pages, page, stub, another_empty(map, open.block), contents)
+  cuts.a_stub_leaves_the_rest(image, page, stub, sequence)
+  prove image.block_of(page + 1) == image.block_of(page)
+}

@@ -512,3 +512,14 @@ proof fn all_is_seen(image: Image, scan: Scan, found: Findings, ignored: Int?) {
   claim ignored is not none or image.is_older_than(found.next_sequence)
   claim every page in found.torn_pages { not image.counts(page) }
 }
+
+spec fn Scan.only_learns_history(self, before: Scan) -> Bool {
+  @geometry == before.geometry
+    and @bids == before.bids
+    and @long_sequences == before.long_sequences
+    and @sectors == before.sectors
+    and @ranking.live == before.ranking.live
+    and identical(@torn_pages, before.torn_pages)
+    and @newest_sequence >= before.newest_sequence
+    and (@survey.has_tags() or not before.survey.has_tags())
+}
