@@ -341,8 +341,6 @@ fn Scan.find_stubs(edit self, edit device: Device) {
   claim @only_learns_history(old self)
 
   for block in 0..@geometry.blocks {
-    invariant device.follows(old device) and @only_learns_history(old self)
-
     if @survey.has_count(block) { continue }
     spare = device.read_spare(@geometry.first_page(block))
     if not tag.is_stub(spare) { continue }

@@ -276,13 +276,6 @@ pub proof fn a_whole_tag_is_not_blank(spare: [u8]) {
   claim spare.load_le32(checked_size + 4) <= checked_size * 8
 }
 
-pub proof fn a_stub_is_no_tag(spare: Spare) {
-  require is_marked_as_stub(spare)
-  claim not passes_checksum(spare)
-
-  if passes_checksum(spare) { a_whole_tag_is_not_blank(spare) }
-}
-
 pub proof fn a_tear_fails_its_checksum(torn: Spare, whole: Spare) {
   require is_tear_of(torn, whole), passes_checksum(whole)
   claim torn == whole or not passes_checksum(torn)

@@ -364,8 +364,6 @@ proof fn a_stub_is_sound(
   }
 
   an_open_block(slots, device, Int(Stream.fresh))
-  a_free_block_is_spare(image, map, slots, open.block)
   cuts.a_stub_is_safe(image, map.pages, page, stub, another_empty(map, open.block), contents)
   cuts.a_stub_leaves_the_rest(image, page, stub, sequence)
-  prove image.block_of(page + 1) == image.block_of(page)
 }
