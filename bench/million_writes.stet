@@ -11,12 +11,12 @@ const writes = 1_000_000
 const page_size = 512
 const geometry = Geometry { blocks: 512, pages_per_block: 64, page_size }
 
-table Workload | title: Str             | max_amplification: F64 {
-  sequential   | "in order"             | 1.0
-  hot_spot     | "8 busy sectors"       | 1.1
-  skewed       | "90% to a tenth"       | 3.0
-  uniform      | "at random"            | 2.7
-  brownouts    | "at random, with cuts" | 2.8
+table Workload | title: Str             | max_amplification: F64 | max_mean_erases: F64 {
+  sequential   | "in order"             | 1.0                    | 32.8
+  hot_spot     | "8 busy sectors"       | 1.1                    | 34.4
+  skewed       | "90% to a tenth"       | 3.0                    | 93.8
+  uniform      | "at random"            | 2.7                    | 85.6
+  brownouts    | "at random, with cuts" | 2.8                    | 87.6
 }
 
 fn Workload.sector(self, write: Int, sectors: Int, edit rng: random.Rng) -> Int {
@@ -103,6 +103,13 @@ fn run(workload: Workload) {
   counts = trial.chip.erase_counts.sorted()
   if amplification > workload.max_amplification { panic("too much was copied") }
   if counts[counts.size - 1] - counts[0] > 20 { panic("the wear is uneven") }
+
+  mean = F64(counts.sum()) / F64(counts.size)
+  if mean > workload.max_mean_erases { panic("too much was erased") }
+  if F64(counts[counts.size - 1]) > 1.25 * mean { panic("a block is far above the mean") }
+  if trial.cuts == 0 and wear.erase_counts != trial.chip.erase_counts {
+    panic("the report isn't exact")
+  }
 }
 
 fn main() {
