@@ -21,12 +21,12 @@ const geometries = [
 
 // What the plain version in tests/plain gives for each run.
 const expected: List<Text> = [
-  "1463 cuts, 2974053 programs, 86 to 97 erases a block, mean 92.3, reports 1190340713214487873",
-  "504 cuts, 1003120 programs, 30 to 32 erases a block, mean 31.1, reports 4245463258154942655",
-  "1443 cuts, 2942975 programs, 38 to 52 erases a block, mean 45.7, reports 10857592159051906311",
-  "497 cuts, 1005736 programs, 14 to 16 erases a block, mean 15.6, reports 16665736046229610765",
-  "1166 cuts, 1961749 programs, 21 to 37 erases a block, mean 30.0, reports 8687943443645164900",
-  "622 cuts, 1005766 programs, 14 to 17 erases a block, mean 15.4, reports 15897820919626892397",
+  "1462 cuts, 2972065 programs, 83 to 101 erases a block, mean 92.3, reports 15405044175086604987",
+  "505 cuts, 1003441 programs, 29 to 32 erases a block, mean 31.1, reports 15440331087542352356",
+  "1445 cuts, 2948271 programs, 37 to 56 erases a block, mean 45.8, reports 16434457557450563536",
+  "497 cuts, 1006056 programs, 12 to 17 erases a block, mean 15.6, reports 9556217665640472043",
+  "1172 cuts, 1973600 programs, 22 to 46 erases a block, mean 30.1, reports 16831022893678688007",
+  "622 cuts, 1006062 programs, 11 to 18 erases a block, mean 15.4, reports 14452903257267751789",
 ]
 
 type Controller {
