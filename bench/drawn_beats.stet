@@ -31,9 +31,10 @@ fn draw_round(edit rng: random.Rng, per_block: Int, save_size: Int, needed: Int)
   round
 }
 
-fn draw(seed: Int) -> Trial {
+// Its blocks have one of these numbers of pages.
+pub fn draw(seed: Int, blocks: Int, block_sizes: [Int]) -> Trial {
   var rng = random.new(seed)
-  (blocks, per_block) = (100, pick(edit rng, [1, 2, 3, 4, 4, 8, 8, 16]))
+  per_block = pick(edit rng, block_sizes)
   load = if per_block == 1 { Load.singles } else { Load.all[rng.below(3)] }
   (save_size, needed) = match load {
     :singles => (1, per_block + 4)
@@ -67,7 +68,7 @@ fn draw(seed: Int) -> Trial {
 fn main() {
   var faults = 0
   for seed in 0..devices {
-    trial = draw(seed)
+    trial = draw(seed, 100, [1, 2, 3, 4, 4, 8, 8, 16])
     outcome = trial.run(0, mean_erases)
 
     // A new block may be cut at the end of one round and in each short run, and then gets its turn.

@@ -55,6 +55,7 @@ fn tight_reserve() -> List<Bool> {
   }
 
   nine_short = Trial { ..trial, round: runs_of([2, 2, 2, 2, 2, 2, 2, 2, 2, 23]), tear: :nothing }
+  much_to_reclaim = Trial { options: trial.options, round: runs_of([5, 129]), tear: :nothing }
   no_time_to_level = Trial {
     options: trial.options,
     busy: 1,
@@ -66,6 +67,7 @@ fn tight_reserve() -> List<Bool> {
     check("5 and 24", trial, 40_000),
     check("nine of 2, and 23", nine_short, 10_000),
     check("13, 13 and 68", no_time_to_level, 10_000),
+    check("5 and 129", much_to_reclaim, 10_000),
   ]
 }
 

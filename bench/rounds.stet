@@ -28,9 +28,11 @@ pub data Trial {
 }
 
 pub data Outcome {
-  // The most erases of any block, and the reported mean, as multiples of the chip's true mean.
+  // As multiples of the chip's true mean: the most erases of any block, the reported mean, and the
+  // furthest that any block's reported count is from its true one.
   most: F64,
   reported_mean: F64,
+  worst_error: F64,
 
   // The most erases of any block at a time when another had never been erased.
   most_while_young: Int,
@@ -148,10 +150,14 @@ pub fn Trial.run(self, rounds: Int, mean_erases: Int = 0) -> Outcome {
     }
   }
 
+  wear = disk.wear()
+  errors =
+    List.filled_by(@blocks, block => (wear.erase_counts[block] - chip.erase_counts[block]).abs())
   mean = F64(chip.erase_counts.sum()) / F64(@blocks)
   Outcome {
     most: F64(most_erases(chip)) / mean,
-    reported_mean: disk.wear().mean / mean,
+    reported_mean: wear.mean / mean,
+    worst_error: F64(errors.max() else panic("a device has blocks")) / mean,
     most_while_young,
     saves: controller.acknowledged,
     stall: longest_stall,
