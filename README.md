@@ -90,10 +90,20 @@ If the block that's being filled has too few pages left, the call gives them up 
 
 ## Limits
 - **Blank flash may be spoiled.** A cut can spoil a page or a block that still reads blank. So after a startup nothing is written to a block until it has been erased again, which costs the unused pages of the blocks that were being filled.
-- **Short runs of power.** Data is safe however short they are. Progress and even wear are promised only if the power now and then holds for a block's pages and four more programs or erases, and for a group's programs on top of those. A save that waits for `get_ready` needs another block's pages, since the leveling then comes first. If it never does, writes can stall even on a device that's a tenth full, and the attempts wear a few blocks.
+- **Short runs of power.** Data is safe however short they are. Progress and even wear are promised only if the power now and then holds for a block's pages and four more programs or erases, and for a group's programs on top of those. A save that waits for `get_ready` needs another block's pages, since the leveling then comes first. Any shorter runs may come between. But if the power never holds that long, writes can stall even on a device that's a tenth full, and the attempts wear a few blocks.
 - **Decay, bad blocks and torn bits that read differently each time** are outside the promises. If a page's data changes anyway, reading it fails with `damaged`, wherever it's later copied. But damage to a tag, or to a page while it's the last one written in its block, looks like a torn write. The next startup then falls back on an older write or on none, with no error.
 - **Damage can split a group, or take it back.** A sector whose data is damaged reads as `damaged`, and one whose tag is damaged falls back, while the rest of its group stays new. But if the group's last page is the last one written in its block, damage to that page looks like a cut, even after its own sector has been replaced. Then all the group's sectors that are still in that block fall back, with no error. Any that have been copied elsewhere stay new.
-- **Erase counts after cuts** are estimates, and a perfectly steady beat of cuts can make the same blocks lose theirs again and again. We've then seen the reported mean range from under half the true one to over 4 times it, and a block take nearly 8 times the mean wear. With irregular cuts, the report was from 20% low to 7% high, and the worst block had 1.75 times the mean. Those are the worst of some 3,000 devices of each kind, and not bounds. With nothing but groups and a steady beat, the worst block on 1,500 devices had nearly 10 times the mean.
+- **Wear under frequent cuts** is spread by chance, so it evens out as the device ages. With the power that's asked for above, the worst block that we've measured had 6.75 times the mean. Every block over 4 times was on a device with the smallest reserve and at least two short runs for each long one.
+- **Erase counts after cuts** are estimates, once a cut has interrupted an erase or a block's first program. The reported mean has ranged from 0.17 to 2.31 times the true one, and one block's count was out by 8.75 times the mean. Erases that are cut one after another leave no trace, so the report is often low.
+- **Saves can pause** while the flash is reclaimed a little in each run. The longest stall that we've measured is 59 rounds, each with a long enough run. That was on a full device of 512 blocks of 64 pages with the smallest reserve, and runs of 5 and 129 operations.
+
+Those are the worst that we found, and not bounds. Apart from that stall, they come from slow/survey.sh, which draws each device's reserve, gap, load and tear, and a round of up to nine short runs of power and a long one. Wear and errors are multiples of the true mean.
+
+| Devices | Blocks | Pages in a block | Mean erases | Worst block | On the median device | Reported mean | Worst error in a block's count | Longest stall |
+|-:|-:|-:|-:|-:|-:|-:|-:|-:|
+| 3,000 | 100 | 1 to 16 | 200 | 4.43 | 1.19 | 0.17 to 1.51 | 2.31 | 20 rounds |
+| 200 | 512 | 64 | 40 | 6.75 | 1.65 | 0.20 to 2.06 | 8.75 | 42 rounds |
+| 100 | 512 | 64 | 200 | 3.67 | 1.21 | 0.24 to 2.31 | 3.17 | 31 rounds |
 
 ## Your own device
 Provide the `Flash` port in flash.stet. Besides its geometry, reads, programs and erases, a device has to keep a count of its mounts, by which a Disk tells whether it's the latest.
@@ -108,9 +118,11 @@ A Disk asks once, as each call begins. If threads share a device, let only one a
 - **A group** takes consecutive pages of one block, and all but the last are marked as pending (group.stet). Startup ignores pending pages unless a later page of their block ends the group. Copies of them are ordinary pages.
 - **Getting ready** starts the next block early, with the reclamation and leveling that a write would have done (getting_ready.stet). A stub's tag is marked so that it can't pass for a sector's, and startup looks for one only in a block that has no other tag.
 - **Startup** reads the spare bytes, and takes each sector's newest page (scan.stet). If a cut left no block free, it goes back to the originals of the last copies (startup.stet).
-- **Reclamation** copies out of the block with the fewest live pages, until three blocks are free. A block is erased only when it's about to be filled, and the least worn goes first.
-- **Leveling.** When the next free block has had `wear_gap` more erases than some block that holds data, it's filled with the oldest such data (cold_blocks.stet).
-- **A lost erase count** is taken to be that of the block that was written last, but at most one more than any other free block's. The block that lost it is the next to be used, so that it gets a tag again.
+- **Reclamation** copies out of the block with the fewest live pages, until three blocks are free. A block is erased only when it's about to be filled.
+- **The next block** is the first that has no erase count, because it's new or a cut lost it. Otherwise it's the less worn of two free blocks that are drawn at random, so that no beat of cuts can keep hitting the same one. Once a Disk has programmed a device's worth of pages, it's the least worn. The dice are seeded by the sequence number, so a simulation still repeats exactly (dice.stet).
+- **Leveling.** When the next free block has had `wear_gap` more erases than some block that holds data, it's filled with the oldest such data (cold_blocks.stet). After a lost count, the oldest data moves once whatever the counts say.
+- **A Disk's first save** may have power for only itself or for leveling, so dice decide whether leveling goes ahead of it. Later writes and groups are followed by theirs.
+- **A lost erase count** is taken to be that of the block that was written last, but at most one more than the other free blocks' mean. The block that lost it is the next to be used, so that it gets a tag again.
 
 ## Speed
 These are the best of several runs of what `stet build` makes, on one core of a shared 2.5 GHz x86-64 machine, where a run can take twice as long. They include the simulated chip, and use the default options.
@@ -129,9 +141,9 @@ bench/million_writes.stet makes a million writes to a full device of 32,768 page
 |-|-:|-:|-:|
 | In order | 0.2 s | 1.00 | 31 to 32 |
 | To 8 busy sectors | 0.2 s | 1.05 | 18 to 35 |
-| 90% to a tenth of the sectors | 0.4 s | 2.90 | 81 to 98 |
+| 90% to a tenth of the sectors | 0.4 s | 2.91 | 81 to 98 |
 | At random | 0.5 s | 2.65 | 77 to 85 |
-| At random, with 898 cuts and startups | 1.0 s | 2.68 | 77 to 88 |
+| At random, with 907 cuts and startups | 1.0 s | 2.68 | 78 to 90 |
 
 A larger reserve means less copying. With the smallest, 4 blocks, the random writes above take about 54 programs each.
 
@@ -142,7 +154,7 @@ Unoptimized, under `stet run`, a million random writes to 32,768 pages take abou
 A mount of that device takes 1 to 2 ms there, so with 1,500 cuts and mounts the writes take about 2.7 times as long (bench/mounts.stet).
 
 ## What's proved
-The proofs are about keeping your data safe. They say nothing of how evenly the flash wears, or whether the wear report is right, and REVIEWS.md has cases where both go badly wrong.
+The proofs are about keeping your data safe. They say nothing of how evenly the flash wears, whether the wear report is right, or whether saves keep getting through. Those are only tested.
 
 **Your data.** These hold through any series of writes, groups, calls of `get_ready`, cuts and startups, beginning with a new device.
 - An acknowledged write reads back, byte for byte, until it's replaced. So does each sector of an acknowledged group. A sector that was never written reads as none.
@@ -151,7 +163,7 @@ The proofs are about keeping your data safe. They say nothing of how evenly the 
 - A group that fails with no cut changes no sector.
 - Getting ready changes no sector, wherever the power fails.
 - A valid read on the latest Disk fails only if the power does, or if a cut has already stopped that Disk.
-- Each new page has a higher sequence number than any intact tag on the flash.
+- Each new page of a sector has a higher sequence number than any sector's intact tag on the flash.
 
 They're proved a call at a time: a new device holds no sectors, startup finds just what the flash holds, and each call leaves it holding the old sectors or the new ones (`holds` in cuts.stet). They assume the following, which image.stet and device.stet spell out. The simulated chip's tears and its count of mounts are only tested.
 - The flash is never damaged: a page reads as it was programmed until its block is erased.
@@ -177,7 +189,7 @@ The one exception is when those pages leave no block free. Startup then leaves o
 **Inside the Disk,** whatever the flash does:
 - No block is erased while it's being filled, or while the map has a live page in it.
 - A block's pages are programmed only after this Disk has finished erasing it, in order and once each.
-- The block that's erased is the free one with the lowest erase count in the Disk's records. After cuts, that needn't be the one that's really least worn.
+- While any free block has no erase count in the Disk's records, it's one of those that's erased. Once the Disk's activity adds up to a device's worth of pages, it's the free block with the lowest count there, which after cuts needn't be the one that's really least worn. How blocks are drawn before that is only tested.
 - Reclamation picks the block with the fewest live pages, of those that have any and aren't being filled.
 - Each block's count of live pages is right, and the map's lists from sectors to pages and back agree.
 - A torn tag is refused, and torn data doesn't match its checksum. An intact tag reads back as it was written.
@@ -190,6 +202,8 @@ The one exception is when those pages leave no block free. Startup then leaves o
 - Which error a faulty group gets, its programs and its count in the activity, and that flash from before groups mounts as it did.
 - `get_ready` succeeds once the power holds, however full the device is. It gets the first kind of cut and the storms too. Which error a bad number gets and what the activity counts are only tested.
 - A Disk that a cut has stopped keeps to `PowerLost` after a later mount. tests/many_disks.tests calls all the Disks of two chips at random, among mounts, failed mounts and cuts, and checks each answer.
-- The erase counts and their estimates, the choice of cold data, the evenness of wear, the amount of copying and the speed. bench/wear_under_cuts.stet checks the chip's true wear on 1,200 devices with frequent cuts. A third get nothing but groups, and a third get ready for each.
+- The wear report is exact until a cut interrupts an erase or a block's first program, even on a chip that has never been written. tests/exact_counts.tests checks that through drawn calls, mounts and other cuts.
+- Saves keep getting through, and no block has over 4 times the mean wear, under the beats in bench/known_beats.stet and 300 drawn ones in bench/drawn_beats.stet.
+- The estimates of lost counts, the choice of cold data, the evenness of wear, the amount of copying and the speed. bench/wear_under_cuts.stet checks the chip's true wear on 1,200 devices with frequent cuts. A third get nothing but groups, and a third get ready for each.
 - Damaged data is reported, through any copies, cuts and startups. NOTES.md says which damage startup can't tell from a cut.
 - The fast code gives the same answers, and leaves the same bits on the chip, as the plain version in tests/plain. They're compared through cuts, and on flash with damaged and conflicting tags.

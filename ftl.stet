@@ -47,7 +47,7 @@ pub data Options {
   reserve_blocks: Size? = none,
 
   // Cold data moves when a free block has been erased this many more times than the block that
-  // holds it. A smaller gap means more even wear, and more copying.
+  // holds it, or when a cut has lost a count. A smaller gap means more even wear, and more copying.
   wear_gap: WearGap = 16,
 }
 
@@ -819,7 +819,7 @@ fn Disk.close(edit self, stream: Stream) {
 
 // Always taking the least worn block would give each the same place in every run of power, such as
 // the one that's cut or soon reclaimed. And a count that cuts keep too low would bring its block
-// every erase. The less worn of two drawn blocks has at most twice its share, whatever the counts.
+// every erase. Taking the less worn of two drawn blocks can only double a block's share.
 fn Disk.next_free_block(self) -> Size {
   claim if succeeds { @may_erase_next(result) }
   claim if fails {
