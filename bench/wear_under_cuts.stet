@@ -8,16 +8,16 @@ import ftl/flash { Flash, Geometry, PowerLost }
 
 const devices = 200
 const mean_erases = 300
+const percent_close = 95
 
 type Cuts = steady | irregular
 
 // Saves are groups that are each got ready for. `least` is the fewest pages and sectors that a load
-// needs. Over thousands of devices with a steady beat, about 95% are close to even with singles or
-// groups, so a sample of 200 can fall on either side of that.
-table Load | least: Int | percent_close: Int {
-  singles  | 1          | 95
-  groups   | 2          | 92
-  saves    | 2          | 95
+// needs.
+table Load | least: Int {
+  singles  | 1
+  groups   | 2
+  saves    | 2
 }
 
 // Each is a multiple of the device's true mean.
@@ -100,9 +100,7 @@ fn check(cuts: Cuts, load: Load) {
   far = outcomes.count(outcome => not outcome.is_within(worst_factor(cuts)))
   title = "{load.name}, {cuts.name} cuts"
   Console.print("{title}: {close} of {devices} devices are close to even, and {far} far")
-  if far > 0 or close < devices * load.percent_close / 100 {
-    panic("the wear or its report is off")
-  }
+  if far > 0 or close < devices * percent_close / 100 { panic("the wear or its report is off") }
 }
 
 fn main() {
