@@ -18,8 +18,9 @@ expect not is_stub([0xff; spare_size]) and not is_stub(sample.encode())
 
 test "a stub keeps its numbers, is no sector's tag, and is refused if any bit changes" {
   var spare = encode_stub(0x0304, 5)
-  expect is_stub(spare) and sequence(spare) == 0x0304 and erases(spare) == 5
-  expect decode(spare) is none
+  unmarked = Tag { ..sample, sector: 0, data_checksum: 0 }.encode()
+  expect spare[..31] == unmarked[..31] and spare[31] == 0xff
+  expect is_stub(spare) and decode(spare) is none
 
   spare[each(0..spare_size)] ^= u8(1) << each(0..8)
   expect not is_stub(spare) and decode(spare) is none
