@@ -4,26 +4,11 @@ import ftl { Activity, Disk, Entry, Error, Options }
 import random
 import ftl/chip { Chip, Tear }
 import ftl/flash { Flash, Geometry, PowerLost }
+import ./helpers { Metered, Work, entry, group_for, texts }
 import ./rig { draw_group }
 
 // This has 32 sectors, and can get ready for 4.
 const geometry = Geometry { blocks: 8, pages_per_block: 8, page_size: 8 }
-
-data Work { programs: Int = 0, erases: Int = 0 }
-
-fn Chip.work(self) -> Work { Work { programs: @programs, erases: @erase_counts.sum() } }
-
-fn Chip.work_since(self, before: Work) -> Work {
-  Work { programs: @programs - before.programs, erases: @erase_counts.sum() - before.erases }
-}
-
-fn entry(sector: Int, text: Str) -> Entry { Entry { sector, data: text.bytes } }
-
-fn group_for(sectors: [Int]) -> List<Entry> { sectors.map(sector => entry(sector, "ring 001")) }
-
-fn texts(disk: Disk, sectors: [Int]) -> List<Text?> {
-  sectors.map(sector => disk.read(sector).map(data => data.utf8_lossy()))
-}
 
 expect "{Error.bad_sector_count(5, 4)}" == "a Disk can get ready for 0 to 4 sectors, and not 5"
 
@@ -159,8 +144,7 @@ test "a cut anywhere in getting ready stops the Disk, and changes no sector" {
   operations = with Flash = copy used {
     var disk = ftl.mount(options)
     disk.get_ready(4)
-    work = Flash.work_since(used.work())
-    work.programs + work.erases
+    Flash.work_since(used.work()).total()
   }
 
   expect operations >= 2

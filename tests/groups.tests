@@ -3,17 +3,10 @@
 import ftl { Activity, Disk, Entry, Error, Options, SectorLeftOut }
 import ftl/chip { Chip, Tear }
 import ftl/flash { Flash, Geometry, PowerLost }
+import ./helpers { entry, group_for, texts }
 
 // This has 16 sectors.
 const geometry = Geometry { blocks: 8, pages_per_block: 4, page_size: 8 }
-
-fn entry(sector: Int, text: Str) -> Entry { Entry { sector, data: text.bytes } }
-
-fn group_for(sectors: [Int]) -> List<Entry> { sectors.map(sector => entry(sector, "ring 001")) }
-
-fn texts(disk: Disk, sectors: [Int]) -> List<Text?> {
-  sectors.map(sector => disk.read(sector).map(data => data.utf8_lossy()))
-}
 
 expect "{Error.too_many_entries(5, 4)}" == "a group may have 4 entries, and not 5"
 expect "{Error.repeated_sector(1)}" == "the group names sector 1 more than once"

@@ -5,6 +5,7 @@ import ftl { Disk, Error, Options, SectorLeftOut }
 import random
 import ftl/chip { Chip }
 import ftl/flash { Flash, Geometry, PowerLost }
+import ./helpers { Metered }
 
 const geometry = Geometry { blocks: 6, pages_per_block: 3, page_size: 4 }
 const sectors = 6
@@ -87,10 +88,8 @@ fn Site.fail_to_mount(edit self) {
   }
 }
 
-fn Site.operations(self) -> Int { @chip.programs + @chip.erase_counts.sum() }
-
 fn Site.call(edit self, which: Size, call: Call) {
-  operations = @operations()
+  work = @chip.work()
   edit kept = @kept[which]
   reports = (kept.disk.activity, kept.disk.wear())
   answer = with Flash = edit @chip { call.make(edit kept.disk) }
@@ -108,7 +107,7 @@ fn Site.call(edit self, which: Size, call: Call) {
   }
 
   expect (kept.disk.activity, kept.disk.wear()) == reports
-  expect @operations() == operations
+  expect @chip.work() == work
 }
 
 fn Site.call_at_random(edit self, edit rng: random.Rng) {

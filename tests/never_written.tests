@@ -3,6 +3,7 @@
 import ftl { Disk, Entry, Options }
 import ftl/chip { Chip, Tear }
 import ftl/flash { Flash, Geometry, PowerLost }
+import ./helpers { Metered, Work, entry }
 
 fn get_ready_at_each_startup(startups: Int, sectors: Int) {
   for _ in 0..startups {
@@ -26,13 +27,10 @@ test "5,000 startups that only get ready spread their wear, and report it"
 
   disk = ftl.mount(Options { reserve_blocks: 39 })
   disk.get_ready(2)
-  (programs, erases) = (Flash.programs, Flash.erase_counts.sum())
-  disk.write_group([
-    Entry { sector: 0, data: "ring 001".bytes },
-    Entry { sector: 1, data: "count 01".bytes },
-  ])
+  ready = Flash.work()
+  disk.write_group([entry(0, "ring 001"), entry(1, "count 01")])
+  expect Flash.work_since(ready) == Work { programs: 2 }
 
-  expect Flash.programs == programs + 2 and Flash.erase_counts.sum() == erases
   disk = ftl.mount()
   expect disk.read(0) == "ring 001".bytes and disk.read(1) == "count 01".bytes
 }
@@ -47,7 +45,7 @@ test "a cut anywhere in getting ready leaves every sector none, and writable" {
   (geometry, tear) = (Geometry { blocks: 8, pages_per_block: 8, page_size: 8 }, each(Tear.all))
   operations = with Flash = Chip(geometry) {
     get_ready_at_each_startup(1, 4)
-    Flash.programs + Flash.erase_counts.sum()
+    Flash.work().total()
   }
 
   for cut in 0..operations {

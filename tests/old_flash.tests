@@ -4,6 +4,7 @@ import codec
 import ftl { Disk, Entry, Wear }
 import ftl/chip { Chip }
 import ftl/flash { Flash, Geometry, Spare, spare_size }
+import ./helpers { entry }
 
 // Each page's data and spare bytes. That package wrote all 16 sectors three times, and was then cut
 // in a write to sector 5, with only the spare bytes done.
@@ -65,13 +66,8 @@ test "it mounts with the same contents and wear, and takes a group"
   expect disk.wear()
     == Wear { erase_counts: [2, 2, 1, 2, 2, 2, 1, 1], least: 1, most: 2, mean: 1.625 }
 
-  group = [
-    Entry { sector: 9, data: "ring 001".bytes },
-    Entry { sector: 2, data: "bolt 001".bytes },
-    Entry { sector: 0, data: "count 01".bytes },
-  ]
-
+  group = [entry(9, "ring 001"), entry(2, "bolt 001"), entry(0, "count 01")]
   disk.write_group(group)
-  for entry in group { expected[entry.sector] = entry.data }
+  for Entry { sector, data } in group { expected[sector] = data }
   expect_contents(ftl.mount(), expected)
 }

@@ -5,6 +5,7 @@ import ftl { Disk, Entry, Options }
 import random
 import ftl/chip { Chip, Tear }
 import ftl/flash { Flash, Geometry, PowerLost, Spare }
+import ./helpers { Metered, Work }
 import ./plain/plain_tag { Tag }
 
 pub type Rig {
@@ -54,14 +55,14 @@ pub fn Rig.run_groups(edit self, groups: [List<Int>]) -> Size {
         after[sector] = data
       }
 
-      (programs, erases) = (Flash.programs, Flash.erase_counts.sum())
+      work = Flash.work()
       with Flash = EraseWatcher { before: @expected, after } {
         write(edit disk, entries) catch PowerLost(_) { interrupted = after }
       }
 
       if interrupted is not none { break }
       if @ready_for is some(count) and sectors.size <= count {
-        expect Flash.programs == programs + sectors.size and Flash.erase_counts.sum() == erases
+        expect Flash.work_since(work) == Work { programs: sectors.size }
       }
 
       @expected = after

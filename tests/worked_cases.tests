@@ -3,11 +3,10 @@
 import ftl { Activity, Entry, Error, Options, SectorLeftOut }
 import ftl/chip { Chip }
 import ftl/flash { Flash, Geometry, PowerLost, Spare }
+import ./helpers { entry }
 
 // This has 32 sectors.
 const geometry = Geometry { blocks: 8, pages_per_block: 8, page_size: 8 }
-
-fn entry(sector: Int, text: Str) -> Entry { Entry { sector, data: text.bytes } }
 
 test "the amplification is 1 until there's a write, whatever was copied"
     with Flash = Chip(geometry) {
