@@ -1,11 +1,8 @@
-import ftl { Options }
+// Cuts in single writes.
+
 import random
 import ftl/chip { Tear }
-import ./rig { Rig }
-
-// The smallest reserve leaves the least room to recover in, and the smallest gap moves cold data
-// most often.
-const tight = Options { reserve_blocks: 4, wear_gap: 1 }
+import ./rig { Rig, tight }
 
 // Fills the device, and then rewrites it unevenly.
 fn workload(sectors: Size, rewrites: Size) -> List<Int> {

@@ -8,6 +8,10 @@ import ftl/flash { Flash, Geometry, PowerLost, Spare }
 import ./helpers { Metered, Work }
 import ./plain/plain_tag { Tag }
 
+// The smallest reserve leaves the least room to recover in, and the smallest gap moves cold data
+// most often.
+pub const tight = Options { reserve_blocks: 4, wear_gap: 1 }
+
 pub type Rig {
   pub chip: Chip,
   options: Options,
@@ -95,6 +99,14 @@ pub fn draw_group(edit rng: random.Rng, size: Int, sectors: Int) -> List<Int> {
   var group = List<Int>()
   while group.size < size { group.push_unique(rng.below(sectors)) }
   group
+}
+
+// The groups have any size up to `limit`, and favor the first sectors.
+pub fn draw_groups(edit rng: random.Rng, count: Int, limit: Int, sectors: Int) -> List<List<Int>> {
+  List.filled_by(count, _ => {
+    size = 1 + rng.below(limit)
+    draw_group(edit rng, size, size + rng.below(sectors - size + 1))
+  })
 }
 
 pub fn Rig.expect_largest_groups_writable(edit self) {
