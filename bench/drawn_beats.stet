@@ -5,14 +5,11 @@
 import ftl { Options }
 import random
 import ftl/chip { Tear }
+import ./draws { Load, pick }
 import ./rounds { Run, Trial }
 
 const devices = 300
 const mean_erases = 200
-
-type Load = singles | groups | readied
-
-fn pick(edit rng: random.Rng, choices: [Int]) -> Int { choices[rng.below(choices.size)] }
 
 fn draw_round(edit rng: random.Rng, per_block: Int, save_size: Int, needed: Int) -> List<Run> {
   // The shortest runs end in a block's erase or its first programs.
@@ -36,16 +33,11 @@ pub fn draw(seed: Int, blocks: Int, block_sizes: [Int]) -> Trial {
   var rng = random.new(seed)
   per_block = pick(edit rng, block_sizes)
   load = if per_block == 1 { Load.singles } else { Load.all[rng.below(3)] }
-  (save_size, needed) = match load {
-    :singles => (1, per_block + 4)
-    :groups => {
-      size = rng.between(2, per_block)
-      (size, per_block + 4 + size)
-    }
-    :readied => {
-      size = rng.between(1, per_block / 2)
-      (size, 2 * per_block + 4 + size)
-    }
+  save_size = load.draw_save_size(edit rng, per_block)
+  needed = match load {
+    :singles => per_block + 4
+    :groups => per_block + 4 + save_size
+    :readied => 2 * per_block + 4 + save_size
   }
 
   Trial {

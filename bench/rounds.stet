@@ -15,10 +15,17 @@ pub data Trial {
   pages_per_block: Int = 64,
   options: Options = Options {},
   percent_full: Int = 100,
+  least_in_use: Int = 1,
+
+  // This decides the saves' sectors, the jitter and the tears.
+  seed: Int = 0,
 
   // Saves are drawn from this many sectors, or else from all that are in use.
   busy: Int? = none,
   save_size: Int = 1,
+
+  // Whether a save's sectors follow one another, from one that's drawn.
+  saves_neighbors: Bool = false,
   gets_ready: Bool = false,
 
   // A round is one of each run. Up to `jitter` operations are added to each at random.
@@ -28,8 +35,9 @@ pub data Trial {
 }
 
 pub data Outcome {
-  // As multiples of the chip's true mean: the most erases of any block, the reported mean, and the
-  // furthest that any block's reported count is from its true one.
+  // As multiples of the chip's true mean: the fewest and the most erases of any block, the reported
+  // mean, and the furthest that any block's reported count is from its true one.
+  least: F64,
   most: F64,
   reported_mean: F64,
   worst_error: F64,
@@ -58,7 +66,7 @@ pub fn runs_of(lengths: [Int]) -> List<Run> { lengths.map(operations => Run.of(o
 type Controller {
   trial: Trial,
   busy: Int,
-  rng: random.Rng = random.new(0),
+  rng: random.Rng,
 
   // For each sector, the number of the last save that it's known to hold.
   stamps: List<u64?>,
@@ -85,13 +93,23 @@ fn Controller.get_ready(self, edit disk: Disk) {
   if @trial.gets_ready { disk.get_ready(@trial.save_size) }
 }
 
+// Puts the next save's sectors in `unsure`.
+fn Controller.draw_sectors(edit self) {
+  size = @trial.save_size
+  if @trial.saves_neighbors {
+    first = @rng.below(@busy)
+    for at in 0..size { @unsure.push((first + at) % @busy) }
+  } else {
+    while @unsure.size < size {
+      @unsure.push_unique(if @busy == size { @unsure.size } else { @rng.below(@busy) })
+    }
+  }
+}
+
 // Writes the next save, and then gets ready for another.
 fn Controller.save(edit self, edit disk: Disk) {
   @stamp += 1
-  while @unsure.size < @trial.save_size {
-    @unsure.push_unique(if @busy == @trial.save_size { @unsure.size } else { @rng.below(@busy) })
-  }
-
+  @draw_sectors()
   if @unsure is [only] {
     disk.write(only, @stamp.le_bytes())
   } else {
@@ -127,7 +145,7 @@ fn Controller.start_up(edit self, edit chip: Chip, run: Run) {
 
 // Makes that many rounds, and goes on until the blocks have had `mean_erases`.
 pub fn Trial.run(self, rounds: Int, mean_erases: Int = 0) -> Outcome {
-  var chip = Chip(Geometry { blocks: @blocks, pages_per_block: @pages_per_block, page_size: 8 })
+  var chip = @new_chip()
   var controller = with Flash = edit chip { @fill() }
   var done = 0, stall = 0, longest_stall = 0, most_while_young = 0
   while done < rounds or chip.erase_counts.sum() < mean_erases * @blocks {
@@ -155,6 +173,7 @@ pub fn Trial.run(self, rounds: Int, mean_erases: Int = 0) -> Outcome {
     List.filled_by(@blocks, block => (wear.erase_counts[block] - chip.erase_counts[block]).abs())
   mean = F64(chip.erase_counts.sum()) / F64(@blocks)
   Outcome {
+    least: F64(chip.erase_counts.min() else panic("a device has blocks")) / mean,
     most: F64(most_erases(chip)) / mean,
     reported_mean: wear.mean / mean,
     worst_error: F64(errors.max() else panic("a device has blocks")) / mean,
@@ -166,12 +185,22 @@ pub fn Trial.run(self, rounds: Int, mean_erases: Int = 0) -> Outcome {
 
 fn most_erases(chip: Chip) -> Int { chip.erase_counts.max() else panic("a device has blocks") }
 
+fn Trial.new_chip(self) -> Chip {
+  Chip(Geometry { blocks: @blocks, pages_per_block: @pages_per_block, page_size: 8 }, @seed)
+}
+
+pub fn Trial.sectors_in_use(self) -> Int {
+  sectors = with Flash = @new_chip() { ftl.mount(@options).sector_count }
+  max(@least_in_use, sectors * @percent_full / 100)
+}
+
 fn Trial.fill(self) -> Controller {
   var disk = ftl.mount(@options)
-  in_use = disk.sector_count * @percent_full / 100
+  in_use = @sectors_in_use()
   for sector in 0..in_use { disk.write(sector, u64(0).le_bytes()) }
   Controller {
     trial: self,
+    rng: random.new(@seed),
     busy: max(@save_size, min(@busy else in_use, in_use)),
     stamps: List.filled_by(disk.sector_count, sector => if sector < in_use {
       u64(0)
