@@ -1,25 +1,30 @@
 // Beats of cuts that are hard on saves or on wear. It fails if saves stall or the wear is uneven.
-// The argument names the kind to run.
 
+import cores
 import ftl { Options }
-import ./rounds { Trial, runs_of }
+import ./rounds { Outcome, Trial, runs_of }
 
 // `saves` is how many have to be acknowledged, where that's known.
-fn check(title: Str, trial: Trial, rounds: Int, saves: Int? = none) -> Bool {
-  outcome = trial.run(rounds)
-  Console.print("{title}: {outcome}")
-  outcome.is_even() and outcome.keeps_saving() and (saves is none or outcome.saves == saves)
+data Beat { title: Text, trial: Trial, rounds: Int, saves: Int? }
+
+fn Beat.new(title: Str, trial: Trial, rounds: Int, saves: Int? = none) -> Beat {
+  Beat { title, trial, rounds, saves }
 }
 
-fn short_and_long() -> List<Bool> {
+fn Beat.accepts(self, outcome: Outcome) -> Bool {
+  outcome.is_even() and outcome.keeps_saving() and (@saves is none or outcome.saves == @saves)
+}
+
+// Short and long runs of power take turns on a large device.
+fn short_and_long() -> List<Beat> {
   trial = Trial { round: runs_of([20, 69]), tear: :nothing }
   readied = Trial { ..trial, save_size: 5, gets_ready: true, round: runs_of([30, 30, 147]) }
   [
-    check("20 and 69", trial, 5000),
-    check("with drawn tears", Trial { ..trial, tear: none }, 5000),
-    check("with jitter", Trial { ..trial, jitter: 5 }, 5000),
-    check("20 and 80", Trial { ..trial, round: runs_of([20, 80]) }, 5000),
-    check("30, 30 and 147", readied, 5000),
+    Beat("20 and 69", trial, 5000),
+    Beat("with drawn tears", Trial { ..trial, tear: none }, 5000),
+    Beat("with jitter", Trial { ..trial, jitter: 5 }, 5000),
+    Beat("20 and 80", Trial { ..trial, round: runs_of([20, 80]) }, 5000),
+    Beat("30, 30 and 147", readied, 5000),
   ]
 }
 
@@ -34,17 +39,19 @@ fn warned(save_size: Int, saves: Int, last_operations: Int) -> Trial {
   }
 }
 
-fn last_saves() -> List<Bool> {
+// A young device's power fails just after each startup's last save.
+fn last_saves() -> List<Beat> {
   [
-    check("12 saves of 5", warned(5, 12, 6), 10_000, 120_000),
-    check("with nothing torn", Trial { ..warned(5, 12, 6), tear: :nothing }, 10_000, 120_000),
-    check("one save of 32", warned(32, 1, 32), 10_000, 10_000),
-    check("24 saves of 5", Trial { ..warned(5, 24, 7), tear: none }, 10_000, 240_000),
-    check("a tenth full", Trial { ..warned(5, 12, 6), percent_full: 10 }, 2000, 24_000),
+    Beat("12 saves of 5", warned(5, 12, 6), 10_000, 120_000),
+    Beat("with nothing torn", Trial { ..warned(5, 12, 6), tear: :nothing }, 10_000, 120_000),
+    Beat("one save of 32", warned(32, 1, 32), 10_000, 10_000),
+    Beat("24 saves of 5", Trial { ..warned(5, 24, 7), tear: none }, 10_000, 240_000),
+    Beat("a tenth full", Trial { ..warned(5, 12, 6), percent_full: 10 }, 2000, 24_000),
   ]
 }
 
-fn tight_reserve() -> List<Bool> {
+// Short and long runs of power take turns with the smallest reserve.
+fn tight_reserve() -> List<Beat> {
   trial = Trial {
     blocks: 256,
     pages_per_block: 8,
@@ -64,28 +71,28 @@ fn tight_reserve() -> List<Bool> {
   }
 
   [
-    check("5 and 24", trial, 40_000),
-    check("nine of 2, and 23", nine_short, 10_000),
-    check("13, 13 and 68", no_time_to_level, 10_000),
-    check("5 and 129", much_to_reclaim, 10_000),
+    Beat("5 and 24", trial, 40_000),
+    Beat("nine of 2, and 23", nine_short, 10_000),
+    Beat("13, 13 and 68", no_time_to_level, 10_000),
+    Beat("5 and 129", much_to_reclaim, 10_000),
   ]
 }
 
-fn steady_beat() -> List<Bool> {
+// A large device is cut after the same long run every time.
+fn steady_beat() -> List<Beat> {
   [130, 131, 132, 133, 134].map(beat => {
-    check("{beat}", Trial { busy: 1, round: runs_of([beat]), tear: :random_bits }, 10_000)
+    Beat("{beat}", Trial { busy: 1, round: runs_of([beat]), tear: :random_bits }, 10_000)
   })
 }
 
 fn main() {
-  [kind] = Env.args() else panic("name a kind of beat")
-  passed = match "{kind}" {
-    "short_and_long" => short_and_long()
-    "last_saves" => last_saves()
-    "tight_reserve" => tight_reserve()
-    "steady_beat" => steady_beat()
-    else => panic("there's no such kind of beat")
+  beats = short_and_long() + last_saves() + tight_reserve() + steady_beat()
+  outcomes = cores.map(beats, beat => beat.trial.run(beat.rounds))
+  var faults = 0
+  for at, beat in beats {
+    Console.print("{beat.title}: {outcomes[at]}")
+    if not beat.accepts(outcomes[at]) { faults += 1 }
   }
 
-  if passed.has(false) { panic("saves stalled, or the wear is uneven") }
+  if faults > 0 { panic("saves stalled, or the wear is uneven") }
 }

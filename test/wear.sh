@@ -1,7 +1,3 @@
 #!/bin/sh
 # Wears down many devices through frequent cuts, in an optimized build.
-set -e
-out=$(mktemp -d)
-trap 'rm -rf "$out"' EXIT
-stet build bench/wear_under_cuts.stet -o "$out/wear_under_cuts"
-"$out/wear_under_cuts"
+exec sh bench/run.sh wear_under_cuts
