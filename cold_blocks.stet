@@ -5,18 +5,20 @@
 
 import ./history { Histories }
 
-data Entry { last_sequence: u64, block: Size }
+data AgedBlock { last_sequence: u64, block: Size }
 
 // Only another writer could leave a tie.
-fn is_older(a: Entry, b: Entry) -> Bool { (a.last_sequence, a.block) < (b.last_sequence, b.block) }
+fn is_older(a: AgedBlock, b: AgedBlock) -> Bool {
+  (a.last_sequence, a.block) < (b.last_sequence, b.block)
+}
 
 pub type ColdBlocks {
   // No block has had fewer erases than this. While wear is even, it saves making the groups.
   erases_floor: u32 = 0,
-  groups: Map<u32, Heap<Entry>> = Map(),
+  groups: Map<u32, Heap<AgedBlock>> = Map(),
 
-  // The groups are made when they're needed, and dropped after this many more blocks, so that dead
-  // entries can't pile up. It's 0 while there are no groups.
+  // The groups are made when they're needed, and dropped after this many more blocks, so that those
+  // that have been emptied can't pile up. It's 0 while there are no groups.
   room: Size = 0,
 }
 
@@ -48,7 +50,7 @@ pub fn ColdBlocks.oldest(
     }
   }
 
-  var oldest: Entry? = none
+  var oldest: AgedBlock? = none
   for erases, edit group in @groups {
     if erases > limit { continue }
     while group.peek() is some(top)
@@ -65,6 +67,6 @@ pub fn ColdBlocks.oldest(
 }
 
 fn ColdBlocks.insert(edit self, block: Size, histories: Histories) {
-  entry = Entry { last_sequence: histories.last_sequences[block], block }
-  @groups.get_or_insert(histories.erases[block], Heap()).push(entry, is_older)
+  aged = AgedBlock { last_sequence: histories.last_sequences[block], block }
+  @groups.get_or_insert(histories.erases[block], Heap()).push(aged, is_older)
 }

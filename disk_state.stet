@@ -70,9 +70,9 @@ spec fn Disk.has_added_to(self, stream: Stream, before: Disk) -> Bool {
 }
 
 // Returns whether this many sectors took one program each and nothing else, or the power failed.
-spec fn Disk.took_just_programs(self, before: Disk, sectors: Int, is_finished: Bool) -> Bool {
+spec fn Disk.took_just_programs(self, before: Disk, sectors: Int, succeeded: Bool) -> Bool {
   Flash.erase never called
-    and if is_finished {
+    and if succeeded {
       Flash.program.calls.size == sectors
         and @fresh_pages_left() == before.fresh_pages_left() - sectors
         and not @device.is_interrupted

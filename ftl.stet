@@ -99,7 +99,8 @@ pub data Activity {
   leveling_copies: Size = 0,  // Pages that were copied to even out the wear.
 }
 
-// Returns how many pages were programmed for each write, so 1 means that nothing was copied.
+// Returns how many pages were written or copied for each write. Until there has been a write it's
+// 1, even if getting ready has copied some.
 pub fn Activity.amplification(self) -> F64 {
   if @writes == 0 { return 1.0 }
   F64(@pages()) / F64(@writes)
@@ -182,20 +183,13 @@ spec fn Disk.still_holds(self, contents: Contents) -> Bool {
   not @is_tracked() or (identical(@contents, contents) and @holds_either(contents, contents))
 }
 
-// Returns whether a write has ended as it should. If it didn't finish, it's wholly made or not at
-// all.
-spec fn Disk.has_written(
-  self,
-  before: Contents,
-  sector: Int,
-  data: [u8],
-  is_finished: Bool,
-) -> Bool {
-  @has_become(before, before.after_write(u32.wrap(sector), data), is_finished)
+// Returns whether a write has ended as it should. If it failed, it's wholly made or not at all.
+spec fn Disk.has_written(self, before: Contents, sector: Int, data: [u8], succeeded: Bool) -> Bool {
+  @has_become(before, before.after_write(u32.wrap(sector), data), succeeded)
 }
 
-spec fn Disk.has_become(self, before: Contents, after: Contents, is_finished: Bool) -> Bool {
-  if is_finished { @still_holds(after) } else { not @is_tracked() or @holds_either(before, after) }
+spec fn Disk.has_become(self, before: Contents, after: Contents, succeeded: Bool) -> Bool {
+  if succeeded { @still_holds(after) } else { not @is_tracked() or @holds_either(before, after) }
 }
 
 spec fn Disk.is_free(self, block: Int) -> Bool {
@@ -826,7 +820,7 @@ fn Disk.next_free_block(self) -> Size {
     every block in 0..@geometry.blocks { not @is_free(block) }
   }
 
-  if @first_untagged_block() is some(block) { return block }
+  if @first_uncounted_block() is some(block) { return block }
   least = @least_worn_free_block()
   if @has_run_long() or not @histories.has_count(least) { return least }
   first = @draw_free_block(:first_candidate) else return least
@@ -835,10 +829,10 @@ fn Disk.next_free_block(self) -> Size {
 }
 
 // Only another writer could leave live pages in a block with no count.
-fn Disk.first_untagged_block(self) -> Size? {
+fn Disk.first_uncounted_block(self) -> Size? {
   claim if result is some(block) { @is_least_worn_free(block) }
 
-  block = @histories.first_untagged
+  block = @histories.first_uncounted
   if block >= @geometry.blocks or @histories.has_count(block) { return none }
   if @map.ranking.live[block] == 0 and not is_open(@open, block) { block } else { none }
 }

@@ -2,32 +2,33 @@
 // erased until it's about to be filled, so a count is off the flash only from the start of an erase
 // to the end of the next program.
 
-// The count of a block with no tag, which is either new or lost its count in a cut. It's the lowest
-// there is, so the block is used first and gets a tag again. If it waited its turn by its estimate,
-// each startup would raise that along with the other blocks' counts, and its turn might never come.
-const untagged: u32 = 0
+// This stands for the erases of a block that's either new or lost its count in a cut. It's the
+// lowest there is, so the block is used first and gets a count again. If it waited its turn by its
+// estimate, each startup would raise that along with the other blocks' counts, and its turn might
+// never come.
+const no_count: u32 = 0
 
 pub data Histories {
-  // For each block, how often it has been erased, or `untagged`.
+  // For each block, how often it has been erased, or `no_count`.
   erases: List<u32>,
 
   // For each block, the sequence number of its latest page, which says how old its data is.
   last_sequences: List<u64>,
 
-  // How often an untagged block is taken to have been erased.
+  // How often a block with no count is taken to have been erased.
   estimate: u32 = 0,
 
-  // The first block that's untagged, or the number of blocks. They're used in order, so one that a
+  // The first block with no count, or the number of blocks. They're used in order, so one that a
   // cut has erased comes before those that are still new.
-  first_untagged: Size = 0,
+  first_uncounted: Size = 0,
 }
 
-pub fn Histories.has_count(self, block: Size) -> Bool { @erases[block] != untagged }
+pub fn Histories.has_count(self, block: Size) -> Bool { @erases[block] != no_count }
 
-// A block with no tag is the next to be used, so cuts leave at most one. If there are more, the
+// A block with no count is the next to be used, so cuts leave at most one. If there are more, the
 // device still has new blocks to take the wear. The last new block can't be told from a lost count.
 pub fn Histories.may_have_lost_count(self) -> Bool {
-  @erases.count(erases => erases == untagged) == 1
+  @erases.count(erases => erases == no_count) == 1
 }
 
 pub fn Histories.estimated_erases(self, block: Size) -> u32 {
@@ -38,11 +39,11 @@ pub fn Histories.count_erase(edit self, block: Size) {
   claim @erases == (old @erases).with_item_at(block, @erases[block])
 
   @erases[block] = @estimated_erases(block) + 1
-  @skip_tagged()
+  @skip_counted()
 }
 
-fn Histories.skip_tagged(edit self) {
-  while @first_untagged < @erases.size and @has_count(@first_untagged) { @first_untagged += 1 }
+fn Histories.skip_counted(edit self) {
+  while @first_uncounted < @erases.size and @has_count(@first_uncounted) { @first_uncounted += 1 }
 }
 
 // Collects the blocks' histories at startup.
@@ -55,7 +56,7 @@ pub fn Survey.new(blocks: Size) -> Survey {
 
   Survey {
     histories: Histories {
-      erases: List.filled(blocks, untagged),
+      erases: List.filled(blocks, no_count),
       last_sequences: List.filled(blocks, 0),
     },
   }
@@ -79,12 +80,12 @@ pub fn Survey.with_estimate(take self, free_blocks: [u32]) -> Histories {
   claim result.erases.size == @blocks()
 
   @histories.estimate = @estimate(free_blocks)
-  @histories.skip_tagged()
+  @histories.skip_counted()
   take @histories
 }
 
 fn Survey.estimate(self, free_blocks: [u32]) -> u32 {
-  // A block with no tag is always used first, so until one is erased twice the rest are new.
+  // A block with no count is always used first, so until one is erased twice the rest are new.
   if @most_erases <= 1 { return 0 }
 
   // The block was in use, so it's likely to be as worn as the one that was written last. The mean

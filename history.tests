@@ -8,7 +8,7 @@ fn estimated(known: [(u32, u64)?], free_blocks: [u32] = []) -> List<u32> {
   List.filled_by(known.size, block => histories.estimated_erases(block))
 }
 
-// On a device that's still being filled, a block with no tag is new.
+// On a device that's still being filled, a block with no count is new.
 expect estimated([none, none]) == [0, 0]
 expect estimated([(1, 3), (1, 7), none]) == [1, 1, 0]
 

@@ -1,4 +1,4 @@
-// The simulated chip as it was before it was tuned.
+// The simulated chip, written plainly and with no regard for speed.
 
 import random
 import ftl/chip { Tear }

@@ -1,4 +1,8 @@
-// The translation layer as it was before it was tuned. ftl.stet gives the reasons for its steps.
+// The translation layer, written plainly and with no regard for speed. The package's own files give
+// the reasons for its steps, and ../same_as_plain.tests compares the two.
+//
+// A change of behavior has to be made in this folder too. Don't share the package's logic with it,
+// however alike they look, or one slip would change both.
 
 import ftl { Activity, Entry, Error, Options, SectorLeftOut, Wear, WearGap, min_reserve_blocks }
 import random

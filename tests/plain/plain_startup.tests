@@ -1,11 +1,11 @@
-// Startup as it was before it was tuned.
+// Startup, written plainly and with no regard for speed.
 
 import ftl { SectorLeftOut }
 import ftl/flash { Flash, Geometry }
 import ./plain_map { SectorMap }
 import ./plain_tag as tag { Tag }
 
-// A block with no tag has 0 for its erases.
+// A block with no count has 0 for its erases.
 pub data History { erases: u32, last_sequence: u64 }
 
 pub data Recovered { map: SectorMap, histories: List<History>, estimate: u32, next_sequence: u64 }
