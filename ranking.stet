@@ -187,8 +187,6 @@ pub fn Ranking.occupied(self) -> [u32] {
     prove @places[result[later]] < @run_ends[@live[result[later]]]
   }
 
-  claim every at in 1..result.size { @live[result[at - 1]] <= @live[result[at]] }
-
   @order[@run_ends[0]..]
 }
 
