@@ -1,7 +1,10 @@
-// One pass over the flash, which finds each sector's newest page and each block's history.
+// Finds each sector's newest page and each block's history, in two passes over the flash.
 //
-// It takes a few blocks at a time, and puts them through one short loop after another. Those keep
-// their values in registers, and only the last has branches that are hard to predict.
+// The first, `take_batch`, reads every page's tag. It takes a few blocks at a time, and puts them
+// through one short loop after another. Those keep their values in registers, and only the last has
+// branches that are hard to predict.
+//
+// The second, `find_stubs`, goes back to one page of each block that the first left with no count.
 
 import ./device { Device }
 import ./flash { Geometry, spare_size }
@@ -40,8 +43,11 @@ SectorLeftOut is Shown {
 // A batch is as many whole blocks as fit in this, or else one block.
 const batch_pages = 512
 
-// A page bids for its sector with a word that has its sequence number in the high half, and its own
-// number plus one in the low half. So the newest page has the highest bid.
+// A page bids for its sector with a word that has its own number plus one in the low half.
+//
+// While every sequence number so far fits in 32 bits, the high half has the page's, and the newest
+// page has the highest bid. After that, `long_sequences` decides who wins, and a new bid has 0 in
+// its high half. So that half may be lower than the bidder's sequence number, but is never higher.
 const no_bid: u64 = 0
 const low_half: u64 = 0xffff_ffff
 
@@ -51,7 +57,7 @@ const blank: u8 = 0xff
 type Scan {
   geometry: Geometry,
 
-  // For each sector, the highest bid so far.
+  // For each sector, the bid that's winning so far.
   bids: List<u64>,
 
   // For each sector, the sequence number of that bidder. It's empty while they all fit in a bid.
@@ -308,6 +314,9 @@ inline fn start_of_last_write(batch: [u8], start: Size, end: Size) -> Size {
   from
 }
 
+// Returns true only if each page of the block's last write has lost to a newer one. It goes by the
+// bids' high halves, so it misses a winner that `take_long_bids` put there. That only costs the
+// read of a page's data that could have been skipped.
 inline fn is_last_write_outbid(batch: [u8], start: Size, end: Size, bids: [u64]) -> Bool {
   proved require start < end
   claim if result {
@@ -335,7 +344,9 @@ inline fn Scan.finds_torn(edit self, edit device: Device, page: Size, spare: [u8
   is_torn
 }
 
-// A block with no tag of a sector may still have its history in a stub.
+// A block with no tag of a sector may still have its history in a stub, which the first pass takes
+// for a blank page. Looking for stubs there would add a test for every blank page, though only a
+// block's first page can be one, and it only matters if the rest of that block gave no count.
 fn Scan.find_stubs(edit self, edit device: Device) {
   claim if succeeds { device.follows(old device) }
   claim @only_learns_history(old self)
@@ -384,7 +395,8 @@ fn Scan.take_bids(edit self, first_page: Size, batch: [u8], edit handovers: [Han
   @ranking.hand_over(handovers[..count])
 }
 
-// Lists the pages that outbid all before them, and returns how many there are.
+// Lists the pages that outbid all before them, and returns how many there are. A sequence number
+// may not fit in a bid, so it goes in `sequences`, and the bid's high half is left empty.
 fn take_long_bids(
   first_page: u32,
   batch: [u8],

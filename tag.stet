@@ -83,9 +83,13 @@ pub fn encode_stub(sequence: Sequence, erases: EraseCount) -> Spare {
 
 pub spec fn is_marked_as_stub(spare: Spare) -> Bool { spare[spare_size - 1] == stub_mark }
 
-// A whole tag's last byte is 0, since it has fewer than 256 zeros to count.
-pub fn is_stub(take spare: Spare) -> Bool {
-  replace(edit spare[spare_size - 1], 0) == stub_mark and is_whole(spare)
+pub fn is_stub(spare: Spare) -> Bool {
+  if spare[spare_size - 1] != stub_mark { return false }
+
+  // The mark took the place of a 0, since a whole tag has fewer than 256 zeros to count.
+  var unmarked = spare
+  unmarked[spare_size - 1] = 0
+  is_whole(unmarked)
 }
 
 pub inline fn is_whole(spare: [u8]) -> Bool {

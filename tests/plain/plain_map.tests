@@ -1,5 +1,5 @@
-// The map and the ranking, written plainly. The order of their swaps decides which of
-// several equal blocks is reclaimed or filled next.
+// The map and the ranking, written plainly. The order of their swaps decides which of several equal
+// blocks is reclaimed or filled next.
 
 import ftl/flash { Geometry, max_pages }
 
