@@ -23,7 +23,7 @@ import ./startup
 import ./tag { Tag }
 import ./tournament { Tournament }
 
-part disk_state, getting_ready, group_writes, reclamation, wear_policy
+part disk_state, getting_ready, group_writes, reclamation, streams, wear_policy
 part proofs/disk, proofs/group_writes
 
 pub type SectorLeftOut = scan.SectorLeftOut
@@ -74,16 +74,6 @@ Error is Shown {
     }
   }
 }
-
-// Copies have outlived the rest of a block, so they're likely to last. They fill a block of their
-// own, where new writes won't go stale around them and get them copied again.
-type Stream = fresh | reclaimed | leveled
-
-// A block that's being filled.
-data OpenBlock { block: Size, next_page: Size }
-
-// For each stream, the block that it has open.
-type Slots = [OpenBlock?; 3]
 
 // What a Disk has done since it was mounted.
 pub data Activity {
@@ -403,16 +393,6 @@ fn Disk.store(edit self, sector: Size, data: [u8]) {
   @append(:fresh, sector, data, tag.checksum(data), is_damaged: false)
 }
 
-spec fn Disk.has_programmed(self, sector: Size, data: [u8], checksum: Int, sequence: Int) -> Bool {
-  any Flash.program(page, programmed, spare) returned _ {
-    programmed == data
-      and tag.is_tag_for(spare, sector, checksum)
-      and tag.sequence(spare) == sequence
-      and sector < @sector_count
-      and @map.page_of(sector) == page
-  }
-}
-
 // Leveling follows a save, but a Disk's first may have to wait for it too.
 fn Disk.make_room_for_save(edit self) {
   proved require not @device.is_interrupted, @open[Int(Stream.fresh)] is none
@@ -438,260 +418,4 @@ fn Disk.levels_first(self) -> Bool {
 // then risk being cut, which wastes an erase and leaves more for the next startup to reclaim.
 fn Disk.is_late(self) -> Bool {
   @activity.writes == 0 and @activity.reclaim_copies >= @geometry.pages_per_block
-}
-
-// `data` is scratch space for one page.
-fn Disk.copy_if_live(edit self, page: Size, stream: Stream, edit data: [u8]) -> Bool {
-  proved require not @device.is_interrupted, @may_copy_to(stream)
-  claim @still_holds(old @contents)
-  claim succeeds or stream is :reclaimed or @was_cut()
-  claim if succeeds {
-    if result { @has_added_to(stream, old self) } else { identical(self, old self) }
-  }
-
-  claim if succeeds and result and stream is :fresh and old @open[Int(stream)] is none {
-    @fresh_pages_left() == @geometry.pages_per_block - 1
-  }
-
-  sector = @map.sector_at(page) else return false
-  proof if @is_tracked() {
-    a_sector_is_mapped(@device.image, @map, @open, @next_sequence, @contents, sector)
-    cuts.no_cut_is_safe(@device.image, @contents)
-  }
-
-  spare = @device.read(page, edit data)
-
-  // A new checksum would make damaged data look sound. With just the old one, startup could take
-  // the copy for a torn write.
-  checksum = tag.data_checksum(spare)
-  @append(stream, sector, data, checksum, is_damaged: tag.checksum(data) != checksum)
-  true
-}
-
-fn Disk.append(
-  edit self,
-  stream: Stream,
-  sector: Size,
-  data: [u8],
-  data_checksum: u64,
-  is_damaged: Bool,
-) {
-  proved require not @device.is_interrupted, sector < @sector_count
-  proved require @may_append(stream, sector, data, data_checksum),
-    not (@is_tracked() and is_damaged)
-  claim if succeeds {
-    @has_programmed(sector, data, data_checksum, old @next_sequence)
-  }
-
-  claim @has_written(old @contents, sector, data, succeeds)
-  claim succeeds or not @is_tracked() or identical(@contents, old @contents)
-  claim fails or @has_added_to(stream, old self)
-  claim succeeds or stream is :reclaimed or @was_cut()
-  claim if stream is :fresh and old @open[Int(stream)] is not none {
-    @took_just_programs(old self, 1, succeeds)
-  }
-
-  claim if succeeds and stream is :fresh and old @open[Int(stream)] is none {
-    @fresh_pages_left() == @geometry.pages_per_block - 1
-  }
-
-  if @open[Int(stream)] is none { @open_block(stream) }
-  @program_next(stream, sector, data, data_checksum, is_damaged)
-}
-
-inline fn Disk.program_next(
-  edit self,
-  stream: Stream,
-  sector: Size,
-  data: [u8],
-  data_checksum: u64,
-  is_damaged: Bool,
-) {
-  proved require not @device.is_interrupted, sector < @sector_count
-  proved require @may_append(stream, sector, data, data_checksum),
-    not (@is_tracked() and is_damaged)
-  claim if succeeds {
-    @has_programmed(sector, data, data_checksum, old @next_sequence)
-  }
-
-  claim @has_written(old @contents, sector, data, succeeds)
-  claim succeeds or not @is_tracked() or identical(@contents, old @contents)
-  claim fails or @has_added_to(stream, old self)
-  claim succeeds or @was_cut()
-  claim if stream is :fresh { @took_just_programs(old self, 1, succeeds) }
-
-  OpenBlock { block, next_page: page } = @open[Int(stream)] else panic("the stream has a block")
-  page_tag = Tag {
-    sector: u32(sector),
-    sequence: @next_sequence,
-    erases: @histories.erases[block],
-    data_checksum,
-    is_damaged,
-  }
-
-  spare = page_tag.encode()
-  spec (slots, device, map, contents) = (@open, @device, @map, @contents)
-  spec new = Page { data, spare }
-  proof an_open_block(slots, device, Int(stream))
-  prove if @is_tracked() {
-    is_next(device.image, map, slots, @next_sequence, contents, Int(stream), page, new)
-  }
-
-  proof if @is_tracked() {
-    a_cut_program_is_safe(
-      device.image,
-      map,
-      slots,
-      @next_sequence,
-      contents,
-      Int(stream),
-      page,
-      new,
-    )
-  }
-
-  @device.program(page, data, spare)
-  @contents = proof_only(@contents.after_write(u32(sector), data))
-  @histories.last_sequences[block] = @next_sequence
-  @next_sequence += 1
-  assign(edit @map, edit @free_wear, @open, @histories.erases, sector, OpenBlock {
-    block,
-    next_page: page,
-  })
-
-  is_full = page + 1 == @geometry.first_page(block + 1)
-  if is_full { @cold.add(block, @histories) }
-  @open[Int(stream)] = if is_full { none } else { OpenBlock { block, next_page: page + 1 } }
-  proof a_page_is_used(slots, device, @open, @device, Int(stream))
-  proof stays_in_step(@free_wear, @map, slots, @open, @histories.erases, block)
-  proof a_page_takes_no_block(map, @map, slots, @open, device, Int(stream), sector, page)
-  proof if @is_tracked() {
-    a_program_is_sound(
-      device.image,
-      map,
-      @map,
-      slots,
-      @open,
-      device,
-      @next_sequence - 1,
-      contents,
-      Int(stream),
-      page,
-      new,
-    )
-  }
-}
-
-// Makes the block's next page the sector's live one, and keeps the tournament in step.
-inline fn assign(
-  edit map: SectorMap,
-  edit free_wear: Tournament,
-  slots: Slots,
-  erases: [u32],
-  sector: Size,
-  to: OpenBlock,
-) {
-  proved require to.next_page / map.geometry.pages_per_block == to.block,
-    is_filling(slots, to.block)
-  proved require is_in_step(free_wear, map, slots, erases)
-  claim is_in_step(free_wear, map, slots, erases)
-  claim map.is_after_assigning(old map, sector, to.next_page)
-
-  place = map.ranking.places[to.block]
-  were_empty = map.empty_blocks().size
-  map.assign(sector, to.next_page)
-
-  // These are the only places where that can have changed the empty blocks.
-  if place < were_empty {
-    update_wear(edit free_wear, place, map, slots, erases)
-    update_wear(edit free_wear, were_empty - 1, map, slots, erases)
-  } else if map.empty_blocks().size > were_empty {
-    update_wear(edit free_wear, were_empty, map, slots, erases)
-  }
-}
-
-// A block is erased just before it's used, however blank it looks, since a cut can spoil one
-// without leaving a trace.
-fn Disk.open_block(edit self, stream: Stream) {
-  proved require @open[Int(stream)] is none, not @device.is_interrupted, @may_copy_to(stream)
-  claim never uses Flash.erase except [Device.erase]
-
-  // Only a free block is erased, so it has no live page and isn't being filled.
-  claim before Flash.erase(erased) { (old self).may_erase_next(erased) }
-  claim succeeds or stream is :reclaimed or @was_cut()
-  claim identical(@map, old @map) and @next_sequence == old @next_sequence
-  claim @still_holds(old @contents) and @is_tracked() == (old self).is_tracked()
-  claim if succeeds {
-    @open[Int(stream)] is some(open)
-      and open.next_page == open.block * @geometry.pages_per_block
-      and @has_added_to(stream, old self)
-  }
-
-  spec (slots, device) = (@open, @device)
-  proof a_block_is_free(@map, @open)
-  block = @next_free_block()
-  proof if @is_tracked() {
-    a_cut_erase_is_safe(device.image, @map, slots, @next_sequence, @contents, block)
-  }
-
-  @device.erase(block)
-  @histories.count_erase(block)
-  @open[Int(stream)] = OpenBlock { block, next_page: @geometry.first_page(block) }
-  @free_wear.set(@map.ranking.places[block], none)
-  proof a_block_is_opened(slots, device, @open, @device, Int(stream), block)
-  proof opening_takes_a_block(@map, slots, @open, Int(stream), block)
-  proof if @is_tracked() {
-    an_erase_is_sound(
-      device.image,
-      @map,
-      slots,
-      @open,
-      @next_sequence,
-      @contents,
-      Int(stream),
-      block,
-    )
-  }
-}
-
-// Gives up the rest of the stream's block.
-fn Disk.close(edit self, stream: Stream) {
-  claim identical(@device, old @device)
-    and identical(@contents, old @contents)
-    and @began_sound == old @began_sound
-  claim free_blocks(@map, @open) >= free_blocks(old @map, old @open)
-
-  spec slots = @open
-  open = @open[Int(stream)].take() else return
-  @cold.add(open.block, @histories)
-  proof closing_is_sound(@device.image, @map, slots, @open, @next_sequence, @contents, Int(stream))
-  place = @map.ranking.places[open.block]
-  if place < @map.empty_blocks().size {
-    update_wear(edit @free_wear, place, @map, @open, @histories.erases)
-  }
-}
-
-fn update_wear(
-  edit free_wear: Tournament,
-  place: Size,
-  map: SectorMap,
-  slots: Slots,
-  erases: [u32],
-) {
-  claim free_wear.score(place) == wear_at(place, map, slots, erases)
-  claim every other: Size {
-    other == place or free_wear.score(other) == (old free_wear).score(other)
-  }
-
-  if map.empty_blocks().get(place) is some(block) and not is_open(slots, block) {
-    free_wear.set(place, erases[block])
-  } else {
-    free_wear.set(place, none)
-  }
-}
-
-fn is_open(slots: Slots, block: Size) -> Bool {
-  claim result == is_filling(slots, block)
-
-  slots.any(slot => slot is some(open) and open.block == block)
 }

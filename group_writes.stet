@@ -116,11 +116,6 @@ fn Disk.check_group(self, entries: [Entry]) {
   }
 }
 
-fn Disk.fresh_pages_left(self) -> Int {
-  open = @open[Int(Stream.fresh)] else return 0
-  @geometry.first_page(open.block + 1) - open.next_page
-}
-
 // The sectors' old pages stay live until the whole group is on the flash.
 fn Disk.store_group(edit self, entries: [Entry]) {
   proved require not @device.is_interrupted, group.are_apart(entries, @sector_count)
