@@ -2,6 +2,37 @@
 
 part of ftl
 
+// The condition of the claims about data: the flash held `contents` at startup, and has since kept
+// what was programmed.
+spec fn Disk.is_tracked(self) -> Bool { @began_sound and @device.is_as_recorded }
+
+// Returns whether the flash holds one of these contents, however a cut has left it.
+spec fn Disk.holds_either(self, before: Contents, after: Contents) -> Bool {
+  if @device.is_interrupted {
+    cuts.survives(@device.image, @device.cut, before, after)
+  } else {
+    cuts.holds(@device.image, before) or cuts.holds(@device.image, after)
+  }
+}
+
+// Returns whether no sector has changed, even if there was a cut.
+spec fn Disk.still_holds(self, contents: Contents) -> Bool {
+  not @is_tracked() or (identical(@contents, contents) and @holds_either(contents, contents))
+}
+
+// Returns whether a write has ended as it should. If it failed, it's wholly made or not at all.
+spec fn Disk.has_written(self, before: Contents, sector: Int, data: [u8], succeeded: Bool) -> Bool {
+  @has_become(before, before.after_write(u32.wrap(sector), data), succeeded)
+}
+
+spec fn Disk.has_become(self, before: Contents, after: Contents, succeeded: Bool) -> Bool {
+  if succeeded { @still_holds(after) } else { not @is_tracked() or @holds_either(before, after) }
+}
+
+spec fn Disk.is_free(self, block: Int) -> Bool {
+  0 <= block < @geometry.blocks and @map.has_no_sector_in(block) and not is_filling(@open, block)
+}
+
 // The flash holds the contents, the map is right about it, and the Disk can safely go on.
 spec fn is_sound(
   image: Image,
