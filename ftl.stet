@@ -27,7 +27,7 @@ import ./tournament { Tournament }
 part mounting, reads, writes, group_writes, getting_ready
 
 // These have the work that the calls share.
-part streams, reclamation, wear_policy
+part new_block, streams, reclamation, wear_policy
 
 // These are only for proofs.
 part disk_state, proofs/disk, proofs/group_writes
@@ -150,7 +150,7 @@ pub unique type Disk {
       and @mount_number == old @mount_number
       and @next_sequence >= old @next_sequence
   }
-  claim every method except [write, write_group, write_checked_group, write_group_in_new_block] {
+  claim every method except [write, write_group, write_checked_group, start_block] {
     fails or @device.is_interrupted == old @device.is_interrupted
   }
 

@@ -28,18 +28,18 @@ pub fn Disk.get_ready(edit self, sectors: Int) fails Error | PowerLost uses Flas
   claim if not old @device.is_interrupted { @still_holds(old @contents) }
 
   // A refused call does nothing, and nor does one that has its room already.
-  claim never uses Flash.program except [Disk.start_block_early]
-  claim never uses Flash.erase except [Disk.start_block_early]
+  claim never uses Flash.program except [Disk.start_block]
+  claim never uses Flash.erase except [Disk.start_block]
   claim if not (old self).accepts_count(sectors) or (old self).fresh_pages_left() >= sectors {
     succeeds == (old self).accepts_count(sectors)
       and identical(self, old self)
-      and Disk.start_block_early never called
+      and Disk.start_block never called
   }
 
   @check_working()
   limit = @geometry.pages_per_block / 2
   if not 0 <= sectors <= limit { fail Error.bad_sector_count(sectors, limit) }
-  if @fresh_pages_left() < sectors { @start_block_early() }
+  if @fresh_pages_left() < sectors { @start_block(:getting_ready) }
 }
 
 spec fn Disk.accepts_count(self, sectors: Int) -> Bool {
@@ -48,20 +48,16 @@ spec fn Disk.accepts_count(self, sectors: Int) -> Bool {
     and 0 <= 2 * sectors <= @geometry.pages_per_block
 }
 
-// The writes won't start a block, so their leveling has to be done here too.
-fn Disk.start_block_early(edit self) {
-  proved require not @device.is_interrupted, @geometry.pages_per_block >= 2
+// Only a tag keeps a block's erase count, and the power may fail before anything is written. So a
+// block that's started early gets a first page at once.
+fn Disk.start_with_filler(edit self) {
+  proved require not @device.is_interrupted, @open[Int(Stream.fresh)] is none
+  proved require free_blocks(@map, @open) >= free_goal, @geometry.pages_per_block >= 2
   claim @still_holds(old @contents)
-  claim if succeeds { @fresh_pages_left() >= @geometry.pages_per_block - 1 }
+  claim fails or @has_just_started_block()
 
-  @close(:fresh)
-  @make_room()
-  is_late = @is_late()
-
-  // Only a tag keeps a block's erase count, and the power may fail before anything is written.
   @start_with_copy()
   if @open[Int(Stream.fresh)] is none { @start_with_stub() }
-  if not is_late or @levels_first() { @level_wear() }
 }
 
 // Only the block's first page has been used, and leveling still has the free blocks that it needs.

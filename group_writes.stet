@@ -57,29 +57,8 @@ fn Disk.write_checked_group(edit self, entries: [Entry]) {
     @took_just_programs(old self, entries.size, succeeds)
   }
 
-  if @fresh_pages_left() < entries.size { return @write_group_in_new_block(entries) }
+  if @fresh_pages_left() < entries.size { return @start_block(:group(entries)) }
   @store_group(entries)
-  @activity.writes += entries.size
-}
-
-fn Disk.write_group_in_new_block(edit self, entries: [Entry]) {
-  proved require not @device.is_interrupted, @is_valid_group(entries), not entries.is_empty()
-  proved require @fresh_pages_left() < entries.size
-  claim @has_become(old @contents, (old @contents).after_group(entries), succeeds)
-  claim if fails and not @device.is_interrupted { @still_holds(old @contents) }
-  claim before Flash.erase(_) { (old self).fresh_pages_left() < entries.size }
-
-  @close(:fresh)
-  @make_room_for_save()
-  levels_after = not @is_late()
-  @open_block(:fresh)
-  @store_group(entries)
-  @activity.writes += entries.size
-
-  // As in `write`, a cut in the leveling is left for the next call to report.
-  if levels_after {
-    @level_wear() catch PowerLost(_) {}
-  }
 }
 
 spec fn Disk.accepts_group(self, entries: [Entry]) -> Bool {
@@ -154,6 +133,8 @@ fn Disk.store_group(edit self, entries: [Entry]) {
   proof if @is_tracked() {
     a_group_is_sound(device, @device.image, map, @map, slots, @open, contents, placed)
   }
+
+  @activity.writes += entries.size
 }
 
 // Makes the block's next pages the entries' live ones.

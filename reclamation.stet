@@ -6,7 +6,6 @@ part of ftl
 // The third is left for the next reclamation, so that it has somewhere to copy to.
 const free_goal = 3
 
-// Comes before new writes start a block.
 fn Disk.make_room(edit self) {
   proved require not @device.is_interrupted, @open[Int(Stream.fresh)] is none
   claim @still_holds(old @contents)

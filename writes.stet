@@ -30,21 +30,13 @@ pub fn Disk.write(edit self, sector: Int, data: [u8]) fails Error | PowerLost us
     or @took_just_programs(old self, 1, succeeds)
 
   @check_request(sector, data.size)
-  starts_block = @open[Int(Stream.fresh)] is none
-  if starts_block { @make_room_for_save() }
-  levels_after = starts_block and not @is_late()
-  prove not @is_tracked() or starts_block or free_blocks(@map, @open) > 0
+  if @open[Int(Stream.fresh)] is none { return @start_block(:write(sector, data)) }
+  prove not @is_tracked() or free_blocks(@map, @open) > 0
 
   @store(sector, data)
-  @activity.writes += 1
-
-  // The write is already safe, so a cut here is left for the next call to report.
-  if levels_after {
-    @level_wear() catch PowerLost(_) {}
-  }
 }
 
-// Programs the caller's data, with a tag that says what it is, and points the map at it.
+// Programs the caller's data, with a tag that says what it is, points the map at it and counts it.
 fn Disk.store(edit self, sector: Size, data: [u8]) {
   proved require not @device.is_interrupted, sector < @sector_count
   proved require not @is_tracked() or @left_free(:fresh) > 0
@@ -60,31 +52,5 @@ fn Disk.store(edit self, sector: Size, data: [u8]) {
   claim if old @open[Int(Stream.fresh)] is not none { @took_just_programs(old self, 1, succeeds) }
 
   @append(:fresh, sector, data, tag.checksum(data), is_damaged: false)
-}
-
-// Leveling follows a save, but a Disk's first may have to wait for it too.
-fn Disk.make_room_for_save(edit self) {
-  proved require not @device.is_interrupted, @open[Int(Stream.fresh)] is none
-  claim @still_holds(old @contents)
-  claim if succeeds {
-    @open[Int(Stream.fresh)] is none and free_blocks(@map, @open) >= free_goal
-  }
-
-  @make_room()
-  if @levels_first() {
-    @level_wear()
-    @make_room()
-  }
-}
-
-// The power may not last for both a Disk's first save and its leveling. If either always came
-// first, the other might never be done.
-fn Disk.levels_first(self) -> Bool {
-  @activity.writes == 0 and dice.roll(@next_sequence, :leveling_first, 2) == 0
-}
-
-// Returns whether reclamation has used the power that's promised for a first save. Leveling would
-// then risk being cut, which wastes an erase and leaves more for the next startup to reclaim.
-fn Disk.is_late(self) -> Bool {
-  @activity.writes == 0 and @activity.reclaim_copies >= @geometry.pages_per_block
+  @activity.writes += 1
 }
