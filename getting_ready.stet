@@ -111,8 +111,6 @@ fn Disk.start_with_stub(edit self) {
   }
 
   @device.program(page, data, spare)
-  @histories.last_sequences[block] = @next_sequence
-  @next_sequence += 1
-  @open[Int(Stream.fresh)] = OpenBlock { block, next_page: page + 1 }
-  proof a_page_is_used(slots, device, @open, @device, Int(Stream.fresh))
+  move_on(edit @open, edit @next_sequence, edit @histories, edit @cold, @geometry, :fresh, 1)
+  proof pages_are_used(slots, device, @open, @device, Int(Stream.fresh), 1)
 }

@@ -98,16 +98,15 @@ fn Disk.check_group(self, entries: [Entry]) {
 // The sectors' old pages stay live until the whole group is on the flash.
 fn Disk.store_group(edit self, entries: [Entry]) {
   proved require not @device.is_interrupted, group.are_apart(entries, @sector_count)
-  proved require @open[Int(Stream.fresh)] is some(open)
-    and 0 < entries.size <= (open.block + 1) * @geometry.pages_per_block - open.next_page
+  proved require 0 < entries.size <= @fresh_pages_left()
   proved require not @is_tracked() or free_blocks(@map, @open) > 0
   claim @has_become(old @contents, (old @contents).after_group(entries), succeeds)
   claim @device.is_interrupted == fails
   claim @took_just_programs(old self, entries.size, succeeds)
   claim fails or free_blocks(@map, @open) >= free_blocks(old @map, old @open)
 
-  OpenBlock { block, next_page: first } =
-    @open[Int(Stream.fresh)] else panic("the stream has a block")
+  open = @open[Int(Stream.fresh)] else panic("the stream has a block")
+  OpenBlock { block, next_page: first } = open
   spec (slots, device, map, contents) = (@open, @device, @map, @contents)
   spec placed = Placed { entries, first_page: first, first_sequence: @next_sequence }
   proof an_open_block(slots, device, Int(Stream.fresh))
@@ -117,18 +116,10 @@ fn Disk.store_group(edit self, entries: [Entry]) {
 
   group.program(edit @device, entries, first, @next_sequence, @histories.erases[block])
   @contents = proof_only(@contents.after_group(entries))
-  @next_sequence += u64(entries.size)
-  @histories.last_sequences[block] = @next_sequence - 1
-  assign_group(edit @map, edit @free_wear, @open, @histories.erases, entries, OpenBlock {
-    block,
-    next_page: first,
-  })
-
-  next_page = first + entries.size
-  is_full = next_page == @geometry.first_page(block + 1)
-  if is_full { @cold.add(block, @histories) }
-  @open[Int(Stream.fresh)] = if is_full { none } else { OpenBlock { block, next_page } }
-  proof pages_are_used(slots, device, @open, @device, next_page)
+  assign_group(edit @map, edit @free_wear, @open, @histories.erases, entries, open)
+  pages = entries.size
+  move_on(edit @open, edit @next_sequence, edit @histories, edit @cold, @geometry, :fresh, pages)
+  proof pages_are_used(slots, device, @open, @device, Int(Stream.fresh), pages)
   proof stays_in_step(@free_wear, @map, slots, @open, @histories.erases, block)
   proof if @is_tracked() {
     a_group_is_sound(device, @device.image, map, @map, slots, @open, contents, placed)

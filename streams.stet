@@ -165,7 +165,8 @@ inline fn Disk.program_next(
   claim succeeds or @was_cut()
   claim if stream is :fresh { @took_just_programs(old self, 1, succeeds) }
 
-  OpenBlock { block, next_page: page } = @open[Int(stream)] else panic("the stream has a block")
+  open = @open[Int(stream)] else panic("the stream has a block")
+  OpenBlock { block, next_page: page } = open
   page_tag = Tag {
     sector: u32(sector),
     sequence: @next_sequence,
@@ -197,17 +198,9 @@ inline fn Disk.program_next(
 
   @device.program(page, data, spare)
   @contents = proof_only(@contents.after_write(u32(sector), data))
-  @histories.last_sequences[block] = @next_sequence
-  @next_sequence += 1
-  assign(edit @map, edit @free_wear, @open, @histories.erases, sector, OpenBlock {
-    block,
-    next_page: page,
-  })
-
-  is_full = page + 1 == @geometry.first_page(block + 1)
-  if is_full { @cold.add(block, @histories) }
-  @open[Int(stream)] = if is_full { none } else { OpenBlock { block, next_page: page + 1 } }
-  proof a_page_is_used(slots, device, @open, @device, Int(stream))
+  assign(edit @map, edit @free_wear, @open, @histories.erases, sector, open)
+  move_on(edit @open, edit @next_sequence, edit @histories, edit @cold, @geometry, stream, 1)
+  proof pages_are_used(slots, device, @open, @device, Int(stream), 1)
   proof stays_in_step(@free_wear, @map, slots, @open, @histories.erases, block)
   proof a_page_takes_no_block(map, @map, slots, @open, device, Int(stream), sector, page)
   proof if @is_tracked() {
@@ -235,6 +228,28 @@ spec fn Disk.has_programmed(self, sector: Size, data: [u8], checksum: Int, seque
       and sector < @sector_count
       and @map.page_of(sector) == page
   }
+}
+
+// Follows the programs of a stream's next pages, each of which took a sequence number. A block that
+// they fill is closed. It takes a Disk's fields, since the Disk's claims don't hold until it's
+// done.
+inline fn move_on(
+  edit slots: Slots,
+  edit next_sequence: u64,
+  edit histories: Histories,
+  edit cold: ColdBlocks,
+  geometry: Geometry,
+  stream: Stream,
+  pages: Size,
+) {
+  OpenBlock { block, next_page: first } = slots[Int(stream)] else panic("the stream has a block")
+  next_sequence += u64(pages)
+  histories.last_sequences[block] = next_sequence - 1
+
+  next_page = first + pages
+  is_full = next_page == geometry.first_page(block + 1)
+  if is_full { cold.add(block, histories) }
+  slots[Int(stream)] = if is_full { none } else { OpenBlock { block, next_page } }
 }
 
 // Makes the block's next page the sector's live one, and keeps the tournament in step.

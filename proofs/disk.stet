@@ -12,23 +12,30 @@ proof fn an_open_block(slots: Slots, device: Device, stream: Int) {
   }
 }
 
-proof fn a_page_is_used(before: Slots, was: Device, slots: Slots, device: Device, stream: Int) {
-  spec per_block = was.geometry.pages_per_block
-
-  require 0 <= stream < 3, are_being_filled(before, was), not was.is_interrupted
-  require device.geometry == was.geometry,
-    every other in 0..3 { other == stream or slots[other] == before[other] }
-  require before[stream] is some(open)
-    and identical(device.next_pages, was.next_pages.with_entry(open.block, open.next_page + 1))
+// Returns whether the stream has gone this many pages further in its block, unless it was closed.
+spec fn moves_on(before: Slots, slots: Slots, stream: Int, pages: Int, per_block: Int) -> Bool {
+  only_changes(before, slots, stream)
+    and before[stream] is some(open)
     and if slots[stream] is some(next) {
       next.block == open.block
-        and next.next_page == open.next_page + 1
-        and next.next_page != (open.block + 1) * per_block
+        and next.next_page == open.next_page + pages
+        and next.next_page / per_block == open.block
     }
+}
 
+proof fn pages_are_used(
+  before: Slots,
+  was: Device,
+  slots: Slots,
+  device: Device,
+  stream: Int,
+  pages: Int,
+) {
+  require are_being_filled(before, was), not was.is_interrupted, device.geometry == was.geometry
+  require moves_on(before, slots, stream, pages, was.geometry.pages_per_block)
+  require before[stream] is some(open)
+    and device.has_moved_on(was, open.block, open.next_page + pages)
   claim are_being_filled(slots, device)
-
-  prove if slots[stream] is some(next) { next.next_page / per_block == next.block }
 }
 
 // Whether a block with live pages is open makes no difference to the tournament.
@@ -91,17 +98,6 @@ proof fn opening_takes_a_block(
   claim free_blocks(map, slots) >= free_blocks(map, before) - 1
 }
 
-spec fn moves_on(before: Slots, slots: Slots, stream: Int, page: Int, per_block: Int) -> Bool {
-  only_changes(before, slots, stream)
-    and before[stream] is some(open)
-    and open.next_page == page
-    and if slots[stream] is some(next) {
-      next.block == open.block
-        and next.next_page == page + 1
-        and next.next_page != (open.block + 1) * per_block
-    }
-}
-
 proof fn a_page_takes_no_block(
   was: SectorMap,
   map: SectorMap,
@@ -115,7 +111,8 @@ proof fn a_page_takes_no_block(
   require map.is_after_assigning(was, sector, page),
     are_being_filled(before, device),
     device.geometry == map.geometry
-  require moves_on(before, slots, stream, page, map.geometry.pages_per_block)
+  require moves_on(before, slots, stream, 1, map.geometry.pages_per_block)
+  require before[stream]?.next_page == page
   claim free_blocks(map, slots) >= free_blocks(was, before)
 }
 
@@ -319,7 +316,7 @@ proof fn a_program_is_sound(
   require map.is_after_assigning(was, new.sector(), page),
     free_blocks(map, slots) >= free_blocks(was, before)
   require are_being_filled(before, device), device.geometry == map.geometry
-  require moves_on(before, slots, stream, page, map.geometry.pages_per_block)
+  require moves_on(before, slots, stream, 1, map.geometry.pages_per_block)
 
   claim is_sound(after, map, slots, sequence + 1, written)
 
@@ -358,7 +355,7 @@ proof fn a_stub_is_sound(
   claim cuts.survives(after, :program(page), contents, contents)
   claim every next: Slots {
     if next[Int(Stream.fresh)] is not none
-        and moves_on(slots, next, Int(Stream.fresh), page, map.geometry.pages_per_block) {
+        and moves_on(slots, next, Int(Stream.fresh), 1, map.geometry.pages_per_block) {
       is_sound(after, map, next, sequence + 1, contents)
     }
   }

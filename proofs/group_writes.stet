@@ -10,22 +10,6 @@ spec fn have_own_blocks(slots: Slots) -> Bool {
   }
 }
 
-// New writes go on from this page of their block, unless it's full.
-spec fn moves_to(before: Slots, slots: Slots, page: Int, per_block: Int) -> Bool {
-  only_changes(before, slots, Int(Stream.fresh))
-    and before[Int(Stream.fresh)] is some(open)
-    and if slots[Int(Stream.fresh)] is some(next) {
-      next.block == open.block and next.next_page == page and page / per_block == open.block
-    }
-}
-
-proof fn pages_are_used(before: Slots, was: Device, slots: Slots, device: Device, end: Int) {
-  require are_being_filled(before, was), not was.is_interrupted, device.geometry == was.geometry
-  require moves_to(before, slots, end, was.geometry.pages_per_block)
-  require before[Int(Stream.fresh)] is some(open) and device.has_moved_on(was, open.block, end)
-  claim are_being_filled(slots, device)
-}
-
 // Returns whether a sound Disk may program this group next.
 spec fn is_next_group(
   image: Image,
@@ -101,7 +85,7 @@ proof fn a_group_is_sound(
   require map.pages == cuts.pages_after(was.pages, entries, placed.first_page),
     free_blocks(map, slots) > 0
   require are_being_filled(before, device), device.geometry == was.geometry
-  require moves_to(before, slots, placed.end(), was.geometry.pages_per_block)
+  require moves_on(before, slots, Int(Stream.fresh), entries.size, was.geometry.pages_per_block)
 
   claim is_sound(
     after,
