@@ -96,21 +96,12 @@ fn Disk.start_with_stub(edit self) {
     @open[Int(Stream.fresh)] else panic("the stream has a block")
   data = List.filled(@sector_size(), u8(0xff))
   spare = tag.encode_stub(@next_sequence, @histories.erases[block])
-  spec (slots, device) = (@open, @device)
-  proof an_open_block(slots, device, Int(Stream.fresh))
-  proof if @is_tracked() {
-    a_stub_is_sound(
-      device,
-      @map,
-      slots,
-      @next_sequence,
-      @contents,
-      OpenBlock { block, next_page: page },
-      Page { data, spare },
-    )
-  }
+  spec (opened, stub) = (self, Page { data, spare })
+  proof a_cut_stub_is_safe(opened, stub)
 
   @device.program(page, data, spare)
   move_on(edit @open, edit @next_sequence, edit @histories, edit @cold, @geometry, :fresh, 1)
-  proof pages_are_used(slots, device, @open, @device, Int(Stream.fresh), 1)
+
+  proof pages_are_used(opened, :fresh, 1, @open, @device)
+  proof a_stub_is_sound(opened, stub, @open)
 }

@@ -107,25 +107,19 @@ fn Disk.store_group(edit self, entries: [Entry]) {
 
   open = @open[Int(Stream.fresh)] else panic("the stream has a block")
   OpenBlock { block, next_page: first } = open
-  spec (slots, device, map, contents) = (@open, @device, @map, @contents)
   spec placed = Placed { entries, first_page: first, first_sequence: @next_sequence }
-  proof an_open_block(slots, device, Int(Stream.fresh))
-  proof if @is_tracked() {
-    any_cut_in_a_group_is_safe(device.image, map, slots, contents, placed)
-  }
+  proof any_cut_in_a_group_is_safe(self, placed)
 
   group.program(edit @device, entries, first, @next_sequence, @histories.erases[block])
   @contents = proof_only(@contents.after_group(entries))
   assign_group(edit @map, edit @free_wear, @open, @histories.erases, entries, open)
   pages = entries.size
   move_on(edit @open, edit @next_sequence, edit @histories, edit @cold, @geometry, :fresh, pages)
-  proof pages_are_used(slots, device, @open, @device, Int(Stream.fresh), pages)
-  proof stays_in_step(@free_wear, @map, slots, @open, @histories.erases, block)
-  proof if @is_tracked() {
-    a_group_is_sound(device, @device.image, map, @map, slots, @open, contents, placed)
-  }
+  @activity.writes += pages
 
-  @activity.writes += entries.size
+  proof pages_are_used(old self, :fresh, pages, @open, @device)
+  proof stays_in_step(old self, :fresh, @open, @map, @free_wear)
+  proof a_group_is_sound(old self, placed, @open, @map, @device.image)
 }
 
 // Makes the block's next pages the entries' live ones.

@@ -38,9 +38,7 @@ pub fn Disk.read_into(self, sector: Int, edit data: [u8]) -> Bool fails Error | 
   }
 
   @check_request(sector, data.size)
-  proof if @is_tracked() {
-    a_sector_is_mapped(@device.image, @map, @open, @next_sequence, @contents, sector)
-  }
+  proof if @is_tracked() { a_sector_is_mapped(self, sector) }
 
   page = @map.page_of(sector) else return false
   spare = Flash.read(page, edit data)

@@ -41,31 +41,15 @@ fn Disk.open_block(edit self, stream: Stream) {
       and @has_added_to(stream, old self)
   }
 
-  spec (slots, device) = (@open, @device)
   proof a_block_is_free(@map, @open)
   block = @next_free_block()
-  proof if @is_tracked() {
-    a_cut_erase_is_safe(device.image, @map, slots, @next_sequence, @contents, block)
-  }
+  proof a_cut_erase_is_safe(self, block)
 
   @device.erase(block)
   @histories.count_erase(block)
   @open[Int(stream)] = OpenBlock { block, next_page: @geometry.first_page(block) }
   @free_wear.set(@map.ranking.places[block], none)
-  proof a_block_is_opened(slots, device, @open, @device, Int(stream), block)
-  proof opening_takes_a_block(@map, slots, @open, Int(stream), block)
-  proof if @is_tracked() {
-    an_erase_is_sound(
-      device.image,
-      @map,
-      slots,
-      @open,
-      @next_sequence,
-      @contents,
-      Int(stream),
-      block,
-    )
-  }
+  proof an_erase_is_sound(old self, stream, block, @open, @device)
 }
 
 // Gives up the rest of the stream's block.
@@ -75,10 +59,9 @@ fn Disk.close(edit self, stream: Stream) {
     and @began_sound == old @began_sound
   claim free_blocks(@map, @open) >= free_blocks(old @map, old @open)
 
-  spec slots = @open
   open = @open[Int(stream)].take() else return
   @cold.add(open.block, @histories)
-  proof closing_is_sound(@device.image, @map, slots, @open, @next_sequence, @contents, Int(stream))
+  proof closing_is_sound(old self, stream, @open)
   place = @map.ranking.places[open.block]
   if place < @map.empty_blocks().size {
     update_wear(edit @free_wear, place, @map, @open, @histories.erases)
@@ -100,7 +83,7 @@ fn Disk.copy_if_live(edit self, page: Size, stream: Stream, edit data: [u8]) -> 
 
   sector = @map.sector_at(page) else return false
   proof if @is_tracked() {
-    a_sector_is_mapped(@device.image, @map, @open, @next_sequence, @contents, sector)
+    a_sector_is_mapped(self, sector)
     cuts.no_cut_is_safe(@device.image, @contents)
   }
 
@@ -176,48 +159,17 @@ inline fn Disk.program_next(
   }
 
   spare = page_tag.encode()
-  spec (slots, device, map, contents) = (@open, @device, @map, @contents)
   spec new = Page { data, spare }
-  proof an_open_block(slots, device, Int(stream))
-  prove if @is_tracked() {
-    is_next(device.image, map, slots, @next_sequence, contents, Int(stream), page, new)
-  }
-
-  proof if @is_tracked() {
-    a_cut_program_is_safe(
-      device.image,
-      map,
-      slots,
-      @next_sequence,
-      contents,
-      Int(stream),
-      page,
-      new,
-    )
-  }
+  proof a_cut_program_is_safe(self, stream, new)
 
   @device.program(page, data, spare)
   @contents = proof_only(@contents.after_write(u32(sector), data))
   assign(edit @map, edit @free_wear, @open, @histories.erases, sector, open)
   move_on(edit @open, edit @next_sequence, edit @histories, edit @cold, @geometry, stream, 1)
-  proof pages_are_used(slots, device, @open, @device, Int(stream), 1)
-  proof stays_in_step(@free_wear, @map, slots, @open, @histories.erases, block)
-  proof a_page_takes_no_block(map, @map, slots, @open, device, Int(stream), sector, page)
-  proof if @is_tracked() {
-    a_program_is_sound(
-      device.image,
-      map,
-      @map,
-      slots,
-      @open,
-      device,
-      @next_sequence - 1,
-      contents,
-      Int(stream),
-      page,
-      new,
-    )
-  }
+
+  proof pages_are_used(old self, stream, 1, @open, @device)
+  proof stays_in_step(old self, stream, @open, @map, @free_wear)
+  proof a_program_is_sound(old self, stream, new, @open, @map)
 }
 
 spec fn Disk.has_programmed(self, sector: Size, data: [u8], checksum: Int, sequence: Int) -> Bool {
