@@ -23,7 +23,7 @@ pub fn Geometry.pages(self) -> Size { @blocks * @pages_per_block }
 
 pub fn Geometry.first_page(self, block: Size) -> Size { block * @pages_per_block }
 
-pub fn Geometry.block_of(self, page: Size) -> Size { page / @pages_per_block }
+pub inline fn Geometry.block_of(self, page: Size) -> Size { page / @pages_per_block }
 
 pub data PowerLost {}
 

@@ -92,15 +92,15 @@ fn Disk.start_with_stub(edit self) {
   claim fails or @has_just_started_block()
 
   @open_block(:fresh)
-  OpenBlock { block, next_page: page } =
-    @open[Int(Stream.fresh)] else panic("the stream has a block")
+  open = @open[Int(Stream.fresh)] else panic("the stream has a block")
   data = List.filled(@sector_size(), u8(0xff))
-  spare = tag.encode_stub(@next_sequence, @histories.erases[block])
+  spare = tag.encode_stub(@next_sequence, @histories.erases[open.block])
   spec (opened, stub) = (self, Page { data, spare })
   proof a_cut_stub_is_safe(opened, stub)
 
-  @device.program(page, data, spare)
-  move_on(edit @open, edit @next_sequence, edit @histories, edit @cold, @geometry, :fresh, 1)
+  @device.program(open.next_page, data, spare)
+  @open[Int(Stream.fresh)] =
+    open.move_on(1, @geometry.pages_per_block, edit @next_sequence, edit @histories, edit @cold)
 
   proof pages_are_used(opened, :fresh, 1, @open, @device)
   proof a_stub_is_sound(opened, stub, @open)

@@ -106,18 +106,28 @@ fn Disk.store_group(edit self, entries: [Entry]) {
   claim fails or free_blocks(@map, @open) >= free_blocks(old @map, old @open)
 
   open = @open[Int(Stream.fresh)] else panic("the stream has a block")
-  OpenBlock { block, next_page: first } = open
-  spec placed = Placed { entries, first_page: first, first_sequence: @next_sequence }
+  spec placed = Placed { entries, first_page: open.next_page, first_sequence: @next_sequence }
   proof any_cut_in_a_group_is_safe(self, placed)
 
-  group.program(edit @device, entries, first, @next_sequence, @histories.erases[block])
+  group.program(
+    edit @device,
+    entries,
+    open.next_page,
+    @next_sequence,
+    @histories.erases[open.block],
+  )
   @contents = proof_only(@contents.after_group(entries))
   assign_group(edit @map, edit @free_wear, @open, @histories.erases, entries, open)
-  pages = entries.size
-  move_on(edit @open, edit @next_sequence, edit @histories, edit @cold, @geometry, :fresh, pages)
-  @activity.writes += pages
+  @open[Int(Stream.fresh)] = open.move_on(
+    entries.size,
+    @geometry.pages_per_block,
+    edit @next_sequence,
+    edit @histories,
+    edit @cold,
+  )
+  @activity.writes += entries.size
 
-  proof pages_are_used(old self, :fresh, pages, @open, @device)
+  proof pages_are_used(old self, :fresh, entries.size, @open, @device)
   proof stays_in_step(old self, :fresh, @open, @map, @free_wear)
   proof a_group_is_sound(old self, placed, @open, @map, @device.image)
 }

@@ -7,7 +7,7 @@ type Occasion = write(sector: Size, data: [u8]) | group(entries: [Entry]) | gett
 
 // Gives up the block that new writes were filling, makes room, programs the first pages of another
 // and levels the wear. Only the leveling depends on whether it's for a save.
-fn Disk.start_block(edit self, occasion: Occasion) {
+inline fn Disk.start_block(edit self, occasion: Occasion) {
   proved require not @device.is_interrupted, @may_start_block(occasion)
   claim match occasion {
     :write(sector, data) => @has_written(old @contents, sector, data, succeeds)

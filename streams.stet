@@ -149,11 +149,10 @@ inline fn Disk.program_next(
   claim if stream is :fresh { @took_just_programs(old self, 1, succeeds) }
 
   open = @open[Int(stream)] else panic("the stream has a block")
-  OpenBlock { block, next_page: page } = open
   page_tag = Tag {
     sector: u32(sector),
     sequence: @next_sequence,
-    erases: @histories.erases[block],
+    erases: @histories.erases[open.block],
     data_checksum,
     is_damaged,
   }
@@ -162,10 +161,11 @@ inline fn Disk.program_next(
   spec new = Page { data, spare }
   proof a_cut_program_is_safe(self, stream, new)
 
-  @device.program(page, data, spare)
+  @device.program(open.next_page, data, spare)
   @contents = proof_only(@contents.after_write(u32(sector), data))
   assign(edit @map, edit @free_wear, @open, @histories.erases, sector, open)
-  move_on(edit @open, edit @next_sequence, edit @histories, edit @cold, @geometry, stream, 1)
+  @open[Int(stream)] =
+    open.move_on(1, @geometry.pages_per_block, edit @next_sequence, edit @histories, edit @cold)
 
   proof pages_are_used(old self, stream, 1, @open, @device)
   proof stays_in_step(old self, stream, @open, @map, @free_wear)
@@ -182,26 +182,24 @@ spec fn Disk.has_programmed(self, sector: Size, data: [u8], checksum: Int, seque
   }
 }
 
-// Follows the programs of a stream's next pages, each of which took a sequence number. A block that
-// they fill is closed. It takes a Disk's fields, since the Disk's claims don't hold until it's
-// done.
-inline fn move_on(
-  edit slots: Slots,
+// Follows the programs of the block's next pages, each of which took a sequence number. Returns
+// where its stream goes on, or none if they've filled it. It takes a Disk's fields and not the
+// Disk, whose claims don't hold at this point.
+inline fn OpenBlock.move_on(
+  self,
+  pages: Size,
+  per_block: Size,
   edit next_sequence: u64,
   edit histories: Histories,
   edit cold: ColdBlocks,
-  geometry: Geometry,
-  stream: Stream,
-  pages: Size,
-) {
-  OpenBlock { block, next_page: first } = slots[Int(stream)] else panic("the stream has a block")
+) -> OpenBlock? {
   next_sequence += u64(pages)
-  histories.last_sequences[block] = next_sequence - 1
+  histories.last_sequences[@block] = next_sequence - 1
 
-  next_page = first + pages
-  is_full = next_page == geometry.first_page(block + 1)
-  if is_full { cold.add(block, histories) }
-  slots[Int(stream)] = if is_full { none } else { OpenBlock { block, next_page } }
+  next_page = @next_page + pages
+  if next_page != (@block + 1) * per_block { return OpenBlock { block: @block, next_page } }
+  cold.add(@block, histories)
+  none
 }
 
 // Makes the block's next page the sector's live one, and keeps the tournament in step.
