@@ -449,7 +449,6 @@ fn take_long_bids(
     sequences[sector] = tag.sequence(spare)
     bids[sector] = number
     sectors[at] = sector
-    prove standings(bids, sequences) == now.with_item_at(sector, offer(batch, first_page, at))
   }
 
   count
@@ -482,6 +481,8 @@ fn take_short_bids(
   var count = 0
   for at in 0..sectors.size {
     invariant 0 <= count <= at and (count == 0 or handovers[count - 1].to() <= first_page + at)
+
+    // The handovers so far account for every page that a block has won or lost.
     invariant lead_from(old bids, bids, handovers[..count], per_block)
     invariant won_in(old bids, bids, sectors, first_page, at)
 
@@ -499,7 +500,6 @@ fn take_short_bids(
 
     number = u32(first_page + at + 1)
     bid = (tag.sequence(spare) <<% 32) | u64(number)
-    prove bidder(bid) == number
     spec (before, listed) = (bids, handovers[..count])
     highest = bids[sector]
     bids[sector] = max(highest, bid)

@@ -97,7 +97,6 @@ pub inline fn is_whole(spare: [u8]) -> Bool {
   claim result == passes_checksum(spare)
 
   proof own_zeros_are_counted(spare)
-  proof own_checksum_in_halves(spare)
   spare.load_le32(checked_size + 4) == own_zeros(spare)
     and spare.load_le32(checked_size) == own_crc(spare)
 }
@@ -197,14 +196,6 @@ proof fn fields_in_words(spare: Spare, tag: Tag) {
   claim sector(spare) == tag.sector
     and spare.load_le64(4) == tag.sequence_and_pending()
     and spare.load_le32(12) == tag.erases_and_damage()
-
-  prove spare.load_le64(0) == spare.load_le32(0) + spare.load_le32(4) * (1 << 32)
-}
-
-proof fn own_checksum_in_halves(spare: [u8]) {
-  require spare.size == spare_size
-  claim spare.load_le64(checked_size)
-    == spare.load_le32(checked_size) + spare.load_le32(checked_size + 4) * (1 << 32)
 }
 
 proof fn own_zeros_are_counted(spare: [u8]) {

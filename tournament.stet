@@ -76,6 +76,7 @@ pub fn Tournament.set(edit self, place: Place, score: u32?) {
   claim every other: Size { other == place or @score(other) == (old self).score(other) }
 
   while place >= @nodes.size / 2 {
+    // Doubling changes no score.
     invariant every other: Size { leaf_at(@nodes, other) == leaf_at(old @nodes, other) }
 
     @double()
@@ -83,11 +84,9 @@ pub fn Tournament.set(edit self, place: Place, score: u32?) {
 
   var node = @nodes.size / 2 + place
   var least = if score is some(given) { entry(place, given) } else { no_entry }
-  spec before = @nodes
   spec leaves = @nodes.size / 2
   spec leaf = least
   while node > 0 and @nodes[node] != least {
-    invariant @nodes.size == before.size and 0 <= node < @nodes.size
     invariant if node >= leaves { node == leaves + place and least == leaf }
     invariant if node < leaves { @nodes[leaves + place] == leaf }
     invariant if 0 < node < leaves { least == min(@nodes[2 * node], @nodes[2 * node + 1]) }

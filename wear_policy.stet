@@ -130,13 +130,11 @@ fn Disk.fill_with_cold_data(edit self, coldest: Size, limit: Int) {
   loop {
     invariant not @device.is_interrupted and @may_copy_to(:leveled) and @still_holds(old @contents)
     invariant (old self).is_tracked() or not @is_tracked()
-    invariant @open[Int(Stream.fresh)] == old @open[Int(Stream.fresh)]
 
     for page in @geometry.first_page(cold)..@geometry.first_page(cold + 1) {
       invariant not @device.is_interrupted
         and @may_copy_to(:leveled)
         and @still_holds(old @contents)
-      invariant (old self).is_tracked() or not @is_tracked()
       invariant @open[Int(Stream.fresh)] == old @open[Int(Stream.fresh)]
 
       if not @copy_if_live(page, :leveled, edit scratch) { continue }

@@ -136,9 +136,6 @@ pub proof fn these_hold(image: Image, pages: [u32], block: Int, contents: Conten
 // A device that has never been written holds no sectors.
 pub proof fn a_new_device_holds_nothing(geometry: Geometry) {
   claim holds(Image { geometry }, Contents {})
-
-  spec image = Image { geometry }
-  a_blank_page_can_only_fade(image)
 }
 
 // A sector that lives outside the block of copies is where it was before them, and has no copy.
@@ -174,6 +171,7 @@ proof fn originals_hold(
     if is_clear(image, pages, block) {
       these_hold(image, pages, block, contents)
     } else if block != copies {
+      // The block has a live page, and that's an original with no copy.
       unfold is_clear(image, pages, block)
       prove every sector: u32 {
         if page_in(pages, sector) != unused and image.block_of(page_in(pages, sector)) == block {
@@ -185,6 +183,7 @@ proof fn originals_hold(
     }
   }
 
+  // If no block is clear, startup goes back to the originals.
   if not holds(image, contents) { these_hold(image, originals, copies, contents) }
 }
 
@@ -252,8 +251,6 @@ proof fn fading_only_loses(left: Image, image: Image, block: Int) {
 
   prove every page in 0..image.size() {
     if image.block_of(page) != block { is_spared(left, image, page) }
-  } by {
-    an_unchanged_block_is_spared(left, image, page)
   }
 }
 
@@ -336,7 +333,6 @@ pub proof fn an_erase_is_safe(image: Image, pages: [u32], block: Int, contents: 
 
   a_blank_page_can_only_fade(image)
   fading_an_empty_block(after, image, pages, block, contents)
-  prove every page in 0..after.size() { after.block_of(page) != block or not after.counts(page) }
   these_undo(after, pages, block, contents)
 }
 
@@ -405,7 +401,6 @@ proof fn others_count_as_before(left: Image, image: Image, page: Int) {
   claim not image.at(page).is_tagged()
 
   used_pages_are_spared(left, image, page)
-  prove not left.is_followed(page)
 }
 
 proof fn a_program_settles(image: Image, pages: [u32], page: Int, new: Page, contents: Contents) {

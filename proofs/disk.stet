@@ -137,11 +137,9 @@ proof fn an_erase_is_sound(disk: Disk, stream: Stream, block: Int, slots: Slots,
     is_sound(image.after_erase(block), map, slots, disk.next_sequence, disk.contents)
   }
 
-  prove free_blocks(map, slots) >= free_blocks(map, disk.open) - 1
   if disk.is_tracked() {
     cuts.an_erase_is_safe(image, map.pages, block, disk.contents)
     cuts.an_erase_leaves_the_rest(image, block, disk.next_sequence)
-    prove image.block_of(first) == block
   }
 }
 

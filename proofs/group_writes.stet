@@ -52,8 +52,6 @@ proof fn any_cut_in_a_group_is_safe(disk: Disk, placed: Placed) {
     a_group_can_be_placed(disk, placed)
     cuts.a_cut_group_is_safe(image, after, map.pages, placed, page, spare, contents)
   }
-
-  an_open_block(disk, :fresh)
 }
 
 proof fn a_group_is_sound(disk: Disk, placed: Placed, slots: Slots, map: SectorMap, after: Image) {

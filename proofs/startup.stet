@@ -138,8 +138,8 @@ proof fn the_layout_is_found(
   if cuts.are_newest(image, pages, none) {
     the_pages_are_found(image, newest, none, pages, contents)
     prove 0 <= copies < image.geometry.blocks
-    prove every sector, page in newest { page == unused or image.block_of(page) != copies }
 
+    // The spare block is empty, so startup keeps the newest pages.
     prove not fill_every_block(image, newest)
   } else {
     prove cuts.are_newest(image, pages, copies)
@@ -188,7 +188,6 @@ pub proof fn the_contents_are_found(image: Image, map: SectorMap, contents: Cont
   claim cuts.is_settled(image, map.pages, contents) or cuts.awaits_erase(image, map.pages, contents)
   claim not map.empty_blocks().is_empty()
 
-  unfold is_recovered(image, map.pages)
   prove every layout: Layout {
     if cuts.is_laid_out(image, layout.pages, layout.spare_block, contents) {
       is_ready(image, map.pages, contents)
