@@ -1,7 +1,19 @@
 # ftl
-Rewritable sectors on flash that may lose power at any moment. This is a flash translation layer for a simulated tunnel-boring machine, and comes with a simulated chip whose power you can cut.
+This Stet package keeps records on flash memory that may lose power at any moment. It was written for the controller of a simulated tunnel-boring machine, which browns out whenever the cutter head bites. It comes with a simulated chip whose power you can cut.
 
-Add it with `stet add PATH/TO/ftl tbm/ftl`.
+Flash is made of pages, and a page can be programmed only once until its whole block is erased, which wears the block. The package is a flash translation layer, which hides all that. At each startup you mount the device and get a Disk, whose numbered sectors you can rewrite as often as you like. You can write several as a group that no cut can split, and you can get ready ahead of time, so that a last save needs very little power.
+
+It's proved that no cut loses or mixes up your data, as long as the flash itself isn't damaged. That the wear is even, and that saves keep getting through, is only tested.
+
+## Running the example
+Run these commands in an empty folder, with the path of this package's folder in place of `PATH/TO/ftl`.
+
+```sh
+stet new . tool empty --name tunnel
+stet add PATH/TO/ftl tbm/ftl
+```
+
+Replace src/main.stet with this program.
 
 ```stet
 import tbm/ftl { Entry }
@@ -36,6 +48,64 @@ fn main() {
 }
 ```
 
+Then run it.
+
+```sh
+stet run
+```
+
+It prints these two lines. The cut tore the second write, so the sector still has the first.
+
+```text
+brownout
+ring 041
+```
+
+For a longer example, run `stet run demo/main.stet` in this package's own folder. It bores a tunnel through 359 brownouts, and saves each ring's record and the counter as one group.
+
+## What's proved
+The proofs are about keeping your data safe. They say nothing of how evenly the flash wears, whether the wear report is right, or whether saves keep getting through. A write or a group is *acknowledged* when its call returns without an error.
+
+**Your data.** These hold through any series of writes, groups, calls of `get_ready`, cuts and startups, beginning with a new device.
+- An acknowledged write reads back, byte for byte, until it's replaced. So does each sector of an acknowledged group. A sector that was never written reads as none.
+- An interrupted write leaves its sector wholly old or wholly new, and an interrupted group leaves its sectors all old or all new. They then stay that way.
+- No other sector changes, even if the cut comes in reclamation, leveling or an erase. So no erase takes the only copy of anything.
+- A group that fails with no cut changes no sector.
+- Getting ready changes no sector, wherever the power fails.
+- A valid read on the latest Disk fails only if the power does, or if a cut has already stopped that Disk.
+
+Those proofs assume the following, which image.stet and device.stet spell out. The simulated chip's tears and its count of mounts are only tested.
+- The flash is never damaged: a page reads as it was programmed until its block is erased.
+- A cut only affects the page that was being programmed or the block that was being erased. It can only leave ones in place of zeros, and those bits then read the same every time.
+- Only the device's own Disks touch its flash, one call at a time, and it counts mounts as the port asks.
+
+**Calls.** These hold whatever the flash does.
+- Once `get_ready(n)` succeeds, the next n sectors that you write on that Disk take one program each, with no erase or copying. They succeed unless the power fails. This covers single writes, and groups that don't go past n.
+- If the block that's being filled already has that many pages left, a valid `get_ready` succeeds and changes nothing.
+- A call fails and changes nothing if it has a bad sector number or size, too many entries, a repeated sector, or a number that's out of range for `get_ready`. An empty group on a working Disk succeeds and changes nothing.
+- Startup and reads never program or erase. Nor does a Disk that a cut has stopped.
+- A mount that succeeds is counted once, and nothing else changes the device's count of mounts.
+- Once that count has moved on, an earlier Disk's reads, writes, groups and `get_ready` fail, and leave the flash and your buffer alone.
+
+**Where the proofs stop.** They don't say that a mount succeeds, or that a write, a group or `get_ready` succeeds when it has to start a new block. Nor do they say that a call ends, that it never panics, or, in most cases, which error a refused call gets. Indexes and sums that aren't proved are checked at run time. Each read checks the data's checksum, and the simulated chip checks the order of programs.
+
+[More that's proved](#more-thats-proved), at the end, covers startup on damaged flash and the inside of a Disk.
+
+## What's only tested
+- Mounts, writes and the largest groups succeed once the power holds, so the device never gets stuck. The tests compare small devices with a plain list while they cut the power at every operation of a workload with each kind of tear, again at every operation of the next write, and in random storms. Before each erase, they also check that every sector's newest whole page outside that block has its data, leaving out unfinished groups. Groups get the first kind of cut and the storms.
+- `get_ready` succeeds once the power holds, however full the device is. It gets the first kind of cut and the storms too.
+- A faulty group or a bad number for `get_ready` gets the right error. A group takes one program for each sector even when it starts a block, and the activity counts what it should.
+- Flash from before there were groups mounts as it did.
+- A Disk that a cut has stopped keeps to `PowerLost` after a later mount. tests/many_disks.tests calls all the Disks of two chips at random, among mounts, failed mounts and cuts, and checks each answer.
+- The wear report is exact until a cut interrupts an erase or a block's first program, even on a chip that has never been written. tests/exact_counts.tests checks that through drawn calls, mounts and other cuts.
+- Saves keep getting through, and no block has over 4 times the mean wear, under the beats of cuts in bench/known_beats.stet and 300 drawn ones in bench/drawn_beats.stet.
+- The estimates of lost counts, the choice of cold data, the evenness of wear, the amount of copying and the speed are all only tested. bench/wear_under_cuts.stet checks the chip's true wear on 1,200 devices with frequent cuts. A third get nothing but groups, and a third get ready for each.
+- Damaged data is reported, through any copies, cuts and startups. [Limits](#limits) says which damage startup can't tell from a cut.
+- The fast code gives the same answers, and leaves the same bits on the chip, as the plain version in tests/plain. They're compared through cuts, and on flash with damaged and conflicting tags.
+
+To check it all yourself, run `stet prove --thorough` and then `stet test --thorough --scripts` in this package's folder.
+
+## The calls
 | Call | What it does |
 |-|-|
 | `ftl.mount(options)` | Rebuilds the map, returns a Disk, and finishes the device's earlier ones. A new chip needs no formatting. |
@@ -54,8 +124,6 @@ Once a mount succeeds, the device's other Disks are finished for good. Their `wr
 Use a Disk only with the device that it came from. Using it with another, even a copy of its Chip, is your mistake. It may go unnoticed, and can destroy data.
 
 `Options` has `reserve_blocks`, which is a fifth of the device by default and at least 4, and `wear_gap`, which is 16.
-
-demo/main.stet bores a tunnel through 359 brownouts, and saves each ring's record and the counter as one group. Build it with `stet build demo/main.stet -o tmp/demo`, and run `tmp/demo`.
 
 ## Groups
 A group's sectors may be anywhere, in any order. Once `write_group` returns, they're ordinary sectors, and replacing one leaves the others as they are. If it fails with `PowerLost`, the next mount finds them all old or all new, and they stay that way. Any other failure changes no sector, and an empty group does nothing.
@@ -93,6 +161,7 @@ If the block that's being filled has too few pages left, the call gives them up 
 - **Short runs of power.** Data is safe however short they are. Progress and even wear are promised only if the power now and then holds for a block's pages and four more programs or erases, and for a group's programs on top of those. A save that waits for `get_ready` needs another block's pages, since the leveling then comes first. Any shorter runs may come between. But if the power never holds that long, writes can stall even on a device that's a tenth full, and the attempts wear a few blocks.
 - **Decay, bad blocks and torn bits that read differently each time** are outside the promises. If a page's data changes anyway, reading it fails with `damaged`, wherever it's later copied. But damage to a tag, or to a page while it's the last one written in its block, looks like a torn write. The next startup then falls back on an older write or on none, with no error.
 - **Damage can split a group, or take it back.** A sector whose data is damaged reads as `damaged`, and one whose tag is damaged falls back, while the rest of its group stays new. But if the group's last page is the last one written in its block, damage to that page looks like a cut, even after its own sector has been replaced. Then all the group's sectors that are still in that block fall back, with no error. Any that have been copied elsewhere stay new.
+- **One flipped bit after a cut can stop all writes.** It can leave live data in every block, so that none can be erased. The device still mounts and can be read, but every write fails with `no_free_block`, even with steady power, and no call gets it out of that. We saw it on 9 of 10,000 small chips, after eight short runs of power each.
 - **Wear under frequent cuts** is spread by chance, so it evens out as the device ages. With the power that's asked for above, the worst block that we've measured had 6.75 times the mean. Every block over 4 times was on a device with the smallest reserve and at least two short runs for each long one.
 - **Erase counts after cuts** are estimates, once a cut has interrupted an erase or a block's first program. The reported mean has ranged from 0.17 to 2.31 times the true one, and one block's count was out by 8.75 times the mean. Erases that are cut one after another leave no trace, so the report is often low.
 - **Saves can pause** while the flash is reclaimed a little in each run. The longest stall that we've measured is 59 rounds, each with a long enough run. That was on a full device of 512 blocks of 64 pages with the smallest reserve, and runs of 5 and 129 operations.
@@ -114,15 +183,17 @@ Provide the `Flash` port in flash.stet. Besides its geometry, reads, programs an
 A Disk asks once, as each call begins. If threads share a device, let only one at a time mount it, read or write.
 
 ## How it works
+ftl.stet has the public types, and lists the files that have the rest of a Disk.
 - **Writing.** Each write goes to a fresh page. Its 32 spare bytes hold the sector number, a sequence number, the block's erase count and checksums (tag.stet). A copy of damaged data is marked there, so that startup doesn't take it for a torn write.
 - **A group** takes consecutive pages of one block, and all but the last are marked as pending (group.stet). Startup ignores pending pages unless a later page of their block ends the group. Copies of them are ordinary pages.
+- **Starting a block** for new writes is the only time that a Disk reclaims or levels (new_block.stet).
 - **Getting ready** starts the next block early, with the reclamation and leveling that a write would have done (getting_ready.stet). A stub's tag is marked so that it can't pass for a sector's, and startup looks for one only in a block that has no other tag.
 - **Startup** reads the spare bytes, and takes each sector's newest page (scan.stet). If a cut left no block free, it goes back to the originals of the last copies (startup.stet).
-- **Reclamation** copies out of the block with the fewest live pages, until three blocks are free. A block is erased only when it's about to be filled.
-- **The next block** is the first that has no erase count, because it's new or a cut lost it. Otherwise it's the less worn of two free blocks that are drawn at random, so that no beat of cuts can keep hitting the same one. Once a Disk has programmed a device's worth of pages, it's the least worn. The dice are seeded by the sequence number, so a simulation still repeats exactly (dice.stet).
-- **Leveling.** When the next free block has had `wear_gap` more erases than some block that holds data, it's filled with the oldest such data (cold_blocks.stet). After a lost count, the oldest data moves once whatever the counts say.
+- **Reclamation** copies out of the block with the fewest live pages, until three blocks are free (reclamation.stet). A block is erased only when it's about to be filled.
+- **The next block** is the first that has no erase count, because it's new or a cut lost it. Otherwise it's the less worn of two free blocks that are drawn at random, so that no beat of cuts can keep hitting the same one. Once a Disk has programmed a device's worth of pages, it's the least worn. The dice are seeded by the sequence number, so a simulation still repeats exactly (wear_policy.stet and dice.stet).
+- **Leveling.** When the next free block has had `wear_gap` more erases than some block that holds data, it's filled with the oldest such data (wear_policy.stet and cold_blocks.stet). After a lost count, the oldest data moves once whatever the counts say.
 - **A Disk's first save** may have power for only itself or for leveling, so dice decide whether leveling goes ahead of it. Later writes and groups are followed by theirs.
-- **A lost erase count** is taken to be that of the block that was written last, but at most one more than the other free blocks' mean. The block that lost it is the next to be used, so that it gets a tag again.
+- **A lost erase count** is taken to be that of the block that was written last, but at most one more than the other free blocks' mean. The block that lost it is the next to be used, so that it gets a count again (history.stet).
 
 ## Speed
 These are the best of several runs of what `stet build` makes, on one core of a shared 2.5 GHz x86-64 machine, where a run can take twice as long. They include the simulated chip, and use the default options.
@@ -153,40 +224,18 @@ Unoptimized, under `stet run`, a million random writes to 32,768 pages take abou
 
 A mount of that device takes 1 to 2 ms there, so with 1,500 cuts and mounts the writes take about 2.7 times as long (bench/mounts.stet).
 
-## What's proved
-The proofs are about keeping your data safe. They say nothing of how evenly the flash wears, whether the wear report is right, or whether saves keep getting through. Those are only tested.
+## More that's proved
+**Your data, in more detail.** The promises about it are proved a call at a time: a new device holds no sectors, startup finds just what the flash holds, and each call leaves it holding the old sectors or the new ones (`holds` in cuts.stet). On the same assumptions, each new page of a sector has a higher sequence number than any sector's intact tag on the flash.
 
-**Your data.** These hold through any series of writes, groups, calls of `get_ready`, cuts and startups, beginning with a new device.
-- An acknowledged write reads back, byte for byte, until it's replaced. So does each sector of an acknowledged group. A sector that was never written reads as none.
-- An interrupted write leaves its sector wholly old or wholly new, and an interrupted group leaves its sectors all old or all new. They then stay that way.
-- No other sector changes, even if the cut comes in reclamation, leveling or an erase. So no erase takes the only copy of anything.
-- A group that fails with no cut changes no sector.
-- Getting ready changes no sector, wherever the power fails.
-- A valid read on the latest Disk fails only if the power does, or if a cut has already stopped that Disk.
-- Each new page of a sector has a higher sequence number than any sector's intact tag on the flash.
-
-They're proved a call at a time: a new device holds no sectors, startup finds just what the flash holds, and each call leaves it holding the old sectors or the new ones (`holds` in cuts.stet). They assume the following, which image.stet and device.stet spell out. The simulated chip's tears and its count of mounts are only tested.
-- The flash is never damaged: a page reads as it was programmed until its block is erased.
-- A cut only affects the page that was being programmed or the block that was being erased. It can only leave ones in place of zeros, and those bits then read the same every time.
-- Only the device's own Disks touch its flash, one call at a time, and it counts mounts as the port asks.
-
-**Startup on damaged flash.** As long as the flash reads the same each time, startup gives each sector its newest page that passes the checks below. After damage, that may be an older write or none, with no error (see Limits).
+**Startup on damaged flash.** As long as the flash reads the same each time, startup gives each sector its newest page that passes the checks below. After damage, that may be an older write or none, with no error (see [Limits](#limits)).
 - The page's tag has to match its checksum.
 - If it's the last tagged page of its block, so does its data, unless the page is marked as a copy of damaged data.
 - If it's a pending page of a group, a later page of its block has to pass these checks and not be pending.
 
 The one exception is when those pages leave no block free. Startup then leaves out the block that was written last, provided that this changes no sector's data checksum.
 
-**Calls,** whatever the flash does:
-- Once `get_ready(n)` succeeds, the next n sectors that you write on that Disk take one program each, with no erase or copying. They succeed unless the power fails. This covers single writes, and groups that don't go past n.
-- If the block that's being filled already has that many pages left, a valid `get_ready` succeeds and changes nothing.
-- A call fails and changes nothing if it has a bad sector number or size, too many entries, a repeated sector, or a number that's out of range for `get_ready`. An empty group on a working Disk succeeds and changes nothing.
-- Startup and reads never program or erase. Nor does a Disk that a cut has stopped.
-- A mount that succeeds is counted once, and nothing else changes the device's count of mounts.
-- Once that count has moved on, an earlier Disk's reads, writes, groups and `get_ready` fail, and leave the flash and your buffer alone.
+**Inside the Disk.** These hold whatever the flash does.
 - A single write is acknowledged only after the flash has finished programming a page with its data, sector number and checksum, and the map points to that page.
-
-**Inside the Disk,** whatever the flash does:
 - No block is erased while it's being filled, or while the map has a live page in it.
 - A block's pages are programmed only after this Disk has finished erasing it, in order and once each.
 - While any free block has no erase count in the Disk's records, it's one of those that's erased. Once the Disk's activity adds up to a device's worth of pages, it's the free block with the lowest count there, which after cuts needn't be the one that's really least worn. How blocks are drawn before that is only tested.
@@ -194,16 +243,3 @@ The one exception is when those pages leave no block free. Startup then leaves o
 - Each block's count of live pages is right, and the map's lists from sectors to pages and back agree.
 - A torn tag is refused, and torn data doesn't match its checksum. An intact tag reads back as it was written.
 - The CRCs are CRC-32C, given std's definition of that.
-
-**Where the proofs stop.** They don't say that a mount succeeds, or that a write, a group or `get_ready` succeeds when it has to start a new block. Nor do they say that a call ends, that it never panics, or, in most cases, which error a refused call gets. Indexes and sums that aren't proved are checked at run time. Each read checks the data's checksum, and the simulated chip checks the order of programs.
-
-## What's only tested
-- Mounts, writes and the largest groups succeed once the power holds, so the device never gets stuck. The tests compare small devices with a plain list while they cut the power at every operation of a workload with each kind of tear, again at every operation of the next write, and in random storms. Before each erase, they also check that every sector's newest whole page outside that block has its data, leaving out unfinished groups. Groups get the first kind of cut and the storms.
-- Which error a faulty group gets, its programs and its count in the activity, and that flash from before groups mounts as it did.
-- `get_ready` succeeds once the power holds, however full the device is. It gets the first kind of cut and the storms too. Which error a bad number gets and what the activity counts are only tested.
-- A Disk that a cut has stopped keeps to `PowerLost` after a later mount. tests/many_disks.tests calls all the Disks of two chips at random, among mounts, failed mounts and cuts, and checks each answer.
-- The wear report is exact until a cut interrupts an erase or a block's first program, even on a chip that has never been written. tests/exact_counts.tests checks that through drawn calls, mounts and other cuts.
-- Saves keep getting through, and no block has over 4 times the mean wear, under the beats in bench/known_beats.stet and 300 drawn ones in bench/drawn_beats.stet.
-- The estimates of lost counts, the choice of cold data, the evenness of wear, the amount of copying and the speed. bench/wear_under_cuts.stet checks the chip's true wear on 1,200 devices with frequent cuts. A third get nothing but groups, and a third get ready for each.
-- Damaged data is reported, through any copies, cuts and startups. NOTES.md says which damage startup can't tell from a cut.
-- The fast code gives the same answers, and leaves the same bits on the chip, as the plain version in tests/plain. They're compared through cuts, and on flash with damaged and conflicting tags.
